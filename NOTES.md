@@ -1,0 +1,18 @@
+# Notes
+
+## Open questions about the spec
+- **Can transfers slow each other down?** The spec gives only a rate, so they don't: any number
+  may be under way at once, each at its full rate, and none takes a worker's time.
+- **Can two workers have no link?** Here every pair has a rate, which is the job's default unless
+  it was set. With missing links, even finding a plan that works would be a hard search.
+- **Do two edges from one task carry the same data?** Each edge has its own size, so each is sent
+  separately, even to the same worker.
+
+## Rules that must always hold
+1. No task starts before all its inputs have reached its worker.
+2. No worker runs two tasks at once.
+3. Every task runs, on a worker that is eligible for it, for the time that it takes there.
+4. Only tasks marked repeatable are ever duplicated.
+5. The result is never slower than running everything on one worker able to do it all.
+6. The transfers are exactly those that the timetable needs.
+7. The chain of waits leads from time 0 to the finish, and each wait in it is real.

@@ -1,0 +1,3 @@
+// Places a graph of tasks on workers of different speeds.
+
+pub module
