@@ -1,0 +1,108 @@
+// What there is to plan: the workers, the tasks, and the data that flows between tasks.
+
+// Times and sizes are whole numbers, in whatever units the caller chooses.
+pub type Ticks = Int where it >= 0
+pub type DataSize = Int where it >= 0
+
+// A link moves `size` units of data every `ticks` ticks.
+pub data Rate { size: Int, ticks: Int = 1 } where size >= 1 and ticks >= 1
+
+// Ids count from 0, in the order that things were added. Use one only with the job that it's from.
+pub type WorkerId = index of Job.workers
+pub type TaskId = index of Job.tasks
+
+pub type Worker {
+  pub readonly name: Text,
+  // By receiving worker. Where there's none, or the list ends, the job's default applies.
+  rates: List<Rate?>,
+}
+
+// An edge, as the task that receives the data sees it.
+pub data Input { task: TaskId, size: DataSize }
+
+pub type Task {
+  pub readonly name: Text,
+  pub readonly is_repeatable: Bool,
+  pub readonly inputs: List<Input>,
+  // By worker. Where there's none, or the list ends, the worker isn't eligible.
+  times: List<Ticks?>,
+}
+
+pub type Job {
+  pub readonly workers: List<Worker>,
+  pub readonly tasks: List<Task>,
+  default_rate: Rate,
+}
+
+pub type TaskError = no_worker(task: Text) | two_times(task: Text, worker: Text)
+
+TaskError is Shown {
+  fn text(self) -> Text {
+    match self {
+      :no_worker(task) => "no worker can run {task}"
+      :two_times(task, worker) => "{task} has two running times on {worker}"
+    }
+  }
+}
+
+// Starts an empty job. Data moves between any two workers at this rate, unless set_rate changes it.
+pub fn Job.new(default_rate: Rate) -> Job { Job { workers: [], tasks: [], default_rate } }
+
+pub fn Job.add_worker(edit self, name: Str) -> WorkerId {
+  @workers.push(Worker { name, rates: [] })
+  WorkerId(@workers.size - 1)
+}
+
+// Sets the rate in one direction only, in place of any earlier one.
+pub fn Job.set_rate(edit self, from: WorkerId, to: WorkerId, rate: Rate) {
+  require Int(from) < @workers.size and Int(to) < @workers.size
+
+  edit rates = @workers[from].rates
+  rates.grow_to(Int(to) + 1, none)
+  rates[Int(to)] = rate
+}
+
+// Adds a task, given its running time on each worker that may run it. Mark it repeatable only if
+// running it on several workers does no harm, and gives the same result on each.
+pub fn Job.add_task(
+  edit self,
+  name: Str,
+  times: [(WorkerId, Ticks)],
+  is_repeatable: Bool = false,
+) -> TaskId fails TaskError {
+  if times.is_empty() { fail :no_worker(name) }
+
+  var by_worker: List<Ticks?> = List.filled(@workers.size, none)
+  for (worker, time) in times {
+    if by_worker[Int(worker)] is not none { fail :two_times(name, @workers[worker].name) }
+    by_worker[Int(worker)] = time
+  }
+
+  @tasks.push(Task { name, is_repeatable, inputs: [], times: by_worker })
+  TaskId(@tasks.size - 1)
+}
+
+// Says that `to` needs this much data from `from`. The tasks may have been added in either order.
+pub fn Job.add_edge(edit self, from: TaskId, to: TaskId, size: DataSize) {
+  require Int(from) < @tasks.size and Int(to) < @tasks.size
+
+  @tasks[to].inputs.push(Input { task: from, size })
+}
+
+// Returns none if the worker isn't eligible.
+pub fn Task.time_on(self, worker: WorkerId) -> Ticks? { try @times.get(Int(worker)) }
+
+pub fn Job.rate(self, from: WorkerId, to: WorkerId) -> Rate {
+  if @workers[from].rates.get(Int(to)) is some(some(rate)) { rate } else { @default_rate }
+}
+
+// When data that's ready on one worker at `sent` reaches another. A transfer takes a whole number
+// of ticks, and data that stays on its worker takes none. Returns none if the time doesn't fit in
+// an Int, so that a very slow link rules out only the plans that would use it.
+pub fn Job.arrival(self, size: DataSize, from: WorkerId, to: WorkerId, sent: Ticks) -> Ticks? {
+  if from == to { return sent }
+
+  rate = @rate(from, to)
+  delay = try size.mul_div(rate.ticks, rate.size, :ceiling)
+  try sent.checked_add(delay)
+}

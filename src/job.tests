@@ -1,0 +1,53 @@
+test "a task has a time only on the workers that were named" {
+  var job = Job(Rate { size: 1 })
+  cpu = job.add_worker("cpu")
+  gpu = job.add_worker("gpu")
+  train = job.add_task("train", [(gpu, 7)])
+  late = job.add_worker("added later")
+  expect [cpu, gpu, late].map(worker => job.tasks[train].time_on(worker)) == [none, 7, none]
+  expect not job.tasks[train].is_repeatable
+}
+
+test "a task with no worker, or two times on one, is refused and not added" {
+  var job = Job(Rate { size: 1 })
+  cpu = job.add_worker("cpu")
+  expect job.add_task("load", []) fails :no_worker("load")
+  expect job.add_task("load", [(cpu, 1), (cpu, 2)]) fails :two_times("load", "cpu")
+  expect job.tasks.is_empty()
+  expect "{TaskError.no_worker("load")}" == "no worker can run load"
+  expect "{TaskError.two_times("load", "cpu")}" == "load has two running times on cpu"
+}
+
+test "an edge becomes an input of the task that it leads to" {
+  var job = Job(Rate { size: 1 })
+  cpu = job.add_worker("cpu")
+  report = job.add_task("report", [(cpu, 1)])
+  load = job.add_task("load", [(cpu, 1)])
+  job.add_edge(load, report, 30)
+  expect job.tasks[report].inputs == [Input { task: load, size: 30 }]
+  expect job.tasks[load].inputs.is_empty()
+}
+
+test "a transfer is rounded up, and a rate is set for one direction" {
+  var job = Job(Rate { size: 10 })
+  a = job.add_worker("a")
+  b = job.add_worker("b")
+  c = job.add_worker("c")
+  job.set_rate(a, c, Rate { size: 99 })
+  job.set_rate(a, c, Rate { size: 2, ticks: 3 })
+  expect [0, 1, 10, 11].map(size => job.arrival(size, a, b, 5)) == [5, 6, 6, 7]
+  expect job.arrival(11, a, c, 5) == 22
+  expect job.arrival(11, c, a, 5) == 7
+  expect job.arrival(11, a, a, 5) == 5
+}
+
+test "an arrival is exact up to the largest Int, and none beyond it" {
+  most = Int.max_value()
+  var job = Job(Rate { size: most, ticks: most })
+  a = job.add_worker("a")
+  b = job.add_worker("b")
+  job.set_rate(b, a, Rate { size: 1, ticks: most })
+  expect job.arrival(most, a, b, 0) == most
+  expect job.arrival(most, a, b, 1) is none
+  expect job.arrival(2, b, a, 0) is none
+}
