@@ -1,0 +1,174 @@
+// Works out the times, the transfers and the waits, given who runs what and in which order.
+//
+// Every plan comes from here, so a mistake in the search for good assignments can't make a task
+// start too early, or share its worker.
+
+import ./job { DataSize, Input, Job, TaskId, Ticks, WorkerId }
+
+pub data Assignment { task: TaskId, worker: WorkerId }
+
+// A position in a plan's `runs`.
+pub type RunIndex = Size
+
+// One task on one worker. A task that's repeated has several runs.
+pub data Run {
+  task: TaskId,
+  worker: WorkerId,
+  start: Ticks,
+  finish: Ticks,
+  // The run that supplies each of the task's inputs, in the order that their edges were added.
+  sources: List<RunIndex>,
+  waited_for: Wait,
+}
+
+// Why a run couldn't start any sooner. If several things end at that moment, this is one of them.
+pub type Wait =
+  | nothing             // It starts at time 0.
+  | worker(RunIndex)    // Its worker was busy with that run.
+  | input(RunIndex)     // It needed the result of that run, on the same worker.
+  | transfer(Transfer)  // An input was on its way from another worker.
+
+// One edge's data, on its way between two workers. It leaves as soon as it's ready.
+pub data Transfer {
+  from_run: RunIndex,
+  to_run: RunIndex,
+  size: DataSize,
+  start: Ticks,
+  finish: Ticks,
+}
+
+pub data Plan {
+  finish: Ticks,
+  runs: List<Run>,
+  // In the order of the runs that receive them.
+  transfers: List<Transfer>,
+  // The runs that determine the finish. The first starts at time 0, each of the others waited for
+  // the one before it, and the last ends at `finish`.
+  chain: List<RunIndex>,
+}
+
+// The run that was waited for, or that sent the data that was.
+pub fn Wait.run(self) -> RunIndex? {
+  match self {
+    :nothing => none
+    :worker(run) | :input(run) => run
+    :transfer(transfer) => transfer.from_run
+  }
+}
+
+// Makes a run of each assignment, and starts it as early as the ones before it allow. Assignments
+// that break the job's rules are a bug in the caller, and cause a panic.
+pub fn of(job: Job, assignments: [Assignment]) -> Plan {
+  runs = timed_runs(job, assignments)
+  transfers = transfers_of(job, runs)
+  last = runs.find_max_by(run => run.finish)
+    else return Plan { finish: 0, runs, transfers, chain: [] }
+
+  Plan { finish: runs[last].finish, chain: chain_to(runs, last), runs, transfers }
+}
+
+fn timed_runs(job: Job, assignments: [Assignment]) -> List<Run> {
+  var runs = List<Run>()
+  var by_task = List.filled(job.tasks.size, List<RunIndex>())
+  var last_on: List<RunIndex?> = List.filled(job.workers.size, none)
+  for index, assignment in assignments {
+    task = Int(assignment.task)
+    worker = Int(assignment.worker)
+    if not by_task[task].is_empty() and not job.tasks[task].is_repeatable {
+      panic("only a repeatable task is assigned twice")
+    }
+
+    runs.push(next_run(job, runs, by_task, last_on[worker], assignment))
+    by_task[task].push(index)
+    last_on[worker] = index
+  }
+
+  if by_task.any(indexes => indexes.is_empty()) { panic("every task is assigned") }
+  runs
+}
+
+// The run that comes after `runs`, where `previous` is the last of them on its worker.
+fn next_run(
+  job: Job,
+  runs: [Run],
+  by_task: [List<RunIndex>],
+  previous: RunIndex?,
+  assignment: Assignment,
+) -> Run {
+  Assignment { task, worker } = assignment
+  var start: Ticks = 0, waited_for = Wait.nothing, sources = List<RunIndex>()
+  for input in job.tasks[task].inputs {
+    (source, arrival) = best_source(job, runs, by_task[Int(input.task)], input, worker)
+    sources.push(source)
+    if arrival <= start { continue }
+
+    start = arrival
+    waited_for = if runs[source].worker == worker {
+      :input(source)
+    } else {
+      :transfer(Transfer {
+        from_run: source,
+        to_run: runs.size,
+        size: input.size,
+        start: runs[source].finish,
+        finish: arrival,
+      })
+    }
+  }
+
+  if previous is some(busy) and runs[busy].finish > start {
+    start = runs[busy].finish
+    waited_for = :worker(busy)
+  }
+
+  time = job.tasks[task].time_on(worker) else panic("a task is assigned to an eligible worker")
+  Run { task, worker, start, finish: start + time, sources, waited_for }
+}
+
+// Picks the run to take an input from, and says when the data arrives. One on the same worker is
+// always best, since the worker has to finish it first anyway.
+fn best_source(
+  job: Job,
+  runs: [Run],
+  candidates: [RunIndex],
+  input: Input,
+  worker: WorkerId,
+) -> (RunIndex, Ticks) {
+  var best: (RunIndex, Ticks)? = none
+  for index in candidates {
+    run = runs[index]
+    arrival = job.arrival(input.size, run.worker, worker, run.finish) else continue
+    if run.worker == worker { return (index, arrival) }
+    if best is some((_, earliest)) and earliest <= arrival { continue }
+    best = (index, arrival)
+  }
+
+  best else panic("a task is assigned after its inputs, to a worker that they can reach")
+}
+
+fn transfers_of(job: Job, runs: [Run]) -> List<Transfer> {
+  var transfers = List<Transfer>()
+  for to_run, run in runs {
+    for at, from_run in run.sources {
+      source = runs[from_run]
+      if source.worker == run.worker { continue }
+
+      size = job.tasks[run.task].inputs[at].size
+      finish = job.arrival(size, source.worker, run.worker, source.finish)
+        else panic("a run's inputs arrive")
+      transfers.push(Transfer { from_run, to_run, size, start: source.finish, finish })
+    }
+  }
+
+  transfers
+}
+
+fn chain_to(runs: [Run], last: RunIndex) -> List<RunIndex> {
+  var backward: List<RunIndex> = [last], current = last
+  while runs[current].waited_for.run() is some(earlier) {
+    backward.push(earlier)
+    current = earlier
+  }
+
+  backward.reversed()
+}

@@ -1,0 +1,65 @@
+import sim
+import tasks
+import ./job { Rate }
+
+// Two workers, with a link that moves one unit a tick, and tasks that take as long on either.
+fn two_workers(times: [Ticks], edges: [(Int, Int, DataSize)], is_repeatable: Bool = false) -> Job {
+  var job = Job(Rate { size: 1 })
+  a = job.add_worker("a")
+  b = job.add_worker("b")
+  for index, time in times {
+    _ = job.add_task("{index}", [(a, time), (b, time)], is_repeatable)
+  }
+
+  for (from, to, size) in edges { job.add_edge(TaskId(from), TaskId(to), size) }
+  job
+}
+
+fn assign(pairs: [(Int, Int)]) -> List<Assignment> {
+  pairs.map(((task, worker)) => Assignment { task: TaskId(task), worker: WorkerId(worker) })
+}
+
+test "an empty job finishes at once" {
+  expect of(two_workers([], []), []) == Plan { finish: 0, runs: [], transfers: [], chain: [] }
+}
+
+test "a run waits for an input, a transfer or its worker, and the chain follows those waits" {
+  job = two_workers([2, 3, 4, 5, 1], [(0, 1, 50), (1, 2, 10), (0, 2, 1)])
+  plan = of(job, assign([(0, 0), (1, 0), (2, 1), (3, 1), (4, 0)]))
+  slow = Transfer { from_run: 1, to_run: 2, size: 10, start: 5, finish: 15 }
+  quick = Transfer { from_run: 0, to_run: 2, size: 1, start: 2, finish: 3 }
+
+  expect plan.runs.map(run => (run.start, run.finish))
+    == [(0, 2), (2, 5), (15, 19), (19, 24), (5, 6)]
+  expect plan.runs.map(run => run.waited_for)
+    == [:nothing, :input(0), :transfer(slow), :worker(2), :worker(1)]
+  expect plan.runs[2].sources == [1, 0] and plan.transfers == [slow, quick]
+  expect plan.finish == 24 and plan.chain == [0, 1, 2, 3]
+}
+
+test "an input comes from a copy on the same worker, even if another would arrive first" {
+  job = two_workers([2, 9, 1], [(0, 2, 1)], is_repeatable: true)
+  plan = of(job, assign([(0, 0), (1, 1), (0, 1), (2, 1)]))
+  expect plan.runs[3].sources == [2] and plan.transfers.is_empty()
+}
+
+test "otherwise an input comes from the copy that gets it there first" {
+  var job = two_workers([2], [], is_repeatable: true)
+  c = job.add_worker("c")
+  job.add_edge(TaskId(0), job.add_task("report", [(c, 1)]), 10)
+  job.set_rate(WorkerId(each(0, 1)), c, Rate { size: 5 })
+  expect of(job, assign([(0, 0), (0, 1), (1, 2)])).finish == 5
+}
+
+test "assignments that break a rule never become a plan" {
+  var job = two_workers([1, 1], [(0, 1, 1)])
+  _ = job.add_worker("not eligible")
+  twice = assign([(0, 0), (0, 1), (1, 1)])
+  missing = assign([(0, 0)])
+  before_its_input = assign([(1, 0), (0, 0)])
+  not_eligible = assign([(0, 0), (1, 2)])
+  assignments = each(twice, missing, before_its_input, not_eligible)
+
+  sim.allow_panics(1)
+  expect tasks.isolated(() => of(job, assignments)) fails tasks.StopReport { .. }
+}
