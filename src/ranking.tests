@@ -1,0 +1,54 @@
+import ./job { Rate }
+import ./sketch { Sketch, heft_paper, random_sketch }
+
+fn ranks_of(sketch: Sketch) -> List<Text> {
+  job = sketch.job()
+  work_remaining(job, dependency_order(job)).map(rank => rank.to_fixed(1))
+}
+
+fn order_of(sketch: Sketch) -> List<Int> { order(sketch.job()).map(task => Int(task)) }
+
+test "the ranks are those in the HEFT paper" {
+  expect ranks_of(heft_paper()).join(" ") == "108.0 77.0 80.0 80.0 69.0 63.3 42.7 35.7 44.3 14.7"
+}
+
+test "a rank averages over the eligible workers, and over both directions of a link" {
+  sketch = Sketch {
+    workers: 2,
+    times: [[2, 4], [none, 7]],
+    edges: [(0, 1, 10)],
+    rates: [(1, 0, Rate { size: 2, ticks: 4 })],
+  }
+
+  expect ranks_of(sketch) == ["25.0", "7.0"]
+}
+
+test "with one worker, data adds nothing to a rank" {
+  expect ranks_of(Sketch { workers: 1, times: [[2], [3]], edges: [(0, 1, 10)] }) == ["5.0", "3.0"]
+}
+
+test "a short task with much work after it goes before a long one with none" {
+  sketch = Sketch { workers: 1, times: [[5], [4], [2], [5]], edges: [(2, 1, 0)] }
+  expect order_of(sketch) == [2, 0, 3, 1]
+}
+
+test "a task that takes no time still goes before the one that it feeds" {
+  sketch = Sketch { workers: 1, times: [[0], [0], [0]], edges: [(2, 1, 0), (1, 0, 0)] }
+  expect order_of(sketch) == [2, 1, 0]
+}
+
+test "every task comes once, after its inputs" (seed: Int) {
+  sketch = random_sketch(seed, 20)
+  tasks = order_of(sketch)
+  expect tasks.sorted() == List.filled_by(sketch.times.size, task => task)
+  for (from, to, _) in sketch.edges { expect try tasks.find(from) < try tasks.find(to) }
+}
+
+test "a cycle is reported in the direction that its data flows" {
+  edges: List<(Int, Int, Int)> = [(0, 1, 1), (1, 2, 1), (2, 3, 1), (3, 1, 1)]
+  ring = Sketch { workers: 1, times: [[1], [1], [1], [1]], edges }
+  expect order(ring.job()) fails Cycle { tasks } and tasks.map(task => Int(task)) == [2, 3, 1]
+
+  own_input = Sketch { workers: 1, times: [[1]], edges: [(0, 0, 1)] }
+  expect order(own_input.job()) fails Cycle { tasks } and tasks == [TaskId(0)]
+}

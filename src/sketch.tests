@@ -1,0 +1,101 @@
+// Jobs for tests, as plain numbers. Models read a Sketch, so that they share no code with a Job.
+
+import random
+import ./job { Job, Rate, TaskId, Ticks, WorkerId }
+
+pub data Sketch {
+  workers: Int,
+  times: List<List<Int?>>,            // By task, and then by worker.
+  edges: List<(Int, Int, Int)> = [],  // From, to and size.
+  repeatable: List<Int> = [],
+  rates: List<(Int, Int, Rate)> = [],  // Other links move one unit a tick.
+}
+
+pub fn Sketch.job(self) -> Job {
+  var job = Job(Rate { size: 1 })
+  for worker in 0..@workers { _ = job.add_worker("w{worker}") }
+  for (from, to, rate) in @rates { job.set_rate(WorkerId(from), WorkerId(to), rate) }
+  for task, row in @times {
+    var times = List<(WorkerId, Ticks)>()
+    for worker, time in row { times.push((WorkerId(worker), time else continue)) }
+    _ = job.add_task("t{task}", times, @repeatable.has(task))
+  }
+
+  for (from, to, size) in @edges { job.add_edge(TaskId(from), TaskId(to), size) }
+  job
+}
+
+// The example in Topcuoglu, Hariri and Wu's paper on HEFT (2002). It numbers its tasks from 1.
+pub fn heft_paper() -> Sketch {
+  Sketch {
+    workers: 3,
+    times: [
+      [14, 16, 9],
+      [13, 19, 18],
+      [11, 13, 19],
+      [13, 8, 17],
+      [12, 13, 10],
+      [13, 16, 9],
+      [7, 15, 11],
+      [5, 11, 14],
+      [18, 12, 20],
+      [21, 7, 16],
+    ],
+    edges: [
+      (0, 1, 18),
+      (0, 2, 12),
+      (0, 3, 9),
+      (0, 4, 11),
+      (0, 5, 14),
+      (1, 7, 19),
+      (1, 8, 16),
+      (2, 6, 23),
+      (3, 7, 27),
+      (3, 8, 23),
+      (4, 8, 13),
+      (5, 7, 15),
+      (6, 9, 17),
+      (7, 9, 11),
+      (8, 9, 13),
+    ],
+  }
+}
+
+// A job with no cycle. Small ranges make ties and zeros common, edges may lead to a task that was
+// added earlier, and two tasks may have several edges between them.
+pub fn random_sketch(seed: Int, max_tasks: Int) -> Sketch {
+  var rng = random.new(u64.wrap(seed))
+  var sketch = Sketch { workers: 1 + rng.below(4), times: [] }
+  task_count = 1 + rng.below(max_tasks)
+  time_range = [2, 6, 30][rng.below(3)]
+  size_range = [2, 12, 90][rng.below(3)]
+  repeatable_thirds = rng.below(4)
+  is_restricted = rng.below(2) == 0
+
+  for task in 0..task_count {
+    surely_eligible = rng.below(sketch.workers)
+    var row = List<Int?>()
+    for worker in 0..sketch.workers {
+      is_left_out = is_restricted and worker != surely_eligible and rng.below(3) == 0
+      row.push(if is_left_out { none } else { rng.below(time_range) })
+    }
+
+    sketch.times.push(row)
+    if rng.below(3) < repeatable_thirds { sketch.repeatable.push(task) }
+  }
+
+  var order = List.filled_by(task_count, task => task)
+  rng.shuffle(edit order)
+  for later in 1..task_count {
+    for _ in 0..rng.below(4) {
+      sketch.edges.push((order[rng.below(later)], order[later], rng.below(size_range)))
+    }
+  }
+
+  for _ in 0..rng.below(6) {
+    rate = Rate { size: 1 + rng.below(5), ticks: 1 + rng.below(3) }
+    sketch.rates.push((rng.below(sketch.workers), rng.below(sketch.workers), rate))
+  }
+
+  sketch
+}
