@@ -99,3 +99,14 @@ pub fn random_sketch(seed: Int, max_tasks: Int) -> Sketch {
 
   sketch
 }
+
+pub fn Sketch.transfer_time(self, size: Int, from: Int, to: Int) -> Int {
+  if from == to { return 0 }
+
+  var rate = Rate { size: 1 }
+  for (sender, receiver, set) in @rates {
+    if sender == from and receiver == to { rate = set }
+  }
+
+  (size * rate.ticks + rate.size - 1) / rate.size
+}
