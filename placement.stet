@@ -3,6 +3,10 @@
 pub module
 
 import ./src/job as jobs
+import ./src/ranking
+import ./src/search
+import ./src/serial
+import ./src/timetable
 
 pub type Ticks = jobs.Ticks
 pub type DataSize = jobs.DataSize
@@ -14,3 +18,41 @@ pub type Input = jobs.Input
 pub type Task = jobs.Task
 pub type Job = jobs.Job
 pub type TaskError = jobs.TaskError
+
+pub type Plan = timetable.Plan
+pub type Run = timetable.Run
+pub type RunIndex = timetable.RunIndex
+pub type Transfer = timetable.Transfer
+pub type Wait = timetable.Wait
+
+pub type ScheduleError =
+  // The names of tasks that each send data to the next, and the last to the first.
+  | cycle(List<Text>)
+  // No plan was found whose times fit in an Int.
+  | too_long
+
+ScheduleError is Shown {
+  fn text(self) -> Text {
+    match self {
+      :cycle(names) => "these tasks wait for each other: {names.join(", ")}"
+      :too_long => "the plan would take more ticks than an Int can hold"
+    }
+  }
+}
+
+// Decides where and when each task runs. The plan's runs are in order of their start times.
+pub fn schedule(job: Job) -> Plan fails ScheduleError {
+  order = ranking.order(job) catch cycle {
+    fail :cycle(cycle.tasks.map(task => job.tasks[task].name))
+  }
+
+  // The search looks only one task ahead, so it can spread out work that's costly to gather again.
+  best = faster(serial.on_fastest_worker(job, order), search.earliest_finish(job, order))
+  best else fail :too_long
+}
+
+// A tie goes to the simpler plan.
+fn faster(take simpler: Plan?, take other: Plan?) -> Plan? {
+  if simpler is some(a) and other is some(b) and b.finish < a.finish { return other }
+  simpler else other
+}

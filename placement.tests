@@ -1,0 +1,71 @@
+import ./src/audit { expect_sound }
+import ./src/sketch { Sketch, heft_paper, random_sketch }
+
+const most = Int.max_value()
+
+// Each run's task, worker and start.
+fn placed(plan: Plan) -> List<(Int, Int, Int)> {
+  plan.runs.map(run => (Int(run.task), Int(run.worker), Int(run.start)))
+}
+
+fn sound_plan(sketch: Sketch) -> Plan {
+  plan = schedule(sketch.job())
+  expect_sound(sketch, plan)
+  plan
+}
+
+test "a job with no tasks finishes at once, with or without workers" {
+  plan = schedule(Sketch { workers: each(0, 2), times: [] }.job())
+  expect plan == Plan { finish: 0, runs: [], transfers: [], chain: [] }
+}
+
+test "the HEFT paper's job is held up by two transfers" {
+  plan = sound_plan(heft_paper())
+  expect plan.finish == 80
+  expect plan.chain.map(index => Int(plan.runs[index].task)) == [0, 3, 5, 7, 9]
+}
+
+test "work is spread out only if gathering it again leaves a gain" {
+  // The two halves take 10 each side by side, or 20 on one worker.
+  (size, finish, transfers) = each((9, 20, 1), (10, 21, 0), (500, 21, 0))
+  edges: List<(Int, Int, Int)> = [(0, 2, size), (1, 2, size)]
+  plan = sound_plan(Sketch { workers: 2, times: [[10, 10], [10, 10], [1, 1]], edges })
+  expect (plan.finish, plan.transfers.size) == (finish, transfers)
+}
+
+test "the single worker is the fastest of those that can do it all" {
+  times: List<List<Int?>> = [[1, 9, 3, 2], [none, 9, 3, 90]]
+  plan = sound_plan(Sketch { workers: 4, times, edges: [(0, 1, 100)] })
+  expect placed(plan) == [(0, 2, 0), (1, 2, 3)]
+}
+
+test "data is sent, whatever it costs, if no worker can do it all" {
+  plan = sound_plan(Sketch { workers: 2, times: [[1, none], [none, 1]], edges: [(0, 1, 100)] })
+  expect plan.finish == 102
+}
+
+test "a cycle is refused by its tasks' names" {
+  sketch = Sketch { workers: 1, times: [[1], [1], [1]], edges: [(0, 1, 1), (1, 2, 1), (2, 1, 1)] }
+  expect schedule(sketch.job()) fails :cycle(["t2", "t1"])
+  expect "{ScheduleError.cycle(["a", "b"])}" == "these tasks wait for each other: a, b"
+}
+
+test "a plan may end at the largest Int, and no later" {
+  expect schedule(Sketch { workers: 1, times: [[most - 1], [1]] }.job()).finish == most
+  expect schedule(Sketch { workers: 1, times: [[most], [1]] }.job()) fails :too_long
+  expect schedule(Sketch { workers: 2, times: [[most, most], [most, most]] }.job()).finish == most
+
+  apart = Sketch { workers: 2, times: [[1, none], [none, 1]], edges: [(0, 1, most)] }
+  expect schedule(apart.job()) fails :too_long
+}
+
+test "a transfer that's too long to count doesn't spoil a plan that avoids it" {
+  edges: List<(Int, Int, Int)> = [(0, 2, most), (1, 2, most)]
+  expect schedule(Sketch { workers: 2, times: [[5, 5], [5, 5], [5, 5]], edges }.job()).finish == 15
+}
+
+test "every plan keeps the rules" (seed: Int) { _ = sound_plan(random_sketch(seed, 40)) }
+
+test "every plan keeps the rules, in many small jobs" {
+  for seed in 0..2000 { _ = sound_plan(random_sketch(seed, 8)) }
+}
