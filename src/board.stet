@@ -42,6 +42,13 @@ pub fn Board.earliest_slot(self, job: Job, task: TaskId, worker: WorkerId) -> Sl
   Slot { task, worker, start, finish: start + time }
 }
 
+pub fn Board.latest_start(self, worker: WorkerId, due: Ticks, length: Ticks) -> Ticks? {
+  @timelines[Int(worker)].latest_start(due, length)
+}
+
+// In the order that they were booked.
+pub fn Board.slots_of(self, task: TaskId) -> [Slot] { @by_task[Int(task)] }
+
 pub fn Board.book(edit self, slot: Slot) {
   @timelines[Int(slot.worker)].reserve(slot.start, slot.finish)
   @by_task[Int(slot.task)].push(slot)

@@ -44,3 +44,26 @@ pub fn place_once(sketch: Sketch, order: [Int]) -> List<Booking> {
 
   booked
 }
+
+// The soonest that a task can finish on a worker, found by trying every set of repeats. They run in
+// the order given, and none finishes before its task's first run does.
+pub fn soonest_with_repeats(
+  sketch: Sketch,
+  booked: [Booking],
+  earlier: [Int],
+  task: Int,
+  worker: Int,
+  now: Int = 0,
+) -> Int? {
+  next = earlier.first() else return first_fit(sketch, booked, task, worker, now)?.finish
+  without = try soonest_with_repeats(sketch, booked, earlier[1..], task, worker, now)
+
+  runs = booked.filter(booking => booking.task == next)
+  if not sketch.repeatable.has(next) or runs.any(run => run.worker == worker) { return without }
+  time = sketch.times[next][worker] else return without
+  repeat = try first_fit(sketch, booked, next, worker, max(now, runs[0].finish - time))
+  min(
+    without,
+    try soonest_with_repeats(sketch, booked + [repeat], earlier[1..], task, worker, repeat.finish),
+  )
+}

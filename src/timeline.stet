@@ -43,6 +43,19 @@ pub fn Timeline.earliest_start(self, ready: Ticks, length: Ticks) -> Ticks? {
   none
 }
 
+// The last time at which a run of this length fits, if it has to finish by `due`.
+pub fn Timeline.latest_start(self, due: Ticks, length: Ticks) -> Ticks? {
+  for _, block in reverse @blocks[..@blocks.partition_point(block => block.gaps[0].from <= due)] {
+    if block.widest < length { continue }
+    for _, gap in reverse block.gaps[..block.gaps.partition_point(gap => gap.from <= due)] {
+      start = min(gap.to, due) - length
+      if start >= gap.from { return start }
+    }
+  }
+
+  none
+}
+
 // Marks the worker as busy for a time at which it was idle.
 pub fn Timeline.reserve(edit self, start: Ticks, finish: Ticks) {
   block_at = @blocks.partition_point(block => block.end() < finish)

@@ -34,6 +34,11 @@ test "it agrees with trying each time in turn" (requests: List<(Time, Length)>) 
     while not is_idle(busy, start, length) { start += 1 }
     expect timeline.earliest_start(ready, length) == start
 
+    due = ready
+    var latest = due - length
+    while latest >= 0 and not is_idle(busy, latest, length) { latest -= 1 }
+    expect timeline.latest_start(due, length) == Ticks.of(latest)
+
     timeline.reserve(start, start + length)
     busy.push((start, start + length))
   }

@@ -1,0 +1,85 @@
+import ./model { Booking }
+import ./ranking
+import ./sketch { Sketch, random_sketch }
+
+// Books all but the last task on worker 0, and looks for the last one's best finish on worker 1.
+fn last_on_other_worker(sketch: Sketch) -> (List<Int>, Int) {
+  job = sketch.job()
+  last = job.tasks.size - 1
+  var board = Board(job)
+  for task in 0..last {
+    board.book(board.earliest_slot(job, TaskId(task), WorkerId(0)) else panic("it's eligible"))
+  }
+
+  positions = List.filled_by(job.tasks.size, task => task)
+  shortcut = best_shortcut(job, board, positions, TaskId(last), WorkerId(1), Int.max_value())
+    else panic("it's eligible")
+  (shortcut.repeats.map(task => Int(task)), shortcut.finish)
+}
+
+test "a task is repeated only if that's strictly faster than sending its result" {
+  sketch = Sketch { workers: 2, times: [[2, 7], [1, 1]], repeatable: [0] }
+  expect last_on_other_worker(Sketch { ..sketch, edges: [(0, 1, 5)] }) == ([], 8)
+  expect last_on_other_worker(Sketch { ..sketch, edges: [(0, 1, 6)] }) == ([0], 8)
+}
+
+test "a task isn't repeated unless it's marked, and the worker is eligible" {
+  sketch = Sketch { workers: 2, times: [[2, 2], [1, 1]], edges: [(0, 1, 50)] }
+  expect last_on_other_worker(sketch) == ([], 53)
+  expect last_on_other_worker(Sketch { ..sketch, times: [[2, none], [1, 1]], repeatable: [0] })
+    == ([], 53)
+}
+
+test "two inputs that are equally late are both repeated" {
+  edges: List<(Int, Int, Int)> = [(0, 2, 52), (1, 2, 50)]
+  sketch = Sketch { workers: 2, times: [[2, 2], [2, 2], [1, 1]], edges, repeatable: [0, 1] }
+  expect last_on_other_worker(sketch) == ([0, 1], 5)
+}
+
+test "a pipeline is repeated back to its cheap edge" {
+  sketch = Sketch {
+    workers: 2,
+    times: [[2, 9], [2, 2], [2, 2], [1, 1]],
+    edges: [(0, 1, 1), (1, 2, 50), (2, 3, 50)],
+    repeatable: [0, 1, 2],
+  }
+
+  expect last_on_other_worker(sketch) == ([1, 2], 8)
+}
+
+test "no set of repeats does better, and booking the best one keeps its promise" {
+  var repeat_count = 0
+  for seed in 0..600 {
+    sketch = random_sketch(seed, 8)
+    job = sketch.job()
+    order = ranking.order(job).map(task => Int(task))
+    positions = List.filled_by(order.size, task => order.find(task) else panic("it's in the order"))
+    var board = Board(job), booked = List<Booking>()
+    for position, task in order {
+      var shortcuts = List<Shortcut>()
+      for worker in 0..sketch.workers {
+        found = best_shortcut(job, board, positions, TaskId(task), WorkerId(worker), 10_000)
+        expected = model.soonest_with_repeats(sketch, booked, order[..position], task, worker)
+        expect (seed, found.map(shortcut => Int(shortcut.finish))) == (seed, expected)
+        shortcuts.push(found else continue)
+      }
+
+      // Any worker will do, and poor choices leave more gaps and more to repeat.
+      chosen = shortcuts[(seed + position) % shortcuts.size]
+      repeat_count += chosen.repeats.size
+      for next in chosen.repeats + [TaskId(task)] {
+        slot = try board.earliest_slot(job, next, chosen.worker)
+        expect slot.finish <= chosen.finish
+        board.book(slot)
+        booked.push(Booking {
+          task: Int(next),
+          worker: Int(slot.worker),
+          start: slot.start,
+          finish: slot.finish,
+        })
+      }
+    }
+  }
+
+  expect repeat_count > 200
+}
