@@ -44,6 +44,42 @@ test "data is sent, whatever it costs, if no worker can do it all" {
   expect plan.finish == 102
 }
 
+test "a task is repeated when that beats sending its result, and only if it's marked" {
+  // t0 feeds two long tasks. A repeat on worker 1 would end at time 6.
+  (size, finish, runs) = each((3, 25, 3), (4, 26, 3), (5, 26, 4), (500, 26, 4))
+  edges: List<(Int, Int, Int)> = [(0, 1, size), (0, 2, size)]
+  sketch = Sketch { workers: 2, times: [[2, 6], [20, 20], [20, 20]], edges }
+  plan = sound_plan(Sketch { ..sketch, repeatable: [0] })
+  expect (plan.finish, plan.runs.size) == (finish, runs)
+  expect sound_plan(sketch).finish == min(22 + size, 42)
+}
+
+test "a first run is dropped once nobody needs it, and its worker moves on" {
+  // t0 goes first to worker 0, but its only consumer is on worker 1.
+  times: List<List<Int?>> = [[5, 6], [none, 1], [30, none]]
+  plan = sound_plan(Sketch { workers: 2, times, edges: [(0, 1, 100)], repeatable: [0] })
+  expect placed(plan) == [(0, 1, 0), (2, 0, 0), (1, 1, 6)]
+}
+
+test "repeats get around a transfer that's too long to count" {
+  times: List<List<Int?>> = [[1, 1], [1, none], [none, 1]]
+  edges: List<(Int, Int, Int)> = [(0, 1, most), (0, 2, most)]
+  expect schedule(Sketch { workers: 2, times, edges, repeatable: [0] }.job()).finish == 2
+}
+
+test "marking tasks repeatable changes a plan only by making it faster" {
+  var improved = 0
+  for seed in 0..1000 {
+    sketch = random_sketch(seed, 15)
+    marked = sound_plan(sketch)
+    unmarked = schedule(Sketch { ..sketch, repeatable: [] }.job())
+    expect marked.finish < unmarked.finish or marked == unmarked
+    if marked.finish < unmarked.finish { improved += 1 }
+  }
+
+  expect improved > 100
+}
+
 test "a cycle is refused by its tasks' names" {
   sketch = Sketch { workers: 1, times: [[1], [1], [1]], edges: [(0, 1, 1), (1, 2, 1), (2, 1, 1)] }
   expect schedule(sketch.job()) fails :cycle(["t2", "t1"])

@@ -4,11 +4,17 @@ import ./sketch { Sketch }
 import ./timetable { Plan, Transfer }
 
 pub fn expect_sound(sketch: Sketch, plan: Plan) {
+  expect_valid(sketch, plan)
+  expect_no_single_worker_is_faster(sketch, plan)
+}
+
+// All the rules that a plan has to keep, however slow it is.
+pub fn expect_valid(sketch: Sketch, plan: Plan) {
   expect_tasks_run(sketch, plan)
   expect_workers_unshared(plan)
   expect_inputs_delivered(sketch, plan)
+  expect_every_run_used(sketch, plan)
   expect_chain_explains_finish(plan)
-  expect_no_single_worker_is_faster(sketch, plan)
   expect plan.runs.map(run => run.start).is_sorted()
 }
 
@@ -48,6 +54,13 @@ fn expect_inputs_delivered(sketch: Sketch, plan: Plan) {
   }
 
   expect plan.transfers == needed
+}
+
+fn expect_every_run_used(sketch: Sketch, plan: Plan) {
+  for index, run in plan.runs {
+    has_consumers = sketch.edges.any(((from, _, _)) => from == Int(run.task))
+    expect has_consumers == plan.runs.any(other => other.sources.has(index))
+  }
 }
 
 fn expect_chain_explains_finish(plan: Plan) {

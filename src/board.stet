@@ -55,9 +55,10 @@ pub fn Board.book(edit self, slot: Slot) {
   @slots.push(slot)
 }
 
-// The bookings in order of time. The sort is stable, which keeps a task that takes no time after
-// any inputs that take none either.
-pub fn Board.assignments(self) -> List<Assignment> {
-  in_time_order = @slots.sorted_by(slot => (slot.start, slot.finish))
-  in_time_order.map(slot => Assignment { task: slot.task, worker: slot.worker })
+pub fn Board.assignments(self) -> List<Assignment> { in_time_order(@slots) }
+
+// The sort is stable, which keeps a task that takes no time after any inputs that take none either.
+pub fn in_time_order(slots: [Slot]) -> List<Assignment> {
+  sorted = slots.sorted_by(slot => (slot.start, slot.finish))
+  sorted.map(slot => Assignment { task: slot.task, worker: slot.worker })
 }

@@ -11,7 +11,7 @@ import ./job { Job, TaskId, Ticks, WorkerId }
 // If `repeats` are booked on the worker in order, the task can then finish there by `finish`.
 pub data Shortcut { worker: WorkerId, repeats: List<TaskId>, finish: Ticks }
 
-// The soonest finish on a worker, if that's before `to_beat`. `positions` gives each task's place
+// The soonest finish on a worker, if that's by `latest`. `positions` gives each task's place
 // in the order of booking, and repeats run in that order too.
 pub fn best_shortcut(
   job: Job,
@@ -19,19 +19,17 @@ pub fn best_shortcut(
   positions: [Int],
   task: TaskId,
   worker: WorkerId,
-  to_beat: Ticks,
+  latest: Ticks,
 ) -> Shortcut? {
-  if to_beat == 0 { return none }
-
   // Whatever meets one deadline meets all the later ones, and most searches end with this first
   // try.
-  var best = try meet_deadline(job, board, positions, task, worker, to_beat - 1)
-  var too_soon = -1
-  while best.finish - 1 > too_soon {
-    deadline = too_soon + (best.finish - too_soon) / 2
+  var best = try meet_deadline(job, board, positions, task, worker, latest)
+  var earliest = 0
+  while earliest < best.finish {
+    deadline = earliest + (best.finish - earliest) / 2
     match meet_deadline(job, board, positions, task, worker, deadline) {
       some(shortcut) => best = shortcut
-      none => too_soon = deadline
+      none => earliest = deadline + 1
     }
   }
 

@@ -17,7 +17,7 @@ fn last_on_other_worker(sketch: Sketch) -> (List<Int>, Int) {
   (shortcut.repeats.map(task => Int(task)), shortcut.finish)
 }
 
-test "a task is repeated only if that's strictly faster than sending its result" {
+test "a task isn't repeated if sending its result is as fast" {
   sketch = Sketch { workers: 2, times: [[2, 7], [1, 1]], repeatable: [0] }
   expect last_on_other_worker(Sketch { ..sketch, edges: [(0, 1, 5)] }) == ([], 8)
   expect last_on_other_worker(Sketch { ..sketch, edges: [(0, 1, 6)] }) == ([0], 8)

@@ -1,14 +1,37 @@
 // Puts each task in turn where it would finish earliest. This is the HEFT heuristic.
 
-import ./board { Board, Slot }
-import ./job { Job, TaskId, WorkerId }
-import ./timetable { Plan }
+import ./board { Board, Slot, in_time_order }
+import ./job { Job, TaskId, Ticks, WorkerId }
+import ./repeats { Shortcut }
+import ./timetable { Assignment, Plan }
 
 // `order` has each task after its inputs. Returns none if the times don't fit in an Int.
-pub fn earliest_finish(job: Job, order: [TaskId]) -> Plan? {
+pub fn without_repeats(job: Job, order: [TaskId]) -> Plan? {
   var board = Board(job)
   for task in order { board.book(try best_slot(job, board, task)) }
   timetable.of(job, board.assignments())
+}
+
+// The same, but a worker runs earlier tasks again wherever that lets the next one finish sooner.
+pub fn with_repeats(job: Job, order: [TaskId]) -> Plan? {
+  var positions = List.filled(job.tasks.size, 0)
+  for position, task in order { positions[Int(task)] = position }
+
+  var board = Board(job)
+  for task in order {
+    slot = best_slot(job, board, task)
+    latest = if slot is some(to_beat) { to_beat.finish - 1 } else { Int.max_value() }
+    shortcut = best_shortcut(job, board, positions, task, latest) else {
+      board.book(try slot)
+      continue
+    }
+
+    for next in shortcut.repeats + [task] {
+      board.book(board.earliest_slot(job, next, shortcut.worker) else panic("a shortcut fits"))
+    }
+  }
+
+  without_unused_runs(job, board.assignments())
 }
 
 // A tie goes to the worker that was added first.
@@ -21,4 +44,52 @@ fn best_slot(job: Job, board: Board, task: TaskId) -> Slot? {
   }
 
   best
+}
+
+// The best on any worker, if one lets the task finish by `latest`.
+fn best_shortcut(job: Job, board: Board, positions: [Int], task: TaskId, latest: Int) -> Shortcut? {
+  var best: Shortcut? = none, deadline = latest
+  for worker: WorkerId, _ in job.workers {
+    due = Ticks.of(deadline) else break
+    shortcut = repeats.best_shortcut(job, board, positions, task, worker, due) else continue
+    deadline = shortcut.finish - 1
+    best = shortcut
+  }
+
+  best
+}
+
+// Repeats can leave a run whose result nobody takes. Dropping it lets others start sooner, which
+// can change their order and their sources, so this goes on until nothing changes. No pass adds a
+// run or delays one, so it ends.
+fn without_unused_runs(job: Job, take first: List<Assignment>) -> Plan {
+  var assignments = first
+  loop {
+    plan = timetable.of(job, assignments)
+    used = in_time_order(used_slots(job, plan))
+    if used == assignments { return plan }
+    assignments = used
+  }
+}
+
+// A run is used if it supplies one that is, or if its task feeds no other and so is a goal.
+fn used_slots(job: Job, plan: Plan) -> List<Slot> {
+  var is_goal = List.filled(job.tasks.size, true)
+  for task in job.tasks {
+    for input in task.inputs { is_goal[Int(input.task)] = false }
+  }
+
+  var is_used = plan.runs.map(run => is_goal[Int(run.task)]), latest_first = List<Slot>()
+  for index, run in reverse plan.runs {
+    if not is_used[index] { continue }
+    for source in run.sources { is_used[source] = true }
+    latest_first.push(Slot {
+      task: run.task,
+      worker: run.worker,
+      start: run.start,
+      finish: run.finish,
+    })
+  }
+
+  latest_first.reversed()
 }

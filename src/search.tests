@@ -1,3 +1,4 @@
+import ./audit { expect_valid }
 import ./model { Booking }
 import ./ranking
 import ./sketch { Sketch, heft_paper, random_sketch }
@@ -15,7 +16,7 @@ fn bookings(plan: Plan) -> List<Booking> {
 
 fn search(sketch: Sketch) -> Plan {
   job = sketch.job()
-  earliest_finish(job, ranking.order(job)) else panic("the times are small")
+  without_repeats(job, ranking.order(job)) else panic("the times are small")
 }
 
 test "the timetable is the one in the HEFT paper" {
@@ -39,4 +40,18 @@ test "it agrees with the plain scheduler" {
     expected = model.place_once(sketch, order).sorted_by(booking => booking.task)
     expect (seed, bookings(search(sketch))) == (seed, expected)
   }
+}
+
+test "a plan with repeats is valid, even where a simpler one would be chosen" {
+  for seed in 0..1000 {
+    sketch = random_sketch(seed, 25)
+    job = sketch.job()
+    expect_valid(sketch, try with_repeats(job, ranking.order(job)))
+  }
+}
+
+test "with nothing to repeat, the two searches agree" (seed: Int) {
+  job = Sketch { ..random_sketch(seed, 25), repeatable: [] }.job()
+  order = ranking.order(job)
+  expect with_repeats(job, order) == without_repeats(job, order)
 }
