@@ -21,7 +21,7 @@ pub fn Board.new(job: Job) -> Board {
 }
 
 // The soonest that an input can be on a worker. Returns none if that doesn't fit in an Int.
-pub fn Board.arrival(self, job: Job, input: Input, worker: WorkerId) -> Ticks? {
+fn Board.arrival(self, job: Job, input: Input, worker: WorkerId) -> Ticks? {
   var soonest: Ticks? = none
   for slot in @by_task[Int(input.task)] {
     arrival = job.arrival(input.size, slot.worker, worker, slot.finish) else continue
@@ -29,6 +29,13 @@ pub fn Board.arrival(self, job: Job, input: Input, worker: WorkerId) -> Ticks? {
   }
 
   soonest
+}
+
+// Whether an input can be on a worker by `due`.
+pub fn Board.arrives_by(self, job: Job, input: Input, worker: WorkerId, due: Ticks) -> Bool {
+  @by_task[Int(input.task)].any(
+    slot => job.arrives_by(input.size, slot.worker, worker, slot.finish, due)
+  )
 }
 
 // The first idle time on a worker that holds the task, once its inputs have arrived. Returns none

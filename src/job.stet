@@ -106,3 +106,22 @@ pub fn Job.arrival(self, size: DataSize, from: WorkerId, to: WorkerId, sent: Tic
   delay = try size.mul_div(rate.ticks, rate.size, :ceiling)
   try sent.checked_add(delay)
 }
+
+// Whether that arrival is by `due`. The search for repeats asks this so often that it pays to
+// answer without a division.
+pub fn Job.arrives_by(
+  self,
+  size: DataSize,
+  from: WorkerId,
+  to: WorkerId,
+  sent: Ticks,
+  due: Ticks,
+) -> Bool {
+  claim result == (@arrival(size, from, to, sent) is some(arrival) and arrival <= due)
+
+  if sent > due { return false }
+  if from == to { return true }
+
+  rate = @rate(from, to)
+  i128(size) * rate.ticks <= i128(due - sent) * rate.size
+}

@@ -54,7 +54,7 @@ fn meet_deadline(
     if current != task and not may_repeat(job, board, current, worker, start + time) { return none }
 
     for input in job.tasks[current].inputs {
-      if board.arrival(job, input, worker) is some(arrival) and arrival <= start { continue }
+      if board.arrives_by(job, input, worker, start) { continue }
       if not may_repeat(job, board, input.task, worker, start) { return none }
       late.push((positions[Int(input.task)], input.task), (a, b) => a > b)
     }
