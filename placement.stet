@@ -4,6 +4,7 @@ pub module
 
 import ./src/job as jobs
 import ./src/ranking
+import ./src/rules
 import ./src/search
 import ./src/serial
 import ./src/timetable
@@ -42,6 +43,8 @@ ScheduleError is Shown {
 
 // Decides where and when each task runs. The plan's runs are in order of their start times.
 pub fn schedule(job: Job) -> Plan fails ScheduleError {
+  claim if succeeds { rules.is_feasible(job, result.runs) }
+
   order = ranking.order(job) catch cycle {
     fail :cycle(cycle.tasks.map(task => job.tasks[task].name))
   }

@@ -56,6 +56,12 @@ pub fn Job.add_worker(edit self, name: Str) -> WorkerId {
 // Sets the rate in one direction only, in place of any earlier one.
 pub fn Job.set_rate(edit self, from: WorkerId, to: WorkerId, rate: Rate) {
   require Int(from) < @workers.size and Int(to) < @workers.size
+  claim @rate(from, to) == rate
+  claim every sender: WorkerId, receiver: WorkerId {
+    if Int(sender) < @workers.size and (sender, receiver) != (from, to) {
+      @rate(sender, receiver) == (old self).rate(sender, receiver)
+    }
+  }
 
   edit rates = @workers[from].rates
   rates.grow_to(Int(to) + 1, none)
@@ -70,10 +76,23 @@ pub fn Job.add_task(
   times: [(WorkerId, Ticks)],
   is_repeatable: Bool = false,
 ) -> TaskId fails TaskError {
+  claim if succeeds {
+    Int(result) == old @tasks.size
+      and @tasks[result].is_repeatable == is_repeatable
+      and every worker: WorkerId, time: Ticks {
+        (@tasks[result].time_on(worker) == time) == times.has((worker, time))
+      }
+  }
+
   if times.is_empty() { fail :no_worker(name) }
 
   var by_worker: List<Ticks?> = List.filled(@workers.size, none)
-  for (worker, time) in times {
+  for done, (worker, time) in times {
+    invariant every other: WorkerId, ticks: Ticks {
+      (Int(other) < by_worker.size and by_worker[Int(other)] == ticks)
+        == times[..done].has((other, ticks))
+    }
+
     if by_worker[Int(worker)] is not none { fail :two_times(name, @workers[worker].name) }
     by_worker[Int(worker)] = time
   }
@@ -85,6 +104,7 @@ pub fn Job.add_task(
 // Says that `to` needs this much data from `from`. The tasks may have been added in either order.
 pub fn Job.add_edge(edit self, from: TaskId, to: TaskId, size: DataSize) {
   require Int(from) < @tasks.size and Int(to) < @tasks.size
+  claim @tasks[to].inputs == old @tasks[to].inputs + [Input { task: from, size }]
 
   @tasks[to].inputs.push(Input { task: from, size })
 }
@@ -96,10 +116,23 @@ pub fn Job.rate(self, from: WorkerId, to: WorkerId) -> Rate {
   if @workers[from].rates.get(Int(to)) is some(some(rate)) { rate } else { @default_rate }
 }
 
+// Whether this much data can get from one worker to another in this many ticks.
+pub spec fn Job.can_move(self, size: Int, from: WorkerId, to: WorkerId, ticks: Int) -> Bool {
+  ticks >= 0
+    and (from == to
+      or Int(from) < @workers.size and size * @rate(from, to).ticks <= ticks * @rate(from, to).size)
+}
+
 // When data that's ready on one worker at `sent` reaches another. A transfer takes a whole number
 // of ticks, and data that stays on its worker takes none. Returns none if the time doesn't fit in
 // an Int, so that a very slow link rules out only the plans that would use it.
 pub fn Job.arrival(self, size: DataSize, from: WorkerId, to: WorkerId, sent: Ticks) -> Ticks? {
+  claim if result is some(arrival) {
+    @can_move(size, from, to, arrival - sent) and not @can_move(size, from, to, arrival - sent - 1)
+  } else {
+    not @can_move(size, from, to, Int.max_value() - sent)
+  }
+
   if from == to { return sent }
 
   rate = @rate(from, to)

@@ -4,6 +4,7 @@
 // start too early, or share its worker.
 
 import ./job { DataSize, Input, Job, TaskId, Ticks, WorkerId }
+import ./rules
 
 pub data Assignment { task: TaskId, worker: WorkerId }
 
@@ -59,6 +60,8 @@ pub fn Wait.run(self) -> RunIndex? {
 // Makes a run of each assignment, and starts it as early as the ones before it allow. Assignments
 // that break the job's rules are a bug in the caller, and cause a panic.
 pub fn of(job: Job, assignments: [Assignment]) -> Plan {
+  claim rules.is_feasible(job, result.runs)
+
   runs = timed_runs(job, assignments)
   transfers = transfers_of(job, runs)
   last = runs.find_max_by(run => run.finish)
@@ -68,10 +71,29 @@ pub fn of(job: Job, assignments: [Assignment]) -> Plan {
 }
 
 fn timed_runs(job: Job, assignments: [Assignment]) -> List<Run> {
+  claim rules.is_feasible(job, result)
+
   var runs = List<Run>()
   var by_task = List.filled(job.tasks.size, List<RunIndex>())
   var last_on: List<RunIndex?> = List.filled(job.workers.size, none)
   for index, assignment in assignments {
+    invariant runs.size == index
+    invariant by_task.size == job.tasks.size and last_on.size == job.workers.size
+    invariant lists_runs_by_task(by_task, runs)
+    invariant every run in runs { rules.takes_its_time(job, run) }
+    invariant every run in runs { not by_task[Int(run.task)].is_empty() }
+    invariant every worker, last in last_on {
+      if last is some(at) { at < runs.size and Int(runs[at].worker) == worker }
+    }
+
+    invariant every run in runs {
+      last_on[Int(run.worker)] is some(last) and run.finish <= runs[last].finish
+    }
+
+    invariant rules.waits_for_inputs(job, runs)
+    invariant rules.never_shares_a_worker(runs)
+    invariant rules.repeats_only_repeatable(job, runs)
+
     task = Int(assignment.task)
     worker = Int(assignment.worker)
     if not by_task[task].is_empty() and not job.tasks[task].is_repeatable {
@@ -87,6 +109,12 @@ fn timed_runs(job: Job, assignments: [Assignment]) -> List<Run> {
   runs
 }
 
+spec fn lists_runs_by_task(by_task: [List<RunIndex>], runs: [Run]) -> Bool {
+  every task, indexes in by_task {
+    every index in indexes { index < runs.size and Int(runs[index].task) == task }
+  }
+}
+
 // The run that comes after `runs`, where `previous` is the last of them on its worker.
 fn next_run(
   job: Job,
@@ -95,9 +123,24 @@ fn next_run(
   previous: RunIndex?,
   assignment: Assignment,
 ) -> Run {
+  proved require lists_runs_by_task(by_task, runs)
+  proved require Int(assignment.worker) < job.workers.size
+  claim result.task == assignment.task and result.worker == assignment.worker
+  claim rules.takes_its_time(job, result)
+  claim rules.has_its_inputs(job, runs, runs.size, result)
+  claim if previous is some(busy) { busy < runs.size and runs[busy].finish <= result.start }
+
   Assignment { task, worker } = assignment
   var start: Ticks = 0, waited_for = Wait.nothing, sources = List<RunIndex>()
-  for input in job.tasks[task].inputs {
+  inputs = job.tasks[task].inputs
+  for done, input in inputs {
+    invariant sources.size == done
+    invariant every at in 0..done {
+      sources[at] < runs.size
+        and runs[sources[at]].task == inputs[at].task
+        and rules.has_reached(job, runs[sources[at]], inputs[at].size, worker, start)
+    }
+
     (source, arrival) = best_source(job, runs, by_task[Int(input.task)], input, worker)
     sources.push(source)
     if arrival <= start { continue }
@@ -134,6 +177,9 @@ fn best_source(
   input: Input,
   worker: WorkerId,
 ) -> (RunIndex, Ticks) {
+  claim candidates.has(result.0) and result.0 < runs.size
+  claim job.arrival(input.size, runs[result.0].worker, worker, runs[result.0].finish) == result.1
+
   var best: (RunIndex, Ticks)? = none
   for index in candidates {
     run = runs[index]
