@@ -43,7 +43,7 @@ ScheduleError is Shown {
 
 // Decides where and when each task runs. The plan's runs are in order of their start times.
 pub fn schedule(job: Job) -> Plan fails ScheduleError {
-  claim if succeeds { rules.is_feasible(job, result.runs) }
+  claim if succeeds { rules.is_valid(job, result) }
 
   order = ranking.order(job) catch cycle {
     fail :cycle(cycle.tasks.map(task => job.tasks[task].name))

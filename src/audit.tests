@@ -48,7 +48,7 @@ fn expect_inputs_delivered(sketch: Sketch, plan: Plan) {
       finish = source.finish + sketch.transfer_time(size, Int(source.worker), Int(run.worker))
       expect Int(source.task) == from and finish <= run.start
       if source.worker != run.worker {
-        needed.push(Transfer { from_run, to_run, size, start: source.finish, finish })
+        needed.push(Transfer { from_run, to_run, input: at, size, start: source.finish, finish })
       }
     }
   }

@@ -1,7 +1,7 @@
 // What it means for a plan to be right. These definitions are only for claims, and never run.
 
 import ./job { Job, WorkerId }
-import ./timetable { Run }
+import ./timetable { Plan, Run, RunIndex, Transfer }
 
 // Each run is on a worker that's eligible for its task, and lasts as long as the task takes there.
 pub spec fn takes_its_time(job: Job, run: Run) -> Bool {
@@ -60,4 +60,102 @@ pub spec fn is_feasible(job: Job, runs: [Run]) -> Bool {
     and waits_for_inputs(job, runs)
     and never_shares_a_worker(runs)
     and repeats_only_repeatable(job, runs)
+}
+
+// The transfer carries an input between two workers, leaves when the data is ready, takes the
+// fewest whole ticks that the rate allows, and arrives in time.
+pub spec fn is_real_transfer(job: Job, source: Run, run: Run, transfer: Transfer) -> Bool {
+  took = transfer.finish - transfer.start
+  source.worker != run.worker
+    and run.sources.get(transfer.input) == transfer.from_run
+    and Int(run.task) < job.tasks.size
+    and job.tasks[run.task].inputs.get(transfer.input)?.size == transfer.size
+    and transfer.start == source.finish
+    and transfer.finish <= run.start
+    and job.can_move(transfer.size, source.worker, run.worker, took)
+    and not job.can_move(transfer.size, source.worker, run.worker, took - 1)
+}
+
+pub spec fn lists_only_real_transfers(job: Job, runs: [Run], transfers: [Transfer]) -> Bool {
+  every transfer in transfers {
+    transfer.from_run < transfer.to_run < runs.size
+      and is_real_transfer(job, runs[transfer.from_run], runs[transfer.to_run], transfer)
+  }
+}
+
+// Whether an input is either on its worker already, or in one of the transfers.
+pub spec fn is_supplied(runs: [Run], transfers: [Transfer], to_run: Int, input: Int) -> Bool {
+  0 <= to_run < runs.size
+    and runs[to_run].sources.get(input) is some(source)
+    and source < runs.size
+    and (runs[source].worker == runs[to_run].worker
+      or any transfer in transfers { transfer.to_run == to_run and transfer.input == input })
+}
+
+pub spec fn comes_before(transfer: Transfer, to_run: Int, input: Int) -> Bool {
+  transfer.to_run < to_run or (transfer.to_run == to_run and transfer.input < input)
+}
+
+// They're in a strict order, so none is listed twice.
+pub spec fn are_in_order(transfers: [Transfer]) -> Bool {
+  every at in 1..transfers.size {
+    comes_before(transfers[at - 1], transfers[at].to_run, transfers[at].input)
+  }
+}
+
+pub spec fn has_exact_transfers(job: Job, runs: [Run], transfers: [Transfer]) -> Bool {
+  lists_only_real_transfers(job, runs, transfers)
+    and are_in_order(transfers)
+    and every to_run, run in runs {
+      every input in 0..run.sources.size { is_supplied(runs, transfers, to_run, input) }
+    }
+}
+
+// What `run` says that it waited for ends just as it starts. It's the run at `index`.
+pub spec fn has_real_wait(job: Job, runs: [Run], index: Int, run: Run) -> Bool {
+  match run.waited_for {
+    :nothing => run.start == 0
+    :worker(earlier) => earlier < index <= runs.size and follows_on_worker(runs[earlier], run)
+    :input(source) => source < index <= runs.size
+      and follows_on_worker(runs[source], run)
+      and run.sources.has(source)
+    :transfer(transfer) => transfer.from_run < index <= runs.size
+      and transfer.to_run == index
+      and transfer.finish == run.start
+      and is_real_transfer(job, runs[transfer.from_run], run, transfer)
+  }
+}
+
+pub spec fn follows_on_worker(earlier: Run, run: Run) -> Bool {
+  earlier.worker == run.worker and earlier.finish == run.start
+}
+
+pub spec fn has_real_waits(job: Job, runs: [Run]) -> Bool {
+  every index, run in runs { has_real_wait(job, runs, index, run) }
+}
+
+// The chain goes from a run that waited for nothing to `last`, each run waiting for the one before.
+pub spec fn leads_to(runs: [Run], chain: [RunIndex], last: Int) -> Bool {
+  chain.size > 0
+    and (every index in chain { index < runs.size })
+    and runs[chain[0]].waited_for is :nothing
+    and chain[chain.size - 1] == last
+    and every at in 1..chain.size { runs[chain[at]].waited_for.run() == chain[at - 1] }
+}
+
+pub spec fn explains_its_finish(job: Job, plan: Plan) -> Bool {
+  last = plan.chain.last() else return plan.runs.size == 0 and plan.finish == 0
+  has_real_waits(job, plan.runs)
+    and leads_to(plan.runs, plan.chain, last)
+    and plan.runs[last].finish == plan.finish
+    and every run in plan.runs { run.finish <= plan.finish }
+}
+
+// All that a plan has to be, however slow it is.
+pub spec fn is_valid(job: Job, plan: Plan) -> Bool {
+  opaque
+
+  is_feasible(job, plan.runs)
+    and has_exact_transfers(job, plan.runs, plan.transfers)
+    and explains_its_finish(job, plan)
 }

@@ -33,6 +33,7 @@ pub type Wait =
 pub data Transfer {
   from_run: RunIndex,
   to_run: RunIndex,
+  input: Size,  // A position in the receiving task's inputs.
   size: DataSize,
   start: Ticks,
   finish: Ticks,
@@ -60,7 +61,7 @@ pub fn Wait.run(self) -> RunIndex? {
 // Makes a run of each assignment, and starts it as early as the ones before it allow. Assignments
 // that break the job's rules are a bug in the caller, and cause a panic.
 pub fn of(job: Job, assignments: [Assignment]) -> Plan {
-  claim rules.is_feasible(job, result.runs)
+  claim rules.is_valid(job, result)
 
   runs = timed_runs(job, assignments)
   transfers = transfers_of(job, runs)
@@ -72,6 +73,7 @@ pub fn of(job: Job, assignments: [Assignment]) -> Plan {
 
 fn timed_runs(job: Job, assignments: [Assignment]) -> List<Run> {
   claim rules.is_feasible(job, result)
+  claim rules.has_real_waits(job, result)
 
   var runs = List<Run>()
   var by_task = List.filled(job.tasks.size, List<RunIndex>())
@@ -91,6 +93,7 @@ fn timed_runs(job: Job, assignments: [Assignment]) -> List<Run> {
     }
 
     invariant rules.waits_for_inputs(job, runs)
+    invariant rules.has_real_waits(job, runs)
     invariant rules.never_shares_a_worker(runs)
     invariant rules.repeats_only_repeatable(job, runs)
 
@@ -124,9 +127,14 @@ fn next_run(
   assignment: Assignment,
 ) -> Run {
   proved require lists_runs_by_task(by_task, runs)
+  proved require if previous is some(busy) {
+    busy < runs.size and runs[busy].worker == assignment.worker
+  }
+
   proved require Int(assignment.worker) < job.workers.size
   claim result.task == assignment.task and result.worker == assignment.worker
   claim rules.takes_its_time(job, result)
+  claim rules.has_real_wait(job, runs, runs.size, result)
   claim rules.has_its_inputs(job, runs, runs.size, result)
   claim if previous is some(busy) { busy < runs.size and runs[busy].finish <= result.start }
 
@@ -135,6 +143,15 @@ fn next_run(
   inputs = job.tasks[task].inputs
   for done, input in inputs {
     invariant sources.size == done
+    invariant rules.has_real_wait(job, runs, runs.size, Run {
+      task,
+      worker,
+      start,
+      finish: start,
+      sources,
+      waited_for,
+    })
+
     invariant every at in 0..done {
       sources[at] < runs.size
         and runs[sources[at]].task == inputs[at].task
@@ -152,6 +169,7 @@ fn next_run(
       :transfer(Transfer {
         from_run: source,
         to_run: runs.size,
+        input: done,
         size: input.size,
         start: runs[source].finish,
         finish: arrival,
@@ -193,16 +211,35 @@ fn best_source(
 }
 
 fn transfers_of(job: Job, runs: [Run]) -> List<Transfer> {
+  proved require rules.waits_for_inputs(job, runs)
+  claim rules.has_exact_transfers(job, runs, result)
+
   var transfers = List<Transfer>()
   for to_run, run in runs {
-    for at, from_run in run.sources {
+    invariant rules.lists_only_real_transfers(job, runs, transfers)
+      and rules.are_in_order(transfers)
+    invariant every transfer in transfers { transfer.to_run < to_run }
+    invariant every done in 0..to_run {
+      every input in 0..runs[done].sources.size { rules.is_supplied(runs, transfers, done, input) }
+    }
+
+    for input, from_run in run.sources {
+      invariant rules.lists_only_real_transfers(job, runs, transfers)
+        and rules.are_in_order(transfers)
+      invariant every transfer in transfers { rules.comes_before(transfer, to_run, input) }
+      invariant every done in 0..to_run {
+        every at in 0..runs[done].sources.size { rules.is_supplied(runs, transfers, done, at) }
+      }
+
+      invariant every at in 0..input { rules.is_supplied(runs, transfers, to_run, at) }
+
       source = runs[from_run]
       if source.worker == run.worker { continue }
 
-      size = job.tasks[run.task].inputs[at].size
+      size = job.tasks[run.task].inputs[input].size
       finish = job.arrival(size, source.worker, run.worker, source.finish)
         else panic("a run's inputs arrive")
-      transfers.push(Transfer { from_run, to_run, size, start: source.finish, finish })
+      transfers.push(Transfer { from_run, to_run, input, size, start: source.finish, finish })
     }
   }
 
@@ -210,8 +247,15 @@ fn transfers_of(job: Job, runs: [Run]) -> List<Transfer> {
 }
 
 fn chain_to(runs: [Run], last: RunIndex) -> List<RunIndex> {
+  claim rules.leads_to(runs, result, last)
+
   var backward: List<RunIndex> = [last], current = last
   while runs[current].waited_for.run() is some(earlier) {
+    invariant backward.size > 0 and backward[0] == last and backward[backward.size - 1] == current
+    invariant every at in 1..backward.size {
+      backward[at - 1] < runs.size and runs[backward[at - 1]].waited_for.run() == backward[at]
+    }
+
     backward.push(earlier)
     current = earlier
   }

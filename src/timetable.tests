@@ -26,8 +26,8 @@ test "an empty job finishes at once" {
 test "a run waits for an input, a transfer or its worker, and the chain follows those waits" {
   job = two_workers([2, 3, 4, 5, 1], [(0, 1, 50), (1, 2, 10), (0, 2, 1)])
   plan = of(job, assign([(0, 0), (1, 0), (2, 1), (3, 1), (4, 0)]))
-  slow = Transfer { from_run: 1, to_run: 2, size: 10, start: 5, finish: 15 }
-  quick = Transfer { from_run: 0, to_run: 2, size: 1, start: 2, finish: 3 }
+  slow = Transfer { from_run: 1, to_run: 2, input: 0, size: 10, start: 5, finish: 15 }
+  quick = Transfer { from_run: 0, to_run: 2, input: 1, size: 1, start: 2, finish: 3 }
 
   expect plan.runs.map(run => (run.start, run.finish))
     == [(0, 2), (2, 5), (15, 19), (19, 24), (5, 6)]
