@@ -45,6 +45,17 @@ ScheduleError is Shown {
 pub fn schedule(job: Job) -> Plan fails ScheduleError {
   claim if succeeds { rules.is_valid(job, result) }
 
+  // It's never slower than one worker would be, and it isn't too long unless that would be too.
+  claim every worker: WorkerId {
+    if rules.can_do_it_all(job, worker) {
+      if succeeds {
+        result.finish <= rules.time_alone(job, worker)
+      } else {
+        fails :cycle(_) or rules.time_alone(job, worker) > Int.max_value()
+      }
+    }
+  }
+
   order = ranking.order(job) catch cycle {
     fail :cycle(cycle.tasks.map(task => job.tasks[task].name))
   }

@@ -2,12 +2,15 @@
 
 import graph
 import ./job { Job, Task, TaskId, WorkerId }
+import ./rules
 
 // Each of these tasks sends data to the next, and the last sends data to the first.
 pub data Cycle { tasks: List<TaskId> }
 
 // Returns every task, each after those that it takes input from.
 pub fn order(job: Job) -> List<TaskId> fails Cycle {
+  claim if succeeds { rules.has_all_the_work(job, result) }
+
   inputs_first = dependency_order(job)
   ranks = work_remaining(job, inputs_first)
 

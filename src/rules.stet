@@ -1,7 +1,7 @@
 // What it means for a plan to be right. These definitions are only for claims, and never run.
 
-import ./job { Job, WorkerId }
-import ./timetable { Plan, Run, RunIndex, Transfer }
+import ./job { Job, TaskId, WorkerId }
+import ./timetable { Assignment, Plan, Run, RunIndex, Transfer }
 
 // Each run is on a worker that's eligible for its task, and lasts as long as the task takes there.
 pub spec fn takes_its_time(job: Job, run: Run) -> Bool {
@@ -158,4 +158,32 @@ pub spec fn is_valid(job: Job, plan: Plan) -> Bool {
   is_feasible(job, plan.runs)
     and has_exact_transfers(job, plan.runs, plan.transfers)
     and explains_its_finish(job, plan)
+}
+
+// A task's time on a worker, for adding up. It's 0 if the worker isn't eligible.
+pub spec fn time_of(job: Job, task: TaskId, worker: WorkerId) -> Int {
+  if Int(task) < job.tasks.size { job.tasks[task].time_on(worker) else 0 } else { 0 }
+}
+
+pub spec fn can_do_it_all(job: Job, worker: WorkerId) -> Bool {
+  Int(worker) < job.workers.size and every task in job.tasks { task.time_on(worker) is not none }
+}
+
+pub spec fn time_alone(job: Job, worker: WorkerId) -> Int {
+  job.tasks.sum(task => task.time_on(worker) else 0)
+}
+
+// Whether `order` accounts for all the work, as any list that has each task once does.
+pub spec fn has_all_the_work(job: Job, order: [TaskId]) -> Bool {
+  every worker: WorkerId {
+    order.sum(task => time_of(job, task, worker)) == time_alone(job, worker)
+  }
+}
+
+pub spec fn work_of(job: Job, assignments: [Assignment]) -> Int {
+  assignments.sum(assignment => time_of(job, assignment.task, assignment.worker))
+}
+
+pub spec fn use_one_worker(assignments: [Assignment]) -> Bool {
+  every assignment in assignments { assignment.worker == assignments[0].worker }
 }

@@ -62,6 +62,7 @@ pub fn Wait.run(self) -> RunIndex? {
 // that break the job's rules are a bug in the caller, and cause a panic.
 pub fn of(job: Job, assignments: [Assignment]) -> Plan {
   claim rules.is_valid(job, result)
+  claim if rules.use_one_worker(assignments) { result.finish <= rules.work_of(job, assignments) }
 
   runs = timed_runs(job, assignments)
   transfers = transfers_of(job, runs)
@@ -74,6 +75,9 @@ pub fn of(job: Job, assignments: [Assignment]) -> Plan {
 fn timed_runs(job: Job, assignments: [Assignment]) -> List<Run> {
   claim rules.is_feasible(job, result)
   claim rules.has_real_waits(job, result)
+  claim if rules.use_one_worker(assignments) {
+    every run in result { run.finish <= rules.work_of(job, assignments) }
+  }
 
   var runs = List<Run>()
   var by_task = List.filled(job.tasks.size, List<RunIndex>())
@@ -94,6 +98,13 @@ fn timed_runs(job: Job, assignments: [Assignment]) -> List<Run> {
 
     invariant rules.waits_for_inputs(job, runs)
     invariant rules.has_real_waits(job, runs)
+    invariant if rules.use_one_worker(assignments) {
+      every run in runs {
+        run.worker == assignments[0].worker
+          and run.finish <= rules.work_of(job, assignments[..index])
+      }
+    }
+
     invariant rules.never_shares_a_worker(runs)
     invariant rules.repeats_only_repeatable(job, runs)
 
