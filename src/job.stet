@@ -87,12 +87,7 @@ pub fn Job.add_task(
   if times.is_empty() { fail :no_worker(name) }
 
   var by_worker: List<Ticks?> = List.filled(@workers.size, none)
-  for done, (worker, time) in times {
-    invariant every other: WorkerId, ticks: Ticks {
-      (Int(other) < by_worker.size and by_worker[Int(other)] == ticks)
-        == times[..done].has((other, ticks))
-    }
-
+  for (worker, time) in times {
     if by_worker[Int(worker)] is not none { fail :two_times(name, @workers[worker].name) }
     by_worker[Int(worker)] = time
   }

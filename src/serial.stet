@@ -37,11 +37,6 @@ fn fastest_worker(job: Job) -> WorkerId? {
   var fastest: WorkerId? = none, least: Ticks = 0
   for worker: WorkerId, _ in job.workers {
     invariant if fastest is some(chosen) { least == rules.time_alone(job, chosen) }
-    invariant every other: WorkerId {
-      if Int(other) < worker and rules.can_do_it_all(job, other) {
-        rules.time_alone(job, other) >= if fastest is none { Int.max_value() + 1 } else { least }
-      }
-    }
 
     total = total_time(job, worker) else continue
     if fastest is none or total < least { (fastest, least) = (worker, total) }

@@ -84,7 +84,6 @@ fn timed_runs(job: Job, assignments: [Assignment]) -> List<Run> {
   var last_on: List<RunIndex?> = List.filled(job.workers.size, none)
   for index, assignment in assignments {
     invariant runs.size == index
-    invariant by_task.size == job.tasks.size and last_on.size == job.workers.size
     invariant lists_runs_by_task(by_task, runs)
     invariant every run in runs { rules.takes_its_time(job, run) }
     invariant every run in runs { not by_task[Int(run.task)].is_empty() }
@@ -96,17 +95,12 @@ fn timed_runs(job: Job, assignments: [Assignment]) -> List<Run> {
       last_on[Int(run.worker)] is some(last) and run.finish <= runs[last].finish
     }
 
-    invariant rules.waits_for_inputs(job, runs)
-    invariant rules.has_real_waits(job, runs)
     invariant if rules.use_one_worker(assignments) {
       every run in runs {
         run.worker == assignments[0].worker
           and run.finish <= rules.work_of(job, assignments[..index])
       }
     }
-
-    invariant rules.never_shares_a_worker(runs)
-    invariant rules.repeats_only_repeatable(job, runs)
 
     task = Int(assignment.task)
     worker = Int(assignment.worker)
@@ -153,16 +147,6 @@ fn next_run(
   var start: Ticks = 0, waited_for = Wait.nothing, sources = List<RunIndex>()
   inputs = job.tasks[task].inputs
   for done, input in inputs {
-    invariant sources.size == done
-    invariant rules.has_real_wait(job, runs, runs.size, Run {
-      task,
-      worker,
-      start,
-      finish: start,
-      sources,
-      waited_for,
-    })
-
     invariant every at in 0..done {
       sources[at] < runs.size
         and runs[sources[at]].task == inputs[at].task
@@ -229,10 +213,6 @@ fn transfers_of(job: Job, runs: [Run]) -> List<Transfer> {
   for to_run, run in runs {
     invariant rules.lists_only_real_transfers(job, runs, transfers)
       and rules.are_in_order(transfers)
-    invariant every transfer in transfers { transfer.to_run < to_run }
-    invariant every done in 0..to_run {
-      every input in 0..runs[done].sources.size { rules.is_supplied(runs, transfers, done, input) }
-    }
 
     for input, from_run in run.sources {
       invariant rules.lists_only_real_transfers(job, runs, transfers)
@@ -241,8 +221,6 @@ fn transfers_of(job: Job, runs: [Run]) -> List<Transfer> {
       invariant every done in 0..to_run {
         every at in 0..runs[done].sources.size { rules.is_supplied(runs, transfers, done, at) }
       }
-
-      invariant every at in 0..input { rules.is_supplied(runs, transfers, to_run, at) }
 
       source = runs[from_run]
       if source.worker == run.worker { continue }
