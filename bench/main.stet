@@ -33,7 +33,7 @@ fn make_job(
   for task in 0..task_count {
     id = job.add_task(
       "t{task}",
-      workers.map(worker => (worker, placement.Ticks(50 + rng.below(100)))),
+      workers.map(worker => (worker, 50 + rng.below(100))),
       is_repeatable,
     )
     for input in inputs_of(shape, task, task_count, edit rng) {

@@ -34,13 +34,17 @@ pub type Job {
   default_rate: Rate,
 }
 
-pub type TaskError = no_worker(task: Text) | two_times(task: Text, worker: Text)
+pub type TaskError =
+  | no_worker(task: Text)
+  | two_times(task: Text, worker: Text)
+  | negative_time(task: Text, worker: Text)
 
 TaskError is Shown {
   fn text(self) -> Text {
     match self {
       :no_worker(task) => "no worker can run {task}"
       :two_times(task, worker) => "{task} has two running times on {worker}"
+      :negative_time(task, worker) => "{task} has a negative running time on {worker}"
     }
   }
 }
@@ -73,7 +77,7 @@ pub fn Job.set_rate(edit self, from: WorkerId, to: WorkerId, rate: Rate) {
 pub fn Job.add_task(
   edit self,
   name: Str,
-  times: [(WorkerId, Ticks)],
+  times: [(WorkerId, Int)],
   is_repeatable: Bool = false,
 ) -> TaskId fails TaskError {
   claim if succeeds {
@@ -89,6 +93,7 @@ pub fn Job.add_task(
   var by_worker: List<Ticks?> = List.filled(@workers.size, none)
   for (worker, time) in times {
     if by_worker[Int(worker)] is not none { fail :two_times(name, @workers[worker].name) }
+    if time < 0 { fail :negative_time(name, @workers[worker].name) }
     by_worker[Int(worker)] = time
   }
 

@@ -8,11 +8,12 @@ test "a task has a time only on the workers that were named" {
   expect not job.tasks[train].is_repeatable
 }
 
-test "a task with no worker, or two times on one, is refused and not added" {
+test "a task with no worker, two times on one or a negative time is refused and not added" {
   var job = Job(Rate { size: 1 })
   cpu = job.add_worker("cpu")
   expect job.add_task("load", []) fails :no_worker("load")
   expect job.add_task("load", [(cpu, 1), (cpu, 2)]) fails :two_times("load", "cpu")
+  expect job.add_task("load", [(cpu, -1)]) fails :negative_time("load", "cpu")
   expect job.tasks.is_empty()
   expect "{TaskError.no_worker("load")}" == "no worker can run load"
   expect "{TaskError.two_times("load", "cpu")}" == "load has two running times on cpu"

@@ -1,7 +1,7 @@
 // Jobs for tests, as plain numbers. Models read a Sketch, so that they share no code with a Job.
 
 import random
-import ./job { Job, Rate, TaskId, Ticks, WorkerId }
+import ./job { Job, Rate, TaskId, WorkerId }
 
 pub data Sketch {
   workers: Int,
@@ -16,7 +16,7 @@ pub fn Sketch.job(self) -> Job {
   for worker in 0..@workers { _ = job.add_worker("w{worker}") }
   for (from, to, rate) in @rates { job.set_rate(WorkerId(from), WorkerId(to), rate) }
   for task, row in @times {
-    var times = List<(WorkerId, Ticks)>()
+    var times = List<(WorkerId, Int)>()
     for worker, time in row { times.push((WorkerId(worker), time else continue)) }
     _ = job.add_task("t{task}", times, @repeatable.has(task))
   }
