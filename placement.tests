@@ -1,3 +1,4 @@
+import random
 import ./src/audit { expect_sound }
 import ./src/sketch { Sketch, heft_paper, random_sketch }
 
@@ -104,4 +105,35 @@ test "every plan keeps the rules" (seed: Int) { _ = sound_plan(random_sketch(see
 
 test "every plan keeps the rules, in many small jobs" {
   for seed in 0..2000 { _ = sound_plan(random_sketch(seed, 8)) }
+}
+
+test "huge times, sizes and rates give a sound plan or a refusal, and never overflow" {
+  huge = [most / 7, most / 2, most - 1, most]
+  var planned = 0, refused = 0
+  for seed in 0..1500 {
+    var sketch = random_sketch(seed, 8), rng = random.new(u64(seed))
+    for edit row in sketch.times {
+      for edit time in row {
+        if time is not none and rng.below(3) == 0 { time = huge[rng.below(4)] }
+      }
+    }
+
+    for edit edge in sketch.edges {
+      if rng.below(3) == 0 { edge.2 = huge[rng.below(4)] }
+    }
+
+    for edit link in sketch.rates {
+      link.2 = Rate { size: huge[rng.below(4)], ticks: huge[rng.below(4)] }
+    }
+
+    plan = schedule(sketch.job()) catch :too_long {
+      refused += 1
+      continue
+    }
+
+    expect_sound(sketch, plan)
+    planned += 1
+  }
+
+  expect planned > 500 and refused > 100
 }

@@ -108,5 +108,5 @@ pub fn Sketch.transfer_time(self, size: Int, from: Int, to: Int) -> Int {
     if sender == from and receiver == to { rate = set }
   }
 
-  (size * rate.ticks + rate.size - 1) / rate.size
+  Int((i128(size) * rate.ticks + rate.size - 1) / rate.size)
 }
