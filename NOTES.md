@@ -16,3 +16,18 @@
 5. The result is never slower than running everything on one worker able to do it all.
 6. The transfers are exactly those that the timetable needs.
 7. The chain of waits leads from time 0 to the finish, and each wait in it is real.
+
+## Other rules that a user would notice
+- Of plans that finish together, one worker beats spreading out, and no repeats beats repeats.
+- If a task would finish at the same time on several workers, it goes to the one added first.
+- A task that takes no time still needs its worker, so it can go between two runs but not inside one.
+- A task runs at most once on each worker. If only its repeats are used, its first run is dropped.
+- An input comes from an earlier run on the same worker if there is one, and otherwise from the run
+  that gets it there first.
+- A transfer of size 0 is listed, and takes no time.
+- Two tasks may have several edges between them, and each is sent. An edge to itself is a cycle.
+- Names are only labels, and needn't be different. A job with no tasks finishes at 0.
+- If several chains of waits reach the finish, only one is returned.
+- The same job always gives the same plan.
+- Repeats for a task run in rank order, and none is counted on to finish before its own task's first
+  run. So a repeat that would help only otherwise is missed.
