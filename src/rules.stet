@@ -134,13 +134,21 @@ pub spec fn has_real_waits(job: Job, runs: [Run]) -> Bool {
   every index, run in runs { has_real_wait(job, runs, index, run) }
 }
 
+pub spec fn waited_for(run: Run, earlier: Int) -> Bool {
+  match run.waited_for {
+    :nothing => false
+    :worker(index) | :input(index) => index == earlier
+    :transfer(transfer) => transfer.from_run == earlier
+  }
+}
+
 // The chain goes from a run that waited for nothing to `last`, each run waiting for the one before.
 pub spec fn leads_to(runs: [Run], chain: [RunIndex], last: Int) -> Bool {
   chain.size > 0
     and (every index in chain { index < runs.size })
     and runs[chain[0]].waited_for is :nothing
     and chain[chain.size - 1] == last
-    and every at in 1..chain.size { runs[chain[at]].waited_for.run() == chain[at - 1] }
+    and every at in 1..chain.size { waited_for(runs[chain[at]], chain[at - 1]) }
 }
 
 pub spec fn explains_its_finish(job: Job, plan: Plan) -> Bool {
