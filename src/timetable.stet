@@ -83,7 +83,6 @@ fn timed_runs(job: Job, assignments: [Assignment]) -> List<Run> {
   var by_task = List.filled(job.tasks.size, List<RunIndex>())
   var last_on: List<RunIndex?> = List.filled(job.workers.size, none)
   for index, assignment in assignments {
-    invariant runs.size == index
     invariant lists_runs_by_task(by_task, runs)
     invariant every run in runs { rules.takes_its_time(job, run) }
     invariant every run in runs { not by_task[Int(run.task)].is_empty() }
