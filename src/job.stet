@@ -33,6 +33,17 @@ pub type Job {
   pub readonly tasks: List<Task>,
   default_rate: Rate,
 }
+  // Each task has a worker that can run it, and takes its inputs from tasks of this job.
+  claim every task in @tasks {
+    any time in task.times { time is not none }
+  }
+  claim every task in @tasks {
+    every input in task.inputs { Int(input.task) < @tasks.size }
+  }
+
+  // So a worker that's added later starts with no times and no rates of its own.
+  claim every task in @tasks { task.times.size <= @workers.size }
+  claim every worker in @workers { worker.rates.size <= @workers.size }
 
 pub type TaskError =
   | no_worker(task: Text)
@@ -50,9 +61,27 @@ TaskError is Shown {
 }
 
 // Starts an empty job. Data moves between any two workers at this rate, unless set_rate changes it.
-pub fn Job.new(default_rate: Rate) -> Job { Job { workers: [], tasks: [], default_rate } }
+pub fn Job.new(default_rate: Rate) -> Job {
+  claim result.workers.is_empty() and result.tasks.is_empty()
+  claim result.default_rate == default_rate
+
+  Job { workers: [], tasks: [], default_rate }
+}
 
 pub fn Job.add_worker(edit self, name: Str) -> WorkerId {
+  claim identical(self, Job { ..old self, workers: @workers })
+  claim Int(result) == old @workers.size and @workers[..Int(result)] == old @workers
+  claim @workers.size == old @workers.size + 1 and @workers[result].name == name
+  claim every task in @tasks { task.time_on(result) is none }
+
+  // Its links have the default rate, in both directions, and the other links keep theirs.
+  claim every from: WorkerId, to: WorkerId {
+    if from <= result and to <= result {
+      is_new = from == result or to == result
+      @rate(from, to) == if is_new { @default_rate } else { (old self).rate(from, to) }
+    }
+  }
+
   @workers.push(Worker { name, rates: [] })
   WorkerId(@workers.size - 1)
 }
@@ -60,6 +89,9 @@ pub fn Job.add_worker(edit self, name: Str) -> WorkerId {
 // Sets the rate in one direction only, in place of any earlier one.
 pub fn Job.set_rate(edit self, from: WorkerId, to: WorkerId, rate: Rate) {
   require Int(from) < @workers.size and Int(to) < @workers.size
+  claim identical(self, Job { ..old self, workers: @workers })
+  claim @workers.size == old @workers.size
+  claim every at, worker in @workers { worker.name == (old @workers)[at].name }
   claim @rate(from, to) == rate
   claim every sender: WorkerId, receiver: WorkerId {
     if Int(sender) < @workers.size and (sender, receiver) != (from, to) {
@@ -80,8 +112,23 @@ pub fn Job.add_task(
   times: [(WorkerId, Int)],
   is_repeatable: Bool = false,
 ) -> TaskId fails TaskError {
+  // A task is refused for just these reasons, and then nothing changes.
+  claim fails
+    == (times.is_empty()
+      or times.any(((_, time)) => time < 0)
+      or not times.all_distinct(((worker, _)) => worker))
+  claim if fails { identical(self, old self) }
+
+  claim identical(self, Job { ..old self, tasks: @tasks })
   claim if succeeds {
     Int(result) == old @tasks.size
+      and @tasks.size == old @tasks.size + 1
+      and @tasks[..Int(result)] == old @tasks
+  }
+
+  claim if succeeds {
+    @tasks[result].name == name
+      and @tasks[result].inputs.is_empty()
       and @tasks[result].is_repeatable == is_repeatable
       and every worker: WorkerId, time: Ticks {
         (@tasks[result].time_on(worker) == time) == times.has((worker, time))
@@ -105,6 +152,11 @@ pub fn Job.add_task(
 pub fn Job.add_edge(edit self, from: TaskId, to: TaskId, size: DataSize) {
   require Int(from) < @tasks.size and Int(to) < @tasks.size
   claim @tasks[to].inputs == old @tasks[to].inputs + [Input { task: from, size }]
+
+  // Nothing else changes.
+  claim identical(self, Job { ..old self, tasks: @tasks })
+  claim @tasks
+    == (old @tasks).with_item_at(Int(to), Task { ..old @tasks[to], inputs: @tasks[to].inputs })
 
   @tasks[to].inputs.push(Input { task: from, size })
 }

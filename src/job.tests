@@ -17,6 +17,7 @@ test "a task with no worker, two times on one or a negative time is refused and 
   expect job.tasks.is_empty()
   expect "{TaskError.no_worker("load")}" == "no worker can run load"
   expect "{TaskError.two_times("load", "cpu")}" == "load has two running times on cpu"
+  expect "{TaskError.negative_time("load", "cpu")}" == "load has a negative running time on cpu"
 }
 
 test "an edge becomes an input of the task that it leads to" {
@@ -51,4 +52,54 @@ test "an arrival is exact up to the largest Int, and none beyond it" {
   expect job.arrival(most, a, b, 0) == most
   expect job.arrival(most, a, b, 1) is none
   expect job.arrival(2, b, a, 0) is none
+}
+
+// Picks one of the workers or tasks that there are so far.
+type Pick = Int where 0 <= it <= 5
+
+type Step =
+  | add_worker
+  | set_rate(Pick, Pick, Rate)
+  | add_task(Pick, Ticks, Bool)
+  | add_edge(Pick, Pick, DataSize)
+
+test "a job holds what it was given, in any order" (default_rate: Rate, steps: List<Step>) {
+  var job = Job(default_rate), rates = Map<(WorkerId, WorkerId), Rate>()
+  var workers: List<WorkerId> = [job.add_worker("first")]
+  var tasks = List<(WorkerId, Ticks, Bool)>(), edges = List<(TaskId, Input)>()
+  for step in [Step.add_task(0, 1, false)] + steps {
+    match step {
+      :add_worker => workers.push(job.add_worker("another"))
+      :set_rate(from, to, rate) => {
+        link = (workers[from % workers.size], workers[to % workers.size])
+        job.set_rate(link.0, link.1, rate)
+        rates[link] = rate
+      }
+      :add_task(pick, time, is_repeatable) => {
+        worker = workers[pick % workers.size]
+        expect Int(job.add_task("task", [(worker, time)], is_repeatable)) == tasks.size
+        tasks.push((worker, time, is_repeatable))
+      }
+      :add_edge(from, to, size) => {
+        input = Input { task: TaskId(from % tasks.size), size }
+        job.add_edge(input.task, TaskId(to % tasks.size), size)
+        edges.push((TaskId(to % tasks.size), input))
+      }
+    }
+  }
+
+  for from in workers {
+    for to in workers {
+      expect job.rate(from, to) == (rates.get((from, to)) else default_rate)
+    }
+  }
+
+  for index, (eligible, time, is_repeatable) in tasks {
+    task = job.tasks[index]
+    expect task.is_repeatable == is_repeatable
+    expect task.inputs == edges.filter(((to, _)) => Int(to) == index).map(((_, input)) => input)
+    for worker in workers {
+      expect task.time_on(worker) == if worker == eligible { time } else { none }
+    }
+  }
 }
