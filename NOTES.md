@@ -26,6 +26,7 @@
   that gets it there first.
 - A transfer of size 0 is listed, and takes no time.
 - Two tasks may have several edges between them, and each is sent. An edge to itself is a cycle.
+- If a job has several cycles, only one is reported.
 - Names are only labels, and needn't be different. A job with no tasks finishes at 0.
 - If several chains of waits reach the finish, only one is returned.
 - The same job always gives the same plan.

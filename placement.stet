@@ -44,6 +44,7 @@ ScheduleError is Shown {
 // Decides where and when each task runs. The plan's runs are in order of their start times.
 pub fn schedule(job: Job) -> Plan fails ScheduleError {
   claim if succeeds { rules.is_valid(job, result) }
+  claim if fails :cycle(names) { rules.names_a_cycle(job, names) }
 
   // It's never slower than one worker would be, and it isn't too long unless that would be too.
   claim every worker: WorkerId {

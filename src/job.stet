@@ -41,6 +41,9 @@ pub type Job {
     every input in task.inputs { Int(input.task) < @tasks.size }
   }
 
+  // Each has an id.
+  claim @workers.size <= 1 << 32 and @tasks.size <= 1 << 32
+
   // So a worker that's added later starts with no times and no rates of its own.
   claim every task in @tasks { task.times.size <= @workers.size }
   claim every worker in @workers { worker.rates.size <= @workers.size }

@@ -1,6 +1,5 @@
 // Decides the order in which tasks are placed: the one with the most work remaining goes first.
 
-import graph
 import ./job { Job, Task, TaskId, WorkerId }
 import ./rules
 
@@ -10,6 +9,7 @@ pub data Cycle { tasks: List<TaskId> }
 // Returns every task, each after those that it takes input from.
 pub fn order(job: Job) -> List<TaskId> fails Cycle {
   claim if succeeds { rules.has_all_the_work(job, result) }
+  claim if fails Cycle { tasks } { rules.is_cycle(job, tasks) }
 
   inputs_first = dependency_order(job)
   ranks = work_remaining(job, inputs_first)
@@ -23,16 +23,90 @@ pub fn order(job: Job) -> List<TaskId> fails Cycle {
   tasks
 }
 
-fn dependency_order(job: Job) -> List<TaskId> fails Cycle {
-  needs = graph.Graph.of(job.tasks, (edit edges, task) => {
-    for input in task.inputs { edges.add(Int(input.task)) }
-  })
+// How far the search has got with a task, and its position in the path or in the order.
+type Mark = unseen | on_path(Size) | listed(Size)
 
-  nodes = needs.reverse_toposort() catch cycle {
-    fail Cycle { tasks: cycle.nodes.reversed().map(node => TaskId(node)) }
+// A task on the search's path. Its first `done` inputs are listed already.
+data Visit { task: TaskId, done: Size }
+
+// Searches depth first along inputs, and lists a task once all of its own are listed. The package
+// `graph` gives the same order, but doesn't claim that a cycle which it reports is real.
+fn dependency_order(job: Job) -> List<TaskId> fails Cycle {
+  claim never panics
+  claim terminates
+  claim if succeeds { rules.is_order(job, result) }
+  claim if fails Cycle { tasks } { rules.is_cycle(job, tasks) }
+
+  var listed = List<TaskId>(), marks = List.filled(job.tasks.size, Mark.unseen)
+  for goal in 0..job.tasks.size {
+    invariant marks.size == job.tasks.size
+    invariant are_marked(marks, [], listed)
+    invariant rules.has_inputs_first(job, listed)
+    invariant every task in 0..goal { marks[task] is :listed(_) }
+
+    if marks[goal] is not :unseen { continue }
+    var path: List<Visit> = [Visit { task: TaskId(goal), done: 0 }]
+    marks[goal] = :on_path(0)
+    while path.size > 0 {
+      invariant marks.size == job.tasks.size
+      invariant are_marked(marks, path, listed)
+      invariant is_path(job, marks, path)
+      invariant rules.has_inputs_first(job, listed)
+      invariant every task in 0..=goal { marks[task] is not :unseen }
+      decreases (marks.count(mark => mark is :unseen), path.size, inputs_left(job, path))
+
+      Visit { task, done } = path[path.size - 1]
+      input = job.tasks[task].inputs.get(done) else {
+        marks[Int(task)] = :listed(listed.size)
+        listed.push(task)
+        _ = path.pop()
+        continue
+      }
+
+      match marks[Int(input.task)] {
+        :listed(_) => path[path.size - 1].done += 1
+        :on_path(at) => fail Cycle { tasks: path[at..].map(visit => visit.task).reversed() }
+        :unseen => {
+          marks[Int(input.task)] = :on_path(path.size)
+          path.push(Visit { task: input.task, done: 0 })
+        }
+      }
+    }
   }
 
-  nodes.map(node => TaskId(node))
+  listed
+}
+
+// The marks say just where each task is.
+spec fn are_marked(marks: [Mark], path: [Visit], listed: [TaskId]) -> Bool {
+  (every at, visit in path {
+    marks.get(Int(visit.task)) is some(:on_path(mark)) and mark == at
+  })
+    and (every at, task in listed { marks.get(Int(task)) is some(:listed(mark)) and mark == at })
+    and every task, mark in marks {
+      match mark {
+        :unseen => true
+        :on_path(at) => at < path.size and Int(path[at].task) == task
+        :listed(at) => at < listed.size and Int(listed[at]) == task
+      }
+    }
+}
+
+// Each task on the path feeds the one before it.
+spec fn is_path(job: Job, marks: [Mark], path: [Visit]) -> Bool {
+  (every at in 1..path.size { rules.feeds(job, path[at].task, path[at - 1].task) })
+    and every visit in path {
+      Int(visit.task) < job.tasks.size
+        and visit.done <= job.tasks[visit.task].inputs.size
+        and every at in 0..visit.done {
+          marks.get(Int(job.tasks[visit.task].inputs[at].task)) is some(:listed(_))
+        }
+    }
+}
+
+spec fn inputs_left(job: Job, path: [Visit]) -> Int {
+  visit = path.last() else return 0
+  if Int(visit.task) < job.tasks.size { job.tasks[visit.task].inputs.size - visit.done } else { 0 }
 }
 
 // For each task, the longest path from its start to the end of the job. Nothing has been placed

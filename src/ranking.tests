@@ -1,3 +1,4 @@
+import graph
 import ./job { Rate }
 import ./sketch { Sketch, heft_paper, random_sketch }
 
@@ -51,4 +52,31 @@ test "a cycle is reported in the direction that its data flows" {
 
   own_input = Sketch { workers: 1, times: [[1]], edges: [(0, 0, 1)] }
   expect order(own_input.job()) fails Cycle { tasks } and tasks == [TaskId(0)]
+}
+
+type Node = Int where 0 <= it <= 5
+
+fn is_ring(sketch: Sketch, tasks: [TaskId]) -> Bool {
+  for at, task in tasks {
+    if not sketch.edges.has((Int(task), Int(tasks[(at + 1) % tasks.size]), 1)) { return false }
+  }
+
+  tasks.size > 0 and Set.of(tasks).size == tasks.size
+}
+
+test "the search agrees with the package graph, on any edges" (links: List<(Node, Node)>) {
+  sketch = Sketch {
+    workers: 1,
+    times: [[1], [1], [1], [1], [1], [1]],
+    edges: links.map(((from, to)) => (Int(from), Int(to), 1)),
+  }
+
+  needs = try graph.Graph.from_edges(6, sketch.edges.map(((from, to, _)) => (to, from)))
+  expected = needs.reverse_toposort() catch _ {
+    // If there are several cycles, the two may report different ones.
+    expect dependency_order(sketch.job()) fails Cycle { tasks } and is_ring(sketch, tasks)
+    return
+  }
+
+  expect dependency_order(sketch.job()) == expected.map(node => TaskId(node))
 }

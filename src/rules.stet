@@ -181,6 +181,48 @@ pub spec fn time_alone(job: Job, worker: WorkerId) -> Int {
   job.tasks.sum(task => task.time_on(worker) else 0)
 }
 
+// Whether there's an edge from one task to the other.
+pub spec fn feeds(job: Job, from: TaskId, to: TaskId) -> Bool {
+  Int(to) < job.tasks.size and any input in job.tasks[to].inputs { input.task == from }
+}
+
+// Each of these tasks feeds the next, and the last feeds the first.
+pub spec fn is_cycle(job: Job, tasks: [TaskId]) -> Bool {
+  tasks.size > 0
+    and (every task in tasks { Int(task) < job.tasks.size })
+    and (every at in 1..tasks.size { feeds(job, tasks[at - 1], tasks[at]) })
+    and feeds(job, tasks[tasks.size - 1], tasks[0])
+}
+
+pub spec fn has_cycle(job: Job) -> Bool {
+  any tasks: List<TaskId> { is_cycle(job, tasks) }
+}
+
+pub spec fn names_a_cycle(job: Job, names: [Text]) -> Bool {
+  any tasks: List<TaskId> {
+    is_cycle(job, tasks)
+      and names.size == tasks.size
+      and every at, task in tasks { names[at] == job.tasks[task].name }
+  }
+}
+
+pub spec fn has_inputs_first(job: Job, tasks: [TaskId]) -> Bool {
+  every at, task in tasks {
+    Int(task) < job.tasks.size and every input in job.tasks[task].inputs {
+      any earlier in 0..at { tasks[earlier] == input.task }
+    }
+  }
+}
+
+// It has every task once, after its inputs.
+pub spec fn is_order(job: Job, order: [TaskId]) -> Bool {
+  has_inputs_first(job, order)
+    and order.all_distinct(task => task)
+    and every task in 0..job.tasks.size {
+      any listed in order { Int(listed) == task }
+    }
+}
+
 // Whether `order` accounts for all the work, as any list that has each task once does.
 pub spec fn has_all_the_work(job: Job, order: [TaskId]) -> Bool {
   every worker: WorkerId {
