@@ -44,6 +44,7 @@ ScheduleError is Shown {
 // Decides where and when each task runs. The plan's runs are in order of their start times.
 pub fn schedule(job: Job) -> Plan fails ScheduleError {
   claim if succeeds { rules.is_valid(job, result) }
+  claim (fails :cycle(_)) == rules.has_cycle(job)
   claim if fails :cycle(names) { rules.names_a_cycle(job, names) }
 
   // It's never slower than one worker would be, and it isn't too long unless that would be too.
@@ -60,6 +61,8 @@ pub fn schedule(job: Job) -> Plan fails ScheduleError {
   order = ranking.order(job) catch cycle {
     fail :cycle(cycle.tasks.map(task => job.tasks[task].name))
   }
+
+  proof rules.an_order_rules_out_a_cycle(job, order, ranking.positions_in(job, order))
 
   // The search looks only one task ahead. It can spread out work that's costly to gather again, or
   // fill a worker with repeats that hold up later tasks. So each plan has to beat the simpler ones.

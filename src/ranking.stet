@@ -8,6 +8,9 @@ pub data Cycle { tasks: List<TaskId> }
 
 // Returns every task, each after those that it takes input from.
 pub fn order(job: Job) -> List<TaskId> fails Cycle {
+  claim never panics
+  claim terminates
+  claim if succeeds { rules.is_order(job, result) }
   claim if succeeds { rules.has_all_the_work(job, result) }
   claim if fails Cycle { tasks } { rules.is_cycle(job, tasks) }
 
@@ -15,12 +18,36 @@ pub fn order(job: Job) -> List<TaskId> fails Cycle {
   ranks = work_remaining(job, inputs_first)
 
   // A task never ranks below one that it feeds, but they can tie if it takes no time.
-  var positions = List.filled(job.tasks.size, 0)
-  for position, task in inputs_first { positions[Int(task)] = position }
-
+  positions = positions_in(job, inputs_first)
   var tasks = List.filled_by(job.tasks.size, index => TaskId(index))
   tasks.sort_by(task => (-ranks[Int(task)], positions[Int(task)]))
+  prove tasks.all_distinct(task => task)
+  prove every task in 0..job.tasks.size {
+    any listed in tasks { Int(listed) == task }
+  }
+
+  prove every at in 0..tasks.size {
+    every other in at..tasks.size {
+      every input in job.tasks[tasks[at]].inputs { input.task != tasks[other] }
+    }
+  }
+
   tasks
+}
+
+// Each task's place in an order.
+pub fn positions_in(job: Job, order: [TaskId]) -> List<Int> {
+  proved require rules.is_order(job, order)
+  claim rules.are_positions(job, order, result)
+
+  var positions = List.filled(job.tasks.size, 0)
+  for position, task in order {
+    invariant every done in 0..position { positions[Int(order[done])] == done }
+
+    positions[Int(task)] = position
+  }
+
+  positions
 }
 
 // How far the search has got with a task, and its position in the path or in the order.
@@ -112,13 +139,41 @@ spec fn inputs_left(job: Job, path: [Visit]) -> Int {
 // For each task, the longest path from its start to the end of the job. Nothing has been placed
 // yet, so this uses average times. They only choose an order, so rounding does no harm.
 fn work_remaining(job: Job, inputs_first: [TaskId]) -> List<F64> {
+  proved require rules.is_order(job, inputs_first)
+  claim result.size == job.tasks.size
+  claim every rank in result { rank >= 0.0 }
+  claim every id, task in job.tasks {
+    every input in task.inputs { result[Int(input.task)] >= result[id] }
+  }
+
   ticks_per_unit = mean_ticks_per_unit(job)
   var ranks = List.filled(job.tasks.size, 0.0)
-  for _, id in reverse inputs_first {
+  spec positions = positions_in(job, inputs_first)
+  for at, id in reverse inputs_first {
+    invariant ranks.size == job.tasks.size
+    invariant every rank in ranks { rank >= 0.0 }
+    invariant every done in at..inputs_first.size {
+      every input in job.tasks[inputs_first[done]].inputs {
+        ranks[Int(input.task)] >= ranks[Int(inputs_first[done])]
+      }
+    }
+
     task = job.tasks[id]
     ranks[Int(id)] += mean_time(job, task)
-    for input in task.inputs {
+    prove every rank in ranks { rank >= 0.0 }
+    spec before = ranks
+    for next, input in task.inputs {
+      invariant ranks.size == job.tasks.size
+      invariant every rank in ranks { rank >= 0.0 }
+      invariant every other, rank in ranks { rank >= before[other] }
+      invariant every other, rank in ranks {
+        if positions[other] >= at { identical(rank, before[other]) }
+      }
+
+      invariant every done in 0..next { ranks[Int(task.inputs[done].task)] >= ranks[Int(id)] }
+
       through_task = F64(input.size) * ticks_per_unit + ranks[Int(id)]
+      prove through_task >= ranks[Int(id)]
       ranks[Int(input.task)] = max(ranks[Int(input.task)], through_task)
     }
   }
@@ -126,10 +181,18 @@ fn work_remaining(job: Job, inputs_first: [TaskId]) -> List<F64> {
   ranks
 }
 
-// The mean is over the workers that are eligible, and every task has one.
+// The mean is over the workers that are eligible, and every task has one. Its bound and the next
+// function's show that no rank is NaN, which would spoil the sort.
 fn mean_time(job: Job, task: Task) -> F64 {
+  proved require any worker in 0..job.workers.size { task.time_on(WorkerId(worker)) is not none }
+  claim 0.0 <= result <= 1e41
+
   var total = 0.0, count = 0
   for worker: WorkerId, _ in job.workers {
+    invariant 0.0 <= total <= 1e40
+    invariant 0 <= count <= Int(worker)
+    invariant count >= 1 or every done in 0..Int(worker) { task.time_on(WorkerId(done)) is none }
+
     total += F64(task.time_on(worker) else continue)
     count += 1
   }
@@ -138,15 +201,23 @@ fn mean_time(job: Job, task: Task) -> F64 {
 }
 
 fn mean_ticks_per_unit(job: Job) -> F64 {
-  var total = 0.0, count = 0
+  claim 0.0 <= result <= 1e41
+
+  count = job.workers.size
+  if count < 2 { return 0.0 }
+
+  var total = 0.0
   for from: WorkerId, _ in job.workers {
+    invariant 0.0 <= total <= 1e40
+
     for to: WorkerId, _ in job.workers {
+      invariant 0.0 <= total <= 1e40
+
       if from == to { continue }
       rate = job.rate(from, to)
       total += F64(rate.ticks) / F64(rate.size)
-      count += 1
     }
   }
 
-  if count == 0 { 0.0 } else { total / F64(count) }
+  total / (F64(count) * F64(count - 1))
 }

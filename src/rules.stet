@@ -223,6 +223,16 @@ pub spec fn is_order(job: Job, order: [TaskId]) -> Bool {
     }
 }
 
+// `positions` has each task's place in `order`.
+pub spec fn are_positions(job: Job, order: [TaskId], positions: [Int]) -> Bool {
+  positions.size == job.tasks.size
+    and (every at, task in order { positions.get(Int(task)) == at })
+    and (every task, at in positions { 0 <= at < order.size and Int(order[at]) == task })
+    and every id, task in job.tasks {
+      every input in task.inputs { positions[Int(input.task)] < positions[id] }
+    }
+}
+
 // Whether `order` accounts for all the work, as any list that has each task once does.
 pub spec fn has_all_the_work(job: Job, order: [TaskId]) -> Bool {
   every worker: WorkerId {
@@ -236,4 +246,16 @@ pub spec fn work_of(job: Job, assignments: [Assignment]) -> Int {
 
 pub spec fn use_one_worker(assignments: [Assignment]) -> Bool {
   every assignment in assignments { assignment.worker == assignments[0].worker }
+}
+
+// Positions rise along each edge, so no path leads back to its start.
+pub proof fn an_order_rules_out_a_cycle(job: Job, order: [TaskId], positions: [Int]) {
+  require are_positions(job, order, positions)
+  claim not has_cycle(job)
+
+  prove every tasks: List<TaskId> {
+    if is_cycle(job, tasks) { false }
+  } by {
+    prove every at in 0..tasks.size { positions[Int(tasks[0])] <= positions[Int(tasks[at])] }
+  }
 }

@@ -2,7 +2,9 @@
 
 import ./board { Board, Slot, in_time_order }
 import ./job { Job, TaskId, Ticks, WorkerId }
+import ./ranking
 import ./repeats { Shortcut }
+import ./rules
 import ./timetable { Assignment, Plan }
 
 // `order` has each task after its inputs. Returns none if the times don't fit in an Int.
@@ -14,9 +16,9 @@ pub fn without_repeats(job: Job, order: [TaskId]) -> Plan? {
 
 // The same, but a worker runs earlier tasks again wherever that lets the next one finish sooner.
 pub fn with_repeats(job: Job, order: [TaskId]) -> Plan? {
-  var positions = List.filled(job.tasks.size, 0)
-  for position, task in order { positions[Int(task)] = position }
+  proved require rules.is_order(job, order)
 
+  positions = ranking.positions_in(job, order)
   var board = Board(job)
   for task in order {
     slot = best_slot(job, board, task)
