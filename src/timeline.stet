@@ -11,10 +11,37 @@ data Gap { from: Ticks, to: Ticks }
 type Block { gaps: List<Gap>, widest: Ticks }
 
 pub type Timeline { blocks: List<Block>, block_size: Size }
+  claim @block_size >= 1
+  claim every block in @blocks { block.is_sound() }
+  claim every later in 0..@blocks.size {
+    every earlier in 0..later { @blocks[earlier].is_before(@blocks[later]) }
+  }
+
+spec fn Block.is_sound(self) -> Bool {
+  @gaps.size > 0
+    and (every gap in @gaps { 0 <= gap.to - gap.from <= @widest })
+    and every later in 0..@gaps.size {
+      every earlier in 0..later { @gaps[earlier].to <= @gaps[later].from }
+    }
+}
+
+spec fn Block.is_before(self, other: Block) -> Bool {
+  @gaps.size > 0 and other.gaps.size > 0 and @gaps[@gaps.size - 1].to <= other.gaps[0].from
+}
+
+spec fn Block.holds(self, start: Int, finish: Int) -> Bool {
+  any gap in @gaps { gap.from <= start <= finish <= gap.to }
+}
+
+// Whether a run could go from `start` to `finish`.
+pub spec fn Timeline.is_idle(self, start: Int, finish: Int) -> Bool {
+  any block in @blocks { block.holds(start, finish) }
+}
 
 // The block size affects only speed.
 pub fn Timeline.new(block_size: Size = 256) -> Timeline {
   require block_size >= 1
+  claim every start: Ticks, finish: Ticks { result.is_idle(start, finish) == (start <= finish) }
 
   Timeline { blocks: [Block([Gap { from: 0, to: Int.max_value() }])], block_size }
 }
@@ -24,6 +51,8 @@ fn Block.new(take gaps: List<Gap>) -> Block { Block { widest: widest_of(gaps), g
 fn Block.end(self) -> Ticks { @gaps[@gaps.size - 1].to }
 
 fn widest_of(gaps: [Gap]) -> Ticks {
+  claim every gap in gaps { gap.to - gap.from <= result }
+
   var widest: Ticks = 0
   for gap in gaps { widest = max(widest, gap.to - gap.from) }
   widest
@@ -32,6 +61,14 @@ fn widest_of(gaps: [Gap]) -> Ticks {
 // The first time, from `ready` on, at which a run of this length fits. Returns none if it would end
 // after the largest Int.
 pub fn Timeline.earliest_start(self, ready: Ticks, length: Ticks) -> Ticks? {
+  claim never panics
+  claim if result is some(start) { start >= ready and @is_idle(start, start + length) }
+  claim every other: Ticks {
+    if other >= ready and @is_idle(other, other + length) {
+      result is some(start) and start <= other
+    }
+  }
+
   for block in @blocks[@blocks.partition_point(block => block.end() < ready)..] {
     if block.widest < length { continue }
     for gap in block.gaps[block.gaps.partition_point(gap => gap.to < ready)..] {
@@ -45,6 +82,14 @@ pub fn Timeline.earliest_start(self, ready: Ticks, length: Ticks) -> Ticks? {
 
 // The last time at which a run of this length fits, if it has to finish by `due`.
 pub fn Timeline.latest_start(self, due: Ticks, length: Ticks) -> Ticks? {
+  claim never panics
+  claim if result is some(start) { start + length <= due and @is_idle(start, start + length) }
+  claim every other: Ticks {
+    if other + length <= due and @is_idle(other, other + length) {
+      result is some(start) and start >= other
+    }
+  }
+
   for _, block in reverse @blocks[..@blocks.partition_point(block => block.gaps[0].from <= due)] {
     if block.widest < length { continue }
     for _, gap in reverse block.gaps[..block.gaps.partition_point(gap => gap.from <= due)] {
@@ -58,6 +103,11 @@ pub fn Timeline.latest_start(self, due: Ticks, length: Ticks) -> Ticks? {
 
 // Marks the worker as busy for a time at which it was idle.
 pub fn Timeline.reserve(edit self, start: Ticks, finish: Ticks) {
+  require start <= finish
+  claim every from: Ticks, to: Ticks {
+    @is_idle(from, to) == ((old self).is_idle(from, to) and (to <= start or finish <= from))
+  }
+
   block_at = @blocks.partition_point(block => block.end() < finish)
   edit block = @blocks[block_at]
   at = block.gaps.partition_point(gap => gap.to < finish)
