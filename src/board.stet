@@ -1,18 +1,39 @@
 // A timetable while it's being filled in.
 
+import ./draft { Slot }
 import ./job { Input, Job, TaskId, Ticks, WorkerId }
 import ./timeline { Timeline }
 import ./timetable { Assignment }
 
-pub data Slot { task: TaskId, worker: WorkerId, start: Ticks, finish: Ticks }
-
 pub type Board {
-  slots: List<Slot>,  // In the order that they were booked.
+  pub readonly slots: List<Slot>,  // In the order that they were booked.
   by_task: List<List<Slot>>,
   timelines: List<Timeline>,
 }
+  // The other two lists only make it quicker to answer questions about `slots`.
+  claim every slot in @slots {
+    Int(slot.worker) < @timelines.size
+      and Int(slot.task) < @by_task.size
+      and @by_task[Int(slot.task)].has(slot)
+  }
+
+  claim every task, slots in @by_task {
+    every slot in slots { Int(slot.task) == task and @slots.has(slot) }
+  }
+
+  claim every worker: WorkerId, start: Ticks, finish: Ticks {
+    if Int(worker) < @timelines.size and start <= finish {
+      @timelines[Int(worker)].is_idle(start, finish) == draft.is_free(@slots, worker, start, finish)
+    }
+  }
+
+pub spec fn Board.is_for(self, job: Job) -> Bool {
+  @by_task.size == job.tasks.size and @timelines.size == job.workers.size
+}
 
 pub fn Board.new(job: Job) -> Board {
+  claim result.is_for(job) and result.slots.is_empty()
+
   Board {
     slots: [],
     by_task: List.filled(job.tasks.size, List<Slot>()),
@@ -22,8 +43,25 @@ pub fn Board.new(job: Job) -> Board {
 
 // The soonest that an input can be on a worker. Returns none if that doesn't fit in an Int.
 fn Board.arrival(self, job: Job, input: Input, worker: WorkerId) -> Ticks? {
+  proved require @is_for(job) and Int(input.task) < job.tasks.size
+  claim every due: Ticks {
+    draft.has_input(job, @slots, input, worker, due) == (result is some(soonest) and soonest <= due)
+  }
+
   var soonest: Ticks? = none
-  for slot in @by_task[Int(input.task)] {
+  sources = @by_task[Int(input.task)]
+  prove every due: Ticks {
+    draft.has_input(job, @slots, input, worker, due)
+      == draft.has_input(job, sources, input, worker, due)
+  }
+
+  for at, slot in sources {
+    invariant if soonest is some(time) { draft.has_input(job, sources, input, worker, time) }
+    invariant every done in 0..at {
+      time = sources[done].finish + job.transfer_time(input.size, sources[done].worker, worker)
+      time >= (soonest else Int.max_value() + 1)
+    }
+
     arrival = job.arrival(input.size, slot.worker, worker, slot.finish) else continue
     soonest = min(arrival, soonest else arrival)
   }
@@ -33,6 +71,9 @@ fn Board.arrival(self, job: Job, input: Input, worker: WorkerId) -> Ticks? {
 
 // Whether an input can be on a worker by `due`.
 pub fn Board.arrives_by(self, job: Job, input: Input, worker: WorkerId, due: Ticks) -> Bool {
+  proved require @is_for(job)
+  claim result == draft.has_input(job, @slots, input, worker, due)
+
   @by_task[Int(input.task)].any(
     slot => job.arrives_by(input.size, slot.worker, worker, slot.finish, due)
   )
@@ -41,22 +82,52 @@ pub fn Board.arrives_by(self, job: Job, input: Input, worker: WorkerId, due: Tic
 // The first idle time on a worker that holds the task, once its inputs have arrived. Returns none
 // if the worker isn't eligible, or the times don't fit in an Int.
 pub fn Board.earliest_slot(self, job: Job, task: TaskId, worker: WorkerId) -> Slot? {
+  proved require @is_for(job)
+  claim if result is some(slot) {
+    slot.task == task and slot.worker == worker and draft.fits(job, @slots, slot)
+  }
+
+  claim every other: Slot {
+    if other.task == task and other.worker == worker and draft.fits(job, @slots, other) {
+      result is some(slot) and slot.finish <= other.finish
+    }
+  }
+
   time = try job.tasks[task].time_on(worker)
   var ready: Ticks = 0
-  for input in job.tasks[task].inputs { ready = max(ready, try @arrival(job, input, worker)) }
+  inputs = job.tasks[task].inputs
+  for at, input in inputs {
+    invariant every due: Ticks {
+      (ready <= due)
+        == every done in 0..at { draft.has_input(job, @slots, inputs[done], worker, due) }
+    }
+
+    ready = max(ready, try @arrival(job, input, worker))
+  }
 
   start = try @timelines[Int(worker)].earliest_start(ready, time)
   Slot { task, worker, start, finish: start + time }
 }
 
 pub fn Board.latest_start(self, worker: WorkerId, due: Ticks, length: Ticks) -> Ticks? {
+  claim if result is some(start) {
+    start + length <= due and draft.is_free(@slots, worker, start, start + length)
+  }
+
   @timelines[Int(worker)].latest_start(due, length)
 }
 
 // In the order that they were booked.
-pub fn Board.slots_of(self, task: TaskId) -> [Slot] { @by_task[Int(task)] }
+pub fn Board.slots_of(self, task: TaskId) -> [Slot] {
+  claim every slot: Slot { result.has(slot) == (slot.task == task and @slots.has(slot)) }
+
+  @by_task[Int(task)]
+}
 
 pub fn Board.book(edit self, slot: Slot) {
+  claim @slots == old @slots + [slot]
+  claim @by_task.size == old @by_task.size and @timelines.size == old @timelines.size
+
   @timelines[Int(slot.worker)].reserve(slot.start, slot.finish)
   @by_task[Int(slot.task)].push(slot)
   @slots.push(slot)

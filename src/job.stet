@@ -178,6 +178,16 @@ pub spec fn Job.can_move(self, size: Int, from: WorkerId, to: WorkerId, ticks: I
       or Int(from) < @workers.size and size * @rate(from, to).ticks <= ticks * @rate(from, to).size)
 }
 
+// The fewest ticks in which it can, however many that is.
+pub spec fn Job.transfer_time(self, size: DataSize, from: WorkerId, to: WorkerId) -> Int {
+  opaque
+
+  claim result >= 0 and (from != to or result == 0)
+
+  if from == to or Int(from) >= @workers.size { return 0 }
+  (size * @rate(from, to).ticks).ceil_div(@rate(from, to).size)
+}
+
 // When data that's ready on one worker at `sent` reaches another. A transfer takes a whole number
 // of ticks, and data that stays on its worker takes none. Returns none if the time doesn't fit in
 // an Int, so that a very slow link rules out only the plans that would use it.
@@ -187,6 +197,9 @@ pub fn Job.arrival(self, size: DataSize, from: WorkerId, to: WorkerId, sent: Tic
   } else {
     not @can_move(size, from, to, Int.max_value() - sent)
   }
+
+  spec exact = sent + @transfer_time(size, from, to)
+  claim if result is some(arrival) { arrival == exact } else { exact > Int.max_value() }
 
   if from == to { return sent }
 
@@ -206,6 +219,7 @@ pub fn Job.arrives_by(
   due: Ticks,
 ) -> Bool {
   claim result == (@arrival(size, from, to, sent) is some(arrival) and arrival <= due)
+  claim if Int(from) < @workers.size { result == (sent + @transfer_time(size, from, to) <= due) }
 
   if sent > due { return false }
   if from == to { return true }

@@ -21,6 +21,8 @@ pub fn best_shortcut(
   worker: WorkerId,
   latest: Ticks,
 ) -> Shortcut? {
+  proved require board.is_for(job)
+
   // Whatever meets one deadline meets all the later ones, and most searches end with this first
   // try.
   var best = try meet_deadline(job, board, positions, task, worker, latest)
@@ -46,6 +48,8 @@ fn meet_deadline(
   worker: WorkerId,
   deadline: Ticks,
 ) -> Shortcut? {
+  proved require board.is_for(job)
+
   var late = Heap<(Int, TaskId)>(), latest_first = List<TaskId>()
   var current = task, due = deadline
   loop {

@@ -1,6 +1,7 @@
 // Puts each task in turn where it would finish earliest. This is the HEFT heuristic.
 
-import ./board { Board, Slot, in_time_order }
+import ./board { Board, in_time_order }
+import ./draft { Slot }
 import ./job { Job, TaskId, Ticks, WorkerId }
 import ./ranking
 import ./repeats { Shortcut }
@@ -38,8 +39,23 @@ pub fn with_repeats(job: Job, order: [TaskId]) -> Plan? {
 
 // A tie goes to the worker that was added first.
 fn best_slot(job: Job, board: Board, task: TaskId) -> Slot? {
+  proved require board.is_for(job)
+  claim if result is some(slot) { slot.task == task and draft.fits(job, board.slots, slot) }
+  claim every other: Slot {
+    if other.task == task and draft.fits(job, board.slots, other) {
+      result is some(slot) and slot.finish <= other.finish
+    }
+  }
+
   var best: Slot? = none
   for worker: WorkerId, _ in job.workers {
+    invariant if best is some(slot) { slot.task == task and draft.fits(job, board.slots, slot) }
+    invariant every other: Slot {
+      if other.task == task and Int(other.worker) < worker and draft.fits(job, board.slots, other) {
+        best is some(slot) and slot.finish <= other.finish
+      }
+    }
+
     slot = board.earliest_slot(job, task, worker) else continue
     if best is some(other) and other.finish <= slot.finish { continue }
     best = slot
@@ -50,6 +66,8 @@ fn best_slot(job: Job, board: Board, task: TaskId) -> Slot? {
 
 // The best on any worker, if one lets the task finish by `latest`.
 fn best_shortcut(job: Job, board: Board, positions: [Int], task: TaskId, latest: Int) -> Shortcut? {
+  proved require board.is_for(job)
+
   var best: Shortcut? = none, deadline = latest
   for worker: WorkerId, _ in job.workers {
     due = Ticks.of(deadline) else break
