@@ -62,7 +62,7 @@ pub fn schedule(job: Job) -> Plan fails ScheduleError {
     fail :cycle(cycle.tasks.map(task => job.tasks[task].name))
   }
 
-  proof rules.an_order_rules_out_a_cycle(job, order, ranking.positions_in(job, order))
+  proof rules.an_order_rules_out_a_cycle(job, ranking.positions_in(job, order))
 
   // The search looks only one task ahead. It can spread out work that's costly to gather again, or
   // fill a worker with repeats that hold up later tasks. So each plan has to beat the simpler ones.

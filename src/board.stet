@@ -44,6 +44,7 @@ pub fn Board.new(job: Job) -> Board {
 // The soonest that an input can be on a worker. Returns none if that doesn't fit in an Int.
 fn Board.arrival(self, job: Job, input: Input, worker: WorkerId) -> Ticks? {
   proved require @is_for(job) and Int(input.task) < job.tasks.size
+  claim never panics
   claim every due: Ticks {
     draft.has_input(job, @slots, input, worker, due) == (result is some(soonest) and soonest <= due)
   }
@@ -124,9 +125,13 @@ pub fn Board.slots_of(self, task: TaskId) -> [Slot] {
   @by_task[Int(task)]
 }
 
-pub fn Board.book(edit self, slot: Slot) {
+pub fn Board.book(edit self, job: Job, slot: Slot) {
+  proved require @is_for(job) and draft.fits(job, @slots, slot)
+  proved require draft.may_run(job, @slots, slot.task, slot.worker)
+  claim never panics
+  claim if draft.is_workable(job, old @slots) { draft.is_workable(job, @slots) }
   claim @slots == old @slots + [slot]
-  claim @by_task.size == old @by_task.size and @timelines.size == old @timelines.size
+  claim @is_for(job)
 
   @timelines[Int(slot.worker)].reserve(slot.start, slot.finish)
   @by_task[Int(slot.task)].push(slot)

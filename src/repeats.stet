@@ -6,10 +6,62 @@
 // repeats that it would take, and bisects for the tightest deadline that can be met.
 
 import ./board { Board }
-import ./job { Job, TaskId, Ticks, WorkerId }
+import ./draft { Slot }
+import ./job { Input, Job, TaskId, Ticks, WorkerId }
+import ./rules
 
 // If `repeats` are booked on the worker in order, the task can then finish there by `finish`.
-pub data Shortcut { worker: WorkerId, repeats: List<TaskId>, finish: Ticks }
+// `slots` shows how: it has the latest slot for each of them, and then for the task.
+pub data Shortcut {
+  worker: WorkerId,
+  repeats: List<TaskId>,
+  finish: Ticks,
+  slots: ProofOnly<List<Slot>>,
+}
+
+// The tasks on the board are just those that come before this one.
+pub spec fn is_next(job: Job, board: Board, positions: [Int], task: TaskId) -> Bool {
+  board.is_for(job)
+    and rules.rise_along_edges(job, positions)
+    and Int(task) < positions.size
+    and every other: TaskId {
+      draft.has_task(board.slots, other)
+        == (Int(other) < positions.size and positions[Int(other)] < positions[Int(task)])
+    }
+}
+
+// The slot could be added to `booked`, but for its inputs.
+pub spec fn has_room(job: Job, booked: [Slot], worker: WorkerId, slot: Slot) -> Bool {
+  slot.worker == worker
+    and draft.takes_its_time(job, slot)
+    and draft.is_free(booked, worker, slot.start, slot.finish)
+    and draft.may_run(job, booked, slot.task, worker)
+}
+
+// The slots could be added to `booked` one after another. Each input either arrives in time, or is
+// made by an earlier one of them.
+pub spec fn can_follow(job: Job, booked: [Slot], worker: WorkerId, slots: [Slot]) -> Bool {
+  every at, slot in slots {
+    has_room(job, booked, worker, slot)
+      and (every earlier in 0..at {
+        slots[earlier].finish <= slot.start and slots[earlier].task != slot.task
+      })
+      and every input in job.tasks[slot.task].inputs {
+        draft.has_input(job, booked, input, worker, slot.start)
+          or any earlier in 0..at { slots[earlier].task == input.task }
+      }
+  }
+}
+
+pub spec fn Shortcut.works(self, job: Job, booked: [Slot], task: TaskId) -> Bool {
+  can_follow(job, booked, @worker, @slots)
+    and @slots.size == @repeats.size + 1
+    and (every at, repeat in @repeats {
+      @slots[at].task == repeat and draft.has_task(booked, repeat)
+    })
+    and @slots[@repeats.size].task == task
+    and @slots[@repeats.size].finish <= @finish
+}
 
 // The soonest finish on a worker, if that's by `latest`. `positions` gives each task's place
 // in the order of booking, and repeats run in that order too.
@@ -21,13 +73,21 @@ pub fn best_shortcut(
   worker: WorkerId,
   latest: Ticks,
 ) -> Shortcut? {
-  proved require board.is_for(job)
+  proved require is_next(job, board, positions, task) and Int(worker) < job.workers.size
+  claim never panics
+  claim terminates
+  claim if result is some(shortcut) {
+    shortcut.works(job, board.slots, task) and shortcut.finish <= latest
+  }
 
   // Whatever meets one deadline meets all the later ones, and most searches end with this first
   // try.
   var best = try meet_deadline(job, board, positions, task, worker, latest)
   var earliest = 0
   while earliest < best.finish {
+    invariant earliest >= 0 and best.works(job, board.slots, task) and best.finish <= latest
+    decreases best.finish - earliest
+
     deadline = earliest + (best.finish - earliest) / 2
     match meet_deadline(job, board, positions, task, worker, deadline) {
       some(shortcut) => best = shortcut
@@ -48,37 +108,164 @@ fn meet_deadline(
   worker: WorkerId,
   deadline: Ticks,
 ) -> Shortcut? {
-  proved require board.is_for(job)
+  proved require is_next(job, board, positions, task) and Int(worker) < job.workers.size
+  claim never panics
+  claim terminates
+  claim if result is some(shortcut) {
+    shortcut.works(job, board.slots, task) and shortcut.finish == deadline
+  }
 
-  var late = Heap<(Int, TaskId)>(), latest_first = List<TaskId>()
+  var late = Late(), latest_first = List<TaskId>()
   var current = task, due = deadline
+  spec var slots: [Slot] = []
   loop {
+    invariant Int(current) < positions.size and positions[Int(current)] <= positions[Int(task)]
+    invariant late.is_before(positions, positions[Int(current)])
+    invariant slots.size == latest_first.size
+    invariant if slots.size == 0 {
+      current == task and due == deadline
+    } else {
+      slots[0].task == task
+        and slots[0].finish <= deadline
+        and latest_first[slots.size - 1] == current
+    }
+
+    invariant every at in 1..slots.size { slots[at].task == latest_first[at - 1] }
+    invariant every repeat in latest_first { draft.has_task(board.slots, repeat) }
+    invariant every slot in slots { has_room(job, board.slots, worker, slot) }
+    invariant every slot in slots {
+      due <= slot.start and positions[Int(current)] < positions[Int(slot.task)]
+    }
+
+    invariant every at, slot in slots {
+      every later in 0..at {
+        slot.finish <= slots[later].start and slot.task != slots[later].task
+      }
+    }
+
+    invariant every at, slot in slots {
+      every input in job.tasks[slot.task].inputs {
+        draft.has_input(job, board.slots, input, worker, slot.start)
+          or input.task == current
+          or late.has(input.task)
+          or any earlier in at + 1..slots.size { slots[earlier].task == input.task }
+      }
+    }
+
+    decreases positions[Int(current)]
+
     time = try job.tasks[current].time_on(worker)
     start = try board.latest_start(worker, due, time)
     if current != task and not may_repeat(job, board, current, worker, start + time) { return none }
 
-    for input in job.tasks[current].inputs {
+    spec slot = Slot { task: current, worker, start, finish: start + time }
+    prove has_room(job, board.slots, worker, slot)
+    spec slots = slots + [slot]
+    spec late_before = late
+    inputs = job.tasks[current].inputs
+    for at, input in inputs {
+      invariant late.is_before(positions, positions[Int(current)])
+      invariant every other: TaskId {
+        if late_before.has(other) { late.has(other) }
+      }
+
+      invariant every done in 0..at {
+        draft.has_input(job, board.slots, inputs[done], worker, start)
+          or late.has(inputs[done].task)
+      }
+
       if board.arrives_by(job, input, worker, start) { continue }
       if not may_repeat(job, board, input.task, worker, start) { return none }
-      late.push((positions[Int(input.task)], input.task), (a, b) => a > b)
+      late.add(positions, input.task)
     }
 
-    // A task is in the heap once for each edge that's late.
-    while late.peek() is some((_, next)) and next == current { late.pop((a, b) => a > b) }
-    (_, next) = late.pop((a, b) => a > b) else break
+    next = late.take_last(positions) else break
     latest_first.push(next)
     (current, due) = (next, start)
   }
 
-  Shortcut { worker, repeats: latest_first.reversed(), finish: deadline }
+  Shortcut {
+    worker,
+    repeats: latest_first.reversed(),
+    finish: deadline,
+    slots: proof_only(slots.reversed()),
+  }
 }
 
 // Whether it's worth looking for a repeat that finishes by `due`. The first run went wherever it
 // would finish earliest, so a repeat is never counted on to beat it. Without that, each task in a
 // long pipeline would follow the whole pipeline back, only to give up at its start.
 fn may_repeat(job: Job, board: Board, task: TaskId, worker: WorkerId, due: Ticks) -> Bool {
+  proved require board.is_for(job) and draft.has_task(board.slots, task)
+  claim never panics
+  claim if result { draft.may_run(job, board.slots, task, worker) }
+
   slots = board.slots_of(task)
   job.tasks[task].is_repeatable
     and slots[0].finish <= due
     and slots.all(slot => slot.worker != worker)
+}
+
+// The tasks whose results would come too late. One is in the heap once for each edge that's late.
+type Late { heap: Heap<(Int, TaskId)> }
+  claim is_heap(@heap.items(), is_later)
+
+fn is_later(a: (Int, TaskId), b: (Int, TaskId)) -> Bool { a.0 > b.0 }
+
+spec fn Late.has(self, task: TaskId) -> Bool {
+  any item in @heap.items() { item.1 == task }
+}
+
+// Each is stored with its position, which is below `end`.
+spec fn Late.is_before(self, positions: [Int], end: Int) -> Bool {
+  every item in @heap.items() { positions.get(Int(item.1)) == item.0 and item.0 < end }
+}
+
+fn Late.new() -> Late { Late { heap: Heap() } }
+
+fn Late.add(edit self, positions: [Int], task: TaskId) {
+  proved require Int(task) < positions.size
+  claim is_permutation(@heap.items(), old @heap.items() + [(positions[Int(task)], task)])
+  claim every other: TaskId { @has(other) == (other == task or (old self).has(other)) }
+
+  @heap.push((positions[Int(task)], task), is_later)
+}
+
+// Removes the task with the highest position, however often it was added.
+fn Late.take_last(edit self, positions: [Int]) -> TaskId? {
+  proved require positions.all_distinct(position => position)
+  proved require every item in @heap.items() { positions.get(Int(item.1)) == item.0 }
+  claim never panics
+  claim terminates
+  claim if result is some(last) {
+    (old self).has(last) and @is_before(positions, positions[Int(last)])
+  }
+
+  claim every other: TaskId {
+    if (old self).has(other) { result == other or @has(other) }
+  }
+
+  claim if result is none { @heap.is_empty() }
+
+  (position, last) = try @heap.pop(is_later)
+  while @heap.peek() is some((next, _)) and next == position {
+    invariant is_heap(@heap.items(), is_later)
+    invariant every item in @heap.items() {
+      positions.get(Int(item.1)) == item.0 and item.0 <= position
+    }
+
+    invariant every item in old @heap.items() { item.1 == last or @heap.items().has(item) }
+    decreases @heap.size
+
+    @heap.pop(is_later)
+  }
+
+  last
+}
+
+// Booking the first slot sooner takes nothing from the rest.
+pub proof fn the_rest_can_follow(job: Job, booked: [Slot], slots: [Slot], sooner: Slot) {
+  require slots.size > 0 and can_follow(job, booked, sooner.worker, slots)
+  require sooner.task == slots[0].task and sooner.finish <= slots[0].finish
+  claim can_follow(job, booked + [sooner], sooner.worker, slots[1..])
 }

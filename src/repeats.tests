@@ -8,7 +8,7 @@ fn last_on_other_worker(sketch: Sketch) -> (List<Int>, Int) {
   last = job.tasks.size - 1
   var board = Board(job)
   for task in 0..last {
-    board.book(board.earliest_slot(job, TaskId(task), WorkerId(0)) else panic("it's eligible"))
+    board.book(job, board.earliest_slot(job, TaskId(task), WorkerId(0)) else panic("it's eligible"))
   }
 
   positions = List.filled_by(job.tasks.size, task => task)
@@ -70,7 +70,7 @@ test "no set of repeats does better, and booking the best one keeps its promise"
       for next in chosen.repeats + [TaskId(task)] {
         slot = try board.earliest_slot(job, next, chosen.worker)
         expect slot.finish <= chosen.finish
-        board.book(slot)
+        board.book(job, slot)
         booked.push(Booking {
           task: Int(next),
           worker: Int(slot.worker),

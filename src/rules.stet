@@ -223,14 +223,21 @@ pub spec fn is_order(job: Job, order: [TaskId]) -> Bool {
     }
 }
 
-// `positions` has each task's place in `order`.
-pub spec fn are_positions(job: Job, order: [TaskId], positions: [Int]) -> Bool {
+// Each task has a position of its own, above those of the tasks that feed it.
+pub spec fn rise_along_edges(job: Job, positions: [Int]) -> Bool {
   positions.size == job.tasks.size
-    and (every at, task in order { positions.get(Int(task)) == at })
-    and (every task, at in positions { 0 <= at < order.size and Int(order[at]) == task })
+    and positions.all_distinct(position => position)
+    and (every position in positions { position >= 0 })
     and every id, task in job.tasks {
       every input in task.inputs { positions[Int(input.task)] < positions[id] }
     }
+}
+
+// `positions` has each task's place in `order`.
+pub spec fn are_positions(job: Job, order: [TaskId], positions: [Int]) -> Bool {
+  rise_along_edges(job, positions)
+    and (every at, task in order { positions.get(Int(task)) == at })
+    and every task, at in positions { 0 <= at < order.size and Int(order[at]) == task }
 }
 
 // Whether `order` accounts for all the work, as any list that has each task once does.
@@ -249,8 +256,8 @@ pub spec fn use_one_worker(assignments: [Assignment]) -> Bool {
 }
 
 // Positions rise along each edge, so no path leads back to its start.
-pub proof fn an_order_rules_out_a_cycle(job: Job, order: [TaskId], positions: [Int]) {
-  require are_positions(job, order, positions)
+pub proof fn an_order_rules_out_a_cycle(job: Job, positions: [Int]) {
+  require rise_along_edges(job, positions)
   claim not has_cycle(job)
 
   prove every tasks: List<TaskId> {

@@ -8,10 +8,19 @@ import ./repeats { Shortcut }
 import ./rules
 import ./timetable { Assignment, Plan }
 
-// `order` has each task after its inputs. Returns none if the times don't fit in an Int.
+// Returns none if the times don't fit in an Int.
 pub fn without_repeats(job: Job, order: [TaskId]) -> Plan? {
+  proved require rules.is_order(job, order)
+
+  spec positions = ranking.positions_in(job, order)
   var board = Board(job)
-  for task in order { board.book(try best_slot(job, board, task)) }
+  for at, task in order {
+    invariant has_booked(job, board, positions, at)
+
+    board.book(job, try best_slot(job, board, task))
+  }
+
+  prove draft.is_complete(job, board.slots)
   timetable.of(job, board.assignments())
 }
 
@@ -21,20 +30,53 @@ pub fn with_repeats(job: Job, order: [TaskId]) -> Plan? {
 
   positions = ranking.positions_in(job, order)
   var board = Board(job)
-  for task in order {
+  for at, task in order {
+    invariant has_booked(job, board, positions, at)
+
     slot = best_slot(job, board, task)
     latest = if slot is some(to_beat) { to_beat.finish - 1 } else { Int.max_value() }
-    shortcut = best_shortcut(job, board, positions, task, latest) else {
-      board.book(try slot)
-      continue
-    }
-
-    for next in shortcut.repeats + [task] {
-      board.book(board.earliest_slot(job, next, shortcut.worker) else panic("a shortcut fits"))
+    match best_shortcut(job, board, positions, task, latest) {
+      some(shortcut) => book_shortcut(job, edit board, shortcut, task)
+      none => board.book(job, try slot)
     }
   }
 
+  prove draft.is_complete(job, board.slots)
   without_unused_runs(job, board.assignments())
+}
+
+// The board is workable, and has just the first `count` tasks.
+spec fn has_booked(job: Job, board: Board, positions: [Int], count: Int) -> Bool {
+  board.is_for(job) and draft.is_workable(job, board.slots) and every task: TaskId {
+    draft.has_task(board.slots, task)
+      == (Int(task) < positions.size and positions[Int(task)] < count)
+  }
+}
+
+// Each run goes as early as it can, which leaves the later ones the slots that were found for them.
+fn book_shortcut(job: Job, edit board: Board, shortcut: Shortcut, task: TaskId) {
+  proved require board.is_for(job) and draft.is_workable(job, board.slots)
+  proved require shortcut.works(job, board.slots, task)
+  claim never panics
+  claim board.is_for(job) and draft.is_workable(job, board.slots)
+  claim every other: TaskId {
+    draft.has_task(board.slots, other) == (other == task or draft.has_task(old board.slots, other))
+  }
+
+  for at, next in shortcut.repeats + [task] {
+    invariant board.is_for(job) and draft.is_workable(job, board.slots)
+    invariant repeats.can_follow(job, board.slots, shortcut.worker, shortcut.slots[at..])
+    invariant every other: TaskId {
+      draft.has_task(board.slots, other)
+        == (draft.has_task(old board.slots, other)
+          or (other == task and at > shortcut.repeats.size))
+    }
+
+    prove draft.fits(job, board.slots, shortcut.slots[at])
+    slot = board.earliest_slot(job, next, shortcut.worker) else panic("a shortcut fits")
+    proof repeats.the_rest_can_follow(job, board.slots, shortcut.slots[at..], slot)
+    board.book(job, slot)
+  }
 }
 
 // A tie goes to the worker that was added first.
@@ -66,7 +108,8 @@ fn best_slot(job: Job, board: Board, task: TaskId) -> Slot? {
 
 // The best on any worker, if one lets the task finish by `latest`.
 fn best_shortcut(job: Job, board: Board, positions: [Int], task: TaskId, latest: Int) -> Shortcut? {
-  proved require board.is_for(job)
+  proved require repeats.is_next(job, board, positions, task)
+  claim if result is some(shortcut) { shortcut.works(job, board.slots, task) }
 
   var best: Shortcut? = none, deadline = latest
   for worker: WorkerId, _ in job.workers {

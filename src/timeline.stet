@@ -103,7 +103,8 @@ pub fn Timeline.latest_start(self, due: Ticks, length: Ticks) -> Ticks? {
 
 // Marks the worker as busy for a time at which it was idle.
 pub fn Timeline.reserve(edit self, start: Ticks, finish: Ticks) {
-  require start <= finish
+  proved require @is_idle(start, finish)
+  claim never panics
   claim every from: Ticks, to: Ticks {
     @is_idle(from, to) == ((old self).is_idle(from, to) and (to <= start or finish <= from))
   }
