@@ -3,7 +3,6 @@
 import ./draft { Slot }
 import ./job { Input, Job, TaskId, Ticks, WorkerId }
 import ./timeline { Timeline }
-import ./timetable { Assignment }
 
 pub type Board {
   pub readonly slots: List<Slot>,  // In the order that they were booked.
@@ -136,12 +135,4 @@ pub fn Board.book(edit self, job: Job, slot: Slot) {
   @timelines[Int(slot.worker)].reserve(slot.start, slot.finish)
   @by_task[Int(slot.task)].push(slot)
   @slots.push(slot)
-}
-
-pub fn Board.assignments(self) -> List<Assignment> { in_time_order(@slots) }
-
-// The sort is stable, which keeps a task that takes no time after any inputs that take none either.
-pub fn in_time_order(slots: [Slot]) -> List<Assignment> {
-  sorted = slots.sorted_by(slot => (slot.start, slot.finish))
-  sorted.map(slot => Assignment { task: slot.task, worker: slot.worker })
 }

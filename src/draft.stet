@@ -65,3 +65,81 @@ pub spec fn is_complete(job: Job, slots: [Slot]) -> Bool {
     any slot in slots { Int(slot.task) == task }
   }
 }
+
+// Each slot ends before the next on its worker starts.
+pub spec fn takes_turns(slots: [Slot]) -> Bool {
+  every later in 0..slots.size {
+    every earlier in 0..later {
+      if slots[earlier].worker == slots[later].worker {
+        slots[earlier].finish <= slots[later].start
+      }
+    }
+  }
+}
+
+// All that it takes to make a plan.
+pub spec fn is_ready(job: Job, slots: [Slot]) -> Bool {
+  is_workable(job, slots) and is_complete(job, slots) and takes_turns(slots)
+}
+
+pub spec fn are_in_time_order(slots: [Slot]) -> Bool { slots.sorted(is_sooner) }
+
+fn is_sooner(a: Slot, b: Slot) -> Bool { (a.start, a.finish) < (b.start, b.finish) }
+
+pub fn is_sorted(slots: [Slot]) -> Bool {
+  claim result == are_in_time_order(slots)
+
+  for at in 1..slots.size {
+    if is_sooner(slots[at], slots[at - 1]) { return false }
+  }
+
+  true
+}
+
+// The sort is stable, which keeps a task that takes no time after any inputs that take none either.
+pub fn in_time_order(job: Job, slots: [Slot]) -> List<Slot> {
+  proved require is_workable(job, slots) and is_complete(job, slots)
+  claim is_permutation(result, slots) and are_in_time_order(result)
+  claim is_ready(job, result)
+
+  sorted = slots.sorted_by(slot => (slot.start, slot.finish))
+  proof sorting_keeps_it_workable(job, slots, sorted)
+  sorted
+}
+
+spec fn can_both_run(job: Job, a: Slot, b: Slot) -> Bool {
+  (a.worker != b.worker or a.finish <= b.start or b.finish <= a.start)
+    and (a.task != b.task
+      or (Int(a.task) < job.tasks.size
+        and job.tasks[a.task].is_repeatable
+        and a.worker != b.worker))
+}
+
+proof fn sorting_keeps_it_workable(job: Job, slots: [Slot], sorted: [Slot]) {
+  require is_workable(job, slots)
+  require keeps_ties(sorted, slots, is_sooner) and are_in_time_order(sorted)
+  claim is_workable(job, sorted) and takes_turns(sorted)
+
+  prove every later in 0..slots.size {
+    every earlier in 0..later { can_both_run(job, slots[earlier], slots[later]) }
+  }
+
+  permutation_all_pairs(sorted, slots, (a, b) => can_both_run(job, a, b))
+  prove every later in 0..sorted.size {
+    every earlier in 0..later { can_both_run(job, sorted[earlier], sorted[later]) }
+  }
+
+  prove every slot in sorted { takes_its_time(job, slot) }
+  prove slots.all_distinct(slot => slot)
+  prove every at, slot in sorted { has_inputs(job, sorted[..at], slot) } by {
+    if slots.find(slot) is some(booked) {
+      prove every source in 0..booked {
+        if slots[source].finish <= slot.start { sorted[..at].has(slots[source]) }
+      } by {
+        if sorted.find(slots[source]) is some(moved) and at < moved {
+          tied_items_kept_order(sorted, slots, at, moved, is_sooner)
+        }
+      }
+    }
+  }
+}

@@ -168,11 +168,14 @@ pub fn Job.add_edge(edit self, from: TaskId, to: TaskId, size: DataSize) {
 pub fn Task.time_on(self, worker: WorkerId) -> Ticks? { try @times.get(Int(worker)) }
 
 pub fn Job.rate(self, from: WorkerId, to: WorkerId) -> Rate {
+  require Int(from) < @workers.size
+  claim never panics
+
   if @workers[from].rates.get(Int(to)) is some(some(rate)) { rate } else { @default_rate }
 }
 
 // Whether this much data can get from one worker to another in this many ticks.
-pub spec fn Job.can_move(self, size: Int, from: WorkerId, to: WorkerId, ticks: Int) -> Bool {
+pub spec fn Job.can_move(self, size: DataSize, from: WorkerId, to: WorkerId, ticks: Int) -> Bool {
   ticks >= 0
     and (from == to
       or Int(from) < @workers.size and size * @rate(from, to).ticks <= ticks * @rate(from, to).size)
@@ -188,10 +191,25 @@ pub spec fn Job.transfer_time(self, size: DataSize, from: WorkerId, to: WorkerId
   (size * @rate(from, to).ticks).ceil_div(@rate(from, to).size)
 }
 
+proof fn moving_takes_the_transfer_time(
+  job: Job,
+  size: DataSize,
+  from: WorkerId,
+  to: WorkerId,
+  ticks: Int,
+) {
+  about job.can_move(size, from, to, ticks)
+  claim if Int(from) < job.workers.size {
+    job.can_move(size, from, to, ticks) == (ticks >= job.transfer_time(size, from, to))
+  }
+}
+
 // When data that's ready on one worker at `sent` reaches another. A transfer takes a whole number
 // of ticks, and data that stays on its worker takes none. Returns none if the time doesn't fit in
 // an Int, so that a very slow link rules out only the plans that would use it.
 pub fn Job.arrival(self, size: DataSize, from: WorkerId, to: WorkerId, sent: Ticks) -> Ticks? {
+  require Int(from) < @workers.size
+  claim never panics
   claim if result is some(arrival) {
     @can_move(size, from, to, arrival - sent) and not @can_move(size, from, to, arrival - sent - 1)
   } else {
@@ -218,8 +236,10 @@ pub fn Job.arrives_by(
   sent: Ticks,
   due: Ticks,
 ) -> Bool {
+  require Int(from) < @workers.size
+  claim never panics
   claim result == (@arrival(size, from, to, sent) is some(arrival) and arrival <= due)
-  claim if Int(from) < @workers.size { result == (sent + @transfer_time(size, from, to) <= due) }
+  claim result == (sent + @transfer_time(size, from, to) <= due)
 
   if sent > due { return false }
   if from == to { return true }

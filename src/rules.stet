@@ -1,7 +1,7 @@
 // What it means for a plan to be right. These definitions are only for claims, and never run.
 
-import ./job { Job, TaskId, WorkerId }
-import ./timetable { Assignment, Plan, Run, RunIndex, Transfer }
+import ./job { DataSize, Job, TaskId, WorkerId }
+import ./timetable { Plan, Run, RunIndex, Transfer }
 
 // Each run is on a worker that's eligible for its task, and lasts as long as the task takes there.
 pub spec fn takes_its_time(job: Job, run: Run) -> Bool {
@@ -18,7 +18,7 @@ pub spec fn runs_every_task(job: Job, runs: [Run]) -> Bool {
 }
 
 // Whether the result of `source` can be on a worker at time `now`.
-pub spec fn has_reached(job: Job, source: Run, size: Int, worker: WorkerId, now: Int) -> Bool {
+pub spec fn has_reached(job: Job, source: Run, size: DataSize, worker: WorkerId, now: Int) -> Bool {
   source.finish <= now and job.can_move(size, source.worker, worker, now - source.finish)
 }
 
@@ -49,7 +49,9 @@ pub spec fn repeats_only_repeatable(job: Job, runs: [Run]) -> Bool {
   every later in 0..runs.size {
     every earlier in 0..later {
       if runs[earlier].task == runs[later].task {
-        Int(runs[later].task) < job.tasks.size and job.tasks[runs[later].task].is_repeatable
+        Int(runs[later].task) < job.tasks.size
+          and job.tasks[runs[later].task].is_repeatable
+          and runs[earlier].worker != runs[later].worker
       }
     }
   }
@@ -186,6 +188,13 @@ pub spec fn feeds(job: Job, from: TaskId, to: TaskId) -> Bool {
   Int(to) < job.tasks.size and any input in job.tasks[to].inputs { input.task == from }
 }
 
+// Whether a task feeds no other.
+pub spec fn is_goal(job: Job, task: TaskId) -> Bool {
+  every other in job.tasks {
+    every input in other.inputs { input.task != task }
+  }
+}
+
 // Each of these tasks feeds the next, and the last feeds the first.
 pub spec fn is_cycle(job: Job, tasks: [TaskId]) -> Bool {
   tasks.size > 0
@@ -245,14 +254,6 @@ pub spec fn has_all_the_work(job: Job, order: [TaskId]) -> Bool {
   every worker: WorkerId {
     order.sum(task => time_of(job, task, worker)) == time_alone(job, worker)
   }
-}
-
-pub spec fn work_of(job: Job, assignments: [Assignment]) -> Int {
-  assignments.sum(assignment => time_of(job, assignment.task, assignment.worker))
-}
-
-pub spec fn use_one_worker(assignments: [Assignment]) -> Bool {
-  every assignment in assignments { assignment.worker == assignments[0].worker }
 }
 
 // Positions rise along each edge, so no path leads back to its start.

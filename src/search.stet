@@ -1,12 +1,13 @@
 // Puts each task in turn where it would finish earliest. This is the HEFT heuristic.
 
-import ./board { Board, in_time_order }
+import ./board { Board }
 import ./draft { Slot }
 import ./job { Job, TaskId, Ticks, WorkerId }
+import ./pruning
 import ./ranking
 import ./repeats { Shortcut }
 import ./rules
-import ./timetable { Assignment, Plan }
+import ./timetable { Plan }
 
 // Returns none if the times don't fit in an Int.
 pub fn without_repeats(job: Job, order: [TaskId]) -> Plan? {
@@ -20,8 +21,7 @@ pub fn without_repeats(job: Job, order: [TaskId]) -> Plan? {
     board.book(job, try best_slot(job, board, task))
   }
 
-  prove draft.is_complete(job, board.slots)
-  timetable.of(job, board.assignments())
+  timetable.of(job, draft.in_time_order(job, board.slots))
 }
 
 // The same, but a worker runs earlier tasks again wherever that lets the next one finish sooner.
@@ -41,8 +41,7 @@ pub fn with_repeats(job: Job, order: [TaskId]) -> Plan? {
     }
   }
 
-  prove draft.is_complete(job, board.slots)
-  without_unused_runs(job, board.assignments())
+  pruning.without_unused_runs(job, order, draft.in_time_order(job, board.slots))
 }
 
 // The board is workable, and has just the first `count` tasks.
@@ -120,39 +119,4 @@ fn best_shortcut(job: Job, board: Board, positions: [Int], task: TaskId, latest:
   }
 
   best
-}
-
-// Repeats can leave a run whose result nobody takes. Dropping it lets others start sooner, which
-// can change their order and their sources, so this goes on until nothing changes. No pass adds a
-// run or delays one, so it ends.
-fn without_unused_runs(job: Job, take first: List<Assignment>) -> Plan {
-  var assignments = first
-  loop {
-    plan = timetable.of(job, assignments)
-    used = in_time_order(used_slots(job, plan))
-    if used == assignments { return plan }
-    assignments = used
-  }
-}
-
-// A run is used if it supplies one that is, or if its task feeds no other and so is a goal.
-fn used_slots(job: Job, plan: Plan) -> List<Slot> {
-  var is_goal = List.filled(job.tasks.size, true)
-  for task in job.tasks {
-    for input in task.inputs { is_goal[Int(input.task)] = false }
-  }
-
-  var is_used = plan.runs.map(run => is_goal[Int(run.task)]), latest_first = List<Slot>()
-  for index, run in reverse plan.runs {
-    if not is_used[index] { continue }
-    for source in run.sources { is_used[source] = true }
-    latest_first.push(Slot {
-      task: run.task,
-      worker: run.worker,
-      start: run.start,
-      finish: run.finish,
-    })
-  }
-
-  latest_first.reversed()
 }

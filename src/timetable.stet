@@ -1,12 +1,11 @@
-// Works out the times, the transfers and the waits, given who runs what and in which order.
+// Works out the times, the transfers and the waits, given a draft of who runs what.
 //
-// Every plan comes from here, so a mistake in the search for good assignments can't make a task
+// Every plan comes from here, so a mistake in the search for a good draft can't make a task
 // start too early, or share its worker.
 
+import ./draft { Slot }
 import ./job { DataSize, Input, Job, TaskId, Ticks, WorkerId }
 import ./rules
-
-pub data Assignment { task: TaskId, worker: WorkerId }
 
 // A position in a plan's `runs`.
 pub type RunIndex = Size
@@ -58,13 +57,17 @@ pub fn Wait.run(self) -> RunIndex? {
   }
 }
 
-// Makes a run of each assignment, and starts it as early as the ones before it allow. Assignments
-// that break the job's rules are a bug in the caller, and cause a panic.
-pub fn of(job: Job, assignments: [Assignment]) -> Plan {
+// Makes a run of each slot, and starts it as early as the ones before it allow. A draft that breaks
+// the job's rules would cause a panic, but each caller proves that its own doesn't.
+pub fn of(job: Job, slots: [Slot]) -> Plan {
+  proved require draft.is_ready(job, slots)
+  claim never panics
+  claim terminates
   claim rules.is_valid(job, result)
-  claim if rules.use_one_worker(assignments) { result.finish <= rules.work_of(job, assignments) }
+  claim result.runs.size == slots.size and keep_to(result.runs, slots)
+  claim result.finish == 0 or any slot in slots { result.finish <= slot.finish }
 
-  runs = timed_runs(job, assignments)
+  runs = timed_runs(job, slots)
   transfers = transfers_of(job, runs)
   last = runs.find_max_by(run => run.finish)
     else return Plan { finish: 0, runs, transfers, chain: [] }
@@ -72,20 +75,33 @@ pub fn of(job: Job, assignments: [Assignment]) -> Plan {
   Plan { finish: runs[last].finish, chain: chain_to(runs, last), runs, transfers }
 }
 
-fn timed_runs(job: Job, assignments: [Assignment]) -> List<Run> {
+// The run is the one that the slot is for, and is no later.
+pub spec fn keeps_to(run: Run, slot: Slot) -> Bool {
+  run.task == slot.task
+    and run.worker == slot.worker
+    and run.start <= slot.start
+    and run.finish <= slot.finish
+}
+
+pub spec fn keep_to(runs: [Run], slots: [Slot]) -> Bool {
+  runs.size <= slots.size and every index, run in runs { keeps_to(run, slots[index]) }
+}
+
+fn timed_runs(job: Job, slots: [Slot]) -> List<Run> {
+  proved require draft.is_ready(job, slots)
+  claim never panics
   claim rules.is_feasible(job, result)
   claim rules.has_real_waits(job, result)
-  claim if rules.use_one_worker(assignments) {
-    every run in result { run.finish <= rules.work_of(job, assignments) }
-  }
+  claim result.size == slots.size and keep_to(result, slots)
 
   var runs = List<Run>()
   var by_task = List.filled(job.tasks.size, List<RunIndex>())
   var last_on: List<RunIndex?> = List.filled(job.workers.size, none)
-  for index, assignment in assignments {
+  for index, slot in slots {
+    invariant runs.size == index and keep_to(runs, slots)
     invariant lists_runs_by_task(by_task, runs)
     invariant every run in runs { rules.takes_its_time(job, run) }
-    invariant every run in runs { not by_task[Int(run.task)].is_empty() }
+    invariant every at, run in runs { by_task[Int(run.task)].has(at) }
     invariant every worker, last in last_on {
       if last is some(at) { at < runs.size and Int(runs[at].worker) == worker }
     }
@@ -94,20 +110,13 @@ fn timed_runs(job: Job, assignments: [Assignment]) -> List<Run> {
       last_on[Int(run.worker)] is some(last) and run.finish <= runs[last].finish
     }
 
-    invariant if rules.use_one_worker(assignments) {
-      every run in runs {
-        run.worker == assignments[0].worker
-          and run.finish <= rules.work_of(job, assignments[..index])
-      }
-    }
-
-    task = Int(assignment.task)
-    worker = Int(assignment.worker)
+    task = Int(slot.task)
+    worker = Int(slot.worker)
     if not by_task[task].is_empty() and not job.tasks[task].is_repeatable {
       panic("only a repeatable task is assigned twice")
     }
 
-    runs.push(next_run(job, runs, by_task, last_on[worker], assignment))
+    runs.push(next_run(job, runs, by_task, last_on[worker], slot))
     by_task[task].push(index)
     last_on[worker] = index
   }
@@ -128,24 +137,34 @@ fn next_run(
   runs: [Run],
   by_task: [List<RunIndex>],
   previous: RunIndex?,
-  assignment: Assignment,
+  slot: Slot,
 ) -> Run {
   proved require lists_runs_by_task(by_task, runs)
   proved require if previous is some(busy) {
-    busy < runs.size and runs[busy].worker == assignment.worker
+    busy < runs.size and runs[busy].worker == slot.worker and runs[busy].finish <= slot.start
   }
 
-  proved require Int(assignment.worker) < job.workers.size
-  claim result.task == assignment.task and result.worker == assignment.worker
+  proved require by_task.size == job.tasks.size and draft.takes_its_time(job, slot)
+  proved require every run in runs { Int(run.worker) < job.workers.size }
+  proved require every run in runs { run.worker != slot.worker or run.finish <= slot.start }
+  proved require every input in job.tasks[slot.task].inputs {
+    any index in by_task[Int(input.task)] {
+      arrival_from(job, runs[index], input, slot.worker) <= slot.start
+    }
+  }
+
+  claim never panics
+  claim keeps_to(result, slot)
   claim rules.takes_its_time(job, result)
   claim rules.has_real_wait(job, runs, runs.size, result)
   claim rules.has_its_inputs(job, runs, runs.size, result)
   claim if previous is some(busy) { busy < runs.size and runs[busy].finish <= result.start }
 
-  Assignment { task, worker } = assignment
+  Slot { task, worker, .. } = slot
   var start: Ticks = 0, waited_for = Wait.nothing, sources = List<RunIndex>()
   inputs = job.tasks[task].inputs
   for done, input in inputs {
+    invariant start <= slot.start
     invariant every at in 0..done {
       sources[at] < runs.size
         and runs[sources[at]].task == inputs[at].task
@@ -180,6 +199,10 @@ fn next_run(
   Run { task, worker, start, finish: start + time, sources, waited_for }
 }
 
+spec fn arrival_from(job: Job, run: Run, input: Input, worker: WorkerId) -> Int {
+  run.finish + job.transfer_time(input.size, run.worker, worker)
+}
+
 // Picks the run to take an input from, and says when the data arrives. One on the same worker is
 // always best, since the worker has to finish it first anyway.
 fn best_source(
@@ -189,11 +212,32 @@ fn best_source(
   input: Input,
   worker: WorkerId,
 ) -> (RunIndex, Ticks) {
+  proved require every index in candidates {
+    index < runs.size and Int(runs[index].worker) < job.workers.size
+  }
+
+  proved require any index in candidates {
+    arrival_from(job, runs[index], input, worker) <= Int.max_value()
+  }
+
+  claim never panics
+  claim runs[result.0].worker == worker
+    or every index in candidates { result.1 <= arrival_from(job, runs[index], input, worker) }
+  claim result.1 == arrival_from(job, runs[result.0], input, worker)
   claim candidates.has(result.0) and result.0 < runs.size
   claim job.arrival(input.size, runs[result.0].worker, worker, runs[result.0].finish) == result.1
 
   var best: (RunIndex, Ticks)? = none
-  for index in candidates {
+  for at, index in candidates {
+    invariant if best is some((chosen, arrival)) {
+      candidates.has(chosen) and arrival == arrival_from(job, runs[chosen], input, worker)
+    }
+
+    invariant every done in 0..at {
+      other = arrival_from(job, runs[candidates[done]], input, worker)
+      if best is some((_, earliest)) { earliest <= other } else { other > Int.max_value() }
+    }
+
     run = runs[index]
     arrival = job.arrival(input.size, run.worker, worker, run.finish) else continue
     if run.worker == worker { return (index, arrival) }
@@ -201,11 +245,13 @@ fn best_source(
     best = (index, arrival)
   }
 
+  prove best is not none
   best else panic("a task is assigned after its inputs, to a worker that they can reach")
 }
 
 fn transfers_of(job: Job, runs: [Run]) -> List<Transfer> {
-  proved require rules.waits_for_inputs(job, runs)
+  proved require rules.is_feasible(job, runs)
+  claim never panics
   claim rules.has_exact_transfers(job, runs, result)
 
   var transfers = List<Transfer>()
@@ -235,6 +281,13 @@ fn transfers_of(job: Job, runs: [Run]) -> List<Transfer> {
 }
 
 fn chain_to(runs: [Run], last: RunIndex) -> List<RunIndex> {
+  proved require last < runs.size
+  proved require every index, run in runs {
+    if run.waited_for.run() is some(earlier) { earlier < index }
+  }
+
+  claim never panics
+  claim terminates
   claim rules.leads_to(runs, result, last)
 
   var backward: List<RunIndex> = [last], current = last
@@ -243,6 +296,8 @@ fn chain_to(runs: [Run], last: RunIndex) -> List<RunIndex> {
     invariant every at in 1..backward.size {
       backward[at - 1] < runs.size and runs[backward[at - 1]].waited_for.run() == backward[at]
     }
+
+    decreases current
 
     backward.push(earlier)
     current = earlier

@@ -15,8 +15,14 @@ fn two_workers(times: [Ticks], edges: [(Int, Int, DataSize)], is_repeatable: Boo
   job
 }
 
-fn assign(pairs: [(Int, Int)]) -> List<Assignment> {
-  pairs.map(((task, worker)) => Assignment { task: TaskId(task), worker: WorkerId(worker) })
+// A slot for each task and worker, with plenty of time between them.
+fn assign(job: Job, pairs: [(Int, Int)]) -> List<Slot> {
+  List.filled_by(pairs.size, at => {
+    task = TaskId(pairs[at].0)
+    worker = WorkerId(pairs[at].1)
+    time = job.tasks[task].time_on(worker) else 0
+    Slot { task, worker, start: at * 100, finish: at * 100 + time }
+  })
 }
 
 test "an empty job finishes at once" {
@@ -25,7 +31,7 @@ test "an empty job finishes at once" {
 
 test "a run waits for an input, a transfer or its worker, and the chain follows those waits" {
   job = two_workers([2, 3, 4, 5, 1], [(0, 1, 50), (1, 2, 10), (0, 2, 1)])
-  plan = of(job, assign([(0, 0), (1, 0), (2, 1), (3, 1), (4, 0)]))
+  plan = of(job, assign(job, [(0, 0), (1, 0), (2, 1), (3, 1), (4, 0)]))
   slow = Transfer { from_run: 1, to_run: 2, input: 0, size: 10, start: 5, finish: 15 }
   quick = Transfer { from_run: 0, to_run: 2, input: 1, size: 1, start: 2, finish: 3 }
 
@@ -39,7 +45,7 @@ test "a run waits for an input, a transfer or its worker, and the chain follows 
 
 test "an input comes from a copy on the same worker, even if another would arrive first" {
   job = two_workers([2, 9, 1], [(0, 2, 1)], is_repeatable: true)
-  plan = of(job, assign([(0, 0), (1, 1), (0, 1), (2, 1)]))
+  plan = of(job, assign(job, [(0, 0), (1, 1), (0, 1), (2, 1)]))
   expect plan.runs[3].sources == [2] and plan.transfers.is_empty()
 }
 
@@ -48,16 +54,16 @@ test "otherwise an input comes from the copy that gets it there first" {
   c = job.add_worker("c")
   job.add_edge(TaskId(0), job.add_task("report", [(c, 1)]), 10)
   job.set_rate(WorkerId(each(0, 1)), c, Rate { size: 5 })
-  expect of(job, assign([(0, 0), (0, 1), (1, 2)])).finish == 5
+  expect of(job, assign(job, [(0, 0), (0, 1), (1, 2)])).finish == 5
 }
 
 test "assignments that break a rule never become a plan" {
   var job = two_workers([1, 1], [(0, 1, 1)])
   _ = job.add_worker("not eligible")
-  twice = assign([(0, 0), (0, 1), (1, 1)])
-  missing = assign([(0, 0)])
-  before_its_input = assign([(1, 0), (0, 0)])
-  not_eligible = assign([(0, 0), (1, 2)])
+  twice = assign(job, [(0, 0), (0, 1), (1, 1)])
+  missing = assign(job, [(0, 0)])
+  before_its_input = assign(job, [(1, 0), (0, 0)])
+  not_eligible = assign(job, [(0, 0), (1, 2)])
   assignments = each(twice, missing, before_its_input, not_eligible)
 
   sim.allow_panics(1)
