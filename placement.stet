@@ -43,9 +43,15 @@ ScheduleError is Shown {
 
 // Decides where and when each task runs. The plan's runs are in order of their start times.
 pub fn schedule(job: Job) -> Plan fails ScheduleError {
+  claim never panics
+  claim terminates
   claim if succeeds { rules.is_valid(job, result) }
   claim (fails :cycle(_)) == rules.has_cycle(job)
   claim if fails :cycle(names) { rules.names_a_cycle(job, names) }
+
+  // Even if no one worker can do it all, it's too long only if the tasks would be, one at a time.
+  claim if succeeds { result.finish <= rules.time_in_turn(job) }
+  claim if fails :too_long { rules.time_in_turn(job) > Int.max_value() }
 
   // It's never slower than one worker would be, and it isn't too long unless that would be too.
   claim every worker: WorkerId {

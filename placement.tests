@@ -1,5 +1,5 @@
 import random
-import ./src/audit { expect_sound }
+import ./src/audit { expect_sound, time_in_turn }
 import ./src/sketch { Sketch, heft_paper, random_sketch }
 
 const most = Int.max_value()
@@ -94,6 +94,9 @@ test "a plan may end at the largest Int, and no later" {
 
   apart = Sketch { workers: 2, times: [[1, none], [none, 1]], edges: [(0, 1, most)] }
   expect schedule(apart.job()) fails :too_long
+  expect schedule(Sketch { ..apart, edges: [(0, 1, most - 1)] }.job()) fails :too_long
+  expect schedule(Sketch { ..apart, edges: [(0, 1, most - 2)] }.job()).finish == most
+  expect "{ScheduleError.too_long}" == "the plan would take more ticks than an Int can hold"
 }
 
 test "a transfer that's too long to count doesn't spoil a plan that avoids it" {
@@ -127,6 +130,7 @@ test "huge times, sizes and rates give a sound plan or a refusal, and never over
     }
 
     plan = schedule(sketch.job()) catch :too_long {
+      expect time_in_turn(sketch) > most
       refused += 1
       continue
     }

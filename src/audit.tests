@@ -6,6 +6,7 @@ import ./timetable { Plan, Transfer }
 pub fn expect_sound(sketch: Sketch, plan: Plan) {
   expect_valid(sketch, plan)
   expect_no_single_worker_is_faster(sketch, plan)
+  expect plan.finish <= time_in_turn(sketch)
 }
 
 // All the rules that a plan has to keep, however slow it is.
@@ -89,4 +90,21 @@ fn expect_no_single_worker_is_faster(sketch: Sketch, plan: Plan) {
     times = sketch.times.filter_map(row => row[worker])
     if times.size == sketch.times.size { expect plan.finish <= times.sum(time => i128(time)) }
   }
+}
+
+// The tasks go one at a time, each on its fastest worker, and get their inputs by the slowest link.
+pub fn time_in_turn(sketch: Sketch) -> i128 {
+  var total: i128 = 0
+  for task, row in sketch.times {
+    var wait: i128 = 0
+    for (_, _, size) in sketch.edges.filter(((_, to, _)) => to == task) {
+      for from in 0..sketch.workers {
+        for to in 0..sketch.workers { wait = max(wait, sketch.long_transfer_time(size, from, to)) }
+      }
+    }
+
+    total += wait + (row.filter_map(time => time).min() else panic("each task has a worker"))
+  }
+
+  total
 }

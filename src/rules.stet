@@ -1,6 +1,6 @@
 // What it means for a plan to be right. These definitions are only for claims, and never run.
 
-import ./job { DataSize, Job, TaskId, WorkerId }
+import ./job { DataSize, Job, Task, TaskId, Ticks, WorkerId }
 import ./timetable { Plan, Run, RunIndex, Transfer }
 
 // Each run is on a worker that's eligible for its task, and lasts as long as the task takes there.
@@ -182,6 +182,52 @@ pub spec fn can_do_it_all(job: Job, worker: WorkerId) -> Bool {
 pub spec fn time_alone(job: Job, worker: WorkerId) -> Int {
   job.tasks.sum(task => task.time_on(worker) else 0)
 }
+
+// The least time that a task takes on any of the first `count` workers, if one is eligible.
+pub spec fn least_time(task: Task, count: Int) -> Ticks? {
+  require count <= 1 << 32
+  claim every worker in 0..count {
+    if task.time_on(WorkerId(worker)) is some(time) { result is some(least) and least <= time }
+  }
+
+  claim result is none or any worker in 0..count { task.time_on(WorkerId(worker)) == result }
+
+  if count <= 0 { return none }
+  time = task.time_on(WorkerId(count - 1)) else return least_time(task, count - 1)
+  min(time, least_time(task, count - 1) else time)
+}
+
+// The largest of some numbers, or 0 if none is above that.
+pub spec fn greatest(numbers: [Int]) -> Int {
+  claim result >= 0 and every number in numbers { number <= result }
+
+  last = numbers.last() else return 0
+  max(greatest(numbers[..numbers.size - 1]), last)
+}
+
+// The time that this much data takes on the slowest link.
+pub spec fn slowest_transfer(job: Job, size: DataSize) -> Int {
+  claim every from: WorkerId, to: WorkerId {
+    if Int(from) < job.workers.size and Int(to) < job.workers.size {
+      job.transfer_time(size, from, to) <= result
+    }
+  }
+
+  workers = range_list(0, job.workers.size).map(worker => WorkerId(worker))
+  greatest(workers.map(from => greatest(workers.map(to => job.transfer_time(size, from, to)))))
+}
+
+// A task's turn is long enough to get its inputs over the slowest link, and then to run it on its
+// fastest worker.
+pub spec fn turn_of(job: Job, task: Task) -> Int {
+  claim result >= 0
+
+  greatest(task.inputs.map(input => slowest_transfer(job, input.size)))
+    + (least_time(task, job.workers.size) else 0)
+}
+
+// How long the job would take if each task waited for the one before it to finish its turn.
+pub spec fn time_in_turn(job: Job) -> Int { job.tasks.sum(task => turn_of(job, task)) }
 
 // Whether there's an edge from one task to the other.
 pub spec fn feeds(job: Job, from: TaskId, to: TaskId) -> Bool {

@@ -12,12 +12,22 @@ import ./timetable { Plan }
 // Returns none if the times don't fit in an Int.
 pub fn without_repeats(job: Job, order: [TaskId]) -> Plan? {
   proved require rules.is_order(job, order)
+  claim never panics
+  claim if result is some(plan) {
+    rules.is_valid(job, plan) and plan.finish <= rules.time_in_turn(job)
+  } else {
+    rules.time_in_turn(job) > Int.max_value()
+  }
 
+  proof turns_add_up(job, order)
   spec positions = ranking.positions_in(job, order)
   var board = Board(job)
   for at, task in order {
     invariant has_booked(job, board, positions, at)
+    invariant every slot in board.slots { slot.finish <= turns(job, order[..at]) }
 
+    prove turns(job, order[..at + 1]) <= turns(job, order)
+    proof a_turn_is_enough(job, board.slots, task, turns(job, order[..at]))
     board.book(job, try best_slot(job, board, task))
   }
 
@@ -27,6 +37,9 @@ pub fn without_repeats(job: Job, order: [TaskId]) -> Plan? {
 // The same, but a worker runs earlier tasks again wherever that lets the next one finish sooner.
 pub fn with_repeats(job: Job, order: [TaskId]) -> Plan? {
   proved require rules.is_order(job, order)
+  claim never panics
+  claim terminates
+  claim if result is some(plan) { rules.is_valid(job, plan) }
 
   positions = ranking.positions_in(job, order)
   var board = Board(job)
@@ -119,4 +132,51 @@ fn best_shortcut(job: Job, board: Board, positions: [Int], task: TaskId, latest:
   }
 
   best
+}
+
+spec fn turns(job: Job, tasks: [TaskId]) -> Int {
+  tasks.sum(task => if Int(task) < job.tasks.size {
+    rules.turn_of(job, job.tasks[task])
+  } else {
+    0
+  })
+}
+
+proof fn turns_add_up(job: Job, order: [TaskId]) {
+  require rules.is_order(job, order)
+  claim turns(job, order) == rules.time_in_turn(job)
+
+  all = range_list(0, job.tasks.size).map(task => TaskId(task))
+  prove every task in order + all { order.count_of(task) == 1 and all.count_of(task) == 1 } by {
+    prove order.has(task) and all[Int(task)] == task
+    is_listed_once(order, task)
+    is_listed_once(all, task)
+  }
+
+  prove is_permutation(order, all)
+}
+
+proof fn is_listed_once(tasks: [TaskId], task: TaskId) {
+  require tasks.all_distinct(each => each)
+  claim tasks.count_of(task) == if tasks.has(task) { 1 } else { 0 }
+}
+
+// Once everything else has finished, a task fits in its turn.
+proof fn a_turn_is_enough(job: Job, slots: [Slot], task: TaskId, now: Int) {
+  require Int(task) < job.tasks.size and now >= 0
+  require every slot in slots { slot.finish <= now and Int(slot.worker) < job.workers.size }
+  require every input in job.tasks[task].inputs { draft.has_task(slots, input.task) }
+
+  spec end = now + rules.turn_of(job, job.tasks[task])
+  claim end > Int.max_value() or any slot: Slot {
+    slot.task == task and slot.finish == end and draft.fits(job, slots, slot)
+  }
+
+  if end <= Int.max_value() and rules.least_time(job.tasks[task], job.workers.size) is some(time) {
+    prove every worker: WorkerId {
+      if job.tasks[task].time_on(worker) == time {
+        draft.fits(job, slots, Slot { task, worker, start: end - time, finish: end })
+      }
+    }
+  }
 }

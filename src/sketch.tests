@@ -101,6 +101,11 @@ pub fn random_sketch(seed: Int, max_tasks: Int) -> Sketch {
 }
 
 pub fn Sketch.transfer_time(self, size: Int, from: Int, to: Int) -> Int {
+  Int(@long_transfer_time(size, from, to))
+}
+
+// The same, where it may not fit in an Int.
+pub fn Sketch.long_transfer_time(self, size: Int, from: Int, to: Int) -> i128 {
   if from == to { return 0 }
 
   var rate = Rate { size: 1 }
@@ -108,5 +113,5 @@ pub fn Sketch.transfer_time(self, size: Int, from: Int, to: Int) -> Int {
     if sender == from and receiver == to { rate = set }
   }
 
-  Int((i128(size) * rate.ticks + rate.size - 1) / rate.size)
+  (i128(size) * rate.ticks + rate.size - 1) / rate.size
 }
