@@ -141,3 +141,14 @@ test "huge times, sizes and rates give a sound plan or a refusal, and never over
 
   expect planned > 500 and refused > 100
 }
+
+test "a pipeline that's deeper than any stack is planned, and refused once it's a ring" {
+  // Each task feeds the one that was added before it, so the search goes all the way down.
+  count = 50_000
+  edges = List.filled_by(count - 1, task => (task + 1, task, 1))
+  var job = Sketch { workers: 1, times: List.filled_by(count, _ => [1]), edges }.job()
+  expect schedule(job).finish == count
+
+  job.add_edge(TaskId(0), TaskId(count - 1), 1)
+  expect schedule(job) fails :cycle(names) and names.size == count
+}

@@ -1,3 +1,6 @@
+import sim
+import tasks as running
+
 test "a task has a time only on the workers that were named" {
   var job = Job(Rate { size: 1 })
   cpu = job.add_worker("cpu")
@@ -101,5 +104,26 @@ test "a job holds what it was given, in any order" (default_rate: Rate, steps: L
     for worker in workers {
       expect task.time_on(worker) == if worker == eligible { time } else { none }
     }
+  }
+}
+
+type Mistake = unknown_source | unknown_target | unknown_worker | unknown_sender | unknown_receiver
+
+test "an id that the job doesn't have causes a panic" {
+  mistake = each(Mistake.all)
+  sim.allow_panics(1)
+  expect running.isolated(() => make(mistake)) fails running.StopReport { .. }
+}
+
+fn make(mistake: Mistake) {
+  var job = Job(Rate { size: 1 })
+  cpu = job.add_worker("cpu")
+  load = job.add_task("load", [(cpu, 1)]) catch _ { return }
+  match mistake {
+    :unknown_source => job.add_edge(TaskId(1), load, 1)
+    :unknown_target => job.add_edge(load, TaskId(1), 1)
+    :unknown_worker => _ = job.add_task("train", [(WorkerId(1), 1)]) catch _ { return }
+    :unknown_sender => job.set_rate(WorkerId(1), cpu, Rate { size: 2 })
+    :unknown_receiver => job.set_rate(cpu, WorkerId(1), Rate { size: 2 })
   }
 }
