@@ -40,6 +40,11 @@ test "the single worker is the fastest of those that can do it all" {
   expect placed(plan) == [(0, 2, 0), (1, 2, 3)]
 }
 
+test "of single workers that are as fast, the first does it all" {
+  plan = sound_plan(Sketch { workers: 2, times: [[2, 1], [1, 2]], edges: [(0, 1, 100)] })
+  expect placed(plan) == [(0, 0, 0), (1, 0, 2)]
+}
+
 test "data is sent, whatever it costs, if no worker can do it all" {
   plan = sound_plan(Sketch { workers: 2, times: [[1, none], [none, 1]], edges: [(0, 1, 100)] })
   expect plan.finish == 102

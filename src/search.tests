@@ -55,3 +55,42 @@ test "with nothing to repeat, the two searches agree" (seed: Int) {
   order = ranking.order(job)
   expect with_repeats(job, order) == without_repeats(job, order)
 }
+
+test "the shortcut is the soonest on any worker, and a tie goes to the first" {
+  for seed in 0..400 {
+    sketch = random_sketch(seed, 8)
+    job = sketch.job()
+    order = ranking.order(job)
+    positions = ranking.positions_in(job, order)
+    var board = Board(job)
+    for position, task in order {
+      earlier = order[..position].map(other => Int(other))
+      booked = board.slots.map(slot => Booking {
+        task: Int(slot.task),
+        worker: Int(slot.worker),
+        start: slot.start,
+        finish: slot.finish,
+      })
+
+      var choices = List<(Int, Int)>()
+      for worker in 0..sketch.workers {
+        finish =
+          model.soonest_with_repeats(sketch, booked, earlier, Int(task), worker) else continue
+        choices.push((finish, worker))
+      }
+
+      shortcut = try best_shortcut(job, board, positions, task, Int.max_value())
+      expect (seed, (Int(shortcut.finish), Int(shortcut.worker))) == (seed, try choices.min())
+      book_shortcut(job, edit board, shortcut, task)
+    }
+  }
+}
+
+test "a task follows a repeat only if it then finishes sooner" {
+  // t1 would finish at 4 on worker 0, after t0 is repeated there.
+  (time, worker) = each((2, 1), (3, 0))
+  sketch = Sketch { workers: 2, times: [[3, 2], [1, time]], edges: [(0, 1, 100)], repeatable: [0] }
+  job = sketch.job()
+  plan = try with_repeats(job, ranking.order(job))
+  expect bookings(plan).map(booking => booking.worker) == [worker, worker]
+}
