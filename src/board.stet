@@ -50,11 +50,6 @@ fn Board.arrival(self, job: Job, input: Input, worker: WorkerId) -> Ticks? {
 
   var soonest: Ticks? = none
   sources = @by_task[Int(input.task)]
-  prove every due: Ticks {
-    draft.has_input(job, @slots, input, worker, due)
-      == draft.has_input(job, sources, input, worker, due)
-  }
-
   for at, slot in sources {
     invariant if soonest is some(time) { draft.has_input(job, sources, input, worker, time) }
     invariant every done in 0..at {

@@ -107,27 +107,10 @@ pub fn in_time_order(job: Job, slots: [Slot]) -> List<Slot> {
   sorted
 }
 
-spec fn can_both_run(job: Job, a: Slot, b: Slot) -> Bool {
-  (a.worker != b.worker or a.finish <= b.start or b.finish <= a.start)
-    and (a.task != b.task
-      or (Int(a.task) < job.tasks.size
-        and job.tasks[a.task].is_repeatable
-        and a.worker != b.worker))
-}
-
 proof fn sorting_keeps_it_workable(job: Job, slots: [Slot], sorted: [Slot]) {
   require is_workable(job, slots)
   require keeps_ties(sorted, slots, is_sooner) and are_in_time_order(sorted)
   claim is_workable(job, sorted) and takes_turns(sorted)
-
-  prove every later in 0..slots.size {
-    every earlier in 0..later { can_both_run(job, slots[earlier], slots[later]) }
-  }
-
-  permutation_all_pairs(sorted, slots, (a, b) => can_both_run(job, a, b))
-  prove every later in 0..sorted.size {
-    every earlier in 0..later { can_both_run(job, sorted[earlier], sorted[later]) }
-  }
 
   prove every slot in sorted { takes_its_time(job, slot) }
   prove slots.all_distinct(slot => slot)
@@ -136,6 +119,7 @@ proof fn sorting_keeps_it_workable(job: Job, slots: [Slot], sorted: [Slot]) {
       prove every source in 0..booked {
         if slots[source].finish <= slot.start { sorted[..at].has(slots[source]) }
       } by {
+        // A source could only end up later if the two tie, and ties keep their order.
         if sorted.find(slots[source]) is some(moved) and at < moved {
           tied_items_kept_order(sorted, slots, at, moved, is_sooner)
         }

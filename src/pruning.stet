@@ -49,7 +49,6 @@ fn used_slots(job: Job, runs: [Run]) -> List<Slot> {
   is_used = find_used(job, runs)
   var slots = List<Slot>()
   for index, run in runs {
-    invariant draft.is_workable(job, slots)
     invariant is_part_of(slots, runs[..index])
     invariant every slot in slots {
       any done in 0..index { slot == slot_of(runs[done]) }

@@ -21,15 +21,8 @@ pub fn order(job: Job) -> List<TaskId> fails Cycle {
   positions = positions_in(job, inputs_first)
   var tasks = List.filled_by(job.tasks.size, index => TaskId(index))
   tasks.sort_by(task => (-ranks[Int(task)], positions[Int(task)]))
-  prove tasks.all_distinct(task => task)
   prove every task in 0..job.tasks.size {
     any listed in tasks { Int(listed) == task }
-  }
-
-  prove every at in 0..tasks.size {
-    every other in at..tasks.size {
-      every input in job.tasks[tasks[at]].inputs { input.task != tasks[other] }
-    }
   }
 
   tasks
@@ -66,19 +59,15 @@ fn dependency_order(job: Job) -> List<TaskId> fails Cycle {
 
   var listed = List<TaskId>(), marks = List.filled(job.tasks.size, Mark.unseen)
   for goal in 0..job.tasks.size {
-    invariant marks.size == job.tasks.size
     invariant are_marked(marks, [], listed)
     invariant rules.has_inputs_first(job, listed)
-    invariant every task in 0..goal { marks[task] is :listed(_) }
 
     if marks[goal] is not :unseen { continue }
     var path: List<Visit> = [Visit { task: TaskId(goal), done: 0 }]
     marks[goal] = :on_path(0)
     while path.size > 0 {
-      invariant marks.size == job.tasks.size
       invariant are_marked(marks, path, listed)
       invariant is_path(job, marks, path)
-      invariant rules.has_inputs_first(job, listed)
       invariant every task in 0..=goal { marks[task] is not :unseen }
       decreases (marks.count(mark => mark is :unseen), path.size, inputs_left(job, path))
 

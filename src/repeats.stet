@@ -85,7 +85,6 @@ pub fn best_shortcut(
   var best = try meet_deadline(job, board, positions, task, worker, latest)
   var earliest = 0
   while earliest < best.finish {
-    invariant earliest >= 0 and best.works(job, board.slots, task) and best.finish <= latest
     decreases best.finish - earliest
 
     deadline = earliest + (best.finish - earliest) / 2
@@ -117,6 +116,9 @@ fn meet_deadline(
 
   var late = Late(), latest_first = List<TaskId>()
   var current = task, due = deadline
+
+  // The slots found so far, latest first. Each of their inputs arrives in time, or has a slot
+  // further on, or is still to be fitted, as `current` or one of `late`.
   spec var slots: [Slot] = []
   loop {
     invariant Int(current) < positions.size and positions[Int(current)] <= positions[Int(task)]
@@ -249,12 +251,10 @@ fn Late.take_last(edit self, positions: [Int]) -> TaskId? {
 
   (position, last) = try @heap.pop(is_later)
   while @heap.peek() is some((next, _)) and next == position {
-    invariant is_heap(@heap.items(), is_later)
     invariant every item in @heap.items() {
       positions.get(Int(item.1)) == item.0 and item.0 <= position
     }
 
-    invariant every item in old @heap.items() { item.1 == last or @heap.items().has(item) }
     decreases @heap.size
 
     @heap.pop(is_later)

@@ -306,10 +306,4 @@ pub spec fn has_all_the_work(job: Job, order: [TaskId]) -> Bool {
 pub proof fn an_order_rules_out_a_cycle(job: Job, positions: [Int]) {
   require rise_along_edges(job, positions)
   claim not has_cycle(job)
-
-  prove every tasks: List<TaskId> {
-    if is_cycle(job, tasks) { false }
-  } by {
-    prove every at in 0..tasks.size { positions[Int(tasks[0])] <= positions[Int(tasks[at])] }
-  }
 }

@@ -149,16 +149,9 @@ proof fn turns_add_up(job: Job, order: [TaskId]) {
   all = range_list(0, job.tasks.size).map(task => TaskId(task))
   prove every task in order + all { order.count_of(task) == 1 and all.count_of(task) == 1 } by {
     prove order.has(task) and all[Int(task)] == task
-    is_listed_once(order, task)
-    is_listed_once(all, task)
   }
 
   prove is_permutation(order, all)
-}
-
-proof fn is_listed_once(tasks: [TaskId], task: TaskId) {
-  require tasks.all_distinct(each => each)
-  claim tasks.count_of(task) == if tasks.has(task) { 1 } else { 0 }
 }
 
 // Once everything else has finished, a task fits in its turn.

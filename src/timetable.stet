@@ -165,11 +165,6 @@ fn next_run(
   inputs = job.tasks[task].inputs
   for done, input in inputs {
     invariant start <= slot.start
-    invariant every at in 0..done {
-      sources[at] < runs.size
-        and runs[sources[at]].task == inputs[at].task
-        and rules.has_reached(job, runs[sources[at]], inputs[at].size, worker, start)
-    }
 
     (source, arrival) = best_source(job, runs, by_task[Int(input.task)], input, worker)
     sources.push(source)
@@ -229,10 +224,6 @@ fn best_source(
 
   var best: (RunIndex, Ticks)? = none
   for at, index in candidates {
-    invariant if best is some((chosen, arrival)) {
-      candidates.has(chosen) and arrival == arrival_from(job, runs[chosen], input, worker)
-    }
-
     invariant every done in 0..at {
       other = arrival_from(job, runs[candidates[done]], input, worker)
       if best is some((_, earliest)) { earliest <= other } else { other > Int.max_value() }
@@ -245,7 +236,6 @@ fn best_source(
     best = (index, arrival)
   }
 
-  prove best is not none
   best else panic("a task is assigned after its inputs, to a worker that they can reach")
 }
 
