@@ -16,6 +16,10 @@
 5. The result is never slower than running everything on one worker able to do it all.
 6. The transfers are exactly those that the timetable needs.
 7. The chain of waits leads from time 0 to the finish, and each wait in it is real.
+8. A job is refused for a cycle exactly when it has one. Any other gets a plan, unless it would be
+   too long on every single worker, and also with its tasks taking turns (see README.md).
+9. Scheduling never panics, and always ends.
+10. A job holds just the times, rates and edges that it was given.
 
 ## Other rules that a user would notice
 - Of plans that finish together, one worker beats spreading out, and no repeats beats repeats.

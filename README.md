@@ -75,23 +75,38 @@ On 16 workers, the jobs in [bench/](bench/main.stet) take up to 2.5 s for 100,00
 if most are repeatable and data is very costly to move. The slowest cases seen were 20 s for 4,000
 such tasks on 256 workers, and 5 s for a pipeline of 30,000 on two.
 
-## What's proved, checked and tested
-These are proved of every plan that `schedule` returns. [src/rules.stet](src/rules.stet) has the
-definitions.
+## What's proved and what's tested
+These are proved of `schedule`, for every job. [src/rules.stet](src/rules.stet) has the definitions.
+- It never panics, and it always ends. That says nothing about how much time or memory it takes.
+- It fails with `:cycle` exactly when the job has one, and the names are those of a real cycle.
+- Any other job gets a plan, unless both of the limits below are too large for an Int.
+
+These are proved of every plan that it returns:
+- Every task runs, on an eligible worker, for as long as it takes there.
+- Only repeatable tasks are duplicated, and never on the same worker.
 - No task starts before all its inputs have reached its worker.
-- No worker runs two tasks at once, and each run lasts as long as its task takes on that worker.
-- The plan is never slower than any one worker that can run every task. If there's such a worker,
-  and its total fits in an Int, the job isn't refused as too long.
+- No worker runs two tasks at once.
 - The transfers are exactly the inputs that cross between workers, each listed once and taking the
   fewest ticks that its rate allows.
 - The chain leads from time 0 to the finish, and each wait ends just as the run that waited starts.
+- The finish is within two limits. One is the time on any single worker that can run every task.
+  The other is the time that the tasks would take one after another, each on its fastest worker,
+  and each first waiting for its inputs to cross the slowest link.
 
-These are checked on every call, which would panic rather than return a plan that broke one: every
-task runs, after its inputs and on an eligible worker, and only repeatable tasks are duplicated.
+It's also proved that a job holds what it was given. Each call adds or sets just what it's asked to,
+and leaves the other workers, rates, tasks, times and edges as they were. A link has the default
+rate until its own is set. `add_task` fails for just the three reasons above, and then changes
+nothing.
 
-The rest is only tested, on examples and on thousands of random jobs:
-- A job without a cycle gets a plan, unless it's too long, and nothing panics.
+The proofs rely on the claims of Stet's standard library. A few of those, such as one on sorting,
+are assumed and not proved.
+
+How good a plan is within those limits is only tested, on examples and on thousands of random jobs.
+So are the other things in this list:
 - The ranks and placements match the example in the HEFT paper, and the placements match a plain
-  scheduler. The choice of repeats is compared with trying every set of them.
+  scheduler. The step that finds a task's earliest slot on any worker is proved, but the plan that
+  comes of those steps is only tested.
+- The choice of repeats, and of their worker, is compared with trying every set of them.
 - Marking tasks repeatable never makes a plan slower, no run goes unused, and runs are in order.
-- A job holds the times, rates and edges that it was given. Only parts of that are proved.
+- Ties are broken as [NOTES.md](NOTES.md) says, and an input comes from the run that it says.
+- Building a job with an id that it doesn't have causes a panic.
