@@ -1,4 +1,5 @@
 import random
+import tasks as running
 import ./src/audit { expect_sound, time_in_turn }
 import ./src/sketch { Sketch, heft_paper, random_sketch }
 
@@ -156,4 +157,35 @@ test "a pipeline that's deeper than any stack is planned, and refused once it's 
 
   job.add_edge(TaskId(0), TaskId(count - 1), 1)
   expect schedule(job) fails :cycle(names) and names.size == count
+}
+
+// Far more than a job of this size needs, and far less than a table of all its pairs would take.
+const modest = running.Limits { cpu: :total(5s), memory: 256 << 20 }
+
+test "20,000 tasks that each have their own worker are planned in modest memory" {
+  expect running.isolated(limits: modest, () => {
+    var job = Job(Rate { size: 1 })
+    for _ in 0..20_000 { _ = job.add_task("map", [(job.add_worker("node"), 7)]) }
+    schedule(job).finish
+  }) == 7
+}
+
+test "20,000 workers that each have one rate of their own are planned in modest memory" {
+  expect running.isolated(limits: modest, () => {
+    var job = Job(Rate { size: 1 })
+    nodes = List.filled_by(20_000, _ => job.add_worker("node"))
+    hub = job.add_worker("hub")
+    for node in nodes { job.set_rate(node, hub, Rate { size: 10 }) }
+    load = job.add_task("load", [(nodes[0], 1)])
+    job.add_edge(load, job.add_task("report", [(hub, 1)]), 50)
+    schedule(job).finish
+  }) == 7
+}
+
+test "one task on 100,000 workers is planned in modest time" {
+  expect running.isolated(limits: modest, () => {
+    var job = Job(Rate { size: 1 })
+    _ = job.add_task("report", List.filled_by(100_000, _ => (job.add_worker("node"), 7)))
+    schedule(job).finish
+  }) == 7
 }
