@@ -189,3 +189,48 @@ test "one task on 100,000 workers is planned in modest time" {
     schedule(job).finish
   }) == 7
 }
+
+// Many copies of a job, each on workers of its own. Their tasks and their workers are interleaved,
+// so an id's remainder says which copy it's in.
+fn side_by_side(sketch: Sketch, copies: Int) -> Job {
+  var job = Job(Rate { size: 1 })
+  for _ in 0..sketch.workers * copies { _ = job.add_worker("node") }
+  for task, row in sketch.times {
+    for nth in 0..copies {
+      var times = List<(WorkerId, Int)>()
+      for worker, time in reverse row {
+        times.push((WorkerId(worker * copies + nth), time else continue))
+      }
+
+      _ = job.add_task("task", times, sketch.repeatable.has(task))
+    }
+  }
+
+  for nth in 0..copies {
+    for (from, to, rate) in sketch.rates {
+      job.set_rate(WorkerId(from * copies + nth), WorkerId(to * copies + nth), rate)
+    }
+
+    for (from, to, size) in sketch.edges {
+      job.add_edge(TaskId(from * copies + nth), TaskId(to * copies + nth), size)
+    }
+  }
+
+  job
+}
+
+test "many jobs side by side are planned alike, at a cost that follows their size" {
+  copies = 10_000
+  sketch = random_sketch(each(0..24), 6)
+  plan = running.isolated(limits: modest, () => schedule(side_by_side(sketch, copies)))
+  expect plan.finish <= time_in_turn(sketch)
+
+  var by_copy = List.filled(copies, List<(Int, Int, Int)>())
+  for (task, worker, start) in placed(plan) {
+    expect task % copies == worker % copies
+    by_copy[task % copies].push((task / copies, worker / copies, start))
+  }
+
+  expect by_copy[0].size >= sketch.times.size
+  expect by_copy.all(runs => runs == by_copy[0])
+}
