@@ -13,8 +13,8 @@ pub type TaskId = index of Job.tasks
 
 pub type Worker {
   pub readonly name: Text,
-  // By receiving worker. Where there's none, or the list ends, the job's default applies.
-  rates: List<Rate?>,
+  // By receiving worker. Where there's none, the job's default applies.
+  internal readonly rates: Map<WorkerId, Rate>,
 }
 
 // An edge, as the task that receives the data sees it.
@@ -24,19 +24,20 @@ pub type Task {
   pub readonly name: Text,
   pub readonly is_repeatable: Bool,
   pub readonly inputs: List<Input>,
-  // By worker. Where there's none, or the list ends, the worker isn't eligible.
-  times: List<Ticks?>,
+  // Just the eligible workers, in the order that they were added to the job.
+  internal readonly times: List<(WorkerId, Ticks)>,
 }
+  claim every later in 0..@times.size {
+    every earlier in 0..later { @times[earlier].0 < @times[later].0 }
+  }
 
 pub type Job {
   pub readonly workers: List<Worker>,
   pub readonly tasks: List<Task>,
-  default_rate: Rate,
+  internal readonly default_rate: Rate,
 }
   // Each task has a worker that can run it, and takes its inputs from tasks of this job.
-  claim every task in @tasks {
-    any time in task.times { time is not none }
-  }
+  claim every task in @tasks { task.times.size > 0 }
   claim every task in @tasks {
     every input in task.inputs { Int(input.task) < @tasks.size }
   }
@@ -45,8 +46,12 @@ pub type Job {
   claim @workers.size <= 1 << 32 and @tasks.size <= 1 << 32
 
   // So a worker that's added later starts with no times and no rates of its own.
-  claim every task in @tasks { task.times.size <= @workers.size }
-  claim every worker in @workers { worker.rates.size <= @workers.size }
+  claim every task in @tasks {
+    every (worker, _) in task.times { Int(worker) < @workers.size }
+  }
+  claim every worker in @workers {
+    every to, _ in worker.rates { Int(to) < @workers.size }
+  }
 
 pub type TaskError =
   | no_worker(task: Text)
@@ -85,7 +90,7 @@ pub fn Job.add_worker(edit self, name: Str) -> WorkerId {
     }
   }
 
-  @workers.push(Worker { name, rates: [] })
+  @workers.push(Worker { name, rates: Map() })
   WorkerId(@workers.size - 1)
 }
 
@@ -102,9 +107,7 @@ pub fn Job.set_rate(edit self, from: WorkerId, to: WorkerId, rate: Rate) {
     }
   }
 
-  edit rates = @workers[from].rates
-  rates.grow_to(Int(to) + 1, none)
-  rates[Int(to)] = rate
+  @workers[from].rates[to] = rate
 }
 
 // Adds a task, given its running time on each worker that may run it. Mark it repeatable only if
@@ -115,6 +118,8 @@ pub fn Job.add_task(
   times: [(WorkerId, Int)],
   is_repeatable: Bool = false,
 ) -> TaskId fails TaskError {
+  require times.all(((worker, _)) => Int(worker) < @workers.size)
+
   // A task is refused for just these reasons, and then nothing changes.
   claim fails
     == (times.is_empty()
@@ -140,11 +145,11 @@ pub fn Job.add_task(
 
   if times.is_empty() { fail :no_worker(name) }
 
-  var by_worker: List<Ticks?> = List.filled(@workers.size, none)
-  for (worker, time) in times {
-    if by_worker[Int(worker)] is not none { fail :two_times(name, @workers[worker].name) }
+  var by_worker = List<(WorkerId, Ticks)>()
+  for (worker, time) in times.sorted_by(((worker, _)) => worker) {
+    if by_worker.last()?.0 == worker { fail :two_times(name, @workers[worker].name) }
     if time < 0 { fail :negative_time(name, @workers[worker].name) }
-    by_worker[Int(worker)] = time
+    by_worker.push((worker, time))
   }
 
   @tasks.push(Task { name, is_repeatable, inputs: [], times: by_worker })
@@ -165,13 +170,25 @@ pub fn Job.add_edge(edit self, from: TaskId, to: TaskId, size: DataSize) {
 }
 
 // Returns none if the worker isn't eligible.
-pub fn Task.time_on(self, worker: WorkerId) -> Ticks? { try @times.get(Int(worker)) }
+pub fn Task.time_on(self, worker: WorkerId) -> Ticks? {
+  claim if result is some(time) {
+    @times.has((worker, time))
+  } else {
+    every (eligible, _) in @times { eligible != worker }
+  }
+
+  // If every worker is eligible, there's no need to search.
+  if @times.get(Int(worker)) is some((found, time)) and found == worker { return time }
+
+  (found, time) = try @times.get(@times.partition_point(((other, _)) => other < worker))
+  if found == worker { time } else { none }
+}
 
 pub fn Job.rate(self, from: WorkerId, to: WorkerId) -> Rate {
   require Int(from) < @workers.size
   claim never panics
 
-  if @workers[from].rates.get(Int(to)) is some(some(rate)) { rate } else { @default_rate }
+  @workers[from].rates.get(to) else @default_rate
 }
 
 // Whether this much data can get from one worker to another in this many ticks.

@@ -11,6 +11,15 @@ test "a task has a time only on the workers that were named" {
   expect not job.tasks[train].is_repeatable
 }
 
+test "a task's times can be given in any order, and for any of the workers" {
+  var job = Job(Rate { size: 1 })
+  workers = List.filled_by(6, _ => job.add_worker("node"))
+  times: List<(WorkerId, Int)> = [(workers[4], 9), (workers[0], 0), (workers[2], 5)]
+  train = job.add_task("train", times)
+  expect workers.map(worker => job.tasks[train].time_on(worker)) == [0, none, 5, none, 9, none]
+  expect job.add_task("train", times + [(workers[4], 9)]) fails :two_times("train", "node")
+}
+
 test "a task with no worker, two times on one or a negative time is refused and not added" {
   var job = Job(Rate { size: 1 })
   cpu = job.add_worker("cpu")

@@ -1,6 +1,6 @@
 // Decides the order in which tasks are placed: the one with the most work remaining goes first.
 
-import ./job { Job, Task, TaskId, WorkerId }
+import ./job { Job, Rate, Task, TaskId, WorkerId }
 import ./rules
 
 // Each of these tasks sends data to the next, and the last sends data to the first.
@@ -135,7 +135,7 @@ fn work_remaining(job: Job, inputs_first: [TaskId]) -> List<F64> {
     every input in task.inputs { result[Int(input.task)] >= result[id] }
   }
 
-  ticks_per_unit = mean_ticks_per_unit(job)
+  per_unit = mean_ticks_per_unit(job)
   var ranks = List.filled(job.tasks.size, 0.0)
   spec positions = positions_in(job, inputs_first)
   for at, id in reverse inputs_first {
@@ -148,7 +148,7 @@ fn work_remaining(job: Job, inputs_first: [TaskId]) -> List<F64> {
     }
 
     task = job.tasks[id]
-    ranks[Int(id)] += mean_time(job, task)
+    ranks[Int(id)] += mean_time(task)
     prove every rank in ranks { rank >= 0.0 }
     spec before = ranks
     for next, input in task.inputs {
@@ -161,7 +161,7 @@ fn work_remaining(job: Job, inputs_first: [TaskId]) -> List<F64> {
 
       invariant every done in 0..next { ranks[Int(task.inputs[done].task)] >= ranks[Int(id)] }
 
-      through_task = F64(input.size) * ticks_per_unit + ranks[Int(id)]
+      through_task = F64(input.size) * per_unit + ranks[Int(id)]
       prove through_task >= ranks[Int(id)]
       ranks[Int(input.task)] = max(ranks[Int(input.task)], through_task)
     }
@@ -172,41 +172,46 @@ fn work_remaining(job: Job, inputs_first: [TaskId]) -> List<F64> {
 
 // The mean is over the workers that are eligible, and every task has one. Its bound and the next
 // function's show that no rank is NaN, which would spoil the sort.
-fn mean_time(job: Job, task: Task) -> F64 {
-  proved require any worker in 0..job.workers.size { task.time_on(WorkerId(worker)) is not none }
+fn mean_time(task: Task) -> F64 {
+  proved require task.times.size > 0
   claim 0.0 <= result <= 1e41
 
-  var total = 0.0, count = 0
-  for worker: WorkerId, _ in job.workers {
+  var total = 0.0
+  for (_, time) in task.times {
     invariant 0.0 <= total <= 1e40
-    invariant 0 <= count <= Int(worker)
-    invariant count >= 1 or every done in 0..Int(worker) { task.time_on(WorkerId(done)) is none }
 
-    total += F64(task.time_on(worker) else continue)
-    count += 1
+    total += F64(time)
   }
 
-  total / F64(count)
+  total / F64(task.times.size)
 }
 
+// The mean is over all links. Those with the default rate are only counted, since visiting each
+// would take time that's quadratic in the workers.
 fn mean_ticks_per_unit(job: Job) -> F64 {
-  claim 0.0 <= result <= 1e41
+  claim 0.0 <= result <= 1e60
 
   count = job.workers.size
   if count < 2 { return 0.0 }
 
-  var total = 0.0
-  for from: WorkerId, _ in job.workers {
+  var total = 0.0, default_links = 0.0
+  for from: WorkerId, worker in job.workers {
     invariant 0.0 <= total <= 1e40
+    invariant 0.0 <= default_links <= 1e40
 
-    for to: WorkerId, _ in job.workers {
+    // They're sorted so that the rounding doesn't depend on the order in which rates were set.
+    receivers = worker.rates.keys().filter(to => to != from).sorted()
+    for to in receivers {
       invariant 0.0 <= total <= 1e40
 
-      if from == to { continue }
-      rate = job.rate(from, to)
-      total += F64(rate.ticks) / F64(rate.size)
+      total += ticks_per_unit(job.rate(from, to))
     }
+
+    proof pigeonhole_in_range(receivers + [from], id => Int(id), 0, count)
+    default_links += F64(count - 1 - receivers.size)
   }
 
-  total / (F64(count) * F64(count - 1))
+  (total + default_links * ticks_per_unit(job.default_rate)) / (F64(count) * F64(count - 1))
 }
+
+fn ticks_per_unit(rate: Rate) -> F64 { F64(rate.ticks) / F64(rate.size) }

@@ -24,6 +24,29 @@ test "a rank averages over the eligible workers, and over both directions of a l
   expect ranks_of(sketch) == ["25.0", "7.0"]
 }
 
+test "the mean rate is that of every link in turn, whichever have the default" {
+  for seed in 0..300 {
+    sketch = random_sketch(seed, 1)
+    if sketch.workers < 2 { continue }
+
+    // With sizes that are powers of two, no sum is rounded.
+    var job = Job(Rate { size: 4, ticks: 3 })
+    workers = List.filled_by(sketch.workers, _ => job.add_worker("node"))
+    for (from, to, rate) in sketch.rates {
+      job.set_rate(workers[from], workers[to], Rate { ..rate, size: 1 << rate.size })
+    }
+
+    var total = 0.0
+    for from in workers {
+      for to in workers.filter(to => to != from) {
+        total += F64(job.rate(from, to).ticks) / F64(job.rate(from, to).size)
+      }
+    }
+
+    expect mean_ticks_per_unit(job) == total / F64(workers.size * (workers.size - 1))
+  }
+}
+
 test "with one worker, data adds nothing to a rank" {
   expect ranks_of(Sketch { workers: 1, times: [[2], [3]], edges: [(0, 1, 10)] }) == ["5.0", "3.0"]
 }

@@ -102,10 +102,12 @@ fn best_slot(job: Job, board: Board, task: TaskId) -> Slot? {
   }
 
   var best: Slot? = none
-  for worker: WorkerId, _ in job.workers {
+  times = job.tasks[task].times
+  for at, (worker, _) in times {
     invariant if best is some(slot) { slot.task == task and draft.fits(job, board.slots, slot) }
     invariant every other: Slot {
-      if other.task == task and Int(other.worker) < worker and draft.fits(job, board.slots, other) {
+      is_tried = any done in 0..at { times[done].0 == other.worker }
+      if other.task == task and is_tried and draft.fits(job, board.slots, other) {
         best is some(slot) and slot.finish <= other.finish
       }
     }
@@ -124,7 +126,7 @@ fn best_shortcut(job: Job, board: Board, positions: [Int], task: TaskId, latest:
   claim if result is some(shortcut) { shortcut.works(job, board.slots, task) }
 
   var best: Shortcut? = none, deadline = latest
-  for worker: WorkerId, _ in job.workers {
+  for (worker, _) in job.tasks[task].times {
     due = Ticks.of(deadline) else break
     shortcut = repeats.best_shortcut(job, board, positions, task, worker, due) else continue
     deadline = shortcut.finish - 1
@@ -165,6 +167,7 @@ proof fn a_turn_is_enough(job: Job, slots: [Slot], task: TaskId, now: Int) {
     slot.task == task and slot.finish == end and draft.fits(job, slots, slot)
   }
 
+  prove job.tasks[task].time_on(job.tasks[task].times[0].0) is not none
   if end <= Int.max_value() and rules.least_time(job.tasks[task], job.workers.size) is some(time) {
     prove every worker: WorkerId {
       if job.tasks[task].time_on(worker) == time {
