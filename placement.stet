@@ -68,6 +68,7 @@ pub fn schedule(job: Job) -> Plan fails ScheduleError {
     fail :cycle(cycle.tasks.map(task => job.tasks[task].name))
   }
 
+  // Having found an order, it hasn't missed a cycle.
   proof rules.an_order_rules_out_a_cycle(job, ranking.positions_in(job, order))
 
   // The search looks only one task ahead. It can spread out work that's costly to gather again, or

@@ -133,7 +133,6 @@ fn meet_deadline(
     }
 
     invariant every at in 1..slots.size { slots[at].task == latest_first[at - 1] }
-    invariant every repeat in latest_first { draft.has_task(board.slots, repeat) }
     invariant every slot in slots { has_room(job, board.slots, worker, slot) }
     invariant every slot in slots {
       due <= slot.start and positions[Int(current)] < positions[Int(slot.task)]

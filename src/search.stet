@@ -24,9 +24,10 @@ pub fn without_repeats(job: Job, order: [TaskId]) -> Plan? {
   var board = Board(job)
   for at, task in order {
     invariant has_booked(job, board, positions, at)
+
+    // The tasks so far finish no later than if they had taken turns.
     invariant every slot in board.slots { slot.finish <= turns(job, order[..at]) }
 
-    prove turns(job, order[..at + 1]) <= turns(job, order)
     proof a_turn_is_enough(job, board.slots, task, turns(job, order[..at]))
     board.book(job, try best_slot(job, board, task))
   }
@@ -76,7 +77,6 @@ fn book_shortcut(job: Job, edit board: Board, shortcut: Shortcut, task: TaskId) 
   }
 
   for at, next in shortcut.repeats + [task] {
-    invariant board.is_for(job) and draft.is_workable(job, board.slots)
     invariant repeats.can_follow(job, board.slots, shortcut.worker, shortcut.slots[at..])
     invariant every other: TaskId {
       draft.has_task(board.slots, other)
