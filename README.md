@@ -70,10 +70,13 @@ lets a worker run earlier tasks again, even a whole pipeline of them, when that 
 one finish sooner. It returns the fastest of those two plans and the best single worker. That's a
 good plan, and not always the best possible.
 
-On 16 workers, the jobs in [bench/](bench/main.stet) take up to 2.5 s for 100,000 tasks, and up to
-25 s and about 1 GB for a million. Looking for repeats can take time that's quadratic in the tasks,
-if most are repeatable and data is very costly to move. The slowest cases seen were 20 s for 4,000
-such tasks on 256 workers, and 5 s for a pipeline of 30,000 on two.
+On 16 workers, the jobs in [bench/](bench/main.stet) take up to 4 s for 100,000 tasks, and up to
+40 s and about 1 GB for a million. A task is only tried on its eligible workers, so 100,000 that are
+each pinned to one of 5,000 workers take 0.2 s and 40 MB.
+
+Looking for repeats can take time that's quadratic in the tasks, if most are repeatable and data is
+very costly to move. On 16 workers, a pipeline of 10,000 such tasks took 15 s, and a graph of 20,000
+took 70 s. Marking fewer tasks repeatable avoids that.
 
 ## What's proved and what's tested
 These are proved of `schedule`, for every job. [src/rules.stet](src/rules.stet) has the definitions.
@@ -110,3 +113,5 @@ So are the other things in this list:
 - Marking tasks repeatable never makes a plan slower, no run goes unused, and runs are in order.
 - Ties are broken as [NOTES.md](NOTES.md) says, and an input comes from the run that it says.
 - Building a job with an id that it doesn't have causes a panic.
+- A job with tens of thousands of workers, and few times and rates for each, is planned in modest
+  time and memory.

@@ -194,8 +194,9 @@ fn meet_deadline(
 }
 
 // Whether it's worth looking for a repeat that finishes by `due`. The first run went wherever it
-// would finish earliest, so a repeat is never counted on to beat it. Without that, each task in a
-// long pipeline would follow the whole pipeline back, only to give up at its start.
+// would then finish earliest, so a repeat seldom beats it, and is never counted on to. Without
+// that, each task in a long pipeline would follow the whole pipeline back, only to give up at its
+// start.
 fn may_repeat(job: Job, board: Board, task: TaskId, worker: WorkerId, due: Ticks) -> Bool {
   proved require board.is_for(job) and draft.has_task(board.slots, task)
   claim never panics
