@@ -8,6 +8,13 @@ import ./src/rules
 import ./src/search
 import ./src/serial
 import ./src/timetable
+import ./src/channel
+
+pub type ChannelId = jobs.ChannelId
+
+pub type Side = channel.Side
+
+pub type Channel = channel.Channel
 
 pub type Ticks = jobs.Ticks
 pub type DataSize = jobs.DataSize

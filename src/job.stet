@@ -1,5 +1,7 @@
 // What there is to plan: the workers, the tasks, and the data that flows between tasks.
 
+import ./channel { Channel, Directory, Side }
+
 // Times and sizes are whole numbers, in whatever units the caller chooses.
 pub type Ticks = Int where it >= 0
 pub type DataSize = Int where it >= 0
@@ -10,6 +12,7 @@ pub data Rate { size: Int, ticks: Int = 1 } where size >= 1 and ticks >= 1
 // Ids count from 0, in the order that things were added. Use one only with the job that it's from.
 pub type WorkerId = index of Job.workers
 pub type TaskId = index of Job.tasks
+pub type ChannelId = index of Job.channels
 
 pub type Worker {
   pub readonly name: Text,
@@ -34,7 +37,9 @@ pub type Task {
 pub type Job {
   pub readonly workers: List<Worker>,
   pub readonly tasks: List<Task>,
+  pub readonly channels: List<Channel>,
   internal readonly default_rate: Rate,
+  internal readonly directory: Directory,
 }
   // Each task has a worker that can run it, and takes its inputs from tasks of this job.
   claim every task in @tasks { task.times.size > 0 }
@@ -70,10 +75,10 @@ TaskError is Shown {
 
 // Starts an empty job. Data moves between any two workers at this rate, unless set_rate changes it.
 pub fn Job.new(default_rate: Rate) -> Job {
-  claim result.workers.is_empty() and result.tasks.is_empty()
+  claim result.workers.is_empty() and result.tasks.is_empty() and result.channels.is_empty()
   claim result.default_rate == default_rate
 
-  Job { workers: [], tasks: [], default_rate }
+  Job { workers: [], tasks: [], channels: [], default_rate, directory: Directory() }
 }
 
 pub fn Job.add_worker(edit self, name: Str) -> WorkerId {
@@ -108,6 +113,18 @@ pub fn Job.set_rate(edit self, from: WorkerId, to: WorkerId, rate: Rate) {
   }
 
   @workers[from].rates[to] = rate
+}
+
+// Adds a channel, which covers each link from one of its senders to a different worker among its
+// receivers. A transfer has to have all the channels that cover its link to itself.
+pub fn Job.add_channel(edit self, name: Str, senders: Side, receivers: Side) -> ChannelId {
+  require senders.is_within(@workers.size) and receivers.is_within(@workers.size)
+
+  id = ChannelId(@channels.size)
+  channel = Channel.of(name, senders, receivers)
+  @directory.add(id, channel)
+  @channels.push(channel)
+  id
 }
 
 // Adds a task, given its running time on each worker that may run it. Mark it repeatable only if
@@ -189,6 +206,17 @@ pub fn Job.rate(self, from: WorkerId, to: WorkerId) -> Rate {
   claim never panics
 
   @workers[from].rates.get(to) else @default_rate
+}
+
+// The channels that a transfer holds, in the order that they were added. One of size 0 holds none.
+pub fn Job.route(self, size: DataSize, from: WorkerId, to: WorkerId) -> List<ChannelId> {
+  if size == 0 or from == to or @channels.is_empty() { return [] }
+
+  var route = @directory.candidates(from, to)
+  route.retain(id => @channels[id].covers(from, to))
+  route.sort()
+  route.dedup()
+  route
 }
 
 // Whether this much data can get from one worker to another in this many ticks.

@@ -66,6 +66,25 @@ test "an arrival is exact up to the largest Int, and none beyond it" {
   expect job.arrival(2, b, a, 0) is none
 }
 
+test "a channel covers the links from its senders to its other receivers, and size 0 holds none" {
+  var job = Job(Rate { size: 1 })
+  a = job.add_worker("a")
+  b = job.add_worker("b")
+  cable = job.add_channel("cable", :only([a, b, a]), :only([b, a]))
+  port = job.add_channel("out of a", :only([a]), :every_worker)
+  _ = job.add_channel("no senders", :only([]), :every_worker)
+  _ = job.add_channel("no receivers", :only([a]), :only([]))
+  network = job.add_channel("network", :every_worker, :every_worker)
+  late = job.add_worker("added later")
+
+  expect job.route(1, a, b) == [cable, port, network]
+  expect job.route(1, b, a) == [cable, network]
+  expect job.route(1, a, late) == [port, network]
+  expect job.route(1, late, a) == [network]
+  expect job.route(1, a, a).is_empty() and job.route(0, a, b).is_empty()
+  expect job.channels[port].name == "out of a"
+}
+
 // Picks one of the workers or tasks that there are so far.
 type Pick = Int where 0 <= it <= 5
 
@@ -74,11 +93,22 @@ type Step =
   | set_rate(Pick, Pick, Rate)
   | add_task(Pick, Ticks, Bool)
   | add_edge(Pick, Pick, DataSize)
+  | add_channel(List<Pick>?, List<Pick>?)
+
+fn side_of(picks: List<Pick>?, workers: [WorkerId]) -> Side {
+  listed = picks else return :every_worker
+  :only(listed.map(pick => workers[pick % workers.size]))
+}
+
+fn is_on(side: Side, worker: WorkerId) -> Bool {
+  if side is :only(listed) { listed.has(worker) } else { true }
+}
 
 test "a job holds what it was given, in any order" (default_rate: Rate, steps: List<Step>) {
   var job = Job(default_rate), rates = Map<(WorkerId, WorkerId), Rate>()
   var workers: List<WorkerId> = [job.add_worker("first")]
   var tasks = List<(WorkerId, Ticks, Bool)>(), edges = List<(TaskId, Input)>()
+  var channels = List<(ChannelId, Side, Side)>()
   for step in [Step.add_task(0, 1, false)] + steps {
     match step {
       :add_worker => workers.push(job.add_worker("another"))
@@ -97,12 +127,20 @@ test "a job holds what it was given, in any order" (default_rate: Rate, steps: L
         job.add_edge(input.task, TaskId(to % tasks.size), size)
         edges.push((TaskId(to % tasks.size), input))
       }
+      :add_channel(from, to) => {
+        (senders, receivers) = (side_of(from, workers), side_of(to, workers))
+        channels.push((job.add_channel("channel", senders, receivers), senders, receivers))
+      }
     }
   }
 
   for from in workers {
     for to in workers {
       expect job.rate(from, to) == (rates.get((from, to)) else default_rate)
+      covering = channels.filter(
+        ((_, senders, receivers)) => from != to and is_on(senders, from) and is_on(receivers, to)
+      )
+      expect job.route(1, from, to) == covering.map(((id, _, _)) => id)
     }
   }
 
@@ -116,7 +154,14 @@ test "a job holds what it was given, in any order" (default_rate: Rate, steps: L
   }
 }
 
-type Mistake = unknown_source | unknown_target | unknown_worker | unknown_sender | unknown_receiver
+type Mistake =
+  | unknown_source
+  | unknown_target
+  | unknown_worker
+  | unknown_sender
+  | unknown_receiver
+  | unknown_channel_sender
+  | unknown_channel_receiver
 
 test "an id that the job doesn't have causes a panic" {
   mistake = each(Mistake.all)
@@ -134,5 +179,7 @@ fn make(mistake: Mistake) {
     :unknown_worker => _ = job.add_task("train", [(WorkerId(1), 1)]) catch _ { return }
     :unknown_sender => job.set_rate(WorkerId(1), cpu, Rate { size: 2 })
     :unknown_receiver => job.set_rate(cpu, WorkerId(1), Rate { size: 2 })
+    :unknown_channel_sender => _ = job.add_channel("port", :only([WorkerId(1)]), :every_worker)
+    :unknown_channel_receiver => _ = job.add_channel("port", :only([]), :only([cpu, WorkerId(1)]))
   }
 }
