@@ -2,28 +2,25 @@
 
 pub module
 
+import ./src/channel
 import ./src/job as jobs
 import ./src/ranking
 import ./src/rules
 import ./src/search
 import ./src/serial
 import ./src/timetable
-import ./src/channel
-
-pub type ChannelId = jobs.ChannelId
-
-pub type Side = channel.Side
-
-pub type Channel = channel.Channel
 
 pub type Ticks = jobs.Ticks
 pub type DataSize = jobs.DataSize
 pub type Rate = jobs.Rate
 pub type WorkerId = jobs.WorkerId
 pub type TaskId = jobs.TaskId
+pub type ChannelId = jobs.ChannelId
 pub type Worker = jobs.Worker
 pub type Input = jobs.Input
 pub type Task = jobs.Task
+pub type Side = channel.Side
+pub type Channel = channel.Channel
 pub type Job = jobs.Job
 pub type TaskError = jobs.TaskError
 
