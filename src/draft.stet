@@ -1,9 +1,15 @@
 // A draft is a list of slots, each of which says when and where a task could run. The searches
 // propose one, and the timetable makes a plan of it. Here is what each has to keep true.
 
-import ./job { Input, Job, TaskId, Ticks, WorkerId }
+import ./job { DataSize, Input, Job, TaskId, Ticks, WorkerId }
 
 pub data Slot { task: TaskId, worker: WorkerId, start: Ticks, finish: Ticks }
+
+// One input of one slot. A task has at most one slot on each worker.
+pub data Need { task: TaskId, worker: WorkerId, input: Size }
+
+// When a transfer could hold its channels. A draft has one for each transfer that needs any.
+pub data Crossing { need: Need, from: WorkerId, size: DataSize, start: Ticks, finish: Ticks }
 
 // Its worker is eligible, and it's as long as its task takes there.
 pub spec fn takes_its_time(job: Job, slot: Slot) -> Bool {

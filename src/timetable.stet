@@ -3,7 +3,8 @@
 // Every plan comes from here, so a mistake in the search for a good draft can't make a task
 // start too early, or share its worker.
 
-import ./draft { Slot }
+import ./dispatch { Dispatcher, Supply }
+import ./draft { Crossing, Need, Slot }
 import ./job { DataSize, Input, Job, TaskId, Ticks, WorkerId }
 import ./rules
 
@@ -28,7 +29,8 @@ pub type Wait =
   | input(RunIndex)     // It needed the result of that run, on the same worker.
   | transfer(Transfer)  // An input was on its way from another worker.
 
-// One edge's data, on its way between two workers. It leaves as soon as it's ready.
+// One edge's data, on its way between two workers. It leaves as soon as it's ready, and its
+// channels are free.
 pub data Transfer {
   from_run: RunIndex,
   to_run: RunIndex,
@@ -59,7 +61,7 @@ pub fn Wait.run(self) -> RunIndex? {
 
 // Makes a run of each slot, and starts it as early as the ones before it allow. A draft that breaks
 // the job's rules would cause a panic, but each caller proves that its own doesn't.
-pub fn of(job: Job, slots: [Slot]) -> Plan {
+pub fn of(job: Job, slots: [Slot], crossings: [Crossing] = []) -> Plan {
   proved require draft.is_ready(job, slots)
   claim never panics
   claim terminates
@@ -67,8 +69,9 @@ pub fn of(job: Job, slots: [Slot]) -> Plan {
   claim result.runs.size == slots.size and keep_to(result.runs, slots)
   claim result.finish == 0 or any slot in slots { result.finish <= slot.finish }
 
-  runs = timed_runs(job, slots)
-  transfers = transfers_of(job, runs)
+  var dispatcher = Dispatcher(job, crossings)
+  runs = timed_runs(job, slots, edit dispatcher)
+  transfers = transfers_of(job, runs, dispatcher.sent)
   last = runs.find_max_by(run => run.finish)
     else return Plan { finish: 0, runs, transfers, chain: [] }
 
@@ -87,7 +90,7 @@ pub spec fn keep_to(runs: [Run], slots: [Slot]) -> Bool {
   runs.size <= slots.size and every index, run in runs { keeps_to(run, slots[index]) }
 }
 
-fn timed_runs(job: Job, slots: [Slot]) -> List<Run> {
+fn timed_runs(job: Job, slots: [Slot], edit dispatcher: Dispatcher) -> List<Run> {
   proved require draft.is_ready(job, slots)
   claim never panics
   claim rules.is_feasible(job, result)
@@ -116,7 +119,8 @@ fn timed_runs(job: Job, slots: [Slot]) -> List<Run> {
       panic("only a repeatable task is assigned twice")
     }
 
-    runs.push(next_run(job, runs, by_task, last_on[worker], slot))
+    dispatcher.catch_up(job, runs, by_task, slot.start)
+    runs.push(next_run(job, runs, by_task, last_on[worker], slot, edit dispatcher))
     by_task[task].push(index)
     last_on[worker] = index
   }
@@ -138,6 +142,7 @@ fn next_run(
   by_task: [List<RunIndex>],
   previous: RunIndex?,
   slot: Slot,
+  edit dispatcher: Dispatcher,
 ) -> Run {
   proved require lists_runs_by_task(by_task, runs)
   proved require if previous is some(busy) {
@@ -166,11 +171,12 @@ fn next_run(
   for done, input in inputs {
     invariant start <= slot.start
 
-    (source, arrival) = best_source(job, runs, by_task[Int(input.task)], input, worker)
+    supply = dispatcher.supply(job, runs, by_task, Need { task, worker, input: done })
+    source = supply.source
     sources.push(source)
-    if arrival <= start { continue }
+    if supply.finish <= start { continue }
 
-    start = arrival
+    start = supply.finish
     waited_for = if runs[source].worker == worker {
       :input(source)
     } else {
@@ -179,8 +185,8 @@ fn next_run(
         to_run: runs.size,
         input: done,
         size: input.size,
-        start: runs[source].finish,
-        finish: arrival,
+        start: supply.start,
+        finish: supply.finish,
       })
     }
   }
@@ -198,48 +204,7 @@ spec fn arrival_from(job: Job, run: Run, input: Input, worker: WorkerId) -> Int 
   run.finish + job.transfer_time(input.size, run.worker, worker)
 }
 
-// Picks the run to take an input from, and says when the data arrives. One on the same worker is
-// always best, since the worker has to finish it first anyway.
-fn best_source(
-  job: Job,
-  runs: [Run],
-  candidates: [RunIndex],
-  input: Input,
-  worker: WorkerId,
-) -> (RunIndex, Ticks) {
-  proved require every index in candidates {
-    index < runs.size and Int(runs[index].worker) < job.workers.size
-  }
-
-  proved require any index in candidates {
-    arrival_from(job, runs[index], input, worker) <= Int.max_value()
-  }
-
-  claim never panics
-  claim runs[result.0].worker == worker
-    or every index in candidates { result.1 <= arrival_from(job, runs[index], input, worker) }
-  claim result.1 == arrival_from(job, runs[result.0], input, worker)
-  claim candidates.has(result.0) and result.0 < runs.size
-  claim job.arrival(input.size, runs[result.0].worker, worker, runs[result.0].finish) == result.1
-
-  var best: (RunIndex, Ticks)? = none
-  for at, index in candidates {
-    invariant every done in 0..at {
-      other = arrival_from(job, runs[candidates[done]], input, worker)
-      if best is some((_, earliest)) { earliest <= other } else { other > Int.max_value() }
-    }
-
-    run = runs[index]
-    arrival = job.arrival(input.size, run.worker, worker, run.finish) else continue
-    if run.worker == worker { return (index, arrival) }
-    if best is some((_, earliest)) and earliest <= arrival { continue }
-    best = (index, arrival)
-  }
-
-  best else panic("a task is assigned after its inputs, to a worker that they can reach")
-}
-
-fn transfers_of(job: Job, runs: [Run]) -> List<Transfer> {
+fn transfers_of(job: Job, runs: [Run], sent: Map<Need, Supply>) -> List<Transfer> {
   proved require rules.is_feasible(job, runs)
   claim never panics
   claim rules.has_exact_transfers(job, runs, result)
@@ -261,9 +226,11 @@ fn transfers_of(job: Job, runs: [Run]) -> List<Transfer> {
       if source.worker == run.worker { continue }
 
       size = job.tasks[run.task].inputs[input].size
-      finish = job.arrival(size, source.worker, run.worker, source.finish)
-        else panic("a run's inputs arrive")
-      transfers.push(Transfer { from_run, to_run, input, size, start: source.finish, finish })
+      need = Need { task: run.task, worker: run.worker, input }
+      start = sent.get(need)?.start else source.finish
+      finish =
+        job.arrival(size, source.worker, run.worker, start) else panic("a run's inputs arrive")
+      transfers.push(Transfer { from_run, to_run, input, size, start, finish })
     }
   }
 

@@ -69,3 +69,55 @@ test "assignments that break a rule never become a plan" {
   sim.allow_panics(1)
   expect tasks.isolated(() => of(job, assignments)) fails tasks.StopReport { .. }
 }
+
+// A crossing for the first input of a task.
+fn crossing(job: Job, task: Int, from: Int, to: Int, start: Ticks) -> Crossing {
+  need = Need { task: TaskId(task), worker: WorkerId(to), input: 0 }
+  size = job.tasks[need.task].inputs[0].size
+  finish = job.arrival(size, WorkerId(from), need.worker, start) else panic("the times are small")
+  Crossing { need, from: WorkerId(from), size, start, finish }
+}
+
+fn spans(plan: Plan) -> List<(Int, Int)> {
+  plan.transfers.map(transfer => (Int(transfer.start), Int(transfer.finish)))
+}
+
+test "transfers move up in the order that they were booked, whichever run needs its data first" {
+  var job = two_workers([2, 1, 1], [(0, 1, 10), (0, 2, 5)])
+  _ = job.add_channel("network", :every_worker, :every_worker)
+  crossings = [crossing(job, 1, 0, 1, 50), crossing(job, 2, 0, 1, 20)]
+  plan = of(job, assign(job, [(0, 0), (1, 1), (2, 1)]), crossings)
+  expect spans(plan) == [(7, 17), (2, 7)] and plan.finish == 19
+}
+
+test "a transfer passes one that was ahead of it, if there's a gap that it fits in" {
+  // The channel is free from 2 until 9, when t1's data is ready.
+  (size, span) = each((7, (2, 9)), (8, (19, 27)))
+  var job = two_workers([2, 7, 1, 1], [(1, 2, 10), (0, 3, size)])
+  _ = job.add_channel("network", :every_worker, :every_worker)
+  crossings = [crossing(job, 2, 0, 1, 150), crossing(job, 3, 0, 1, 160)]
+  expect spans(of(job, assign(job, [(0, 0), (1, 0), (2, 1), (3, 1)]), crossings)) == [(9, 19), span]
+}
+
+test "an input switches to a quicker copy, unless that would hold up a booked transfer" {
+  // t0's copy on worker 1 could send to worker 2 from 2 to 7. t2's data is booked on that port.
+  (booked_at, from_run) = each((7, 1), (6, 0))
+  var job = two_workers([2, 1, 1], [(1, 2, 20)], is_repeatable: true)
+  c = job.add_worker("c")
+  job.add_edge(TaskId(0), job.add_task("report", [(c, 1)]), 10)
+  job.set_rate(WorkerId(1), c, Rate { size: 2 })
+  for worker in 0..2 {
+    _ = job.add_channel("port", :only([WorkerId(worker)]), :every_worker)
+  }
+
+  slots = [(0, 0, 0, 2), (0, 1, 0, 2), (1, 1, 2, 3), (3, 2, 12, 13), (2, 0, 27, 28)].map(
+    ((task, worker, start, finish)) => Slot {
+      task: TaskId(task),
+      worker: WorkerId(worker),
+      start,
+      finish,
+    }
+  )
+  plan = of(job, slots, [crossing(job, 3, 0, 2, 2), crossing(job, 2, 1, 0, booked_at)])
+  expect plan.runs[3].sources == [from_run]
+}
