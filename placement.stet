@@ -28,6 +28,8 @@ pub type Plan = timetable.Plan
 pub type Run = timetable.Run
 pub type RunIndex = timetable.RunIndex
 pub type Transfer = timetable.Transfer
+pub type TransferIndex = timetable.TransferIndex
+pub type TransferWait = timetable.TransferWait
 pub type Wait = timetable.Wait
 
 pub type ScheduleError =

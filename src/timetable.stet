@@ -5,11 +5,15 @@
 
 import ./dispatch { Dispatcher, Supply }
 import ./draft { Crossing, Need, Slot }
-import ./job { DataSize, Input, Job, TaskId, Ticks, WorkerId }
+import ./job { ChannelId, DataSize, Input, Job, TaskId, Ticks, WorkerId }
+import ./queues
 import ./rules
 
 // A position in a plan's `runs`.
 pub type RunIndex = Size
+
+// A position in a plan's `transfers`.
+pub type TransferIndex = Size
 
 // One task on one worker. A task that's repeated has several runs.
 pub data Run {
@@ -38,7 +42,14 @@ pub data Transfer {
   size: DataSize,
   start: Ticks,
   finish: Ticks,
+  waited_for: TransferWait = :data,
 }
+
+// Why a transfer couldn't leave any sooner. If several things end at that moment, this is its data,
+// or else the channel that was added first.
+pub type TransferWait =
+  | data                                                 // It left as soon as its data was ready.
+  | channel(channel: ChannelId, held_by: TransferIndex)  // That transfer had one of its channels.
 
 pub data Plan {
   finish: Ticks,
@@ -46,7 +57,8 @@ pub data Plan {
   // In the order of the runs that receive them.
   transfers: List<Transfer>,
   // The runs that determine the finish. The first starts at time 0, each of the others waited for
-  // the one before it, and the last ends at `finish`.
+  // the one before it, and the last ends at `finish`. If a run waited for a transfer that queued,
+  // the one before it is the run whose data began that queue.
   chain: List<RunIndex>,
 }
 
@@ -70,12 +82,17 @@ pub fn of(job: Job, slots: [Slot], crossings: [Crossing] = []) -> Plan {
   claim result.finish == 0 or any slot in slots { result.finish <= slot.finish }
 
   var dispatcher = Dispatcher(job, crossings)
-  runs = timed_runs(job, slots, edit dispatcher)
-  transfers = transfers_of(job, runs, dispatcher.sent)
+  var runs = timed_runs(job, slots, edit dispatcher)
+  var transfers = transfers_of(job, runs, dispatcher.sent)
+  if not dispatcher.sent.is_empty() {
+    queues.name_waits(job, runs, edit transfers)
+    queues.copy_waits(edit runs, transfers)
+  }
+
   last = runs.find_max_by(run => run.finish)
     else return Plan { finish: 0, runs, transfers, chain: [] }
 
-  Plan { finish: runs[last].finish, chain: chain_to(runs, last), runs, transfers }
+  Plan { finish: runs[last].finish, chain: chain_to(runs, transfers, last), runs, transfers }
 }
 
 // The run is the one that the slot is for, and is no later.
@@ -237,7 +254,13 @@ fn transfers_of(job: Job, runs: [Run], sent: Map<Need, Supply>) -> List<Transfer
   transfers
 }
 
-fn chain_to(runs: [Run], last: RunIndex) -> List<RunIndex> {
+// The run that comes before this one on a chain.
+fn cause_of(run: Run, transfers: [Transfer]) -> RunIndex? {
+  if run.waited_for is :transfer(transfer) { return queues.first_sender(transfers, transfer) }
+  run.waited_for.run()
+}
+
+fn chain_to(runs: [Run], transfers: [Transfer], last: RunIndex) -> List<RunIndex> {
   proved require last < runs.size
   proved require every index, run in runs {
     if run.waited_for.run() is some(earlier) { earlier < index }
@@ -248,7 +271,7 @@ fn chain_to(runs: [Run], last: RunIndex) -> List<RunIndex> {
   claim rules.leads_to(runs, result, last)
 
   var backward: List<RunIndex> = [last], current = last
-  while runs[current].waited_for.run() is some(earlier) {
+  while cause_of(runs[current], transfers) is some(earlier) {
     invariant backward.size > 0 and backward[0] == last and backward[backward.size - 1] == current
     invariant every at in 1..backward.size {
       backward[at - 1] < runs.size and runs[backward[at - 1]].waited_for.run() == backward[at]

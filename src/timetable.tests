@@ -121,3 +121,25 @@ test "an input switches to a quicker copy, unless that would hold up a booked tr
   plan = of(job, slots, [crossing(job, 3, 0, 2, 2), crossing(job, 2, 1, 0, booked_at)])
   expect plan.runs[3].sources == [from_run]
 }
+
+test "the chain goes back through a queue to the run whose data began it" {
+  var job = two_workers([2, 1, 3, 1], [(0, 2, 10), (1, 3, 10)])
+  network = job.add_channel("network", :every_worker, :every_worker)
+  crossings = [crossing(job, 2, 0, 1, 150), crossing(job, 3, 1, 0, 160)]
+  plan = of(job, assign(job, [(0, 0), (1, 1), (2, 1), (3, 0)]), crossings)
+  expect plan.transfers.map(transfer => transfer.waited_for) == [:data, :channel(network, 0)]
+  expect plan.runs[3].waited_for == :transfer(plan.transfers[1])
+  expect plan.chain == [0, 3]
+}
+
+test "a tie names a transfer's data, and otherwise the channel that was added first" {
+  // The first transfer ends at 12, and t1 takes this long.
+  (time, wait) = each((9, TransferWait.channel(ChannelId(1), 0)), (10, TransferWait.data))
+  var job = two_workers([2, time, 1, 1], [(0, 2, 10), (1, 3, 10)])
+  _ = job.add_channel("the other way", :only([WorkerId(1)]), :every_worker)
+  _ = job.add_channel("cable", :only([WorkerId(0)]), :only([WorkerId(1)]))
+  _ = job.add_channel("network", :every_worker, :every_worker)
+  crossings = [crossing(job, 2, 0, 1, 150), crossing(job, 3, 0, 1, 160)]
+  plan = of(job, assign(job, [(0, 0), (1, 0), (2, 1), (3, 1)]), crossings)
+  expect (plan.transfers[1].start, plan.transfers[1].waited_for) == (12, wait)
+}
