@@ -1,7 +1,7 @@
 import random
 import tasks as running
 import ./src/audit { expect_sound, time_in_turn }
-import ./src/sketch { Sketch, heft_paper, random_sketch }
+import ./src/sketch { Sketch, heft_paper, random_sketch, random_sketch_with_channels }
 
 const most = Int.max_value()
 
@@ -116,11 +116,32 @@ test "every plan keeps the rules, in many small jobs" {
   for seed in 0..2000 { _ = sound_plan(random_sketch(seed, 8)) }
 }
 
+test "every plan keeps the rules, with channels" (seed: Int) {
+  _ = sound_plan(random_sketch_with_channels(seed, 40))
+}
+
+test "every plan keeps the rules, in many small jobs with channels" {
+  var queued = 0
+  for seed in 0..3000 {
+    plan = sound_plan(random_sketch_with_channels(seed, 12))
+    queued += plan.transfers.count(transfer => transfer.waited_for is not :data)
+  }
+
+  expect queued > 1000
+}
+
 test "huge times, sizes and rates give a sound plan or a refusal, and never overflow" {
   huge = [most / 7, most / 2, most - 1, most]
+  has_channels = each(false, true)
   var planned = 0, refused = 0
   for seed in 0..1500 {
-    var sketch = random_sketch(seed, 8), rng = random.new(u64(seed))
+    var sketch = if has_channels {
+      random_sketch_with_channels(seed, 8)
+    } else {
+      random_sketch(seed, 8)
+    }
+
+    var rng = random.new(u64(seed))
     for edit row in sketch.times {
       for edit time in row {
         if time is not none and rng.below(3) == 0 { time = huge[rng.below(4)] }

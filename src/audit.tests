@@ -1,7 +1,8 @@
 // Tests a plan against the rules in NOTES.md, from the plain numbers that its job was made of.
 
+import ./job { ChannelId }
 import ./sketch { Sketch }
-import ./timetable { Plan, Transfer }
+import ./timetable { Plan, Transfer, TransferWait }
 
 pub fn expect_sound(sketch: Sketch, plan: Plan) {
   expect_valid(sketch, plan)
@@ -14,6 +15,8 @@ pub fn expect_valid(sketch: Sketch, plan: Plan) {
   expect_tasks_run(sketch, plan)
   expect_workers_unshared(plan)
   expect_inputs_delivered(sketch, plan)
+  expect_channels_unshared(sketch, plan)
+  expect_transfers_wait_for_something(sketch, plan)
   expect_every_run_used(sketch, plan)
   expect_chain_explains_finish(plan)
   expect plan.runs.map(run => run.start).is_sorted()
@@ -46,15 +49,53 @@ fn expect_inputs_delivered(sketch: Sketch, plan: Plan) {
     for at, (from, _, size) in edges {
       from_run = run.sources[at]
       source = plan.runs[from_run]
-      finish = source.finish + sketch.transfer_time(size, Int(source.worker), Int(run.worker))
-      expect Int(source.task) == from and finish <= run.start
-      if source.worker != run.worker {
-        needed.push(Transfer { from_run, to_run, input: at, size, start: source.finish, finish })
-      }
+      expect Int(source.task) == from and source.finish <= run.start
+      if source.worker == run.worker { continue }
+
+      // When it leaves, and why, are tested below.
+      Transfer { start, waited_for, .. } = plan.transfers[needed.size]
+      finish = start + sketch.transfer_time(size, Int(source.worker), Int(run.worker))
+      expect source.finish <= start and finish <= run.start
+      needed.push(Transfer { from_run, to_run, input: at, size, start, finish, waited_for })
     }
   }
 
   expect plan.transfers == needed
+}
+
+fn held_by(sketch: Sketch, plan: Plan) -> List<List<Int>> {
+  plan.transfers.map(transfer => {
+    from = Int(plan.runs[transfer.from_run].worker)
+    sketch.held(transfer.size, from, Int(plan.runs[transfer.to_run].worker))
+  })
+}
+
+fn expect_channels_unshared(sketch: Sketch, plan: Plan) {
+  held = held_by(sketch, plan)
+  for index, transfer in plan.transfers {
+    for at, other in plan.transfers[..index] {
+      if held[at].any(channel => held[index].has(channel)) {
+        expect other.finish <= transfer.start or transfer.finish <= other.start
+      }
+    }
+  }
+}
+
+fn expect_transfers_wait_for_something(sketch: Sketch, plan: Plan) {
+  held = held_by(sketch, plan)
+  for index, transfer in plan.transfers {
+    var reasons = List<TransferWait>()
+    if transfer.start == plan.runs[transfer.from_run].finish { reasons.push(:data) }
+    for channel in held[index] {
+      for at, other in plan.transfers {
+        if other.finish == transfer.start and held[at].has(channel) {
+          reasons.push(:channel(ChannelId(channel), at))
+        }
+      }
+    }
+
+    expect reasons.first() == transfer.waited_for
+  }
 }
 
 fn expect_every_run_used(sketch: Sketch, plan: Plan) {
@@ -81,7 +122,15 @@ fn waited_for(plan: Plan, later: Int, earlier: Int) -> Bool {
     :worker(index) => index == earlier and is_next_on_worker
     :input(index) => index == earlier and is_next_on_worker and run.sources.has(earlier)
     :transfer(transfer) => plan.transfers.has(transfer)
-      and (transfer.from_run, transfer.to_run, transfer.finish) == (earlier, later, run.start)
+      and (began_queue(plan, transfer), transfer.to_run, transfer.finish)
+        == (earlier, later, run.start)
+  }
+}
+
+fn began_queue(plan: Plan, transfer: Transfer) -> Int {
+  match transfer.waited_for {
+    :data => transfer.from_run
+    :channel(_, holder) => began_queue(plan, plan.transfers[holder])
   }
 }
 
@@ -93,14 +142,20 @@ fn expect_no_single_worker_is_faster(sketch: Sketch, plan: Plan) {
 }
 
 // The tasks go one at a time, each on its fastest worker, and get their inputs by the slowest link.
+// If there are channels, those go one at a time too.
 pub fn time_in_turn(sketch: Sketch) -> i128 {
   var total: i128 = 0
   for task, row in sketch.times {
     var wait: i128 = 0
     for (_, _, size) in sketch.edges.filter(((_, to, _)) => to == task) {
+      var slowest: i128 = 0
       for from in 0..sketch.workers {
-        for to in 0..sketch.workers { wait = max(wait, sketch.long_transfer_time(size, from, to)) }
+        for to in 0..sketch.workers {
+          slowest = max(slowest, sketch.long_transfer_time(size, from, to))
+        }
       }
+
+      wait = if sketch.channels.is_empty() { max(wait, slowest) } else { wait + slowest }
     }
 
     total += wait + (row.filter_map(time => time).min() else panic("each task has a worker"))

@@ -104,6 +104,10 @@ pub fn Board.earliest_slot(self, job: Job, task: TaskId, worker: WorkerId) -> Sl
   Slot { task, worker, start, finish: start + time }
 }
 
+pub fn Board.earliest_start(self, worker: WorkerId, ready: Ticks, length: Ticks) -> Ticks? {
+  @timelines[Int(worker)].earliest_start(ready, length)
+}
+
 pub fn Board.latest_start(self, worker: WorkerId, due: Ticks, length: Ticks) -> Ticks? {
   claim if result is some(start) {
     start + length <= due and draft.is_free(@slots, worker, start, start + length)
@@ -117,6 +121,13 @@ pub fn Board.slots_of(self, task: TaskId) -> [Slot] {
   claim every slot: Slot { result.has(slot) == (slot.task == task and @slots.has(slot)) }
 
   @by_task[Int(task)]
+}
+
+// When a task's result is first ready, on any worker.
+pub fn Board.first_finish(self, task: TaskId) -> Ticks {
+  first =
+    @slots_of(task).min_by(slot => slot.finish) else panic("a task is booked after its inputs")
+  first.finish
 }
 
 pub fn Board.book(edit self, job: Job, slot: Slot) {

@@ -24,9 +24,7 @@ pub fn Dispatcher.new(job: Job, booked: [Crossing]) -> Dispatcher {
   crossings = booked.sorted_by(crossing => crossing.finish)
   var by_channel = Map<ChannelId, List<Size>>()
   for at, crossing in crossings {
-    for channel in job.route(crossing.size, crossing.from, crossing.need.worker) {
-      by_channel.get_or_insert(channel, []).push(at)
-    }
+    for channel in crossing.route(job) { by_channel.get_or_insert(channel, []).push(at) }
   }
 
   Dispatcher { crossings, next: 0, by_channel, sent: Map(), traffic: Traffic() }

@@ -1,7 +1,7 @@
 // A draft is a list of slots, each of which says when and where a task could run. The searches
 // propose one, and the timetable makes a plan of it. Here is what each has to keep true.
 
-import ./job { DataSize, Input, Job, TaskId, Ticks, WorkerId }
+import ./job { ChannelId, DataSize, Input, Job, TaskId, Ticks, WorkerId }
 
 pub data Slot { task: TaskId, worker: WorkerId, start: Ticks, finish: Ticks }
 
@@ -10,6 +10,8 @@ pub data Need { task: TaskId, worker: WorkerId, input: Size }
 
 // When a transfer could hold its channels. A draft has one for each transfer that needs any.
 pub data Crossing { need: Need, from: WorkerId, size: DataSize, start: Ticks, finish: Ticks }
+
+pub fn Crossing.route(self, job: Job) -> List<ChannelId> { job.route(@size, @from, @need.worker) }
 
 // Its worker is eligible, and it's as long as its task takes there.
 pub spec fn takes_its_time(job: Job, slot: Slot) -> Bool {

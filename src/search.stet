@@ -1,13 +1,15 @@
 // Puts each task in turn where it would finish earliest. This is the HEFT heuristic.
 
 import ./board { Board }
-import ./draft { Slot }
+import ./draft { Crossing, Slot }
 import ./job { Job, TaskId, Ticks, WorkerId }
 import ./pruning
 import ./ranking
 import ./repeats { Shortcut }
 import ./rules
 import ./timetable { Plan }
+import ./traffic { Traffic }
+import ./trial as trials { Trial }
 
 // Returns none if the times don't fit in an Int.
 pub fn without_repeats(job: Job, order: [TaskId]) -> Plan? {
@@ -21,7 +23,7 @@ pub fn without_repeats(job: Job, order: [TaskId]) -> Plan? {
 
   proof turns_add_up(job, order)
   spec positions = ranking.positions_in(job, order)
-  var board = Board(job)
+  var board = Board(job), traffic = Traffic(), crossings = List<Crossing>()
   for at, task in order {
     invariant has_booked(job, board, positions, at)
 
@@ -29,10 +31,15 @@ pub fn without_repeats(job: Job, order: [TaskId]) -> Plan? {
     invariant every slot in board.slots { slot.finish <= turns(job, order[..at]) }
 
     proof a_turn_is_enough(job, board.slots, task, turns(job, order[..at]))
-    board.book(job, try best_slot(job, board, task))
+    if job.channels.is_empty() {
+      board.book(job, try best_slot(job, board, task))
+    } else {
+      trial = try best_trial(job, board, edit traffic, task)
+      trial.book(job, edit board, edit traffic, edit crossings)
+    }
   }
 
-  timetable.of(job, draft.in_time_order(job, board.slots))
+  timetable.of(job, draft.in_time_order(job, board.slots), crossings)
 }
 
 // The same, but a worker runs earlier tasks again wherever that lets the next one finish sooner.
@@ -115,6 +122,18 @@ fn best_slot(job: Job, board: Board, task: TaskId) -> Slot? {
     slot = board.earliest_slot(job, task, worker) else continue
     if best is some(other) and other.finish <= slot.finish { continue }
     best = slot
+  }
+
+  best
+}
+
+// The same, counting the queues.
+fn best_trial(job: Job, board: Board, edit traffic: Traffic, task: TaskId) -> Trial? {
+  var best: Trial? = none
+  for (worker, _) in job.tasks[task].times {
+    trial = trials.of(job, board, edit traffic, task, worker) else continue
+    if best is some(other) and other.finish() <= trial.finish() { continue }
+    best = trial
   }
 
   best

@@ -1,6 +1,7 @@
 // Jobs for tests, as plain numbers. Models read a Sketch, so that they share no code with a Job.
 
 import random
+import ./channel { Side }
 import ./job { Job, Rate, TaskId, WorkerId }
 
 pub data Sketch {
@@ -9,12 +10,23 @@ pub data Sketch {
   edges: List<(Int, Int, Int)> = [],  // From, to and size.
   repeatable: List<Int> = [],
   rates: List<(Int, Int, Rate)> = [],  // Other links move one unit a tick.
+  // Senders and receivers, or none for every worker.
+  channels: List<(List<Int>?, List<Int>?)> = [],
+}
+
+fn side_of(workers: List<Int>?) -> Side {
+  listed = workers else return :every_worker
+  :only(listed.map(worker => WorkerId(worker)))
 }
 
 pub fn Sketch.job(self) -> Job {
   var job = Job(Rate { size: 1 })
   for worker in 0..@workers { _ = job.add_worker("w{worker}") }
   for (from, to, rate) in @rates { job.set_rate(WorkerId(from), WorkerId(to), rate) }
+  for (senders, receivers) in @channels {
+    _ = job.add_channel("channel", side_of(senders), side_of(receivers))
+  }
+
   for task, row in @times {
     var times = List<(WorkerId, Int)>()
     for worker, time in row { times.push((WorkerId(worker), time else continue)) }
@@ -98,6 +110,42 @@ pub fn random_sketch(seed: Int, max_tasks: Int) -> Sketch {
   }
 
   sketch
+}
+
+// The same job with channels, which may overlap or cover nothing.
+pub fn random_sketch_with_channels(seed: Int, max_tasks: Int) -> Sketch {
+  var sketch = random_sketch(seed, max_tasks), rng = random.new(~u64.wrap(seed))
+  if rng.below(3) == 0 {
+    for worker in 0..sketch.workers {
+      sketch.channels.push(([worker], none))
+      sketch.channels.push((none, [worker]))
+    }
+
+    return sketch
+  }
+
+  for _ in 0..=rng.below(5) {
+    senders = random_side(sketch.workers, edit rng)
+    sketch.channels.push((senders, random_side(sketch.workers, edit rng)))
+  }
+
+  sketch
+}
+
+fn random_side(workers: Int, edit rng: random.Rng) -> List<Int>? {
+  if rng.below(3) == 0 { return none }
+  List.filled_by(rng.below(4), _ => rng.below(workers))
+}
+
+// The channels that a transfer holds.
+pub fn Sketch.held(self, size: Int, from: Int, to: Int) -> List<Int> {
+  var held = List<Int>()
+  for channel, (senders, receivers) in @channels {
+    is_covered = (senders?.has(from) else true) and (receivers?.has(to) else true)
+    if size > 0 and from != to and is_covered { held.push(channel) }
+  }
+
+  held
 }
 
 pub fn Sketch.transfer_time(self, size: Int, from: Int, to: Int) -> Int {

@@ -24,6 +24,22 @@ pub fn Traffic.earliest_start(
   }
 }
 
+// The same, where the route has to be free in other traffic as well.
+pub fn Traffic.earliest_start_beside(
+  edit self,
+  edit other: Traffic,
+  route: [ChannelId],
+  ready: Ticks,
+  length: Ticks,
+) -> Ticks? {
+  var start = ready
+  loop {
+    there = try other.earliest_start(route, start, length)
+    start = try @earliest_start(route, there, length)
+    if start == there { return start }
+  }
+}
+
 // Each channel in turn puts the start off to its own next gap. If none does, the route is free.
 fn Traffic.next_chance(self, route: [ChannelId], ready: Ticks, length: Ticks) -> Ticks? {
   if ready > Int.max_value() - length { return none }
