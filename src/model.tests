@@ -45,6 +45,48 @@ pub fn place_once(sketch: Sketch, order: [Int]) -> List<Booking> {
   booked
 }
 
+// A transfer that holds these channels.
+pub data Hold { channels: List<Int>, start: Int, finish: Int }
+
+// The first time that an input could be sent to a worker, around the transfers that are booked.
+fn first_hold(sketch: Sketch, held: [Hold], source: Booking, size: Int, worker: Int) -> Hold {
+  channels = sketch.held(size, source.worker, worker)
+  time = sketch.transfer_time(size, source.worker, worker)
+  rivals = held.filter(other => other.channels.any(channel => channels.has(channel)))
+  var start = source.finish
+  while rivals.any(other => other.start < start + time and start < other.finish) { start += 1 }
+  Hold { channels, start, finish: start + time }
+}
+
+// The same as place_once, but each task's inputs queue for their channels.
+pub fn place_once_with_queues(sketch: Sketch, order: [Int]) -> (List<Booking>, List<Hold>) {
+  var booked = List<Booking>(), held = List<Hold>()
+  for task in order {
+    var inputs = List<(Booking, Int)>()
+    for (from, _, size) in sketch.edges.filter(((_, to, _)) => to == task) {
+      inputs.push((booked.first_where(run => run.task == from) else panic("it's in order"), size))
+    }
+
+    var choices = List<(Booking, List<Hold>)>()
+    for worker in 0..sketch.workers {
+      var tried = copy held, ready = 0
+      for (source, size) in inputs.sorted_by(((source, _)) => source.finish) {
+        hold = first_hold(sketch, tried, source, size, worker)
+        ready = max(ready, hold.finish)
+        if source.worker != worker { tried.push(hold) }
+      }
+
+      choices.push((first_fit(sketch, booked, task, worker, ready) else continue, tried))
+    }
+
+    best = choices.min_by(((choice, _)) => choice.finish) else panic("each task has a worker")
+    booked.push(best.0)
+    held = best.1
+  }
+
+  (booked, held)
+}
+
 // The soonest that a task can finish on a worker, found by trying every set of repeats. They run in
 // the order given, and none finishes before its task's first run does.
 pub fn soonest_with_repeats(

@@ -1,7 +1,7 @@
 import ./audit { expect_valid }
 import ./model { Booking }
 import ./ranking
-import ./sketch { Sketch, heft_paper, random_sketch }
+import ./sketch { Sketch, heft_paper, random_sketch, random_sketch_with_channels }
 
 fn bookings(plan: Plan) -> List<Booking> {
   all = plan.runs.map(run => Booking {
@@ -39,6 +39,18 @@ test "it agrees with the plain scheduler" {
     order = ranking.order(sketch.job()).map(task => Int(task))
     expected = model.place_once(sketch, order).sorted_by(booking => booking.task)
     expect (seed, bookings(search(sketch))) == (seed, expected)
+  }
+}
+
+test "it agrees with the plain scheduler, when transfers queue" {
+  for seed in 0..1000 {
+    sketch = random_sketch_with_channels(seed, 12)
+    order = ranking.order(sketch.job()).map(task => Int(task))
+    (booked, held) = model.place_once_with_queues(sketch, order)
+    plan = search(sketch)
+    expect (seed, bookings(plan)) == (seed, booked.sorted_by(booking => booking.task))
+    expect plan.transfers.map(transfer => (Int(transfer.start), Int(transfer.finish))).sorted()
+      == held.map(hold => (hold.start, hold.finish)).sorted()
   }
 }
 

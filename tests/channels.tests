@@ -1,0 +1,160 @@
+// Small jobs with channels, as a caller would write them. Every link moves one unit a tick.
+
+import placement { Job, Plan, Rate, RunIndex, WorkerId, schedule }
+
+const a = WorkerId(0)
+const b = WorkerId(1)
+const c = WorkerId(2)
+const d = WorkerId(3)
+
+fn job_on(workers: [Str]) -> Job {
+  var job = Job(Rate { size: 1 })
+  for name in workers { _ = job.add_worker(name) }
+  job
+}
+
+fn name_of(job: Job, plan: Plan, run: RunIndex) -> Text { job.tasks[plan.runs[run].task].name }
+
+fn runs(job: Job) -> Text {
+  schedule(job).runs
+    .map(
+      run => "{job.tasks[run.task].name} {job.workers[run.worker].name} {run.start}-{run.finish}"
+    )
+    .join(", ")
+}
+
+// In order of start.
+fn transfers(job: Job) -> List<Text> {
+  plan = schedule(job)
+  edges = plan.transfers.map(
+    transfer => "{name_of(job, plan, transfer.from_run)}>{name_of(job, plan, transfer.to_run)}"
+  )
+
+  var lines = List<(Int, Text)>()
+  for index, transfer in plan.transfers {
+    wait = match transfer.waited_for {
+      :data => "data"
+      :channel(channel, holder) => "{job.channels[channel].name}, held by {edges[holder]}"
+    }
+
+    lines.push((transfer.start, "{edges[index]} {transfer.start}-{transfer.finish} for {wait}"))
+  }
+
+  lines.sorted().map(((_, line)) => line)
+}
+
+fn chain(job: Job) -> Text {
+  plan = schedule(job)
+  plan.chain.map(run => name_of(job, plan, run)).join(", ")
+}
+
+fn two_transfers(to_x: Int, to_y: Int) -> Job {
+  var job = job_on(["A", "B"])
+  s = job.add_task("s", [(a, 2)])
+  job.add_edge(s, job.add_task("x", [(b, 3)]), to_x)
+  job.add_edge(s, job.add_task("y", [(b, 1)]), to_y)
+  job
+}
+
+test "a transfer queues for a channel that covers its link" {
+  var job = two_transfers(10, 10)
+  expect schedule(job).finish == 16
+  _ = job.add_channel("back", :only([b]), :only([a]))
+  expect schedule(job).finish == 16
+
+  _ = job.add_channel("cable", :only([a]), :only([b]))
+  expect runs(job) == "s A 0-2, x B 12-15, y B 22-23" and schedule(job).finish == 23
+  expect transfers(job) == ["s>x 2-12 for data", "s>y 12-22 for cable, held by s>x"]
+  expect chain(job) == "s, y"
+}
+
+test "a transfer of size 0 never queues" {
+  var job = two_transfers(10, 0)
+  _ = job.add_channel("cable", :only([a]), :only([b]))
+  expect transfers(job) == ["s>x 2-12 for data", "s>y 2-2 for data"]
+  expect runs(job) == "s A 0-2, y B 2-3, x B 12-15"
+}
+
+test "the two directions of a link queue only if they share a channel" {
+  var job = job_on(["A", "B"])
+  p = job.add_task("p", [(a, 2)])
+  q = job.add_task("q", [(b, 1)])
+  job.add_edge(p, job.add_task("x", [(b, 3)]), 10)
+  job.add_edge(q, job.add_task("y", [(a, 1)]), 10)
+
+  var duplex = copy job
+  _ = duplex.add_channel("there", :only([a]), :only([b]))
+  _ = duplex.add_channel("back", :only([b]), :only([a]))
+  expect transfers(duplex) == ["q>y 1-11 for data", "p>x 2-12 for data"]
+  expect schedule(duplex).finish == 15
+
+  _ = job.add_channel("cable", :only([a, b]), :only([a, b]))
+  expect transfers(job) == ["p>x 2-12 for data", "q>y 12-22 for cable, held by p>x"]
+  expect runs(job) == "q B 0-1, p A 0-2, x B 12-15, y A 22-23"
+  expect chain(job) == "p, y"
+}
+
+test "a queue moves a task to another worker" {
+  var job = job_on(["A", "B"])
+  s = job.add_task("s", [(a, 1)])
+  job.add_edge(s, job.add_task("x", [(a, 30), (b, 3)]), 10)
+  job.add_edge(s, job.add_task("y", [(a, 16), (b, 2)]), 10)
+  expect runs(job) == "s A 0-1, x B 11-14, y B 14-16"
+
+  _ = job.add_channel("cable", :only([a]), :only([b]))
+  expect runs(job) == "s A 0-1, y A 1-17, x B 11-14" and schedule(job).finish == 17
+  expect transfers(job) == ["s>x 1-11 for data"]
+}
+
+test "a transfer holds two channels at once, and a later one fills the gap before it" {
+  var job = job_on(["A", "B", "C"])
+  _ = job.add_channel("out of B", :only([b]), :every_worker)
+  _ = job.add_channel("into C", :every_worker, :only([c]))
+  expect job.add_worker("D") == d
+  p = job.add_task("p", [(a, 1)])
+  q = job.add_task("q", [(b, 2)])
+  job.add_edge(p, job.add_task("x", [(c, 5)]), 10)
+  job.add_edge(q, job.add_task("y", [(c, 4)]), 5)
+  job.add_edge(q, job.add_task("z", [(d, 3)]), 4)
+  job.add_edge(q, job.add_task("v", [(d, 1)]), 6)
+
+  expect transfers(job) == [
+    "p>x 1-11 for data",
+    "q>z 2-6 for data",
+    "q>y 11-16 for into C, held by p>x",
+    "q>v 16-22 for out of B, held by q>y",
+  ]
+  expect runs(job) == "p A 0-1, q B 0-2, z D 6-9, x C 11-16, y C 16-20, v D 22-23"
+  expect schedule(job).finish == 23 and chain(job) == "p, v"
+}
+
+test "inputs are booked in the order that they're ready" {
+  var job = job_on(["A", "B"])
+  p = job.add_task("p", [(a, 3)])
+  q = job.add_task("q", [(a, 1)])
+  z = job.add_task("z", [(b, 1)])
+  job.add_edge(q, z, 5)
+  job.add_edge(p, z, 10)
+  _ = job.add_channel("network", :every_worker, :every_worker)
+
+  expect runs(job) == "p A 0-3, q A 3-4, z B 18-19" and chain(job) == "p, z"
+  expect transfers(job) == ["p>z 3-13 for data", "q>z 13-18 for network, held by p>z"]
+}
+
+test "one worker does it all if the queue would make spreading out slower" {
+  var job = job_on(["A", "B", "C"])
+  parts = ["p", "q", "r"].map(name => job.add_task(name, [(a, 10), (b, 10), (c, 10)]))
+  z = job.add_task("z", [(a, 1), (b, 1), (c, 1)])
+  for part in parts { job.add_edge(part, z, 12) }
+  expect schedule(job).finish == 23
+
+  _ = job.add_channel("network", :every_worker, :every_worker)
+  expect schedule(job).finish == 31 and transfers(job).is_empty()
+}
+
+test "a queue can make a job too long" {
+  var job = two_transfers(1 << 62, 1 << 62)
+  expect schedule(job).finish == (1 << 62) + 6
+  _ = job.add_channel("cable", :only([a]), :only([b]))
+  expect schedule(job) fails :too_long
+}
