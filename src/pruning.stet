@@ -1,32 +1,66 @@
-// Drops the runs whose results nobody takes, which repeats can leave behind.
+// Drops the runs whose results nobody takes, which repeats can leave behind, and their transfers.
 
-import ./draft { Slot }
-import ./job { Job, TaskId }
+import ./draft { Crossing, Need, Slot }
+import ./job { Job, TaskId, WorkerId }
 import ./rules
-import ./timetable { Plan, Run }
+import ./timetable { Plan, Run, Transfer }
 
 // Dropping a run lets others start sooner, which can change their order and their sources, so this
 // goes on until nothing changes.
-pub fn without_unused_runs(job: Job, order: [TaskId], take first: List<Slot>) -> Plan {
+pub fn without_unused_runs(
+  job: Job,
+  order: [TaskId],
+  take first: List<Slot>,
+  booked: [Crossing],
+) -> Plan {
   proved require rules.is_order(job, order)
   proved require draft.is_ready(job, first) and draft.are_in_time_order(first)
   claim never panics
   claim terminates
   claim rules.is_valid(job, result)
 
-  var slots = first
+  var crossings = still_needed(job, first, booked), slots = first
   loop {
     invariant draft.is_ready(job, slots) and draft.are_in_time_order(slots)
     decreases lateness(slots)
 
-    plan = timetable.of(job, slots)
-    used = used_slots(job, plan.runs)
+    plan = timetable.of(job, slots, crossings)
+    is_used = find_used(job, plan.runs)
+    used = used_slots(job, plan.runs, is_used)
     if used.size == slots.size and draft.is_sorted(used) { return plan }
 
     proof goals_need_every_task(job, order, used, 0)
     proof a_change_is_a_gain(slots, plan.runs, used)
     slots = draft.in_time_order(job, used)
+    crossings = used_crossings(job, plan, is_used)
   }
+}
+
+// An input needn't be sent after all if its task was later repeated, earlier on the same worker.
+fn still_needed(job: Job, slots: [Slot], crossings: [Crossing]) -> List<Crossing> {
+  if crossings.is_empty() { return [] }
+
+  var made = Set<(TaskId, WorkerId)>(), met = Set<Need>()
+  for Slot { task, worker, .. } in slots {
+    for at, input in job.tasks[task].inputs {
+      if made.has((input.task, worker)) { met.add(Need { task, worker, input: at }) }
+    }
+
+    made.add((task, worker))
+  }
+
+  crossings.filter(crossing => not met.has(crossing.need))
+}
+
+fn used_crossings(job: Job, plan: Plan, is_used: [Bool]) -> List<Crossing> {
+  var crossings = List<Crossing>()
+  for Transfer { from_run, to_run, input, size, start, finish, .. } in plan.transfers {
+    need = Need { task: plan.runs[to_run].task, worker: plan.runs[to_run].worker, input }
+    crossing = Crossing { need, from: plan.runs[from_run].worker, size, start, finish }
+    if is_used[to_run] and not crossing.route(job).is_empty() { crossings.push(crossing) }
+  }
+
+  crossings
 }
 
 // Each pass drops a run or starts one sooner, and delays none, so this falls.
@@ -36,7 +70,7 @@ fn slot_of(run: Run) -> Slot {
   Slot { task: run.task, worker: run.worker, start: run.start, finish: run.finish }
 }
 
-fn used_slots(job: Job, runs: [Run]) -> List<Slot> {
+fn used_slots(job: Job, runs: [Run], is_used: [Bool]) -> List<Slot> {
   proved require rules.is_feasible(job, runs)
   claim never panics
   claim draft.is_workable(job, result)
@@ -46,7 +80,6 @@ fn used_slots(job: Job, runs: [Run]) -> List<Slot> {
 
   claim is_part_of(result, runs)
 
-  is_used = find_used(job, runs)
   var slots = List<Slot>()
   for index, run in runs {
     invariant is_part_of(slots, runs[..index])

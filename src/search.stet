@@ -50,9 +50,15 @@ pub fn with_repeats(job: Job, order: [TaskId]) -> Plan? {
   claim if result is some(plan) { rules.is_valid(job, plan) }
 
   positions = ranking.positions_in(job, order)
-  var board = Board(job)
+  var board = Board(job), traffic = Traffic(), crossings = List<Crossing>()
   for at, task in order {
     invariant has_booked(job, board, positions, at)
+
+    if not job.channels.is_empty() {
+      trial = try best_trial(job, board, edit traffic, task)
+      trial.book(job, edit board, edit traffic, edit crossings)
+      continue
+    }
 
     slot = best_slot(job, board, task)
     latest = if slot is some(to_beat) { to_beat.finish - 1 } else { Int.max_value() }
@@ -62,7 +68,7 @@ pub fn with_repeats(job: Job, order: [TaskId]) -> Plan? {
     }
   }
 
-  pruning.without_unused_runs(job, order, draft.in_time_order(job, board.slots))
+  pruning.without_unused_runs(job, order, draft.in_time_order(job, board.slots), crossings)
 }
 
 // The board is workable, and has just the first `count` tasks.
@@ -131,7 +137,7 @@ fn best_slot(job: Job, board: Board, task: TaskId) -> Slot? {
 fn best_trial(job: Job, board: Board, edit traffic: Traffic, task: TaskId) -> Trial? {
   var best: Trial? = none
   for (worker, _) in job.tasks[task].times {
-    trial = trials.of(job, board, edit traffic, task, worker) else continue
+    trial = trials.of(job, board, edit traffic, [task], worker) else continue
     if best is some(other) and other.finish() <= trial.finish() { continue }
     best = trial
   }

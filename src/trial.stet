@@ -1,23 +1,73 @@
-// Tries a task on a worker, in a job with channels. Its inputs may queue behind each other, so they
-// have to be booked to find out when it could start. A trial keeps those bookings to itself.
+// Tries tasks on a worker, in a job with channels. Their inputs may queue behind each other, so
+// they have to be booked to find out when each could start. A trial keeps those bookings to itself.
 
 import ./board { Board }
 import ./draft { Crossing, Need, Slot }
 import ./job { Job, TaskId, Ticks, WorkerId }
+import ./timeline { Timeline }
 import ./traffic { Traffic }
 
 pub type Trial {
   worker: WorkerId,
   pub readonly slots: List<Slot>,
   pub readonly crossings: List<Crossing>,
-  traffic: Traffic,  // Just that of its own crossings.
+  // These know only of the trial's own slots and crossings.
+  by_task: Map<TaskId, Slot>,
+  timeline: Timeline,
+  traffic: Traffic,
 }
 
-// Returns none if the worker isn't eligible, or the times don't fit in an Int.
-pub fn of(job: Job, board: Board, edit booked: Traffic, task: TaskId, worker: WorkerId) -> Trial? {
-  var trial = Trial { worker, slots: [], crossings: [], traffic: Traffic() }
-  _ = try trial.add(job, board, edit booked, task)
+// Puts each task in turn as early as it can go. Returns none if the worker isn't eligible, or the
+// times don't fit in an Int.
+pub fn of(
+  job: Job,
+  board: Board,
+  edit booked: Traffic,
+  tasks: [TaskId],
+  worker: WorkerId,
+) -> Trial? {
+  // It can be quicker to send an input than to wait for a copy on this worker. But if the task
+  // turns out to start after that copy anyway, the transfer would only hold up others.
+  first = try attempt(job, board, edit booked, tasks, worker, unsent: Set())
+  unsent = first.needless(job, board)
+  if unsent.is_empty() { first } else { attempt(job, board, edit booked, tasks, worker, unsent) }
+}
+
+fn attempt(
+  job: Job,
+  board: Board,
+  edit booked: Traffic,
+  tasks: [TaskId],
+  worker: WorkerId,
+  unsent: Set<Need>,
+) -> Trial? {
+  var trial = Trial {
+    worker,
+    slots: [],
+    crossings: [],
+    by_task: Map(),
+    timeline: Timeline(),
+    traffic: Traffic(),
+  }
+
+  for task in tasks { _ = try trial.add(job, board, edit booked, task, unsent) }
   trial
+}
+
+// The inputs that are sent, though they're made on this worker before they're needed.
+fn Trial.needless(self, job: Job, board: Board) -> Set<Need> {
+  var needless = Set<Need>()
+  for Crossing { need, .. } in @crossings {
+    made = @finish_here(board, job.tasks[need.task].inputs[need.input].task) else continue
+    if @by_task.get(need.task) is some(slot) and made <= slot.start { needless.add(need) }
+  }
+
+  needless
+}
+
+fn Trial.finish_here(self, board: Board, task: TaskId) -> Ticks? {
+  if @by_task.get(task) is some(slot) { return slot.finish }
+  board.slots_of(task).first_where(slot => slot.worker == @worker)?.finish
 }
 
 // When its last slot ends.
@@ -37,18 +87,37 @@ pub fn Trial.book(
   }
 }
 
-fn Trial.add(edit self, job: Job, board: Board, edit booked: Traffic, task: TaskId) -> Slot? {
+fn Trial.add(
+  edit self,
+  job: Job,
+  board: Board,
+  edit booked: Traffic,
+  task: TaskId,
+  unsent: Set<Need>,
+) -> Slot? {
   time = try job.tasks[task].time_on(@worker)
   var ready: Ticks = 0
   for input in inputs_as_ready(job, board, task) {
     need = Need { task, worker: @worker, input }
-    ready = max(ready, try @fetch(job, board, edit booked, need))
+    ready = max(ready, try @fetch(job, board, edit booked, need, unsent))
   }
 
-  start = try board.earliest_start(@worker, ready, time)
+  start = try @earliest_start(board, ready, time)
   slot = Slot { task, worker: @worker, start, finish: start + time }
   @slots.push(slot)
+  @by_task[task] = slot
+  @timeline.reserve(slot.start, slot.finish)
   slot
+}
+
+// The first time that the worker is idle, both on the board and in the trial.
+fn Trial.earliest_start(self, board: Board, ready: Ticks, length: Ticks) -> Ticks? {
+  var start = ready
+  loop {
+    on_board = try board.earliest_start(@worker, start, length)
+    start = try @timeline.earliest_start(on_board, length)
+    if start == on_board { return start }
+  }
 }
 
 // The positions of a task's inputs, in the order that they're ready. Ties keep their order.
@@ -61,18 +130,20 @@ fn inputs_as_ready(job: Job, board: Board, task: TaskId) -> List<Size> {
 }
 
 // Gets an input from whichever source has it here first, and returns when that is.
-fn Trial.fetch(edit self, job: Job, board: Board, edit booked: Traffic, need: Need) -> Ticks? {
-  input = job.tasks[need.task].inputs[need.input]
-  var best: Crossing? = none
-  for source in board.slots_of(input.task) {
-    route = job.route(input.size, source.worker, @worker)
-    length = job.arrival(input.size, source.worker, @worker, 0) else continue
-    start = @traffic.earliest_start_beside(edit booked, route, source.finish, length) else continue
-    if best is some(other) and other.finish <= start + length { continue }
-    best = Crossing { need, from: source.worker, size: input.size, start, finish: start + length }
-  }
+fn Trial.fetch(
+  edit self,
+  job: Job,
+  board: Board,
+  edit booked: Traffic,
+  need: Need,
+  unsent: Set<Need>,
+) -> Ticks? {
+  made = @finish_here(board, job.tasks[need.task].inputs[need.input].task)
+  if made is not none and unsent.has(need) { return made }
 
-  crossing = try best
+  crossing = @quickest_crossing(job, board, edit booked, need) else return made
+  if made is some(finish) and finish <= crossing.finish { return finish }
+
   route = crossing.route(job)
   if not route.is_empty() {
     @traffic.hold(route, crossing.start, crossing.finish)
@@ -80,4 +151,27 @@ fn Trial.fetch(edit self, job: Job, board: Board, edit booked: Traffic, need: Ne
   }
 
   crossing.finish
+}
+
+// A tie goes to the source that was booked first.
+fn Trial.quickest_crossing(
+  edit self,
+  job: Job,
+  board: Board,
+  edit booked: Traffic,
+  need: Need,
+) -> Crossing? {
+  input = job.tasks[need.task].inputs[need.input]
+  var best: Crossing? = none
+  for source in board.slots_of(input.task) {
+    if source.worker == @worker { continue }
+
+    route = job.route(input.size, source.worker, @worker)
+    length = job.arrival(input.size, source.worker, @worker, 0) else continue
+    start = @traffic.earliest_start_beside(edit booked, route, source.finish, length) else continue
+    if best is some(other) and other.finish <= start + length { continue }
+    best = Crossing { need, from: source.worker, size: input.size, start, finish: start + length }
+  }
+
+  best
 }
