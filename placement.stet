@@ -80,7 +80,7 @@ pub fn schedule(job: Job) -> Plan fails ScheduleError {
   // The search looks only one task ahead. It can spread out work that's costly to gather again, or
   // fill a worker with repeats that hold up later tasks. So each plan has to beat the simpler ones.
   var best = faster(serial.on_fastest_worker(job, order), search.without_repeats(job, order))
-  if job.channels.is_empty() and job.tasks.any(task => task.is_repeatable) {
+  if job.tasks.any(task => task.is_repeatable) {
     best = faster(best, search.with_repeats(job, order))
   }
 

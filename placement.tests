@@ -122,7 +122,7 @@ test "every plan keeps the rules, with channels" (seed: Int) {
 
 test "every plan keeps the rules, in many small jobs with channels" {
   var queued = 0
-  for seed in 0..3000 {
+  for seed in 0..4000 {
     plan = sound_plan(random_sketch_with_channels(seed, 12))
     queued += plan.transfers.count(transfer => transfer.waited_for is not :data)
   }

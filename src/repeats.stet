@@ -4,11 +4,15 @@
 // Repeats often pay only together: two inputs are equally late, or a repeat needs a late input of
 // its own. So this doesn't try them one at a time. It picks a deadline, works backward to all the
 // repeats that it would take, and bisects for the tightest deadline that can be met.
+//
+// Each input is judged by the transfers that are booked already, and not by the others that would
+// be sent with it. So in a job with channels, a shortcut is only a hope until it has been tried.
 
 import ./board { Board }
 import ./draft { Slot }
 import ./job { Input, Job, TaskId, Ticks, WorkerId }
 import ./rules
+import ./traffic { Traffic }
 
 // If `repeats` are booked on the worker in order, the task can then finish there by `finish`.
 // `slots` shows how: it has the latest slot for each of them, and then for the task.
@@ -68,6 +72,7 @@ pub spec fn Shortcut.works(self, job: Job, booked: [Slot], task: TaskId) -> Bool
 pub fn best_shortcut(
   job: Job,
   board: Board,
+  edit traffic: Traffic,
   positions: [Int],
   task: TaskId,
   worker: WorkerId,
@@ -82,13 +87,13 @@ pub fn best_shortcut(
 
   // Whatever meets one deadline meets all the later ones, and most searches end with this first
   // try.
-  var best = try meet_deadline(job, board, positions, task, worker, latest)
+  var best = try meet_deadline(job, board, edit traffic, positions, task, worker, latest)
   var earliest = 0
   while earliest < best.finish {
     decreases best.finish - earliest
 
     deadline = earliest + (best.finish - earliest) / 2
-    match meet_deadline(job, board, positions, task, worker, deadline) {
+    match meet_deadline(job, board, edit traffic, positions, task, worker, deadline) {
       some(shortcut) => best = shortcut
       none => earliest = deadline + 1
     }
@@ -102,6 +107,7 @@ pub fn best_shortcut(
 fn meet_deadline(
   job: Job,
   board: Board,
+  edit traffic: Traffic,
   positions: [Int],
   task: TaskId,
   worker: WorkerId,
@@ -175,7 +181,7 @@ fn meet_deadline(
           or late.has(inputs[done].task)
       }
 
-      if board.arrives_by(job, input, worker, start) { continue }
+      if arrives_by(job, board, edit traffic, input, worker, start) { continue }
       if not may_repeat(job, board, input.task, worker, start) { return none }
       late.add(positions, input.task)
     }
@@ -191,6 +197,28 @@ fn meet_deadline(
     finish: deadline,
     slots: proof_only(slots.reversed()),
   }
+}
+
+// Whether an input can be on a worker by `due`, queue included.
+fn arrives_by(
+  job: Job,
+  board: Board,
+  edit traffic: Traffic,
+  input: Input,
+  worker: WorkerId,
+  due: Ticks,
+) -> Bool {
+  if not board.arrives_by(job, input, worker, due) { return false }
+  if job.channels.is_empty() { return true }
+
+  for source in board.slots_of(input.task) {
+    route = job.route(input.size, source.worker, worker)
+    length = job.arrival(input.size, source.worker, worker, 0) else continue
+    start = traffic.earliest_start(route, source.finish, length) else continue
+    if start <= due - length { return true }
+  }
+
+  false
 }
 
 // Whether it's worth looking for a repeat that finishes by `due`. The first run went wherever it

@@ -62,6 +62,37 @@ test "a plan with repeats is valid, even where a simpler one would be chosen" {
   }
 }
 
+test "a plan with repeats is valid when transfers queue, even where a simpler one would be chosen" {
+  var repeat_count = 0
+  for seed in 0..2000 {
+    sketch = random_sketch_with_channels(seed, 25)
+    job = sketch.job()
+    plan = try with_repeats(job, ranking.order(job))
+    expect_valid(sketch, plan)
+    repeat_count += plan.runs.size - job.tasks.size
+  }
+
+  expect repeat_count > 1000
+}
+
+test "channels that cover no link in use change nothing in either search" {
+  for seed in 0..1000 {
+    plain = random_sketch(seed, 25)
+    sketch = Sketch { ..plain, workers: plain.workers + 1 }
+    job = sketch.job()
+    order = ranking.order(job)
+    idle = Sketch { ..sketch, channels: [([], none), (none, [plain.workers]), ([0], [0])] }.job()
+    expect without_repeats(idle, order) == without_repeats(job, order)
+    expect with_repeats(idle, order) == with_repeats(job, order)
+  }
+}
+
+test "with nothing to repeat, the two searches agree when transfers queue" (seed: Int) {
+  job = Sketch { ..random_sketch_with_channels(seed, 25), repeatable: [] }.job()
+  order = ranking.order(job)
+  expect with_repeats(job, order) == without_repeats(job, order)
+}
+
 test "with nothing to repeat, the two searches agree" (seed: Int) {
   job = Sketch { ..random_sketch(seed, 25), repeatable: [] }.job()
   order = ranking.order(job)
@@ -74,7 +105,7 @@ test "the shortcut is the soonest on any worker, and a tie goes to the first" {
     job = sketch.job()
     order = ranking.order(job)
     positions = ranking.positions_in(job, order)
-    var board = Board(job)
+    var board = Board(job), traffic = Traffic()
     for position, task in order {
       earlier = order[..position].map(other => Int(other))
       booked = board.slots.map(slot => Booking {
@@ -91,7 +122,7 @@ test "the shortcut is the soonest on any worker, and a tie goes to the first" {
         choices.push((finish, worker))
       }
 
-      shortcut = try best_shortcut(job, board, positions, task, Int.max_value())
+      shortcut = try best_shortcut(job, board, edit traffic, positions, task, Int.max_value())
       expect (seed, (Int(shortcut.finish), Int(shortcut.worker))) == (seed, try choices.min())
       book_shortcut(job, edit board, shortcut, task)
     }

@@ -128,6 +128,37 @@ test "a transfer holds two channels at once, and a later one fills the gap befor
   expect schedule(job).finish == 23 and chain(job) == "p, v"
 }
 
+fn scatter(is_repeatable: Bool) -> Job {
+  var job = job_on(["A", "B", "C"])
+  s = job.add_task("s", [(a, 1), (c, 15)], is_repeatable)
+  job.add_edge(s, job.add_task("x", [(b, 3)]), 10)
+  job.add_edge(s, job.add_task("y", [(c, 1)]), 10)
+  job
+}
+
+test "a repeat beats the queue" {
+  var job = scatter(is_repeatable: true)
+  expect runs(job) == "s A 0-1, y C 11-12, x B 11-14"
+  _ = job.add_channel("out of A", :only([a]), :every_worker)
+  expect runs(job) == "s A 0-1, s C 0-15, x B 11-14, y C 15-16"
+
+  var once = scatter(is_repeatable: false)
+  _ = once.add_channel("out of A", :only([a]), :every_worker)
+  expect schedule(once).finish == 22
+}
+
+test "a dropped run frees the channel" {
+  var job = job_on(["A", "B", "C"])
+  g = job.add_task("g", [(a, 1)])
+  s = job.add_task("s", [(b, 1), (c, 2)], is_repeatable: true)
+  job.add_edge(g, s, 10)
+  job.add_edge(s, job.add_task("z", [(c, 1)]), 1000)
+  _ = job.add_channel("out of A", :only([a]), :every_worker)
+
+  expect runs(job) == "g A 0-1, s C 11-13, z C 13-14"
+  expect transfers(job) == ["g>s 1-11 for data"]
+}
+
 test "inputs are booked in the order that they're ready" {
   var job = job_on(["A", "B"])
   p = job.add_task("p", [(a, 3)])
