@@ -1,14 +1,18 @@
-// Times the package on large jobs of several shapes: bench TASKS WORKERS
+// Times the package on large jobs of several shapes: bench TASKS WORKERS [ports|network]
 import placement { Job, Rate, TaskId }
 import random
 
-type Shape = independent | pipeline | fork_join | layers | grid
+type Shape = independent | pipeline | fork_join | layers | grid | shuffle
+
+// What the links share: nothing, a sending and a receiving port on each worker, or one network.
+type Sharing = nothing | ports | network
 
 // The earlier tasks that a task takes input from.
 fn inputs_of(shape: Shape, task: Int, task_count: Int, edit rng: random.Rng) -> List<Int> {
   if task == 0 { return [] }
 
   width = task_count.isqrt()
+  half = task_count / 2
   match shape {
     :independent => []
     :pipeline => [task - 1]
@@ -17,6 +21,12 @@ fn inputs_of(shape: Shape, task: Int, task_count: Int, edit rng: random.Rng) -> 
     :layers => List.filled_by(3, _ => (task / width - 1) * width + rng.below(width))
     :grid if task < width => [task - 1]
     :grid => if task % width == 0 { [task - width] } else { [task - 1, task - width] }
+
+    // The second half takes data from anywhere in the first, and the last task gathers it all. With
+    // ports, that leaves long queues, full of gaps that are on only one side of a link.
+    :shuffle if task < half => []
+    :shuffle if task < task_count - 1 => List.filled_by(3, _ => rng.below(half))
+    :shuffle => List.filled_by(task - half, at => half + at)
   }
 }
 
@@ -27,9 +37,19 @@ fn make_job(
   worker_count: Int,
   max_size: Int,
   is_repeatable: Bool,
+  sharing: Sharing,
 ) -> Job {
   var rng = random.new(1), job = Job(Rate { size: 1 })
   workers = List.filled_by(worker_count, worker => job.add_worker("w{worker}"))
+  match sharing {
+    :nothing => {}
+    :network => _ = job.add_channel("network", :every_worker, :every_worker)
+    :ports => for worker in workers {
+      _ = job.add_channel("out", :only([worker]), :every_worker)
+      _ = job.add_channel("in", :every_worker, :only([worker]))
+    }
+  }
+
   for task in 0..task_count {
     id = job.add_task(
       "t{task}",
@@ -44,16 +64,20 @@ fn make_job(
   job
 }
 
+fn usage() -> u8 {
+  Log.line("usage: bench TASKS WORKERS [ports|network]")
+  2
+}
+
 fn main() -> u8 {
-  [task_count, worker_count] = Env.args().filter_map(arg => arg.to_int()) else {
-    Log.line("usage: bench TASKS WORKERS")
-    return 2
-  }
+  args = Env.args()
+  sharing = Sharing.from_name(args.get(2) else "nothing") else return usage()
+  [task_count, worker_count] = args.filter_map(arg => arg.to_int()) else return usage()
 
   for shape in Shape.all {
     for max_size in [100, 10_000] {
       for is_repeatable in [false, true] {
-        job = make_job(shape, task_count, worker_count, max_size, is_repeatable)
+        job = make_job(shape, task_count, worker_count, max_size, is_repeatable, sharing)
         start = Clock.monotonic()
         plan = placement.schedule(job)
         took = Clock.monotonic() - start

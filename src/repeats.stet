@@ -10,7 +10,7 @@
 
 import ./board { Board }
 import ./draft { Slot }
-import ./job { Input, Job, TaskId, Ticks, WorkerId }
+import ./job { DataSize, Input, Job, TaskId, Ticks, WorkerId }
 import ./rules
 import ./traffic { Traffic }
 
@@ -85,15 +85,27 @@ pub fn best_shortcut(
     shortcut.works(job, board.slots, task) and shortcut.finish <= latest
   }
 
+  var arrivals = Arrivals()
+
   // Whatever meets one deadline meets all the later ones, and most searches end with this first
   // try.
-  var best = try meet_deadline(job, board, edit traffic, positions, task, worker, latest)
+  var best =
+    try meet_deadline(job, board, edit traffic, edit arrivals, positions, task, worker, latest)
   var earliest = 0
   while earliest < best.finish {
     decreases best.finish - earliest
 
     deadline = earliest + (best.finish - earliest) / 2
-    match meet_deadline(job, board, edit traffic, positions, task, worker, deadline) {
+    match meet_deadline(
+      job,
+      board,
+      edit traffic,
+      edit arrivals,
+      positions,
+      task,
+      worker,
+      deadline,
+    ) {
       some(shortcut) => best = shortcut
       none => earliest = deadline + 1
     }
@@ -108,6 +120,7 @@ fn meet_deadline(
   job: Job,
   board: Board,
   edit traffic: Traffic,
+  edit arrivals: Arrivals,
   positions: [Int],
   task: TaskId,
   worker: WorkerId,
@@ -181,7 +194,7 @@ fn meet_deadline(
           or late.has(inputs[done].task)
       }
 
-      if arrives_by(job, board, edit traffic, input, worker, start) { continue }
+      if arrives_by(job, board, edit traffic, edit arrivals, input, worker, start) { continue }
       if not may_repeat(job, board, input.task, worker, start) { return none }
       late.add(positions, input.task)
     }
@@ -199,11 +212,16 @@ fn meet_deadline(
   }
 }
 
+// When each input that was asked about could first be on one worker, queue included. Each deadline
+// asks about much the same inputs, and a queue is slow to search.
+type Arrivals = Map<Input, Ticks?>
+
 // Whether an input can be on a worker by `due`, queue included.
 fn arrives_by(
   job: Job,
   board: Board,
   edit traffic: Traffic,
+  edit arrivals: Arrivals,
   input: Input,
   worker: WorkerId,
   due: Ticks,
@@ -211,14 +229,35 @@ fn arrives_by(
   if not board.arrives_by(job, input, worker, due) { return false }
   if job.channels.is_empty() { return true }
 
-  for source in board.slots_of(input.task) {
-    route = job.route(input.size, source.worker, worker)
-    length = job.arrival(input.size, source.worker, worker, 0) else continue
-    start = traffic.earliest_start(route, source.finish, length) else continue
-    if start <= due - length { return true }
+  sources = board.slots_of(input.task)
+  if sources.any(source => source.worker == worker and source.finish <= due) { return true }
+
+  arrival = arrivals.get_or_insert_by(
+    input,
+    () => soonest_arrival(job, edit traffic, sources, input.size, worker),
+  )
+  arrival is some(time) and time <= due
+}
+
+fn soonest_arrival(
+  job: Job,
+  edit traffic: Traffic,
+  sources: [Slot],
+  size: DataSize,
+  worker: WorkerId,
+) -> Ticks? {
+  var soonest: Ticks? = none
+  for source in sources {
+    length = job.arrival(size, source.worker, worker, 0) else continue
+    due = if soonest is some(time) { time - 1 } else { Int.max_value() }
+    if source.finish > due - length { continue }
+
+    route = job.route(size, source.worker, worker)
+    start = traffic.earliest_start(route, source.finish, length, due) else continue
+    soonest = min(start + length, soonest else start + length)
   }
 
-  false
+  soonest
 }
 
 // Whether it's worth looking for a repeat that finishes by `due`. The first run went wherever it

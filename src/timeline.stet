@@ -1,4 +1,4 @@
-// The times at which one worker is idle.
+// The times at which one worker, or one channel, is idle.
 
 import ./job { Ticks }
 
@@ -124,4 +124,38 @@ pub fn Timeline.reserve(edit self, start: Ticks, finish: Ticks) {
   later = block.gaps.split_off(block.gaps.size / 2)
   block.widest = widest_of(block.gaps)
   @blocks.insert(block_at + 1, Block(later))
+}
+
+// The same, for a channel. Nothing of no length ever needs one, so there's no gap to keep where two
+// transfers meet, and a long queue takes no longer to pass than one transfer does.
+pub fn Timeline.occupy(edit self, start: Ticks, finish: Ticks) {
+  edit block = @blocks[@blocks.partition_point(block => block.end() < finish)]
+  edit gap = block.gaps[block.gaps.partition_point(gap => gap.to < finish)]
+  if gap.from == start {
+    gap.from = finish
+  } else if gap.to == finish {
+    gap.to = start
+  } else {
+    return @reserve(start, finish)
+  }
+
+  block.widest = widest_of(block.gaps)
+}
+
+// The end of the idle time that begins at `start`. That's `start` itself if there's none.
+fn Timeline.idle_until(self, start: Ticks) -> Ticks {
+  block = @blocks.get(@blocks.partition_point(block => block.end() <= start)) else return start
+  gap = block.gaps[block.gaps.partition_point(gap => gap.to <= start)]
+  if gap.from <= start { gap.to } else { start }
+}
+
+// Given a time that's idle here, returns whether `other` is busy during it. If so, the first
+// stretch that it's busy for is reserved here too.
+pub fn Timeline.copy_clash(edit self, other: Timeline, start: Ticks, finish: Ticks) -> Bool {
+  busy_from = other.idle_until(start)
+  if busy_from >= finish { return false }
+
+  busy_to = other.earliest_start(busy_from, 1) else Int.max_value()
+  @occupy(busy_from, min(busy_to, @idle_until(start)))
+  true
 }

@@ -1,3 +1,5 @@
+import tasks
+
 const a = ChannelId(0)
 const b = ChannelId(1)
 
@@ -26,19 +28,60 @@ type Time = Int where 0 <= it <= 60
 // Each bit stands for a channel.
 type Mask = Int where 0 <= it <= 15
 
-test "it agrees with trying each time in turn" (requests: List<(Mask, Time, Length)>) {
-  var traffic = Traffic(), held = List<(Int, Int, Int)>()
-  for (mask, ready, length) in requests {
-    var start: Int = ready
-    while held.any(
-      ((other, from, to)) => (other & mask) != 0 and from < start + length and start < to
-    ) {
-      start += 1
-    }
+fn route_of(mask: Mask) -> List<ChannelId> {
+  [0, 1, 2, 3].filter(bit => (mask & (1 << bit)) != 0).map(bit => ChannelId(bit))
+}
 
-    route = [0, 1, 2, 3].filter(bit => (mask & (1 << bit)) != 0).map(bit => ChannelId(bit))
+fn first_free(held: [(Int, Int, Int)], mask: Mask, ready: Time, length: Length) -> Ticks {
+  rivals = held.filter(((other, _, _)) => (other & mask) != 0)
+  var start: Ticks = ready
+  while rivals.any(((_, from, to)) => from < start + length and start < to) { start += 1 }
+  start
+}
+
+test "it agrees with trying each time in turn" (requests: List<(Mask, Time, Length)>) {
+  var traffic = Traffic(patience: each(0, 1, 16)), held = List<(Int, Int, Int)>()
+  for (mask, ready, length) in requests {
+    start = first_free(held, mask, ready, length)
+    route = route_of(mask)
+    expect traffic.earliest_start(route, ready, length, due: start + length - 1) is none
+    expect traffic.earliest_start(route, ready, length, due: start + length) == start
     expect traffic.earliest_start(route, ready, length) == start
     traffic.hold(route, start, start + length)
     held.push((mask, start, start + length))
   }
+}
+
+test "a search beside other traffic finds the first gap in both" (
+  booked: List<(Mask, Time, Length)>,
+  tried: List<(Mask, Time, Length)>,
+) {
+  patience = each(0, 16)
+  var other = Traffic(patience), traffic = Traffic(patience), held = List<(Int, Int, Int)>()
+  for at, (mask, ready, length) in booked + tried {
+    start = first_free(held, mask, ready, length)
+    route = route_of(mask)
+    expect traffic.earliest_start_beside(edit other, route, ready, length, Int.max_value()) == start
+    if at < booked.size {
+      other.hold(route, start, start + length)
+    } else {
+      traffic.hold(route, start, start + length)
+    }
+
+    held.push((mask, start, start + length))
+  }
+}
+
+test "gaps that never line up are passed once, and not by every search" {
+  count = 50_000
+  expect tasks.isolated(limits: tasks.Limits { cpu: :total(10s) }, () => {
+    var traffic = Traffic()
+    for turn in 0..count {
+      traffic.hold([ChannelId(turn % 2)], turn * 10, turn * 10 + 10)
+    }
+
+    List
+      .filled_by(count, ready => traffic.earliest_start([a, b], ready, 5))
+      .all(start => start == count * 10)
+  })
 }

@@ -141,9 +141,8 @@ fn Trial.fetch(
   made = @finish_here(board, job.tasks[need.task].inputs[need.input].task)
   if made is not none and unsent.has(need) { return made }
 
-  crossing = @quickest_crossing(job, board, edit booked, need) else return made
-  if made is some(finish) and finish <= crossing.finish { return finish }
-
+  due = if made is some(finish) { finish - 1 } else { Int.max_value() }
+  crossing = @quickest_crossing(job, board, edit booked, need, due) else return made
   route = crossing.route(job)
   if not route.is_empty() {
     @traffic.hold(route, crossing.start, crossing.finish)
@@ -153,24 +152,27 @@ fn Trial.fetch(
   crossing.finish
 }
 
-// A tie goes to the source that was booked first.
+// Of those that arrive by `latest`. A tie goes to the source that was booked first.
 fn Trial.quickest_crossing(
   edit self,
   job: Job,
   board: Board,
   edit booked: Traffic,
   need: Need,
+  latest: Int,
 ) -> Crossing? {
   input = job.tasks[need.task].inputs[need.input]
-  var best: Crossing? = none
+  var best: Crossing? = none, due = latest
   for source in board.slots_of(input.task) {
-    if source.worker == @worker { continue }
+    if source.worker == @worker or source.finish > due { continue }
+    if not job.arrives_by(input.size, source.worker, @worker, source.finish, due) { continue }
 
     route = job.route(input.size, source.worker, @worker)
     length = job.arrival(input.size, source.worker, @worker, 0) else continue
-    start = @traffic.earliest_start_beside(edit booked, route, source.finish, length) else continue
-    if best is some(other) and other.finish <= start + length { continue }
+    start =
+      @traffic.earliest_start_beside(edit booked, route, source.finish, length, due) else continue
     best = Crossing { need, from: source.worker, size: input.size, start, finish: start + length }
+    due = start + length - 1
   }
 
   best
