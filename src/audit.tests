@@ -17,6 +17,7 @@ pub fn expect_valid(sketch: Sketch, plan: Plan) {
   expect_inputs_delivered(sketch, plan)
   expect_channels_unshared(sketch, plan)
   expect_transfers_wait_for_something(sketch, plan)
+  expect_quickest_supplies(sketch, plan)
   expect_every_run_used(sketch, plan)
   expect_chain_explains_finish(plan)
   expect plan.runs.map(run => run.start).is_sorted()
@@ -95,6 +96,32 @@ fn expect_transfers_wait_for_something(sketch: Sketch, plan: Plan) {
     }
 
     expect reasons.first() == transfer.waited_for
+  }
+}
+
+// No transfer has an earlier copy on its own worker to use, or could arrive sooner from any run by
+// taking a gap between the other transfers.
+fn expect_quickest_supplies(sketch: Sketch, plan: Plan) {
+  held = held_by(sketch, plan)
+  for index, transfer in plan.transfers {
+    to = Int(plan.runs[transfer.to_run].worker)
+    task = plan.runs[transfer.from_run].task
+    for source in plan.runs[..transfer.to_run].filter(run => run.task == task) {
+      expect Int(source.worker) != to
+      channels = sketch.held(transfer.size, Int(source.worker), to)
+      time = sketch.long_transfer_time(transfer.size, Int(source.worker), to)
+      var rivals = List<Transfer>()
+      for at, other in plan.transfers {
+        if at != index and held[at].any(channel => channels.has(channel)) { rivals.push(other) }
+      }
+
+      var start = source.finish
+      for other in rivals.sorted_by(other => other.start) {
+        if other.start < time + start { start = max(start, other.finish) }
+      }
+
+      expect time + start >= transfer.finish
+    }
   }
 }
 

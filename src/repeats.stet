@@ -5,14 +5,14 @@
 // its own. So this doesn't try them one at a time. It picks a deadline, works backward to all the
 // repeats that it would take, and bisects for the tightest deadline that can be met.
 //
-// Each input is judged by the transfers that are booked already, and not by the others that would
-// be sent with it. So in a job with channels, a shortcut is only a hope until it has been tried.
+// It counts a queue only where it holds up one of the task's own inputs. Under long queues nearly
+// every input further back is late too, and each search would wander through most of the graph. So
+// in a job with channels, a shortcut is only a hope until it has been tried.
 
 import ./board { Board }
 import ./draft { Slot }
-import ./job { DataSize, Input, Job, TaskId, Ticks, WorkerId }
+import ./job { Input, Job, TaskId, Ticks, WorkerId }
 import ./rules
-import ./traffic { Traffic }
 
 // If `repeats` are booked on the worker in order, the task can then finish there by `finish`.
 // `slots` shows how: it has the latest slot for each of them, and then for the task.
@@ -68,15 +68,16 @@ pub spec fn Shortcut.works(self, job: Job, booked: [Slot], task: TaskId) -> Bool
 }
 
 // The soonest finish on a worker, if that's by `latest`. `positions` gives each task's place
-// in the order of booking, and repeats run in that order too.
+// in the order of booking, and repeats run in that order too. If there are queues, `queued` has
+// when each of the task's inputs could get through them.
 pub fn best_shortcut(
   job: Job,
   board: Board,
-  edit traffic: Traffic,
   positions: [Int],
   task: TaskId,
   worker: WorkerId,
   latest: Ticks,
+  queued: [Ticks?] = [],
 ) -> Shortcut? {
   proved require is_next(job, board, positions, task) and Int(worker) < job.workers.size
   claim never panics
@@ -85,27 +86,15 @@ pub fn best_shortcut(
     shortcut.works(job, board.slots, task) and shortcut.finish <= latest
   }
 
-  var arrivals = Arrivals()
-
   // Whatever meets one deadline meets all the later ones, and most searches end with this first
   // try.
-  var best =
-    try meet_deadline(job, board, edit traffic, edit arrivals, positions, task, worker, latest)
+  var best = try meet_deadline(job, board, positions, task, worker, latest, queued)
   var earliest = 0
   while earliest < best.finish {
     decreases best.finish - earliest
 
     deadline = earliest + (best.finish - earliest) / 2
-    match meet_deadline(
-      job,
-      board,
-      edit traffic,
-      edit arrivals,
-      positions,
-      task,
-      worker,
-      deadline,
-    ) {
+    match meet_deadline(job, board, positions, task, worker, deadline, queued) {
       some(shortcut) => best = shortcut
       none => earliest = deadline + 1
     }
@@ -119,12 +108,11 @@ pub fn best_shortcut(
 fn meet_deadline(
   job: Job,
   board: Board,
-  edit traffic: Traffic,
-  edit arrivals: Arrivals,
   positions: [Int],
   task: TaskId,
   worker: WorkerId,
   deadline: Ticks,
+  queued: [Ticks?],
 ) -> Shortcut? {
   proved require is_next(job, board, positions, task) and Int(worker) < job.workers.size
   claim never panics
@@ -194,7 +182,8 @@ fn meet_deadline(
           or late.has(inputs[done].task)
       }
 
-      if arrives_by(job, board, edit traffic, edit arrivals, input, worker, start) { continue }
+      is_held_up = current == task and at < queued.size and not is_by(queued[at], start)
+      if not is_held_up and board.arrives_by(job, input, worker, start) { continue }
       if not may_repeat(job, board, input.task, worker, start) { return none }
       late.add(positions, input.task)
     }
@@ -212,53 +201,7 @@ fn meet_deadline(
   }
 }
 
-// When each input that was asked about could first be on one worker, queue included. Each deadline
-// asks about much the same inputs, and a queue is slow to search.
-type Arrivals = Map<Input, Ticks?>
-
-// Whether an input can be on a worker by `due`, queue included.
-fn arrives_by(
-  job: Job,
-  board: Board,
-  edit traffic: Traffic,
-  edit arrivals: Arrivals,
-  input: Input,
-  worker: WorkerId,
-  due: Ticks,
-) -> Bool {
-  if not board.arrives_by(job, input, worker, due) { return false }
-  if job.channels.is_empty() { return true }
-
-  sources = board.slots_of(input.task)
-  if sources.any(source => source.worker == worker and source.finish <= due) { return true }
-
-  arrival = arrivals.get_or_insert_by(
-    input,
-    () => soonest_arrival(job, edit traffic, sources, input.size, worker),
-  )
-  arrival is some(time) and time <= due
-}
-
-fn soonest_arrival(
-  job: Job,
-  edit traffic: Traffic,
-  sources: [Slot],
-  size: DataSize,
-  worker: WorkerId,
-) -> Ticks? {
-  var soonest: Ticks? = none
-  for source in sources {
-    length = job.arrival(size, source.worker, worker, 0) else continue
-    due = if soonest is some(time) { time - 1 } else { Int.max_value() }
-    if source.finish > due - length { continue }
-
-    route = job.route(size, source.worker, worker)
-    start = traffic.earliest_start(route, source.finish, length, due) else continue
-    soonest = min(start + length, soonest else start + length)
-  }
-
-  soonest
-}
+fn is_by(arrival: Ticks?, due: Ticks) -> Bool { arrival is some(time) and time <= due }
 
 // Whether it's worth looking for a repeat that finishes by `due`. The first run went wherever it
 // would then finish earliest, so a repeat seldom beats it, and is never counted on to. Without

@@ -6,21 +6,14 @@ import ./sketch { Sketch, random_sketch }
 fn last_on_other_worker(sketch: Sketch) -> (List<Int>, Int) {
   job = sketch.job()
   last = job.tasks.size - 1
-  var board = Board(job), traffic = Traffic()
+  var board = Board(job)
   for task in 0..last {
     board.book(job, board.earliest_slot(job, TaskId(task), WorkerId(0)) else panic("it's eligible"))
   }
 
   positions = List.filled_by(job.tasks.size, task => task)
-  shortcut = best_shortcut(
-    job,
-    board,
-    edit traffic,
-    positions,
-    TaskId(last),
-    WorkerId(1),
-    Int.max_value(),
-  ) else panic("it's eligible")
+  shortcut = best_shortcut(job, board, positions, TaskId(last), WorkerId(1), Int.max_value())
+    else panic("it's eligible")
   (shortcut.repeats.map(task => Int(task)), shortcut.finish)
 }
 
@@ -61,12 +54,11 @@ test "no set of repeats does better, and booking the best one keeps its promise"
     job = sketch.job()
     order = ranking.order(job).map(task => Int(task))
     positions = List.filled_by(order.size, task => order.find(task) else panic("it's in the order"))
-    var board = Board(job), traffic = Traffic(), booked = List<Booking>()
+    var board = Board(job), booked = List<Booking>()
     for position, task in order {
       var shortcuts = List<Shortcut>()
       for worker in 0..sketch.workers {
-        found =
-          best_shortcut(job, board, edit traffic, positions, TaskId(task), WorkerId(worker), 10_000)
+        found = best_shortcut(job, board, positions, TaskId(task), WorkerId(worker), 10_000)
         expected = model.soonest_with_repeats(sketch, booked, order[..position], task, worker)
         expect (seed, found.map(shortcut => Int(shortcut.finish))) == (seed, expected)
         shortcuts.push(found else continue)

@@ -62,7 +62,7 @@ pub fn with_repeats(job: Job, order: [TaskId]) -> Plan? {
 
     slot = best_slot(job, board, task)
     latest = if slot is some(to_beat) { to_beat.finish - 1 } else { Int.max_value() }
-    match best_shortcut(job, board, edit traffic, positions, task, latest) {
+    match best_shortcut(job, board, positions, task, latest) {
       some(shortcut) => book_shortcut(job, edit board, shortcut, task)
       none => board.book(job, try slot)
     }
@@ -146,22 +146,14 @@ fn best_trial(job: Job, board: Board, edit traffic: Traffic, task: TaskId) -> Tr
 }
 
 // The best on any worker, if one lets the task finish by `latest`.
-fn best_shortcut(
-  job: Job,
-  board: Board,
-  edit traffic: Traffic,
-  positions: [Int],
-  task: TaskId,
-  latest: Int,
-) -> Shortcut? {
+fn best_shortcut(job: Job, board: Board, positions: [Int], task: TaskId, latest: Int) -> Shortcut? {
   proved require repeats.is_next(job, board, positions, task)
   claim if result is some(shortcut) { shortcut.works(job, board.slots, task) }
 
   var best: Shortcut? = none, deadline = latest
   for (worker, _) in job.tasks[task].times {
     due = Ticks.of(deadline) else break
-    shortcut =
-      repeats.best_shortcut(job, board, edit traffic, positions, task, worker, due) else continue
+    shortcut = repeats.best_shortcut(job, board, positions, task, worker, due) else continue
     deadline = shortcut.finish - 1
     best = shortcut
   }
@@ -181,11 +173,12 @@ fn best_trial_with_repeats(
   var deadline = if best is some(to_beat) { to_beat.finish() - 1 } else { Int.max_value() }
   for (worker, _) in job.tasks[task].times {
     due = Ticks.of(deadline) else break
-    shortcut =
-      repeats.best_shortcut(job, board, edit traffic, positions, task, worker, due) else continue
+    queued = trials.arrivals(job, board, edit traffic, task, worker)
+    shortcut = repeats.best_shortcut(job, board, positions, task, worker, due, queued) else continue
     if shortcut.repeats.is_empty() { continue }
 
-    trial = trials.of(job, board, edit traffic, shortcut.repeats + [task], worker) else continue
+    trial =
+      trials.of(job, board, edit traffic, shortcut.repeats + [task], worker, due) else continue
     if trial.finish() > due { continue }
 
     // As without channels, a repeat isn't counted on to beat its first run.

@@ -105,7 +105,7 @@ test "the shortcut is the soonest on any worker, and a tie goes to the first" {
     job = sketch.job()
     order = ranking.order(job)
     positions = ranking.positions_in(job, order)
-    var board = Board(job), traffic = Traffic()
+    var board = Board(job)
     for position, task in order {
       earlier = order[..position].map(other => Int(other))
       booked = board.slots.map(slot => Booking {
@@ -122,7 +122,7 @@ test "the shortcut is the soonest on any worker, and a tie goes to the first" {
         choices.push((finish, worker))
       }
 
-      shortcut = try best_shortcut(job, board, edit traffic, positions, task, Int.max_value())
+      shortcut = try best_shortcut(job, board, positions, task, Int.max_value())
       expect (seed, (Int(shortcut.finish), Int(shortcut.worker))) == (seed, try choices.min())
       book_shortcut(job, edit board, shortcut, task)
     }

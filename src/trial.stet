@@ -9,6 +9,7 @@ import ./traffic { Traffic }
 
 pub type Trial {
   worker: WorkerId,
+  due: Ticks,  // It gives up on an input that wouldn't arrive by then.
   pub readonly slots: List<Slot>,
   pub readonly crossings: List<Crossing>,
   // These know only of the trial's own slots and crossings.
@@ -17,41 +18,65 @@ pub type Trial {
   traffic: Traffic,
 }
 
-// Puts each task in turn as early as it can go. Returns none if the worker isn't eligible, or the
-// times don't fit in an Int.
-pub fn of(
-  job: Job,
-  board: Board,
-  edit booked: Traffic,
-  tasks: [TaskId],
-  worker: WorkerId,
-) -> Trial? {
-  // It can be quicker to send an input than to wait for a copy on this worker. But if the task
-  // turns out to start after that copy anyway, the transfer would only hold up others.
-  first = try attempt(job, board, edit booked, tasks, worker, unsent: Set())
-  unsent = first.needless(job, board)
-  if unsent.is_empty() { first } else { attempt(job, board, edit booked, tasks, worker, unsent) }
-}
-
-fn attempt(
-  job: Job,
-  board: Board,
-  edit booked: Traffic,
-  tasks: [TaskId],
-  worker: WorkerId,
-  unsent: Set<Need>,
-) -> Trial? {
-  var trial = Trial {
+fn Trial.new(worker: WorkerId, due: Ticks) -> Trial {
+  Trial {
     worker,
+    due,
     slots: [],
     crossings: [],
     by_task: Map(),
     timeline: Timeline(),
     traffic: Traffic(),
   }
+}
 
-  for task in tasks { _ = try trial.add(job, board, edit booked, task, unsent) }
-  trial
+// Puts each task in turn as early as it can go. Returns none if the worker isn't eligible, an input
+// can't be there by `due`, or the times don't fit in an Int.
+pub fn of(
+  job: Job,
+  board: Board,
+  edit booked: Traffic,
+  tasks: [TaskId],
+  worker: WorkerId,
+  due: Ticks = Int.max_value(),
+) -> Trial? {
+  // It can be quicker to send an input than to wait for a copy on this worker. But if the task
+  // turns out to start after that copy anyway, the transfer would only hold up others.
+  first = try Trial(worker, due).with_tasks(job, board, edit booked, tasks, unsent: Set())
+  unsent = first.needless(job, board)
+  if unsent.is_empty() { return first }
+  Trial(worker, due).with_tasks(job, board, edit booked, tasks, unsent)
+}
+
+// When each of a task's inputs could be on a worker, if it were the only one to be sent.
+pub fn arrivals(
+  job: Job,
+  board: Board,
+  edit booked: Traffic,
+  task: TaskId,
+  worker: WorkerId,
+) -> List<Ticks?> {
+  var empty = Trial(worker, Int.max_value()), arrivals = List<Ticks?>()
+  for at, input in job.tasks[task].inputs {
+    made = empty.finish_here(board, input.task)
+    crossing =
+      empty.quickest_crossing(job, board, edit booked, Need { task, worker, input: at }, made)
+    arrivals.push(crossing?.finish else made)
+  }
+
+  arrivals
+}
+
+fn Trial.with_tasks(
+  take self,
+  job: Job,
+  board: Board,
+  edit booked: Traffic,
+  tasks: [TaskId],
+  unsent: Set<Need>,
+) -> Trial? {
+  for task in tasks { _ = try @add(job, board, edit booked, task, unsent) }
+  self
 }
 
 // The inputs that are sent, though they're made on this worker before they're needed.
@@ -141,8 +166,7 @@ fn Trial.fetch(
   made = @finish_here(board, job.tasks[need.task].inputs[need.input].task)
   if made is not none and unsent.has(need) { return made }
 
-  due = if made is some(finish) { finish - 1 } else { Int.max_value() }
-  crossing = @quickest_crossing(job, board, edit booked, need, due) else return made
+  crossing = @quickest_crossing(job, board, edit booked, need, made) else return made
   route = crossing.route(job)
   if not route.is_empty() {
     @traffic.hold(route, crossing.start, crossing.finish)
@@ -152,17 +176,19 @@ fn Trial.fetch(
   crossing.finish
 }
 
-// Of those that arrive by `latest`. A tie goes to the source that was booked first.
+// Of those that would arrive before the input is `made` here. A tie goes to the source that was
+// booked first.
 fn Trial.quickest_crossing(
   edit self,
   job: Job,
   board: Board,
   edit booked: Traffic,
   need: Need,
-  latest: Int,
+  made: Ticks?,
 ) -> Crossing? {
   input = job.tasks[need.task].inputs[need.input]
-  var best: Crossing? = none, due = latest
+  var best: Crossing? = none, due: Int = @due
+  if made is some(finish) { due = min(due, finish - 1) }
   for source in board.slots_of(input.task) {
     if source.worker == @worker or source.finish > due { continue }
     if not job.arrives_by(input.size, source.worker, @worker, source.finish, due) { continue }

@@ -147,6 +147,23 @@ test "a repeat beats the queue" {
   expect schedule(once).finish == 22
 }
 
+test "a repeat's own input queues, and may make it not worth running" {
+  // s's result can be sent to C by 32. A repeat there needs g's, which queues behind g>x.
+  (size, expected) = each(
+    (18, "g A 0-1, x D 19-119, s C 29-31, z C 31-131"),
+    (19, "g A 0-1, s B 11-12, x D 20-120, z C 32-132"),
+  )
+
+  var job = job_on(["A", "B", "C", "D"])
+  g = job.add_task("g", [(a, 1)])
+  s = job.add_task("s", [(b, 1), (c, 2)], is_repeatable: true)
+  job.add_edge(g, job.add_task("x", [(d, 100)]), size)
+  job.add_edge(g, s, 10)
+  job.add_edge(s, job.add_task("z", [(c, 100)]), 20)
+  _ = job.add_channel("switch", :only([a]), :only([c, d]))
+  expect runs(job) == expected
+}
+
 test "a dropped run frees the channel" {
   var job = job_on(["A", "B", "C"])
   g = job.add_task("g", [(a, 1)])
