@@ -20,20 +20,30 @@ pub fn without_unused_runs(
   claim rules.is_valid(job, result)
 
   var crossings = still_needed(job, first, booked), slots = first
+  var last_total = i128.max_value()
   loop {
     invariant draft.is_ready(job, slots) and draft.are_in_time_order(slots)
-    decreases lateness(slots)
+    decreases (lateness(slots), last_total)
 
     plan = timetable.of(job, slots, crossings)
     is_used = find_used(job, plan.runs)
     used = used_slots(job, plan.runs, is_used)
-    if used.size == slots.size and draft.is_sorted(used) { return plan }
+
+    // Where there are channels, whatever moves can open a gap for a transfer from another source.
+    total = total_of_arrivals(plan.transfers)
+    are_queues_settled = job.channels.is_empty() or (used == slots and total >= last_total)
+    if used.size == slots.size and draft.is_sorted(used) and are_queues_settled { return plan }
 
     proof goals_need_every_task(job, order, used, 0)
     proof a_change_is_a_gain(slots, plan.runs, used)
     slots = draft.in_time_order(job, used)
     crossings = used_crossings(job, plan, is_used)
+    last_total = total
   }
+}
+
+fn total_of_arrivals(transfers: [Transfer]) -> i128 {
+  transfers.sum(transfer => i128(transfer.finish))
 }
 
 // An input needn't be sent after all if its task was later repeated, earlier on the same worker.

@@ -75,6 +75,12 @@ test "a plan with repeats is valid when transfers queue, even where a simpler on
   expect repeat_count > 1000
 }
 
+test "a transfer takes a quicker source, when moving others up makes room for that" {
+  sketch = random_sketch_with_channels(97_186, 25)
+  job = sketch.job()
+  expect_valid(sketch, try with_repeats(job, ranking.order(job)))
+}
+
 test "channels that cover no link in use change nothing in either search" {
   for seed in 0..1000 {
     plain = random_sketch(seed, 25)
