@@ -105,6 +105,20 @@ pub fn Board.earliest_slot(self, job: Job, task: TaskId, worker: WorkerId) -> Sl
 }
 
 pub fn Board.earliest_start(self, worker: WorkerId, ready: Ticks, length: Ticks) -> Ticks? {
+  claim if result is some(start) {
+    start >= ready
+      and start + length <= Int.max_value()
+      and draft.is_free(@slots, worker, start, start + length)
+  }
+
+  claim every other: Ticks {
+    if other >= ready
+        and other + length <= Int.max_value()
+        and draft.is_free(@slots, worker, other, other + length) {
+      result is some(start) and start <= other
+    }
+  }
+
   @timelines[Int(worker)].earliest_start(ready, length)
 }
 
@@ -125,6 +139,9 @@ pub fn Board.slots_of(self, task: TaskId) -> [Slot] {
 
 // When a task's result is first ready, on any worker.
 pub fn Board.first_finish(self, task: TaskId) -> Ticks {
+  proved require draft.has_task(@slots, task)
+  claim never panics
+
   first =
     @slots_of(task).min_by(slot => slot.finish) else panic("a task is booked after its inputs")
   first.finish

@@ -58,6 +58,8 @@ pub type Job {
     every to, _ in worker.rates { Int(to) < @workers.size }
   }
 
+  claim @directory.is_of(@channels)
+
 pub type TaskError =
   | no_worker(task: Text)
   | two_times(task: Text, worker: Text)
@@ -119,11 +121,16 @@ pub fn Job.set_rate(edit self, from: WorkerId, to: WorkerId, rate: Rate) {
 // receivers. A transfer has to have all the channels that cover its link to itself.
 pub fn Job.add_channel(edit self, name: Str, senders: Side, receivers: Side) -> ChannelId {
   require senders.is_within(@workers.size) and receivers.is_within(@workers.size)
+  claim identical(self, Job { ..old self, channels: @channels, directory: @directory })
+  claim Int(result) == old @channels.size and identical(@channels[..Int(result)], old @channels)
+  claim @channels.size == old @channels.size + 1 and @channels[result].name == name
+  claim every from: WorkerId, to: WorkerId {
+    @channels[result].covers(from, to) == (from != to and senders.has(from) and receivers.has(to))
+  }
 
   id = ChannelId(@channels.size)
-  channel = Channel.of(name, senders, receivers)
-  @directory.add(id, channel)
-  @channels.push(channel)
+  @channels.push(Channel.of(name, senders, receivers))
+  @directory.add(@channels)
   id
 }
 
@@ -208,15 +215,38 @@ pub fn Job.rate(self, from: WorkerId, to: WorkerId) -> Rate {
   @workers[from].rates.get(to) else @default_rate
 }
 
-// The channels that a transfer holds, in the order that they were added. One of size 0 holds none.
-pub fn Job.route(self, size: DataSize, from: WorkerId, to: WorkerId) -> List<ChannelId> {
-  if size == 0 or from == to or @channels.is_empty() { return [] }
+// Whether a transfer holds a channel. One of size 0 holds none.
+pub spec fn Job.holds(
+  self,
+  size: DataSize,
+  from: WorkerId,
+  to: WorkerId,
+  channel: ChannelId,
+) -> Bool {
+  opaque
 
-  var route = @directory.candidates(from, to)
-  route.retain(id => @channels[id].covers(from, to))
-  route.sort()
-  route.dedup()
-  route
+  claim not result or (size > 0 and from != to and @channels.size > 0)
+
+  size > 0 and Int(channel) < @channels.size and @channels[channel].covers(from, to)
+}
+
+// Whether it holds any, and so may have to queue.
+pub spec fn Job.queues(self, size: DataSize, from: WorkerId, to: WorkerId) -> Bool {
+  any channel: ChannelId { @holds(size, from, to, channel) }
+}
+
+// The channels that it holds, in the order that they were added.
+pub fn Job.route(self, size: DataSize, from: WorkerId, to: WorkerId) -> List<ChannelId> {
+  claim never panics
+  claim every channel: ChannelId { result.has(channel) == @holds(size, from, to, channel) }
+  claim every later in 0..result.size {
+    every earlier in 0..later { result[earlier] < result[later] }
+  }
+
+  claim result.is_empty() != @queues(size, from, to)
+
+  if size == 0 or from == to or @channels.is_empty() { return [] }
+  @directory.covering(@channels, from, to)
 }
 
 // Whether this much data can get from one worker to another in this many ticks.
@@ -231,6 +261,7 @@ pub spec fn Job.transfer_time(self, size: DataSize, from: WorkerId, to: WorkerId
   opaque
 
   claim result >= 0 and (from != to or result == 0)
+  claim result > 0 or size == 0 or from == to or Int(from) >= @workers.size
 
   if from == to or Int(from) >= @workers.size { return 0 }
   (size * @rate(from, to).ticks).ceil_div(@rate(from, to).size)

@@ -15,6 +15,7 @@ pub fn without_unused_runs(
 ) -> Plan {
   proved require rules.is_order(job, order)
   proved require draft.is_ready(job, first) and draft.are_in_time_order(first)
+  proved require draft.are_connected(job, first, booked)
   claim never panics
   claim terminates
   claim rules.is_valid(job, result)
@@ -23,6 +24,7 @@ pub fn without_unused_runs(
   var last_total = i128.max_value()
   loop {
     invariant draft.is_ready(job, slots) and draft.are_in_time_order(slots)
+    invariant draft.are_connected(job, slots, crossings) and last_total >= 0
     decreases (lateness(slots), last_total)
 
     plan = timetable.of(job, slots, crossings)
@@ -37,40 +39,190 @@ pub fn without_unused_runs(
     proof goals_need_every_task(job, order, used, 0)
     proof a_change_is_a_gain(slots, plan.runs, used)
     slots = draft.in_time_order(job, used)
-    crossings = used_crossings(job, plan, is_used)
+    crossings = used_crossings(job, plan.runs, plan.transfers, is_used)
+    proof what_is_used_is_connected(job, plan.runs, plan.transfers, is_used, used, crossings)
+    proof draft.sorting_keeps_it_connected(job, used, slots, crossings)
     last_total = total
   }
 }
 
 fn total_of_arrivals(transfers: [Transfer]) -> i128 {
+  claim result >= 0
+
   transfers.sum(transfer => i128(transfer.finish))
 }
 
 // An input needn't be sent after all if its task was later repeated, earlier on the same worker.
 fn still_needed(job: Job, slots: [Slot], crossings: [Crossing]) -> List<Crossing> {
+  proved require draft.is_ready(job, slots) and draft.are_connected(job, slots, crossings)
+  claim never panics
+  claim draft.are_connected(job, slots, result)
+
   if crossings.is_empty() { return [] }
 
+  met = met_locally(job, slots)
+  needed = crossings.filter(crossing => not met.has(crossing.need))
+  prove draft.never_clash(job, needed)
+  prove every at, slot in slots { draft.is_routed(job, slots[..at], needed, slot) } by {
+    prove draft.is_routed(job, slots[..at], crossings, slot)
+    prove every crossing in crossings {
+      if crossing.need.task == slot.task
+          and crossing.need.worker == slot.worker
+          and not needed.has(crossing) {
+        crossing.need.is_in(job)
+          and draft.has_direct_input(
+            job,
+            slots[..at],
+            job.tasks[slot.task].inputs[crossing.need.input],
+            slot.worker,
+            slot.start,
+          )
+      }
+    } by {
+      prove is_met_locally(job, slots, crossing.need)
+    }
+  }
+
+  needed
+}
+
+// The inputs that are made earlier on the worker that needs them.
+fn met_locally(job: Job, slots: [Slot]) -> Set<Need> {
+  proved require draft.is_workable(job, slots)
+  claim never panics
+  claim every need in result { is_met_locally(job, slots, need) }
+
   var made = Set<(TaskId, WorkerId)>(), met = Set<Need>()
-  for Slot { task, worker, .. } in slots {
+  for index, Slot { task, worker, .. } in slots {
+    invariant every (other, on) in made {
+      any done in 0..index { slots[done].task == other and slots[done].worker == on }
+    }
+
+    invariant every need in met { is_met_locally(job, slots, need) }
+
     for at, input in job.tasks[task].inputs {
+      invariant every need in met { is_met_locally(job, slots, need) }
+
       if made.has((input.task, worker)) { met.add(Need { task, worker, input: at }) }
     }
 
     made.add((task, worker))
   }
 
-  crossings.filter(crossing => not met.has(crossing.need))
+  met
 }
 
-fn used_crossings(job: Job, plan: Plan, is_used: [Bool]) -> List<Crossing> {
+spec fn is_met_locally(job: Job, slots: [Slot], need: Need) -> Bool {
+  every at, slot in slots {
+    if slot.task == need.task and slot.worker == need.worker {
+      any earlier in 0..at {
+        need.is_for(job, slots[earlier].task) and slots[earlier].worker == need.worker
+      }
+    }
+  }
+}
+
+spec fn is_kept(job: Job, runs: [Run], is_used: [Bool], transfer: Transfer) -> Bool {
+  transfer.from_run < runs.size
+    and transfer.to_run < runs.size
+    and is_used.get(transfer.to_run) == true
+    and timetable.crossing_of(runs, transfer).queues(job)
+}
+
+// They're those of the transfers that hold a channel, and go to a run that's used.
+spec fn are_kept(
+  job: Job,
+  runs: [Run],
+  transfers: [Transfer],
+  is_used: [Bool],
+  crossings: [Crossing],
+) -> Bool {
+  (every crossing in crossings {
+    any transfer in transfers {
+      is_kept(job, runs, is_used, transfer) and crossing == timetable.crossing_of(runs, transfer)
+    }
+  })
+    and every transfer in transfers {
+      if is_kept(job, runs, is_used, transfer) {
+        crossings.has(timetable.crossing_of(runs, transfer))
+      }
+    }
+}
+
+fn used_crossings(job: Job, runs: [Run], transfers: [Transfer], is_used: [Bool]) -> List<Crossing> {
+  proved require rules.lists_only_real_transfers(job, runs, transfers) and is_used.size == runs.size
+  proved require rules.never_shares_a_channel(job, runs, transfers)
+  claim never panics
+  claim are_kept(job, runs, transfers, is_used, result) and draft.never_clash(job, result)
+
   var crossings = List<Crossing>()
-  for Transfer { from_run, to_run, input, size, start, finish, .. } in plan.transfers {
-    need = Need { task: plan.runs[to_run].task, worker: plan.runs[to_run].worker, input }
-    crossing = Crossing { need, from: plan.runs[from_run].worker, size, start, finish }
-    if is_used[to_run] and not crossing.route(job).is_empty() { crossings.push(crossing) }
+  for at, transfer in transfers {
+    invariant are_kept(job, runs, transfers[..at], is_used, crossings)
+      and draft.never_clash(job, crossings)
+
+    crossing = timetable.crossing_of(runs, transfer)
+    prove every other in crossings { draft.are_apart(job, other, crossing) }
+    if is_used[transfer.to_run] and not crossing.route(job).is_empty() { crossings.push(crossing) }
   }
 
   crossings
+}
+
+// They're the slots of the runs that are used, each after its sources.
+spec fn are_used_slots(runs: [Run], is_used: [Bool], slots: [Slot]) -> Bool {
+  is_used.size >= runs.size
+    and (every index, run in runs {
+      if is_used[index] { slots.has(slot_of(run)) }
+    })
+    and every at, slot in slots {
+      any index, run in runs {
+        is_used[index] and slot == slot_of(run) and every source in run.sources {
+          source < runs.size and slots[..at].has(slot_of(runs[source]))
+        }
+      }
+    }
+}
+
+spec fn includes_sources(runs: [Run], is_used: [Bool]) -> Bool {
+  is_used.size == runs.size and every index, run in runs {
+    if is_used[index] {
+      every source in run.sources { source < index and is_used[source] }
+    }
+  }
+}
+
+proof fn what_is_used_is_connected(
+  job: Job,
+  runs: [Run],
+  transfers: [Transfer],
+  is_used: [Bool],
+  slots: [Slot],
+  crossings: [Crossing],
+) {
+  require rules.is_feasible(job, runs) and rules.has_exact_transfers(job, runs, transfers)
+  require runs.size <= Size.max_items()
+  require includes_sources(runs, is_used) and are_used_slots(runs, is_used, slots)
+  require are_kept(job, runs, transfers, is_used, crossings) and draft.never_clash(job, crossings)
+  claim draft.are_connected(job, slots, crossings)
+
+  prove every transfer in transfers {
+    if is_kept(job, runs, is_used, transfer) {
+      draft.joins_slots(job, slots, timetable.crossing_of(runs, transfer))
+    }
+  }
+
+  prove every index, run in runs {
+    every at, source in run.sources {
+      size = job.tasks[run.task].inputs[at].size
+      if is_used[index] and job.queues(size, runs[source].worker, run.worker) {
+        draft.has_crossing(crossings, run.task, run.worker, at)
+      }
+    }
+  } by {
+    prove rules.is_supplied(runs, transfers, index, at)
+  }
+
+  prove every at, slot in slots { draft.is_routed(job, slots[..at], crossings, slot) }
 }
 
 // Each pass drops a run or starts one sooner, and delays none, so this falls.
@@ -81,18 +233,23 @@ fn slot_of(run: Run) -> Slot {
 }
 
 fn used_slots(job: Job, runs: [Run], is_used: [Bool]) -> List<Slot> {
-  proved require rules.is_feasible(job, runs)
+  proved require rules.is_feasible(job, runs) and includes_sources(runs, is_used)
+  proved require every index, run in runs {
+    if rules.is_goal(job, run.task) { is_used[index] }
+  }
+
   claim never panics
   claim draft.is_workable(job, result)
   claim every task: TaskId {
     if Int(task) < job.tasks.size and rules.is_goal(job, task) { draft.has_task(result, task) }
   }
 
-  claim is_part_of(result, runs)
+  claim is_part_of(result, runs) and are_used_slots(runs, is_used, result)
 
   var slots = List<Slot>()
   for index, run in runs {
     invariant is_part_of(slots, runs[..index])
+    invariant are_used_slots(runs[..index], is_used, slots)
     invariant every slot in slots {
       any done in 0..index { slot == slot_of(runs[done]) }
     }

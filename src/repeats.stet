@@ -86,6 +86,8 @@ pub fn best_shortcut(
     shortcut.works(job, board.slots, task) and shortcut.finish <= latest
   }
 
+  claim if result is some(shortcut) { shortcut.worker == worker }
+
   // Whatever meets one deadline meets all the later ones, and most searches end with this first
   // try.
   var best = try meet_deadline(job, board, positions, task, worker, latest, queued)

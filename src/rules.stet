@@ -1,6 +1,6 @@
 // What it means for a plan to be right. These definitions are only for claims, and never run.
 
-import ./job { DataSize, Job, Task, TaskId, Ticks, WorkerId }
+import ./job { ChannelId, DataSize, Job, Task, TaskId, Ticks, WorkerId }
 import ./timetable { Plan, Run, RunIndex, Transfer }
 
 // Each run is on a worker that's eligible for its task, and lasts as long as the task takes there.
@@ -64,7 +64,7 @@ pub spec fn is_feasible(job: Job, runs: [Run]) -> Bool {
     and repeats_only_repeatable(job, runs)
 }
 
-// The transfer carries an input between two workers, leaves when the data is ready, takes the
+// The transfer carries an input between two workers, leaves once the data is ready, takes the
 // fewest whole ticks that the rate allows, and arrives in time.
 pub spec fn is_real_transfer(job: Job, source: Run, run: Run, transfer: Transfer) -> Bool {
   took = transfer.finish - transfer.start
@@ -72,7 +72,7 @@ pub spec fn is_real_transfer(job: Job, source: Run, run: Run, transfer: Transfer
     and run.sources.get(transfer.input) == transfer.from_run
     and Int(run.task) < job.tasks.size
     and job.tasks[run.task].inputs.get(transfer.input)?.size == transfer.size
-    and transfer.start == source.finish
+    and transfer.start >= source.finish
     and transfer.finish <= run.start
     and job.can_move(transfer.size, source.worker, run.worker, took)
     and not job.can_move(transfer.size, source.worker, run.worker, took - 1)
@@ -113,6 +113,68 @@ pub spec fn has_exact_transfers(job: Job, runs: [Run], transfers: [Transfer]) ->
     }
 }
 
+pub spec fn holds(job: Job, runs: [Run], transfer: Transfer, channel: ChannelId) -> Bool {
+  transfer.from_run < runs.size
+    and transfer.to_run < runs.size
+    and job.holds(
+      transfer.size,
+      runs[transfer.from_run].worker,
+      runs[transfer.to_run].worker,
+      channel,
+    )
+}
+
+pub spec fn never_shares_a_channel(job: Job, runs: [Run], transfers: [Transfer]) -> Bool {
+  every later in 0..transfers.size {
+    every earlier in 0..later {
+      (a, b) = (transfers[earlier], transfers[later])
+      a.finish <= b.start or b.finish <= a.start or every channel: ChannelId {
+        not (holds(job, runs, a, channel) and holds(job, runs, b, channel))
+      }
+    }
+  }
+}
+
+// Whether `holder` lets go of one of the transfer's channels just as that starts.
+pub spec fn hands_over(
+  job: Job,
+  runs: [Run],
+  holder: Transfer,
+  transfer: Transfer,
+  channel: ChannelId,
+) -> Bool {
+  holder.start < holder.finish
+    and holder.finish == transfer.start
+    and holds(job, runs, holder, channel)
+    and holds(job, runs, transfer, channel)
+}
+
+// What a transfer says that it waited for ends just as it starts. On a tie that's its data, and
+// otherwise the first channel.
+pub spec fn names_its_wait(
+  job: Job,
+  runs: [Run],
+  transfers: [Transfer],
+  transfer: Transfer,
+) -> Bool {
+  transfer.from_run < runs.size and match transfer.waited_for {
+    :data => transfer.start == runs[transfer.from_run].finish
+    :channel(channel, held_by) => transfer.start > runs[transfer.from_run].finish
+      and held_by < transfers.size
+      and hands_over(job, runs, transfers[held_by], transfer, channel)
+      and every earlier: ChannelId {
+        every other in transfers {
+          earlier >= channel or not hands_over(job, runs, other, transfer, earlier)
+        }
+      }
+  }
+}
+
+pub spec fn keeps_to_channels(job: Job, runs: [Run], transfers: [Transfer]) -> Bool {
+  never_shares_a_channel(job, runs, transfers)
+    and every transfer in transfers { names_its_wait(job, runs, transfers, transfer) }
+}
+
 // What `run` says that it waited for ends just as it starts. It's the run at `index`.
 pub spec fn has_real_wait(job: Job, runs: [Run], index: Int, run: Run) -> Bool {
   match run.waited_for {
@@ -136,27 +198,44 @@ pub spec fn has_real_waits(job: Job, runs: [Run]) -> Bool {
   every index, run in runs { has_real_wait(job, runs, index, run) }
 }
 
-pub spec fn waited_for(run: Run, earlier: Int) -> Bool {
+// A transfer that a run waited for is one of those that are listed.
+pub spec fn wait_for_listed_transfers(runs: [Run], transfers: [Transfer]) -> Bool {
+  every run in runs {
+    if run.waited_for is :transfer(transfer) { transfers.has(transfer) }
+  }
+}
+
+// The run whose data began the queue that a transfer was in. That's its own, if it didn't queue.
+pub spec fn began_queue(transfers: [Transfer], transfer: Transfer) -> Int {
+  decreases transfer.start
+
+  :channel(_, held_by) = transfer.waited_for else return transfer.from_run
+  if held_by >= transfers.size or transfers[held_by].start >= transfer.start { return -1 }
+  began_queue(transfers, transfers[held_by])
+}
+
+pub spec fn waited_for(run: Run, transfers: [Transfer], earlier: Int) -> Bool {
   match run.waited_for {
     :nothing => false
     :worker(index) | :input(index) => index == earlier
-    :transfer(transfer) => transfer.from_run == earlier
+    :transfer(transfer) => began_queue(transfers, transfer) == earlier
   }
 }
 
 // The chain goes from a run that waited for nothing to `last`, each run waiting for the one before.
-pub spec fn leads_to(runs: [Run], chain: [RunIndex], last: Int) -> Bool {
+pub spec fn leads_to(runs: [Run], transfers: [Transfer], chain: [RunIndex], last: Int) -> Bool {
   chain.size > 0
     and (every index in chain { index < runs.size })
     and runs[chain[0]].waited_for is :nothing
     and chain[chain.size - 1] == last
-    and every at in 1..chain.size { waited_for(runs[chain[at]], chain[at - 1]) }
+    and every at in 1..chain.size { waited_for(runs[chain[at]], transfers, chain[at - 1]) }
 }
 
 pub spec fn explains_its_finish(job: Job, plan: Plan) -> Bool {
   last = plan.chain.last() else return plan.runs.size == 0 and plan.finish == 0
   has_real_waits(job, plan.runs)
-    and leads_to(plan.runs, plan.chain, last)
+    and wait_for_listed_transfers(plan.runs, plan.transfers)
+    and leads_to(plan.runs, plan.transfers, plan.chain, last)
     and plan.runs[last].finish == plan.finish
     and every run in plan.runs { run.finish <= plan.finish }
 }
@@ -167,6 +246,7 @@ pub spec fn is_valid(job: Job, plan: Plan) -> Bool {
 
   is_feasible(job, plan.runs)
     and has_exact_transfers(job, plan.runs, plan.transfers)
+    and keeps_to_channels(job, plan.runs, plan.transfers)
     and explains_its_finish(job, plan)
 }
 
@@ -207,6 +287,7 @@ pub spec fn greatest(numbers: [Int]) -> Int {
 
 // The time that this much data takes on the slowest link.
 pub spec fn slowest_transfer(job: Job, size: DataSize) -> Int {
+  claim result >= 0
   claim every from: WorkerId, to: WorkerId {
     if Int(from) < job.workers.size and Int(to) < job.workers.size {
       job.transfer_time(size, from, to) <= result
@@ -218,11 +299,12 @@ pub spec fn slowest_transfer(job: Job, size: DataSize) -> Int {
 }
 
 // A task's turn is long enough to get its inputs over the slowest link, and then to run it on its
-// fastest worker.
+// fastest worker. In a job with channels, the inputs cross one after another.
 pub spec fn turn_of(job: Job, task: Task) -> Int {
   claim result >= 0
 
-  greatest(task.inputs.map(input => slowest_transfer(job, input.size)))
+  transfers = task.inputs.map(input => slowest_transfer(job, input.size))
+  (if job.channels.size == 0 { greatest(transfers) } else { transfers.sum() })
     + (least_time(task, job.workers.size) else 0)
 }
 

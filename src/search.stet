@@ -26,6 +26,7 @@ pub fn without_repeats(job: Job, order: [TaskId]) -> Plan? {
   var board = Board(job), traffic = Traffic(), crossings = List<Crossing>()
   for at, task in order {
     invariant has_booked(job, board, positions, at)
+    invariant has_crossings_booked(job, board, traffic, crossings)
 
     // The tasks so far finish no later than if they had taken turns.
     invariant every slot in board.slots { slot.finish <= turns(job, order[..at]) }
@@ -34,12 +35,15 @@ pub fn without_repeats(job: Job, order: [TaskId]) -> Plan? {
     if job.channels.is_empty() {
       board.book(job, try best_slot(job, board, task))
     } else {
+      proof a_turn_is_enough_to_queue(job, board, traffic, crossings, task, turns(job, order[..at]))
       trial = try best_trial(job, board, edit traffic, task)
       trial.book(job, edit board, edit traffic, edit crossings)
     }
   }
 
-  timetable.of(job, draft.in_time_order(job, board.slots), crossings)
+  slots = draft.in_time_order(job, board.slots)
+  proof it_ends_connected(job, board, traffic, crossings, slots)
+  timetable.of(job, slots, crossings)
 }
 
 // The same, but a worker runs earlier tasks again wherever that lets the next one finish sooner.
@@ -53,6 +57,7 @@ pub fn with_repeats(job: Job, order: [TaskId]) -> Plan? {
   var board = Board(job), traffic = Traffic(), crossings = List<Crossing>()
   for at, task in order {
     invariant has_booked(job, board, positions, at)
+    invariant has_crossings_booked(job, board, traffic, crossings)
 
     if not job.channels.is_empty() {
       trial = try best_trial_with_repeats(job, board, edit traffic, positions, task)
@@ -68,7 +73,9 @@ pub fn with_repeats(job: Job, order: [TaskId]) -> Plan? {
     }
   }
 
-  pruning.without_unused_runs(job, order, draft.in_time_order(job, board.slots), crossings)
+  slots = draft.in_time_order(job, board.slots)
+  proof it_ends_connected(job, board, traffic, crossings, slots)
+  pruning.without_unused_runs(job, order, slots, crossings)
 }
 
 // The board is workable, and has just the first `count` tasks.
@@ -77,6 +84,35 @@ spec fn has_booked(job: Job, board: Board, positions: [Int], count: Int) -> Bool
     draft.has_task(board.slots, task)
       == (Int(task) < positions.size and positions[Int(task)] < count)
   }
+}
+
+spec fn has_crossings_booked(
+  job: Job,
+  board: Board,
+  traffic: Traffic,
+  crossings: [Crossing],
+) -> Bool {
+  if job.channels.size == 0 {
+    crossings.size == 0
+  } else {
+    trials.are_sound(job, board, traffic, crossings)
+  }
+}
+
+proof fn it_ends_connected(
+  job: Job,
+  board: Board,
+  traffic: Traffic,
+  crossings: [Crossing],
+  sorted: [Slot],
+) {
+  require has_crossings_booked(job, board, traffic, crossings)
+    and draft.is_workable(job, board.slots)
+  require is_permutation(sorted, board.slots) and draft.keeps_sources_first(board.slots, sorted)
+  claim draft.are_connected(job, sorted, crossings)
+
+  if job.channels.size == 0 { draft.no_channels_need_no_crossings(job, board.slots) }
+  draft.sorting_keeps_it_connected(job, board.slots, sorted, crossings)
 }
 
 // Each run goes as early as it can, which leaves the later ones the slots that were found for them.
@@ -135,8 +171,25 @@ fn best_slot(job: Job, board: Board, task: TaskId) -> Slot? {
 
 // The same, counting the queues.
 fn best_trial(job: Job, board: Board, edit traffic: Traffic, task: TaskId) -> Trial? {
+  proved require trials.has_inputs_booked(job, board, task)
+    and not draft.has_task(board.slots, task)
+  claim never panics
+  claim terminates
+  claim identical(traffic.timelines, old traffic.timelines)
+  claim if result is some(trial) { trial.fits(job, board, traffic) and trial.is_of([task]) }
+  claim every (worker, _) in job.tasks[task].times {
+    trials.is_within_turn(job, board, old traffic, task, worker, trials.finish_of(result))
+  }
+
   var best: Trial? = none
-  for (worker, _) in job.tasks[task].times {
+  times = job.tasks[task].times
+  for at, (worker, _) in times {
+    invariant identical(traffic.timelines, old traffic.timelines)
+    invariant if best is some(trial) { trial.fits(job, board, old traffic) and trial.is_of([task]) }
+    invariant every done in 0..at {
+      trials.is_within_turn(job, board, old traffic, task, times[done].0, trials.finish_of(best))
+    }
+
     trial = trials.of(job, board, edit traffic, [task], worker) else continue
     if best is some(other) and other.finish() <= trial.finish() { continue }
     best = trial
@@ -169,14 +222,29 @@ fn best_trial_with_repeats(
   positions: [Int],
   task: TaskId,
 ) -> Trial? {
+  proved require repeats.is_next(job, board, positions, task)
+    and draft.is_workable(job, board.slots)
+  claim never panics
+  claim terminates
+  claim identical(traffic.timelines, old traffic.timelines)
+  claim if result is some(trial) {
+    trial.fits(job, board, traffic) and adds_task(board.slots, trial.slots, task)
+  }
+
   var best = best_trial(job, board, edit traffic, task)
   var deadline = if best is some(to_beat) { to_beat.finish() - 1 } else { Int.max_value() }
   for (worker, _) in job.tasks[task].times {
+    invariant identical(traffic.timelines, old traffic.timelines)
+    invariant if best is some(trial) {
+      trial.fits(job, board, old traffic) and adds_task(board.slots, trial.slots, task)
+    }
+
     due = Ticks.of(deadline) else break
     queued = trials.arrivals(job, board, edit traffic, task, worker)
     shortcut = repeats.best_shortcut(job, board, positions, task, worker, due, queued) else continue
     if shortcut.repeats.is_empty() { continue }
 
+    proof a_shortcut_can_be_tried(job, board, shortcut, task)
     trial =
       trials.of(job, board, edit traffic, shortcut.repeats + [task], worker, due) else continue
     if trial.finish() > due { continue }
@@ -187,6 +255,20 @@ fn best_trial_with_repeats(
   }
 
   best
+}
+
+// It's the only task that the slots add to those that are booked.
+spec fn adds_task(booked: [Slot], slots: [Slot], task: TaskId) -> Bool {
+  draft.has_task(slots, task)
+    and every slot in slots { slot.task == task or draft.has_task(booked, slot.task) }
+}
+
+proof fn a_shortcut_can_be_tried(job: Job, board: Board, shortcut: Shortcut, task: TaskId) {
+  require draft.is_workable(job, board.slots) and shortcut.works(job, board.slots, task)
+  require trials.has_inputs_booked(job, board, task)
+  claim trials.can_try(job, board, shortcut.repeats + [task], shortcut.worker)
+
+  prove every at, next in shortcut.repeats + [task] { shortcut.slots[at].task == next }
 }
 
 spec fn turns(job: Job, tasks: [TaskId]) -> Int {
@@ -228,4 +310,25 @@ proof fn a_turn_is_enough(job: Job, slots: [Slot], task: TaskId, now: Int) {
       }
     }
   }
+}
+
+// By then, all the channels are free too.
+proof fn a_turn_is_enough_to_queue(
+  job: Job,
+  board: Board,
+  traffic: Traffic,
+  crossings: [Crossing],
+  task: TaskId,
+  now: Int,
+) {
+  require Int(task) < job.tasks.size and job.channels.size > 0
+  require trials.are_sound(job, board, traffic, crossings)
+    and every slot in board.slots { slot.finish <= now }
+  claim trials.is_quiet(board, traffic, now)
+  claim any (worker, _) in job.tasks[task].times {
+    trials.end_of_turn(job, task, worker, now) == now + rules.turn_of(job, job.tasks[task])
+  }
+
+  prove every crossing in crossings { crossing.finish <= now }
+  prove job.tasks[task].time_on(job.tasks[task].times[0].0) is not none
 }

@@ -30,7 +30,8 @@ fn back_to_back(job: Job, order: [TaskId], worker: WorkerId) -> List<Slot> {
   proved require rules.can_do_it_all(job, worker)
     and rules.time_alone(job, worker) <= Int.max_value()
   claim never panics
-  claim draft.is_ready(job, result)
+  claim draft.is_ready(job, result) and draft.are_in_time_order(result)
+  claim draft.are_connected(job, result, [])
   claim every slot in result { slot.finish <= rules.time_alone(job, worker) }
 
   var slots = List<Slot>(), start: Ticks = 0
@@ -46,6 +47,7 @@ fn back_to_back(job: Job, order: [TaskId], worker: WorkerId) -> List<Slot> {
     start += time
   }
 
+  prove every at, slot in slots { draft.is_routed(job, slots[..at], [], slot) }
   slots
 }
 

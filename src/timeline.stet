@@ -129,6 +129,14 @@ pub fn Timeline.reserve(edit self, start: Ticks, finish: Ticks) {
 // The same, for a channel. Nothing of no length ever needs one, so there's no gap to keep where two
 // transfers meet, and a long queue takes no longer to pass than one transfer does.
 pub fn Timeline.occupy(edit self, start: Ticks, finish: Ticks) {
+  proved require @is_idle(start, finish)
+  claim never panics
+  claim every from: Ticks, to: Ticks {
+    if from < to {
+      @is_idle(from, to) == ((old self).is_idle(from, to) and (to <= start or finish <= from))
+    }
+  }
+
   edit block = @blocks[@blocks.partition_point(block => block.end() < finish)]
   edit gap = block.gaps[block.gaps.partition_point(gap => gap.to < finish)]
   if gap.from == start {
@@ -144,6 +152,16 @@ pub fn Timeline.occupy(edit self, start: Ticks, finish: Ticks) {
 
 // The end of the idle time that begins at `start`. That's `start` itself if there's none.
 fn Timeline.idle_until(self, start: Ticks) -> Ticks {
+  claim never panics
+  claim result >= start
+  claim every finish: Ticks {
+    if start < finish { @is_idle(start, finish) == (finish <= result) }
+  }
+
+  claim every from: Ticks, to: Ticks {
+    if @is_idle(from, to) { to <= result or result <= from }
+  }
+
   block = @blocks.get(@blocks.partition_point(block => block.end() <= start)) else return start
   gap = block.gaps[block.gaps.partition_point(gap => gap.to <= start)]
   if gap.from <= start { gap.to } else { start }
@@ -152,10 +170,28 @@ fn Timeline.idle_until(self, start: Ticks) -> Ticks {
 // Given a time that's idle here, returns whether `other` is busy during it. If so, the first
 // stretch that it's busy for is reserved here too.
 pub fn Timeline.copy_clash(edit self, other: Timeline, start: Ticks, finish: Ticks) -> Bool {
+  proved require @is_idle(start, finish) and start < finish
+  claim never panics
+  claim result != other.is_idle(start, finish)
+  claim result or identical(self, old self)
+  claim every from: Ticks, to: Ticks {
+    if from < to and @is_idle(from, to) { (old self).is_idle(from, to) }
+  }
+
+  claim every from: Ticks, to: Ticks {
+    if from < to and (old self).is_idle(from, to) and other.is_idle(from, to) { @is_idle(from, to) }
+  }
+
   busy_from = other.idle_until(start)
   if busy_from >= finish { return false }
 
   busy_to = other.earliest_start(busy_from, 1) else Int.max_value()
+  prove every from: Ticks, to: Ticks {
+    if from < to and other.is_idle(from, to) { to <= busy_from or busy_to <= from }
+  } by {
+    prove to <= busy_from or other.is_idle(max(from, busy_from), max(from, busy_from) + 1)
+  }
+
   @occupy(busy_from, min(busy_to, @idle_until(start)))
   true
 }

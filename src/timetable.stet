@@ -3,9 +3,9 @@
 // Every plan comes from here, so a mistake in the search for a good draft can't make a task
 // start too early, or share its worker.
 
-import ./dispatch { Dispatcher, Supply }
+import ./dispatch { Dispatcher, Sent, Supply }
 import ./draft { Crossing, Need, Slot }
-import ./job { ChannelId, DataSize, Input, Job, TaskId, Ticks, WorkerId }
+import ./job { ChannelId, DataSize, Job, TaskId, Ticks, WorkerId }
 import ./queues
 import ./rules
 
@@ -74,7 +74,8 @@ pub fn Wait.run(self) -> RunIndex? {
 // Makes a run of each slot, and starts it as early as the ones before it allow. A draft that breaks
 // the job's rules would cause a panic, but each caller proves that its own doesn't.
 pub fn of(job: Job, slots: [Slot], crossings: [Crossing] = []) -> Plan {
-  proved require draft.is_ready(job, slots)
+  proved require draft.is_ready(job, slots) and draft.are_in_time_order(slots)
+  proved require draft.are_connected(job, slots, crossings)
   claim never panics
   claim terminates
   claim rules.is_valid(job, result)
@@ -84,15 +85,14 @@ pub fn of(job: Job, slots: [Slot], crossings: [Crossing] = []) -> Plan {
   var dispatcher = Dispatcher(job, crossings)
   var runs = timed_runs(job, slots, edit dispatcher)
   var transfers = transfers_of(job, runs, dispatcher.sent)
-  if not dispatcher.sent.is_empty() {
-    queues.name_waits(job, runs, edit transfers)
-    queues.copy_waits(edit runs, transfers)
-  }
+  proof transfers_keep_to_what_was_sent(job, runs, dispatcher.sent, transfers)
+  if not job.channels.is_empty() { queues.name_waits(job, edit runs, edit transfers) }
 
+  prove rules.keeps_to_channels(job, runs, transfers)
   last = runs.find_max_by(run => run.finish)
     else return Plan { finish: 0, runs, transfers, chain: [] }
 
-  Plan { finish: runs[last].finish, chain: chain_to(runs, transfers, last), runs, transfers }
+  Plan { finish: runs[last].finish, chain: chain_to(job, runs, transfers, last), runs, transfers }
 }
 
 // The run is the one that the slot is for, and is no later.
@@ -107,21 +107,92 @@ pub spec fn keep_to(runs: [Run], slots: [Slot]) -> Bool {
   runs.size <= slots.size and every index, run in runs { keeps_to(run, slots[index]) }
 }
 
+// Each input is as it was sent, or else needs no channel.
+spec fn takes_what_was_sent(job: Job, runs: [Run], sent: Sent, run: Run) -> Bool {
+  (every need: Need {
+    if need.task == run.task and need.worker == run.worker and need.input < run.sources.size {
+      is_as_sent(job, runs, sent, need, run.sources[need.input], run.start)
+    }
+  })
+    and if run.waited_for is :transfer(transfer) {
+      leaves_as_sent(runs, sent, run.task, run.worker, transfer)
+    }
+}
+
+spec fn is_as_sent(
+  job: Job,
+  runs: [Run],
+  sent: Sent,
+  need: Need,
+  source: RunIndex,
+  due: Int,
+) -> Bool {
+  if sent.get(need) is some(supply) {
+    return supply.source == source and supply.crossing.finish <= due
+  }
+
+  need.is_in(job)
+    and source < runs.size
+    and not job.queues(
+      job.tasks[need.task].inputs[need.input].size,
+      runs[source].worker,
+      need.worker,
+    )
+}
+
+spec fn leaves_as_sent(
+  runs: [Run],
+  sent: Sent,
+  task: TaskId,
+  worker: WorkerId,
+  transfer: Transfer,
+) -> Bool {
+  supply = sent.get(Need { task, worker, input: transfer.input })
+  transfer.waited_for is :data
+    and transfer.from_run < runs.size
+    and transfer.start == (supply?.crossing.start else runs[transfer.from_run].finish)
+}
+
+// The runs take all that was sent, and nothing else that needs a channel.
+spec fn match_what_was_sent(job: Job, runs: [Run], sent: Sent) -> Bool {
+  dispatch.are_real(job, runs, sent)
+    and dispatch.never_clash(job, sent)
+    and (every run in runs { takes_what_was_sent(job, runs, sent, run) })
+    and every need, _ in sent {
+      any run in runs { run.task == need.task and run.worker == need.worker }
+    }
+}
+
 fn timed_runs(job: Job, slots: [Slot], edit dispatcher: Dispatcher) -> List<Run> {
-  proved require draft.is_ready(job, slots)
+  proved require draft.is_ready(job, slots) and draft.are_in_time_order(slots)
+  proved require dispatcher.is_sound(job, [])
+    and dispatcher.sent.is_empty()
+    and dispatcher.pending.next == 0
+  proved require draft.are_routed(job, slots, dispatcher.pending.crossings)
+  proved require every crossing in dispatcher.pending.crossings {
+    draft.joins_slots(job, slots, crossing)
+  }
+
   claim never panics
+  claim terminates
   claim rules.is_feasible(job, result)
   claim rules.has_real_waits(job, result)
   claim result.size == slots.size and keep_to(result, slots)
+  claim match_what_was_sent(job, result, dispatcher.sent)
 
   var runs = List<Run>()
   var by_task = List.filled(job.tasks.size, List<RunIndex>())
   var last_on: List<RunIndex?> = List.filled(job.workers.size, none)
   for index, slot in slots {
     invariant runs.size == index and keep_to(runs, slots)
-    invariant lists_runs_by_task(by_task, runs)
+    invariant dispatch.are_listed(job, runs, by_task)
     invariant every run in runs { rules.takes_its_time(job, run) }
-    invariant every at, run in runs { by_task[Int(run.task)].has(at) }
+    invariant rules.waits_for_inputs(job, runs) and rules.has_real_waits(job, runs)
+    invariant rules.never_shares_a_worker(runs)
+    invariant dispatcher.is_sound(job, runs)
+      and dispatcher.pending.crossings == old dispatcher.pending.crossings
+    invariant dispatcher.has_kept_up(job, slots, runs)
+    invariant every run in runs { takes_what_was_sent(job, runs, dispatcher.sent, run) }
     invariant every worker, last in last_on {
       if last is some(at) { at < runs.size and Int(runs[at].worker) == worker }
     }
@@ -136,8 +207,15 @@ fn timed_runs(job: Job, slots: [Slot], edit dispatcher: Dispatcher) -> List<Run>
       panic("only a repeatable task is assigned twice")
     }
 
-    dispatcher.catch_up(job, runs, by_task, slot.start)
-    runs.push(next_run(job, runs, by_task, last_on[worker], slot, edit dispatcher))
+    spec sent = dispatcher.sent
+    dispatcher.catch_up(job, slots, runs, by_task)
+    proof every_input_is_settled(job, slots, runs, dispatcher)
+    spec caught_up = dispatcher
+    run = next_run(job, runs, by_task, last_on[worker], slot, edit dispatcher)
+    proof another_run_keeps_up(job, slots, runs, run, caught_up, dispatcher)
+    proof earlier_runs_are_spared(job, runs, run, sent, dispatcher.sent)
+    proof dispatch.another_run_keeps_it_sound(job, dispatcher, runs, run)
+    runs.push(run)
     by_task[task].push(index)
     last_on[worker] = index
   }
@@ -146,10 +224,73 @@ fn timed_runs(job: Job, slots: [Slot], edit dispatcher: Dispatcher) -> List<Run>
   runs
 }
 
-spec fn lists_runs_by_task(by_task: [List<RunIndex>], runs: [Run]) -> Bool {
-  every task, indexes in by_task {
-    every index in indexes { index < runs.size and Int(runs[index].task) == task }
+// Each input of the slot was sent and arrives in time, or has no need of a channel.
+spec fn are_settled(job: Job, runs: [Run], sent: Sent, slot: Slot) -> Bool {
+  every need: Need {
+    if need.task == slot.task and need.worker == slot.worker and need.is_in(job) {
+      dispatch.is_settled(job, runs, sent, need, slot.start)
+        and if sent.get(need) is some(supply) { supply.crossing.finish <= slot.start }
+    }
   }
+}
+
+proof fn every_input_is_settled(job: Job, slots: [Slot], runs: [Run], dispatcher: Dispatcher) {
+  spec crossings = dispatcher.pending.crossings
+
+  require runs.size < slots.size and keep_to(runs, slots) and draft.is_workable(job, slots)
+  require dispatcher.is_sound(job, runs) and dispatcher.has_kept_up(job, slots, runs)
+  require draft.are_routed(job, slots, crossings)
+  require every crossing in crossings { draft.has_receiver(slots, crossing) }
+  require every at in dispatcher.pending.next..crossings.size {
+    crossings[at].finish > slots[runs.size].start
+  }
+
+  claim are_settled(job, runs, dispatcher.sent, slots[runs.size])
+
+  slot = slots[runs.size]
+  prove every other in slots {
+    other == slot or other.task != slot.task or other.worker != slot.worker
+  }
+
+  prove draft.is_routed(job, slots[..runs.size], crossings, slot)
+  prove every need, supply in dispatcher.sent { supply.crossing.need == need }
+}
+
+// What was added is for the slot, and arrives in time for it.
+spec fn adds_only_for(slot: Slot, before: Sent, sent: Sent) -> Bool {
+  every need: Need {
+    sent.get(need) == before.get(need)
+      or (not before.has(need)
+        and need.task == slot.task
+        and need.worker == slot.worker
+        and sent.get(need) is some(supply)
+        and supply.crossing.need == need
+        and supply.crossing.finish <= slot.start)
+  }
+}
+
+proof fn another_run_keeps_up(
+  job: Job,
+  slots: [Slot],
+  runs: [Run],
+  run: Run,
+  before: Dispatcher,
+  after: Dispatcher,
+) {
+  require runs.size < slots.size and before.has_kept_up(job, slots, runs)
+  require identical(after.pending, before.pending)
+    and adds_only_for(slots[runs.size], before.sent, after.sent)
+  require every at in before.pending.next..before.pending.crossings.size {
+    before.pending.crossings[at].finish > slots[runs.size].start
+  }
+
+  claim after.has_kept_up(job, slots, runs + [run])
+}
+
+proof fn earlier_runs_are_spared(job: Job, runs: [Run], next: Run, before: Sent, sent: Sent) {
+  require dispatch.spares(runs, before, sent) and takes_what_was_sent(job, runs, sent, next)
+  require every run in runs { takes_what_was_sent(job, runs, before, run) }
+  claim every run in runs + [next] { takes_what_was_sent(job, runs + [next], sent, run) }
 }
 
 // The run that comes after `runs`, where `previous` is the last of them on its worker.
@@ -161,49 +302,77 @@ fn next_run(
   slot: Slot,
   edit dispatcher: Dispatcher,
 ) -> Run {
-  proved require lists_runs_by_task(by_task, runs)
+  proved require dispatch.are_listed(job, runs, by_task) and dispatcher.is_sound(job, runs)
   proved require if previous is some(busy) {
     busy < runs.size and runs[busy].worker == slot.worker and runs[busy].finish <= slot.start
   }
 
-  proved require by_task.size == job.tasks.size and draft.takes_its_time(job, slot)
-  proved require every run in runs { Int(run.worker) < job.workers.size }
+  proved require draft.takes_its_time(job, slot) and are_settled(job, runs, dispatcher.sent, slot)
   proved require every run in runs { run.worker != slot.worker or run.finish <= slot.start }
-  proved require every input in job.tasks[slot.task].inputs {
-    any index in by_task[Int(input.task)] {
-      arrival_from(job, runs[index], input, slot.worker) <= slot.start
-    }
-  }
 
   claim never panics
+  claim terminates
   claim keeps_to(result, slot)
   claim rules.takes_its_time(job, result)
   claim rules.has_real_wait(job, runs, runs.size, result)
   claim rules.has_its_inputs(job, runs, runs.size, result)
   claim if previous is some(busy) { busy < runs.size and runs[busy].finish <= result.start }
+  claim dispatcher.is_sound(job, runs) and identical(dispatcher.pending, old dispatcher.pending)
+  claim adds_only_for(slot, old dispatcher.sent, dispatcher.sent)
+  claim takes_what_was_sent(job, runs, dispatcher.sent, result)
 
   Slot { task, worker, .. } = slot
   var start: Ticks = 0, waited_for = Wait.nothing, sources = List<RunIndex>()
   inputs = job.tasks[task].inputs
-  for done, input in inputs {
-    invariant start <= slot.start
+  for input in 0..inputs.size {
+    invariant start <= slot.start and sources.size == input
+    invariant dispatcher.is_sound(job, runs)
+      and identical(dispatcher.pending, old dispatcher.pending)
+    invariant adds_only_for(slot, old dispatcher.sent, dispatcher.sent)
+    invariant every done, source in sources {
+      source < runs.size
+        and runs[source].task == inputs[done].task
+        and rules.has_reached(job, runs[source], inputs[done].size, worker, start)
+    }
 
-    supply = dispatcher.supply(job, runs, by_task, Need { task, worker, input: done })
-    source = supply.source
+    invariant every need: Need {
+      if need.task == task and need.worker == worker and need.input < input {
+        is_as_sent(job, runs, dispatcher.sent, need, sources[need.input], start)
+      }
+    }
+
+    invariant if waited_for is :transfer(transfer) {
+      transfer.input < input and leaves_as_sent(runs, dispatcher.sent, task, worker, transfer)
+    }
+
+    invariant rules.has_real_wait(job, runs, runs.size, Run {
+      task,
+      worker,
+      start,
+      finish: start,
+      sources,
+      waited_for,
+    })
+
+    need = Need { task, worker, input }
+    prove dispatch.is_settled(job, runs, dispatcher.sent, need, slot.start)
+    Supply { source, crossing } = dispatcher.supply(job, runs, by_task, need)
+      else panic("a task is assigned after its inputs, to a worker that they can reach")
+    prove crossing.finish <= slot.start
     sources.push(source)
-    if supply.finish <= start { continue }
+    if crossing.finish <= start { continue }
 
-    start = supply.finish
-    waited_for = if runs[source].worker == worker {
+    start = crossing.finish
+    waited_for = if crossing.from == worker {
       :input(source)
     } else {
       :transfer(Transfer {
         from_run: source,
         to_run: runs.size,
-        input: done,
-        size: input.size,
-        start: supply.start,
-        finish: supply.finish,
+        input,
+        size: crossing.size,
+        start: crossing.start,
+        finish: crossing.finish,
       })
     }
   }
@@ -217,23 +386,35 @@ fn next_run(
   Run { task, worker, start, finish: start + time, sources, waited_for }
 }
 
-spec fn arrival_from(job: Job, run: Run, input: Input, worker: WorkerId) -> Int {
-  run.finish + job.transfer_time(input.size, run.worker, worker)
+spec fn leave_as_sent(runs: [Run], sent: Sent, transfers: [Transfer]) -> Bool {
+  every transfer in transfers {
+    transfer.to_run < runs.size
+      and leaves_as_sent(
+        runs,
+        sent,
+        runs[transfer.to_run].task,
+        runs[transfer.to_run].worker,
+        transfer,
+      )
+  }
 }
 
-fn transfers_of(job: Job, runs: [Run], sent: Map<Need, Supply>) -> List<Transfer> {
-  proved require rules.is_feasible(job, runs)
+// Each says that it waited for its data, whether or not it did.
+fn transfers_of(job: Job, runs: [Run], sent: Sent) -> List<Transfer> {
+  proved require rules.is_feasible(job, runs) and match_what_was_sent(job, runs, sent)
   claim never panics
-  claim rules.has_exact_transfers(job, runs, result)
+  claim rules.has_exact_transfers(job, runs, result) and leave_as_sent(runs, sent, result)
 
   var transfers = List<Transfer>()
   for to_run, run in runs {
     invariant rules.lists_only_real_transfers(job, runs, transfers)
       and rules.are_in_order(transfers)
+    invariant leave_as_sent(runs, sent, transfers)
 
     for input, from_run in run.sources {
       invariant rules.lists_only_real_transfers(job, runs, transfers)
         and rules.are_in_order(transfers)
+      invariant leave_as_sent(runs, sent, transfers)
       invariant every transfer in transfers { rules.comes_before(transfer, to_run, input) }
       invariant every done in 0..to_run {
         every at in 0..runs[done].sources.size { rules.is_supplied(runs, transfers, done, at) }
@@ -244,7 +425,10 @@ fn transfers_of(job: Job, runs: [Run], sent: Map<Need, Supply>) -> List<Transfer
 
       size = job.tasks[run.task].inputs[input].size
       need = Need { task: run.task, worker: run.worker, input }
-      start = sent.get(need)?.start else source.finish
+      start = sent.get(need)?.crossing.start else source.finish
+      prove is_as_sent(job, runs, sent, need, from_run, run.start)
+      prove source.finish <= start
+        and start + job.transfer_time(size, source.worker, run.worker) <= run.start
       finish =
         job.arrival(size, source.worker, run.worker, start) else panic("a run's inputs arrive")
       transfers.push(Transfer { from_run, to_run, input, size, start, finish })
@@ -254,30 +438,142 @@ fn transfers_of(job: Job, runs: [Run], sent: Map<Need, Supply>) -> List<Transfer
   transfers
 }
 
-// The run that comes before this one on a chain.
-fn cause_of(run: Run, transfers: [Transfer]) -> RunIndex? {
-  if run.waited_for is :transfer(transfer) { return queues.first_sender(transfers, transfer) }
-  run.waited_for.run()
+// A transfer, as a draft would have it.
+pub fn crossing_of(runs: [Run], transfer: Transfer) -> Crossing {
+  proved require transfer.from_run < runs.size and transfer.to_run < runs.size
+
+  Transfer { from_run, to_run, input, size, start, finish, .. } = transfer
+  need = Need { task: runs[to_run].task, worker: runs[to_run].worker, input }
+  Crossing { need, from: runs[from_run].worker, size, start, finish }
 }
 
-fn chain_to(runs: [Run], transfers: [Transfer], last: RunIndex) -> List<RunIndex> {
-  proved require last < runs.size
-  proved require every index, run in runs {
-    if run.waited_for.run() is some(earlier) { earlier < index }
+proof fn transfers_keep_to_what_was_sent(job: Job, runs: [Run], sent: Sent, transfers: [Transfer]) {
+  require rules.is_feasible(job, runs) and rules.has_real_waits(job, runs)
+  require match_what_was_sent(job, runs, sent) and runs.size <= Size.max_items()
+  require rules.has_exact_transfers(job, runs, transfers) and leave_as_sent(runs, sent, transfers)
+  claim rules.never_shares_a_channel(job, runs, transfers)
+  claim queues.are_prompt(job, runs, transfers)
+  claim rules.wait_for_listed_transfers(runs, transfers)
+
+  prove every transfer in transfers { is_what_was_sent(job, runs, sent, transfer) } by {
+    prove is_as_sent(
+      job,
+      runs,
+      sent,
+      crossing_of(runs, transfer).need,
+      transfer.from_run,
+      runs[transfer.to_run].start,
+    )
   }
 
-  claim never panics
-  claim terminates
-  claim rules.leads_to(runs, result, last)
+  prove every need, supply in sent {
+    any transfer in transfers { crossing_of(runs, transfer) == supply.crossing }
+  } by {
+    if runs.find_where(run => run.task == need.task and run.worker == need.worker) is some(index) {
+      prove is_as_sent(job, runs, sent, need, runs[index].sources[need.input], runs[index].start)
+      prove rules.is_supplied(runs, transfers, index, need.input)
+      prove any transfer in transfers { transfer.to_run == index and transfer.input == need.input }
+    }
+  }
 
-  var backward: List<RunIndex> = [last], current = last
-  while cause_of(runs[current], transfers) is some(earlier) {
-    invariant backward.size > 0 and backward[0] == last and backward[backward.size - 1] == current
-    invariant every at in 1..backward.size {
-      backward[at - 1] < runs.size and runs[backward[at - 1]].waited_for.run() == backward[at]
+  prove every transfer in transfers { queues.is_prompt(job, runs, transfers, transfer) } by {
+    crossing = crossing_of(runs, transfer)
+    prove transfer.start == runs[transfer.from_run].finish or any _, other in sent {
+      other.crossing.finish == crossing.start
+        and draft.share_a_channel(job, other.crossing, crossing)
     }
 
-    decreases current
+    prove transfer.start == runs[transfer.from_run].finish or any holder in transfers {
+      holder.finish == crossing.start
+        and draft.share_a_channel(job, crossing_of(runs, holder), crossing)
+    }
+
+    prove every holder in transfers {
+      every channel: ChannelId {
+        if holder.finish == crossing.start
+            and crossing_of(runs, holder).holds(job, channel)
+            and crossing.holds(job, channel) {
+          rules.hands_over(job, runs, holder, transfer, channel)
+        }
+      }
+    }
+  }
+
+  prove every later in 0..transfers.size {
+    every earlier in 0..later {
+      rules.comes_before(transfers[earlier], transfers[later].to_run, transfers[later].input)
+    }
+  }
+
+  prove every later in 0..transfers.size {
+    every earlier in 0..later {
+      crossing_of(runs, transfers[earlier]).need != crossing_of(runs, transfers[later]).need
+    }
+  }
+
+  prove every later in 0..transfers.size {
+    every earlier in 0..later {
+      draft.are_apart(
+        job,
+        crossing_of(runs, transfers[earlier]),
+        crossing_of(runs, transfers[later]),
+      )
+    }
+  }
+}
+
+spec fn is_what_was_sent(job: Job, runs: [Run], sent: Sent, transfer: Transfer) -> Bool {
+  transfer.from_run < runs.size
+    and transfer.to_run < runs.size
+    and Supply { source: transfer.from_run, crossing: crossing_of(runs, transfer) }.agrees_with(
+      job, runs, sent,
+    )
+}
+
+// The run that comes before this one on a chain.
+fn cause_of(job: Job, runs: [Run], transfers: [Transfer], index: RunIndex) -> RunIndex? {
+  proved require index < runs.size and are_explained(job, runs, transfers)
+  claim never panics
+  claim terminates
+  claim if result is some(earlier) {
+    earlier < runs.size
+      and rules.waited_for(runs[index], transfers, earlier)
+      and (runs[earlier].start, earlier) < (runs[index].start, index)
+  } else {
+    runs[index].waited_for is :nothing
+  }
+
+  wait = runs[index].waited_for
+  prove rules.has_real_wait(job, runs, index, runs[index])
+  if wait is :transfer(transfer) {
+    queues.first_sender(job, runs, transfers, transfer)
+  } else {
+    wait.run()
+  }
+}
+
+spec fn are_explained(job: Job, runs: [Run], transfers: [Transfer]) -> Bool {
+  (every run in runs { run.start <= run.finish })
+    and rules.has_real_waits(job, runs)
+    and rules.wait_for_listed_transfers(runs, transfers)
+    and every transfer in transfers { rules.names_its_wait(job, runs, transfers, transfer) }
+}
+
+fn chain_to(job: Job, runs: [Run], transfers: [Transfer], last: RunIndex) -> List<RunIndex> {
+  proved require last < runs.size and are_explained(job, runs, transfers)
+  claim never panics
+  claim terminates
+  claim rules.leads_to(runs, transfers, result, last)
+
+  var backward: List<RunIndex> = [last], current = last
+  while cause_of(job, runs, transfers, current) is some(earlier) {
+    invariant backward.size > 0 and backward[0] == last and backward[backward.size - 1] == current
+    invariant every index in backward { index < runs.size }
+    invariant every at in 1..backward.size {
+      rules.waited_for(runs[backward[at - 1]], transfers, backward[at])
+    }
+
+    decreases (runs[current].start, current)
 
     backward.push(earlier)
     current = earlier

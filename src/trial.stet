@@ -3,7 +3,8 @@
 
 import ./board { Board }
 import ./draft { Crossing, Need, Slot }
-import ./job { Job, TaskId, Ticks, WorkerId }
+import ./job { ChannelId, Job, TaskId, Ticks, WorkerId }
+import ./rules
 import ./timeline { Timeline }
 import ./traffic { Traffic }
 
@@ -12,11 +13,157 @@ pub type Trial {
   due: Ticks,  // It gives up on an input that wouldn't arrive by then.
   pub readonly slots: List<Slot>,
   pub readonly crossings: List<Crossing>,
-  // These know only of the trial's own slots and crossings.
+  // These make it quicker to answer questions about its own slots and crossings.
   by_task: Map<TaskId, Slot>,
   timeline: Timeline,
   traffic: Traffic,
 }
+  claim every slot in @slots { slot.worker == @worker }
+  claim every task, slot in @by_task { slot.task == task and @slots.has(slot) }
+  claim every start: Ticks, finish: Ticks {
+    if start <= finish {
+      @timeline.is_idle(start, finish) == draft.is_free(@slots, @worker, start, finish)
+    }
+  }
+
+spec fn is_free_of(
+  job: Job,
+  crossings: [Crossing],
+  channel: ChannelId,
+  start: Int,
+  finish: Int,
+) -> Bool {
+  every crossing in crossings { not crossing.is_in_the_way(job, channel, start, finish) }
+}
+
+// The traffic is just that of the crossings.
+pub spec fn is_traffic_of(job: Job, traffic: Traffic, crossings: [Crossing]) -> Bool {
+  every channel: ChannelId, start: Ticks, finish: Ticks {
+    if start < finish {
+      traffic.is_free(channel, start, finish) == is_free_of(job, crossings, channel, start, finish)
+    }
+  }
+}
+
+// The same, but it may also have some of what's booked.
+spec fn is_traffic_beside(
+  job: Job,
+  traffic: Traffic,
+  booked: Traffic,
+  crossings: [Crossing],
+) -> Bool {
+  every channel: ChannelId, start: Ticks, finish: Ticks {
+    if start < finish {
+      if traffic.is_free(channel, start, finish) {
+        is_free_of(job, crossings, channel, start, finish)
+      } else {
+        not is_free_of(job, crossings, channel, start, finish)
+          or not booked.is_free(channel, start, finish)
+      }
+    }
+  }
+}
+
+spec fn has_room(job: Job, traffic: Traffic, crossing: Crossing) -> Bool {
+  every channel: ChannelId {
+    if crossing.holds(job, channel) { traffic.is_free(channel, crossing.start, crossing.finish) }
+  }
+}
+
+spec fn can_be_sent(job: Job, board: Board, booked: Traffic, crossing: Crossing) -> Bool {
+  crossing.takes_its_time(job)
+    and draft.has_sender(job, board.slots, crossing)
+    and has_room(job, booked, crossing)
+}
+
+spec fn Trial.crossings_fit(self, job: Job, board: Board, booked: Traffic) -> Bool {
+  is_traffic_beside(job, @traffic, booked, @crossings)
+    and draft.never_clash(job, @crossings)
+    and every crossing in @crossings {
+      crossing.queues(job) and can_be_sent(job, board, booked, crossing)
+    }
+}
+
+spec fn can_follow(job: Job, earlier: [Slot], crossings: [Crossing], slot: Slot) -> Bool {
+  draft.fits(job, earlier, slot)
+    and draft.may_run(job, earlier, slot.task, slot.worker)
+    and draft.is_routed(job, earlier, crossings, slot)
+}
+
+// Its slots and crossings could be added to those that are booked.
+pub spec fn Trial.fits(self, job: Job, board: Board, booked: Traffic) -> Bool {
+  @crossings_fit(job, board, booked)
+    and (every crossing in @crossings { draft.has_receiver(@slots, crossing) })
+    and every at, slot in @slots {
+      can_follow(job, board.slots + @slots[..at], @crossings, slot)
+    }
+}
+
+pub spec fn Trial.is_of(self, tasks: [TaskId]) -> Bool {
+  @slots.size == tasks.size and every at, slot in @slots { slot.task == tasks[at] }
+}
+
+pub spec fn has_inputs_booked(job: Job, board: Board, task: TaskId) -> Bool {
+  board.is_for(job)
+    and Int(task) < job.tasks.size
+    and every input in job.tasks[task].inputs { draft.has_task(board.slots, input.task) }
+}
+
+pub spec fn can_try(job: Job, board: Board, tasks: [TaskId], worker: WorkerId) -> Bool {
+  Int(worker) < job.workers.size and tasks.all_distinct(task => task) and every task in tasks {
+    has_inputs_booked(job, board, task) and draft.may_run(job, board.slots, task, worker)
+  }
+}
+
+// Everything that's booked is over by `now`.
+pub spec fn is_quiet(board: Board, booked: Traffic, now: Int) -> Bool {
+  (every slot in board.slots { slot.finish <= now })
+    and every channel: ChannelId, start: Ticks, finish: Ticks {
+      if now <= start < finish { booked.is_free(channel, start, finish) }
+    }
+}
+
+spec fn Trial.is_quiet(self, board: Board, booked: Traffic, now: Int) -> Bool {
+  is_quiet(board, booked, now)
+    and (every slot in @slots { slot.finish <= now })
+    and every crossing in @crossings { crossing.finish <= now }
+}
+
+// The most time that an input can take to cross.
+spec fn crossing_time(job: Job, task: TaskId, input: Int) -> Int {
+  claim result >= 0
+
+  if Int(task) >= job.tasks.size { return 0 }
+  found = job.tasks[task].inputs.get(input) else return 0
+  rules.slowest_transfer(job, found.size)
+}
+
+// When a task would finish on a worker if its inputs crossed one after another, starting at `now`.
+pub spec fn end_of_turn(job: Job, task: TaskId, worker: WorkerId, now: Int) -> Int {
+  if Int(task) >= job.tasks.size { return Int.max_value() + 1 }
+
+  time = job.tasks[task].time_on(worker) else return Int.max_value() + 1
+  now + job.tasks[task].inputs.map(input => rules.slowest_transfer(job, input.size)).sum() + time
+}
+
+// A trial of one task ends within its turn, whenever that comes after all that's booked.
+pub spec fn is_within_turn(
+  job: Job,
+  board: Board,
+  booked: Traffic,
+  task: TaskId,
+  worker: WorkerId,
+  finish: Ticks?,
+) -> Bool {
+  every now: Ticks {
+    end = end_of_turn(job, task, worker, now)
+    if is_quiet(board, booked, now) and end <= Int.max_value() {
+      finish is some(time) and time <= end
+    }
+  }
+}
+
+pub spec fn finish_of(trial: Trial?) -> Ticks? { trial?.slots.last()?.finish }
 
 fn Trial.new(worker: WorkerId, due: Ticks) -> Trial {
   Trial {
@@ -40,12 +187,59 @@ pub fn of(
   worker: WorkerId,
   due: Ticks = Int.max_value(),
 ) -> Trial? {
+  proved require can_try(job, board, tasks, worker) and board.is_for(job)
+  claim never panics
+  claim terminates
+  claim identical(booked.timelines, old booked.timelines)
+  claim if result is some(trial) { trial.fits(job, board, old booked) and trial.is_of(tasks) }
+  claim if tasks.size == 1 and due == Int.max_value() {
+    is_within_turn(job, board, old booked, tasks[0], worker, finish_of(result))
+  }
+
   // It can be quicker to send an input than to wait for a copy on this worker. But if the task
   // turns out to start after that copy anyway, the transfer would only hold up others.
-  first = try Trial(worker, due).with_tasks(job, board, edit booked, tasks, unsent: Set())
+  first = try attempt(job, board, edit booked, tasks, worker, due, unsent: Set())
   unsent = first.needless(job, board)
-  if unsent.is_empty() { return first }
-  Trial(worker, due).with_tasks(job, board, edit booked, tasks, unsent)
+  if unsent.is_empty() {
+    first
+  } else {
+    attempt(job, board, edit booked, tasks, worker, due, unsent)
+  }
+}
+
+fn attempt(
+  job: Job,
+  board: Board,
+  edit booked: Traffic,
+  tasks: [TaskId],
+  worker: WorkerId,
+  due: Ticks,
+  unsent: Set<Need>,
+) -> Trial? {
+  proved require can_try(job, board, tasks, worker)
+  claim never panics
+  claim terminates
+  claim identical(booked.timelines, old booked.timelines)
+  claim if result is some(trial) { trial.fits(job, board, old booked) and trial.is_of(tasks) }
+  claim if tasks.size == 1 and due == Int.max_value() {
+    is_within_turn(job, board, old booked, tasks[0], worker, finish_of(result))
+  }
+
+  var trial = Trial(worker, due)
+  for at, task in tasks {
+    invariant identical(booked.timelines, old booked.timelines)
+      and trial.worker == worker
+      and trial.due == due
+    invariant trial.fits(job, board, booked) and trial.is_of(tasks[..at])
+    invariant at > 0 or trial.crossings.is_empty()
+    invariant if at == 1 and due == Int.max_value() {
+      is_within_turn(job, board, old booked, tasks[0], worker, trial.slots[0].finish)
+    }
+
+    _ = try trial.add(job, board, edit booked, task, unsent)
+  }
+
+  trial
 }
 
 // When each of a task's inputs could be on a worker, if it were the only one to be sent.
@@ -56,31 +250,30 @@ pub fn arrivals(
   task: TaskId,
   worker: WorkerId,
 ) -> List<Ticks?> {
+  proved require has_inputs_booked(job, board, task)
+  claim never panics
+  claim terminates
+  claim identical(booked.timelines, old booked.timelines)
+
   var empty = Trial(worker, Int.max_value()), arrivals = List<Ticks?>()
   for at, input in job.tasks[task].inputs {
+    invariant identical(booked.timelines, old booked.timelines)
+
     made = empty.finish_here(board, input.task)
+    need = Need { task, worker, input: at }
     crossing =
-      empty.quickest_crossing(job, board, edit booked, Need { task, worker, input: at }, made)
+      quickest_crossing(job, board, edit booked, edit empty.traffic, need, empty.latest_use(made))
     arrivals.push(crossing?.finish else made)
   }
 
   arrivals
 }
 
-fn Trial.with_tasks(
-  take self,
-  job: Job,
-  board: Board,
-  edit booked: Traffic,
-  tasks: [TaskId],
-  unsent: Set<Need>,
-) -> Trial? {
-  for task in tasks { _ = try @add(job, board, edit booked, task, unsent) }
-  self
-}
-
 // The inputs that are sent, though they're made on this worker before they're needed.
 fn Trial.needless(self, job: Job, board: Board) -> Set<Need> {
+  proved require board.is_for(job) and every crossing in @crossings { crossing.need.is_in(job) }
+  claim never panics
+
   var needless = Set<Need>()
   for Crossing { need, .. } in @crossings {
     made = @finish_here(board, job.tasks[need.task].inputs[need.input].task) else continue
@@ -91,12 +284,33 @@ fn Trial.needless(self, job: Job, board: Board) -> Set<Need> {
 }
 
 fn Trial.finish_here(self, board: Board, task: TaskId) -> Ticks? {
+  claim if result is some(finish) {
+    any slot in board.slots + @slots {
+      slot.task == task and slot.worker == @worker and slot.finish == finish
+    }
+  } else {
+    every slot in board.slots { slot.task != task or slot.worker != @worker }
+  }
+
   if @by_task.get(task) is some(slot) { return slot.finish }
   board.slots_of(task).first_where(slot => slot.worker == @worker)?.finish
 }
 
+// The last time at which it's any use to receive an input that may also be `made` here.
+fn Trial.latest_use(self, made: Ticks?) -> Int {
+  if made is some(finish) { min(@due, finish - 1) } else { @due }
+}
+
 // When its last slot ends.
 pub fn Trial.finish(self) -> Ticks { @slots[@slots.size - 1].finish }
+
+// The board, the traffic and the crossings make a draft that keeps the rules.
+pub spec fn are_sound(job: Job, board: Board, booked: Traffic, crossings: [Crossing]) -> Bool {
+  board.is_for(job)
+    and draft.is_workable(job, board.slots)
+    and draft.are_connected(job, board.slots, crossings)
+    and is_traffic_of(job, booked, crossings)
+}
 
 pub fn Trial.book(
   self,
@@ -105,10 +319,93 @@ pub fn Trial.book(
   edit booked: Traffic,
   edit crossings: List<Crossing>,
 ) {
-  for slot in @slots { board.book(job, slot) }
-  for crossing in @crossings {
+  proved require are_sound(job, board, booked, crossings) and @fits(job, board, booked)
+  claim never panics
+  claim are_sound(job, board, booked, crossings) and board.slots == old board.slots + @slots
+
+  proof a_trial_stays_connected(job, board, booked, crossings, self)
+  for at, slot in @slots {
+    invariant board.is_for(job) and draft.is_workable(job, board.slots)
+    invariant board.slots == old board.slots + @slots[..at]
+
+    board.book(job, slot)
+  }
+
+  for at, crossing in @crossings {
+    invariant crossings == old crossings + @crossings[..at]
+      and is_traffic_of(job, booked, crossings)
+
+    prove every other in old crossings { draft.are_apart(job, other, crossing) }
+    prove every other in crossings { draft.are_apart(job, other, crossing) }
     booked.hold(crossing.route(job), crossing.start, crossing.finish)
     crossings.push(crossing)
+  }
+}
+
+proof fn a_trial_stays_connected(
+  job: Job,
+  board: Board,
+  booked: Traffic,
+  crossings: [Crossing],
+  trial: Trial,
+) {
+  require are_sound(job, board, booked, crossings) and trial.fits(job, board, booked)
+  claim draft.are_connected(job, board.slots + trial.slots, crossings + trial.crossings)
+
+  slots = board.slots + trial.slots
+  all = crossings + trial.crossings
+  prove every crossing in trial.crossings {
+    every other in crossings { draft.are_apart(job, other, crossing) }
+  }
+
+  prove draft.never_clash(job, all)
+  prove every crossing in all { draft.joins_slots(job, slots, crossing) }
+  prove every at, slot in slots { draft.is_routed(job, slots[..at], all, slot) } by {
+    if at < board.slots.size {
+      prove slots[..at] == board.slots[..at]
+        and draft.is_routed(job, board.slots[..at], crossings, slot)
+    } else {
+      prove slots[..at] == board.slots + trial.slots[..at - board.slots.size]
+      prove draft.is_routed(
+        job,
+        board.slots + trial.slots[..at - board.slots.size],
+        trial.crossings,
+        slot,
+      )
+    }
+  }
+}
+
+// The input is on the worker by `due`, and has a crossing if it needs one.
+spec fn is_fetched(
+  job: Job,
+  slots: [Slot],
+  crossings: [Crossing],
+  task: TaskId,
+  worker: WorkerId,
+  at: Int,
+  due: Int,
+) -> Bool {
+  if Int(task) >= job.tasks.size { return false }
+
+  input = job.tasks[task].inputs.get(at) else return false
+  draft.has_input(job, slots, input, worker, due)
+    and (draft.has_crossing(crossings, task, worker, at)
+      or draft.has_direct_input(job, slots, input, worker, due))
+}
+
+// Any crossings that were added are for the task, and arrive by `due`.
+spec fn adds_only(
+  before: [Crossing],
+  crossings: [Crossing],
+  task: TaskId,
+  worker: WorkerId,
+  due: Int,
+) -> Bool {
+  before.is_prefix_of(crossings) and every at in before.size..crossings.size {
+    crossings[at].need.task == task
+      and crossings[at].need.worker == worker
+      and crossings[at].finish <= due
   }
 }
 
@@ -120,38 +417,189 @@ fn Trial.add(
   task: TaskId,
   unsent: Set<Need>,
 ) -> Slot? {
-  time = try job.tasks[task].time_on(@worker)
-  var ready: Ticks = 0
-  for input in inputs_as_ready(job, board, task) {
-    need = Need { task, worker: @worker, input }
-    ready = max(ready, try @fetch(job, board, edit booked, need, unsent))
+  proved require @fits(job, board, booked) and has_inputs_booked(job, board, task)
+  proved require Int(@worker) < job.workers.size
+    and draft.may_run(job, board.slots + @slots, task, @worker)
+  claim never panics
+  claim terminates
+  claim identical(booked.timelines, old booked.timelines)
+    and @worker == old @worker
+    and @due == old @due
+  claim if result is some(slot) {
+    @fits(job, board, booked) and @slots == old @slots + [slot] and slot.task == task
   }
 
+  claim if old @slots.is_empty() and old @crossings.is_empty() and @due == Int.max_value() {
+    is_within_turn(job, board, old booked, task, @worker, result?.finish)
+  }
+
+  time = try job.tasks[task].time_on(@worker)
+  ready = try @fetch_all(job, board, edit booked, task, unsent)
   start = try @earliest_start(board, ready, time)
   slot = Slot { task, worker: @worker, start, finish: start + time }
+  proof another_slot_fits(job, board.slots, @slots, old @crossings, @crossings, slot, ready)
   @slots.push(slot)
   @by_task[task] = slot
   @timeline.reserve(slot.start, slot.finish)
   slot
 }
 
+proof fn another_slot_fits(
+  job: Job,
+  booked: [Slot],
+  slots: [Slot],
+  before: [Crossing],
+  crossings: [Crossing],
+  next: Slot,
+  ready: Int,
+) {
+  require every at, slot in slots { can_follow(job, booked + slots[..at], before, slot) }
+  require every crossing in before { draft.has_receiver(slots, crossing) }
+  require adds_only(before, crossings, next.task, next.worker, ready) and ready <= next.start
+  require draft.takes_its_time(job, next)
+    and draft.may_run(job, booked + slots, next.task, next.worker)
+  require draft.is_free(booked + slots, next.worker, next.start, next.finish)
+  require every at in 0..job.tasks[next.task].inputs.size {
+    is_fetched(job, booked + slots, crossings, next.task, next.worker, at, ready)
+  }
+
+  spec all = slots + [next]
+  claim every at, slot in all { can_follow(job, booked + all[..at], crossings, slot) }
+  claim every crossing in crossings { draft.has_receiver(all, crossing) }
+
+  prove every at, slot in slots { can_follow(job, booked + slots[..at], crossings, slot) }
+  prove can_follow(job, booked + slots, crossings, next)
+  prove every at in 0..=slots.size { all[..at] == slots[..at] }
+}
+
 // The first time that the worker is idle, both on the board and in the trial.
 fn Trial.earliest_start(self, board: Board, ready: Ticks, length: Ticks) -> Ticks? {
+  claim terminates
+  claim if result is some(start) {
+    start >= ready
+      and start + length <= Int.max_value()
+      and draft.is_free(board.slots + @slots, @worker, start, start + length)
+  }
+
+  claim every other: Ticks {
+    if other >= ready
+        and other + length <= Int.max_value()
+        and every slot in board.slots + @slots { slot.finish <= other } {
+      result is some(start) and start <= other
+    }
+  }
+
   var start = ready
   loop {
+    invariant start >= ready
+    invariant every other: Ticks {
+      if other >= ready
+          and other + length <= Int.max_value()
+          and every slot in board.slots + @slots { slot.finish <= other } {
+        start <= other
+      }
+    }
+
+    decreases Int.max_value() - start
+
     on_board = try board.earliest_start(@worker, start, length)
     start = try @timeline.earliest_start(on_board, length)
     if start == on_board { return start }
   }
 }
 
+// Books a task's inputs, and returns when the last of them arrives.
+fn Trial.fetch_all(
+  edit self,
+  job: Job,
+  board: Board,
+  edit booked: Traffic,
+  task: TaskId,
+  unsent: Set<Need>,
+) -> Ticks? {
+  proved require @crossings_fit(job, board, booked)
+    and has_inputs_booked(job, board, task)
+    and Int(@worker) < job.workers.size
+  claim never panics
+  claim terminates
+  claim identical(booked.timelines, old booked.timelines)
+  claim identical(self, Trial { ..old self, crossings: @crossings, traffic: @traffic })
+  claim if result is some(ready) {
+    @crossings_fit(job, board, booked)
+      and adds_only(old @crossings, @crossings, task, @worker, ready)
+      and every at in 0..job.tasks[task].inputs.size {
+        is_fetched(job, board.slots + @slots, @crossings, task, @worker, at, ready)
+      }
+  }
+
+  claim every now: Ticks {
+    end = now + job.tasks[task].inputs.map(input => rules.slowest_transfer(job, input.size)).sum()
+    if (old self).is_quiet(board, old booked, now) and end <= @due {
+      result is some(ready) and ready <= end
+    }
+  }
+
+  var ready: Ticks = 0
+  order = inputs_as_ready(job, board, task)
+  for at, input in order {
+    invariant identical(booked.timelines, old booked.timelines)
+    invariant identical(self, Trial { ..old self, crossings: @crossings, traffic: @traffic })
+    invariant @crossings_fit(job, board, booked)
+      and adds_only(old @crossings, @crossings, task, @worker, ready)
+    invariant every done in 0..at {
+      is_fetched(job, board.slots + @slots, @crossings, task, @worker, order[done], ready)
+    }
+
+    invariant every now: Ticks {
+      if (old self).is_quiet(board, old booked, now)
+          and now + crossing_times(job, task, order) <= @due {
+        ready <= now + crossing_times(job, task, order[..at])
+      }
+    }
+
+    prove crossing_times(job, task, order[..at]) >= 0
+    prove crossing_times(job, task, order[..at + 1])
+      == crossing_times(job, task, order[..at]) + crossing_time(job, task, input)
+    prove crossing_times(job, task, order[..at + 1]) <= crossing_times(job, task, order)
+    prove every now: Ticks {
+      if (old self).is_quiet(board, old booked, now)
+          and now + crossing_times(job, task, order) <= @due {
+        @is_quiet(board, booked, now + crossing_times(job, task, order[..at]))
+      }
+    }
+
+    need = Need { task, worker: @worker, input }
+    ready = max(ready, try @fetch(job, board, edit booked, need, unsent))
+  }
+
+  ready
+}
+
+spec fn crossing_times(job: Job, task: TaskId, inputs: [Size]) -> Int {
+  inputs.sum(input => crossing_time(job, task, input))
+}
+
 // The positions of a task's inputs, in the order that they're ready. Ties keep their order.
 fn inputs_as_ready(job: Job, board: Board, task: TaskId) -> List<Size> {
-  inputs = job.tasks[task].inputs
-  var ready: List<(Ticks, Size)> =
-    List.filled_by(inputs.size, at => (board.first_finish(inputs[at].task), at))
-  ready.sort()
-  ready.map(((_, at)) => at)
+  proved require has_inputs_booked(job, board, task)
+
+  spec all = job.tasks[task].inputs
+  claim never panics
+  claim every at in result { at < all.size }
+  claim every at in 0..all.size {
+    any listed in result { listed == at }
+  }
+
+  claim crossing_times(job, task, result)
+    == all.map(input => rules.slowest_transfer(job, input.size)).sum()
+
+  ready = job.tasks[task].inputs.map(input => board.first_finish(input.task))
+  var order: List<Size> = List.filled_by(ready.size, at => at)
+  prove order.map(at => crossing_time(job, task, at))
+    == all.map(input => rules.slowest_transfer(job, input.size))
+  prove every at in 0..all.size { order[at] == at }
+  order.sort_by(at => ready[at])
+  order
 }
 
 // Gets an input from whichever source has it here first, and returns when that is.
@@ -163,43 +611,139 @@ fn Trial.fetch(
   need: Need,
   unsent: Set<Need>,
 ) -> Ticks? {
+  proved require @crossings_fit(job, board, booked) and has_inputs_booked(job, board, need.task)
+  proved require need.is_in(job) and need.worker == @worker and Int(@worker) < job.workers.size
+  claim never panics
+  claim terminates
+  claim identical(booked.timelines, old booked.timelines)
+  claim identical(self, Trial { ..old self, crossings: @crossings, traffic: @traffic })
+  claim if result is some(arrival) {
+    @crossings_fit(job, board, booked)
+      and adds_only(old @crossings, @crossings, need.task, @worker, arrival)
+      and is_fetched(job, board.slots + @slots, @crossings, need.task, @worker, need.input, arrival)
+  }
+
+  claim every now: Ticks {
+    end = now + crossing_time(job, need.task, need.input)
+    if (old self).is_quiet(board, old booked, now) and end <= @due {
+      result is some(arrival) and arrival <= end
+    }
+  }
+
   made = @finish_here(board, job.tasks[need.task].inputs[need.input].task)
   if made is not none and unsent.has(need) { return made }
 
-  crossing = @quickest_crossing(job, board, edit booked, need, made) else return made
+  prove every now: Ticks {
+    if @is_quiet(board, booked, now) { is_quiet(board, @traffic, now) }
+  }
+
+  crossing = quickest_crossing(job, board, edit booked, edit @traffic, need, @latest_use(made))
+    else return made
   route = crossing.route(job)
   if not route.is_empty() {
+    prove is_traffic_beside(job, @traffic, booked, @crossings)
+    prove every other in @crossings { draft.are_apart(job, other, crossing) }
     @traffic.hold(route, crossing.start, crossing.finish)
     @crossings.push(crossing)
+    prove is_traffic_beside(job, @traffic, booked, @crossings)
   }
 
   crossing.finish
 }
 
-// Of those that would arrive before the input is `made` here. A tie goes to the source that was
-// booked first.
-fn Trial.quickest_crossing(
-  edit self,
+// Of those from other workers that arrive by `latest`. A tie goes to the source that was booked
+// first.
+fn quickest_crossing(
   job: Job,
   board: Board,
   edit booked: Traffic,
+  edit tried: Traffic,
   need: Need,
-  made: Ticks?,
+  latest: Int,
 ) -> Crossing? {
-  input = job.tasks[need.task].inputs[need.input]
-  var best: Crossing? = none, due: Int = @due
-  if made is some(finish) { due = min(due, finish - 1) }
-  for source in board.slots_of(input.task) {
-    if source.worker == @worker or source.finish > due { continue }
-    if not job.arrives_by(input.size, source.worker, @worker, source.finish, due) { continue }
+  proved require board.is_for(job) and need.is_in(job)
+  claim never panics
+  claim terminates
+  claim identical(booked.timelines, old booked.timelines)
+    and tried.has_only_learned(old tried, booked)
+  claim if result is some(crossing) {
+    crossing.need == need
+      and crossing.finish <= latest
+      and can_be_sent(job, board, booked, crossing)
+      and has_room(job, old tried, crossing)
+  }
 
-    route = job.route(input.size, source.worker, @worker)
-    length = job.arrival(input.size, source.worker, @worker, 0) else continue
+  claim every source in board.slots {
+    if need.is_for(job, source.task) and source.worker != need.worker {
+      is_no_later(
+        job,
+        board,
+        old booked,
+        old tried,
+        need,
+        source.worker,
+        result?.finish else latest + 1,
+      )
+    }
+  }
+
+  input = job.tasks[need.task].inputs[need.input]
+  sources = board.slots_of(input.task)
+  var best: Crossing? = none, deadline = latest
+  for at, source in sources {
+    invariant identical(booked.timelines, old booked.timelines)
+      and tried.has_only_learned(old tried, booked)
+    invariant deadline + 1 == (best?.finish else latest + 1) and deadline <= latest
+    invariant if best is some(crossing) {
+      crossing.need == need
+        and can_be_sent(job, board, booked, crossing)
+        and has_room(job, old tried, crossing)
+    }
+
+    invariant every done in 0..at {
+      sources[done].worker == need.worker
+        or is_no_later(job, board, old booked, old tried, need, sources[done].worker, deadline + 1)
+    }
+
+    due = Ticks.of(deadline) else break
+    if source.worker == need.worker { continue }
+    if not job.arrives_by(input.size, source.worker, need.worker, source.finish, due) { continue }
+
+    route = job.route(input.size, source.worker, need.worker)
+    length = job.arrival(input.size, source.worker, need.worker, 0) else continue
+    prove every now: Ticks {
+      if is_quiet(board, old booked, now)
+          and is_quiet(board, old tried, now)
+          and now + length <= due {
+        source.finish <= now
+          and tried.is_clear(route, now, now + length)
+          and booked.is_clear(route, now, now + length)
+      }
+    }
+
     start =
-      @traffic.earliest_start_beside(edit booked, route, source.finish, length, due) else continue
+      tried.earliest_start_beside(edit booked, route, source.finish, length, due) else continue
     best = Crossing { need, from: source.worker, size: input.size, start, finish: start + length }
-    due = start + length - 1
+    deadline = start + length - 1
   }
 
   best
+}
+
+// Sending from that worker once all is quiet wouldn't arrive before `arrival`.
+spec fn is_no_later(
+  job: Job,
+  board: Board,
+  booked: Traffic,
+  tried: Traffic,
+  need: Need,
+  from: WorkerId,
+  arrival: Int,
+) -> Bool {
+  need.is_in(job) and every now: Ticks {
+    if is_quiet(board, booked, now) and is_quiet(board, tried, now) {
+      arrival
+        <= now + job.transfer_time(job.tasks[need.task].inputs[need.input].size, from, need.worker)
+    }
+  }
 }
