@@ -257,14 +257,9 @@ fn Dispatcher.send_next(
   }
 
   crossing = @pending.take_by(now) else return false
-  prove @is_sound(job, runs)
 
   // Its own place is still free, since all that were sent before it left room for it.
   prove leaves_room(job, @pending, crossing)
-  prove every _, supply in @sent {
-    supply.crossing.finish <= crossing.start
-      or not draft.share_a_channel(job, supply.crossing, crossing)
-  }
 
   prove is_open(job, @pending, @traffic, crossing)
   _ = @supply(job, runs, by_task, crossing.need) else panic("a crossing fits where it was booked")

@@ -209,11 +209,6 @@ pub spec fn are_connected(job: Job, slots: [Slot], crossings: [Crossing]) -> Boo
     and are_routed(job, slots, crossings)
 }
 
-pub proof fn no_channels_need_no_crossings(job: Job, slots: [Slot]) {
-  require job.channels.size == 0 and is_workable(job, slots)
-  claim are_connected(job, slots, [])
-}
-
 pub spec fn are_in_time_order(slots: [Slot]) -> Bool { slots.sorted(is_sooner) }
 
 fn is_sooner(a: Slot, b: Slot) -> Bool { (a.start, a.finish) < (b.start, b.finish) }

@@ -109,9 +109,6 @@ pub fn Pending.leaves_free(self, job: Job, channel: ChannelId, time: Ticks) -> B
 
   positions = @by_channel.get(channel) else return true
   first = positions.get(positions.partition_point(at => at < @next)) else return true
-  prove every at in first + 1..@crossings.size {
-    if @crossings[at].holds(job, channel) { @crossings[first].finish <= @crossings[at].start }
-  }
 
   time <= @crossings[first].start
 }

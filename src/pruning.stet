@@ -23,8 +23,9 @@ pub fn without_unused_runs(
   var crossings = still_needed(job, first, booked), slots = first
   var last_total = i128.max_value()
   loop {
+    // What's left of a plan is a draft for the next one.
     invariant draft.is_ready(job, slots) and draft.are_in_time_order(slots)
-    invariant draft.are_connected(job, slots, crossings) and last_total >= 0
+    invariant draft.are_connected(job, slots, crossings)
     decreases (lateness(slots), last_total)
 
     plan = timetable.of(job, slots, crossings)
@@ -62,7 +63,6 @@ fn still_needed(job: Job, slots: [Slot], crossings: [Crossing]) -> List<Crossing
 
   met = met_locally(job, slots)
   needed = crossings.filter(crossing => not met.has(crossing.need))
-  prove draft.never_clash(job, needed)
   prove every at, slot in slots { draft.is_routed(job, slots[..at], needed, slot) } by {
     prove draft.is_routed(job, slots[..at], crossings, slot)
     prove every crossing in crossings {
@@ -98,11 +98,7 @@ fn met_locally(job: Job, slots: [Slot]) -> Set<Need> {
       any done in 0..index { slots[done].task == other and slots[done].worker == on }
     }
 
-    invariant every need in met { is_met_locally(job, slots, need) }
-
     for at, input in job.tasks[task].inputs {
-      invariant every need in met { is_met_locally(job, slots, need) }
-
       if made.has((input.task, worker)) { met.add(Need { task, worker, input: at }) }
     }
 
@@ -161,7 +157,6 @@ fn used_crossings(job: Job, runs: [Run], transfers: [Transfer], is_used: [Bool])
       and draft.never_clash(job, crossings)
 
     crossing = timetable.crossing_of(runs, transfer)
-    prove every other in crossings { draft.are_apart(job, other, crossing) }
     if is_used[transfer.to_run] and not crossing.route(job).is_empty() { crossings.push(crossing) }
   }
 
@@ -210,19 +205,6 @@ proof fn what_is_used_is_connected(
       draft.joins_slots(job, slots, timetable.crossing_of(runs, transfer))
     }
   }
-
-  prove every index, run in runs {
-    every at, source in run.sources {
-      size = job.tasks[run.task].inputs[at].size
-      if is_used[index] and job.queues(size, runs[source].worker, run.worker) {
-        draft.has_crossing(crossings, run.task, run.worker, at)
-      }
-    }
-  } by {
-    prove rules.is_supplied(runs, transfers, index, at)
-  }
-
-  prove every at, slot in slots { draft.is_routed(job, slots[..at], crossings, slot) }
 }
 
 // Each pass drops a run or starts one sooner, and delays none, so this falls.
@@ -250,9 +232,6 @@ fn used_slots(job: Job, runs: [Run], is_used: [Bool]) -> List<Slot> {
   for index, run in runs {
     invariant is_part_of(slots, runs[..index])
     invariant are_used_slots(runs[..index], is_used, slots)
-    invariant every slot in slots {
-      any done in 0..index { slot == slot_of(runs[done]) }
-    }
 
     invariant every done in 0..index {
       if is_used[done] { slots.has(slot_of(runs[done])) }

@@ -63,9 +63,6 @@ fn with_waits(job: Job, runs: [Run], transfers: [Transfer]) -> List<Transfer> {
   releases = releases_of(job, runs, transfers)
   var named = List<Transfer>()
   for index, transfer in transfers {
-    invariant are_same_transfers(transfers[..index], named)
-    invariant every done in named { rules.names_its_wait(job, runs, transfers, done) }
-
     named.push(Transfer { ..transfer, waited_for: wait_of(job, runs, transfers, releases, index) })
   }
 
@@ -168,7 +165,6 @@ fn copy_waits(edit runs: List<Run>, transfers: [Transfer], named: [Transfer]) {
   claim every index, run in runs { is_updated((old runs)[index], run, named) }
 
   for at, transfer in transfers {
-    invariant are_same_runs(old runs, runs)
     invariant every index, run in runs {
       before = (old runs)[index]
       is_updated(before, run, named)

@@ -111,7 +111,6 @@ proof fn it_ends_connected(
   require is_permutation(sorted, board.slots) and draft.keeps_sources_first(board.slots, sorted)
   claim draft.are_connected(job, sorted, crossings)
 
-  if job.channels.size == 0 { draft.no_channels_need_no_crossings(job, board.slots) }
   draft.sorting_keeps_it_connected(job, board.slots, sorted, crossings)
 }
 
@@ -183,12 +182,8 @@ fn best_trial(job: Job, board: Board, edit traffic: Traffic, task: TaskId) -> Tr
 
   var best: Trial? = none
   times = job.tasks[task].times
-  for at, (worker, _) in times {
-    invariant identical(traffic.timelines, old traffic.timelines)
+  for (worker, _) in times {
     invariant if best is some(trial) { trial.fits(job, board, old traffic) and trial.is_of([task]) }
-    invariant every done in 0..at {
-      trials.is_within_turn(job, board, old traffic, task, times[done].0, trials.finish_of(best))
-    }
 
     trial = trials.of(job, board, edit traffic, [task], worker) else continue
     if best is some(other) and other.finish() <= trial.finish() { continue }
@@ -234,7 +229,6 @@ fn best_trial_with_repeats(
   var best = best_trial(job, board, edit traffic, task)
   var deadline = if best is some(to_beat) { to_beat.finish() - 1 } else { Int.max_value() }
   for (worker, _) in job.tasks[task].times {
-    invariant identical(traffic.timelines, old traffic.timelines)
     invariant if best is some(trial) {
       trial.fits(job, board, old traffic) and adds_task(board.slots, trial.slots, task)
     }
@@ -267,8 +261,6 @@ proof fn a_shortcut_can_be_tried(job: Job, board: Board, shortcut: Shortcut, tas
   require draft.is_workable(job, board.slots) and shortcut.works(job, board.slots, task)
   require trials.has_inputs_booked(job, board, task)
   claim trials.can_try(job, board, shortcut.repeats + [task], shortcut.worker)
-
-  prove every at, next in shortcut.repeats + [task] { shortcut.slots[at].task == next }
 }
 
 spec fn turns(job: Job, tasks: [TaskId]) -> Int {
@@ -330,5 +322,4 @@ proof fn a_turn_is_enough_to_queue(
   }
 
   prove every crossing in crossings { crossing.finish <= now }
-  prove job.tasks[task].time_on(job.tasks[task].times[0].0) is not none
 }

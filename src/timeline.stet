@@ -186,11 +186,6 @@ pub fn Timeline.copy_clash(edit self, other: Timeline, start: Ticks, finish: Tic
   if busy_from >= finish { return false }
 
   busy_to = other.earliest_start(busy_from, 1) else Int.max_value()
-  prove every from: Ticks, to: Ticks {
-    if from < to and other.is_idle(from, to) { to <= busy_from or busy_to <= from }
-  } by {
-    prove to <= busy_from or other.is_idle(max(from, busy_from), max(from, busy_from) + 1)
-  }
 
   @occupy(busy_from, min(busy_to, @idle_until(start)))
   true

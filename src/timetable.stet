@@ -88,7 +88,6 @@ pub fn of(job: Job, slots: [Slot], crossings: [Crossing] = []) -> Plan {
   proof transfers_keep_to_what_was_sent(job, runs, dispatcher.sent, transfers)
   if not job.channels.is_empty() { queues.name_waits(job, edit runs, edit transfers) }
 
-  prove rules.keeps_to_channels(job, runs, transfers)
   last = runs.find_max_by(run => run.finish)
     else return Plan { finish: 0, runs, transfers, chain: [] }
 
@@ -189,9 +188,6 @@ fn timed_runs(job: Job, slots: [Slot], edit dispatcher: Dispatcher) -> List<Run>
     invariant every run in runs { rules.takes_its_time(job, run) }
     invariant rules.waits_for_inputs(job, runs) and rules.has_real_waits(job, runs)
     invariant rules.never_shares_a_worker(runs)
-    invariant dispatcher.is_sound(job, runs)
-      and dispatcher.pending.crossings == old dispatcher.pending.crossings
-    invariant dispatcher.has_kept_up(job, slots, runs)
     invariant every run in runs { takes_what_was_sent(job, runs, dispatcher.sent, run) }
     invariant every worker, last in last_on {
       if last is some(at) { at < runs.size and Int(runs[at].worker) == worker }
@@ -247,12 +243,6 @@ proof fn every_input_is_settled(job: Job, slots: [Slot], runs: [Run], dispatcher
 
   claim are_settled(job, runs, dispatcher.sent, slots[runs.size])
 
-  slot = slots[runs.size]
-  prove every other in slots {
-    other == slot or other.task != slot.task or other.worker != slot.worker
-  }
-
-  prove draft.is_routed(job, slots[..runs.size], crossings, slot)
   prove every need, supply in dispatcher.sent { supply.crossing.need == need }
 }
 
@@ -326,19 +316,11 @@ fn next_run(
   inputs = job.tasks[task].inputs
   for input in 0..inputs.size {
     invariant start <= slot.start and sources.size == input
-    invariant dispatcher.is_sound(job, runs)
-      and identical(dispatcher.pending, old dispatcher.pending)
     invariant adds_only_for(slot, old dispatcher.sent, dispatcher.sent)
     invariant every done, source in sources {
       source < runs.size
         and runs[source].task == inputs[done].task
         and rules.has_reached(job, runs[source], inputs[done].size, worker, start)
-    }
-
-    invariant every need: Need {
-      if need.task == task and need.worker == worker and need.input < input {
-        is_as_sent(job, runs, dispatcher.sent, need, sources[need.input], start)
-      }
     }
 
     invariant if waited_for is :transfer(transfer) {
@@ -409,12 +391,8 @@ fn transfers_of(job: Job, runs: [Run], sent: Sent) -> List<Transfer> {
   for to_run, run in runs {
     invariant rules.lists_only_real_transfers(job, runs, transfers)
       and rules.are_in_order(transfers)
-    invariant leave_as_sent(runs, sent, transfers)
 
     for input, from_run in run.sources {
-      invariant rules.lists_only_real_transfers(job, runs, transfers)
-        and rules.are_in_order(transfers)
-      invariant leave_as_sent(runs, sent, transfers)
       invariant every transfer in transfers { rules.comes_before(transfer, to_run, input) }
       invariant every done in 0..to_run {
         every at in 0..runs[done].sources.size { rules.is_supplied(runs, transfers, done, at) }
@@ -427,8 +405,6 @@ fn transfers_of(job: Job, runs: [Run], sent: Sent) -> List<Transfer> {
       need = Need { task: run.task, worker: run.worker, input }
       start = sent.get(need)?.crossing.start else source.finish
       prove is_as_sent(job, runs, sent, need, from_run, run.start)
-      prove source.finish <= start
-        and start + job.transfer_time(size, source.worker, run.worker) <= run.start
       finish =
         job.arrival(size, source.worker, run.worker, start) else panic("a run's inputs arrive")
       transfers.push(Transfer { from_run, to_run, input, size, start, finish })
@@ -455,24 +431,13 @@ proof fn transfers_keep_to_what_was_sent(job: Job, runs: [Run], sent: Sent, tran
   claim queues.are_prompt(job, runs, transfers)
   claim rules.wait_for_listed_transfers(runs, transfers)
 
-  prove every transfer in transfers { is_what_was_sent(job, runs, sent, transfer) } by {
-    prove is_as_sent(
-      job,
-      runs,
-      sent,
-      crossing_of(runs, transfer).need,
-      transfer.from_run,
-      runs[transfer.to_run].start,
-    )
-  }
+  prove every transfer in transfers { is_what_was_sent(job, runs, sent, transfer) }
 
   prove every need, supply in sent {
     any transfer in transfers { crossing_of(runs, transfer) == supply.crossing }
   } by {
     if runs.find_where(run => run.task == need.task and run.worker == need.worker) is some(index) {
       prove is_as_sent(job, runs, sent, need, runs[index].sources[need.input], runs[index].start)
-      prove rules.is_supplied(runs, transfers, index, need.input)
-      prove any transfer in transfers { transfer.to_run == index and transfer.input == need.input }
     }
   }
 
@@ -482,32 +447,11 @@ proof fn transfers_keep_to_what_was_sent(job: Job, runs: [Run], sent: Sent, tran
       other.crossing.finish == crossing.start
         and draft.share_a_channel(job, other.crossing, crossing)
     }
-
-    prove transfer.start == runs[transfer.from_run].finish or any holder in transfers {
-      holder.finish == crossing.start
-        and draft.share_a_channel(job, crossing_of(runs, holder), crossing)
-    }
-
-    prove every holder in transfers {
-      every channel: ChannelId {
-        if holder.finish == crossing.start
-            and crossing_of(runs, holder).holds(job, channel)
-            and crossing.holds(job, channel) {
-          rules.hands_over(job, runs, holder, transfer, channel)
-        }
-      }
-    }
   }
 
   prove every later in 0..transfers.size {
     every earlier in 0..later {
       rules.comes_before(transfers[earlier], transfers[later].to_run, transfers[later].input)
-    }
-  }
-
-  prove every later in 0..transfers.size {
-    every earlier in 0..later {
-      crossing_of(runs, transfers[earlier]).need != crossing_of(runs, transfers[later]).need
     }
   }
 
@@ -544,7 +488,6 @@ fn cause_of(job: Job, runs: [Run], transfers: [Transfer], index: RunIndex) -> Ru
   }
 
   wait = runs[index].waited_for
-  prove rules.has_real_wait(job, runs, index, runs[index])
   if wait is :transfer(transfer) {
     queues.first_sender(job, runs, transfers, transfer)
   } else {
@@ -568,7 +511,6 @@ fn chain_to(job: Job, runs: [Run], transfers: [Transfer], last: RunIndex) -> Lis
   var backward: List<RunIndex> = [last], current = last
   while cause_of(job, runs, transfers, current) is some(earlier) {
     invariant backward.size > 0 and backward[0] == last and backward[backward.size - 1] == current
-    invariant every index in backward { index < runs.size }
     invariant every at in 1..backward.size {
       rules.waited_for(runs[backward[at - 1]], transfers, backward[at])
     }

@@ -117,9 +117,8 @@ fn next_chance(timelines: Timelines, route: [ChannelId], ready: Ticks, length: T
   }
 
   var start = ready
-  for at, channel in route {
+  for channel in route {
     invariant is_none_before(timelines, route, ready, length, start) and start >= ready
-    invariant start > ready or are_idle(timelines, route[..at], ready, ready + length)
 
     timeline = timelines.get(channel) else continue
     start = try timeline.earliest_start(start, length)
@@ -148,7 +147,6 @@ fn search_with(
 
   var start = ready
   loop {
-    invariant allows_all(known, timelines, route)
     invariant is_none_before(timelines, route, ready, length, start) and start >= ready
     decreases Int.max_value() - start
 
@@ -174,9 +172,7 @@ fn copy_clash(
   claim result != are_idle(timelines, route, start, finish)
   claim allows_all(known, timelines, route)
 
-  for at, channel in route {
-    invariant identical(known, old known) and are_idle(timelines, route[..at], start, finish)
-
+  for channel in route {
     timeline = timelines.get(channel) else continue
     if known.copy_clash(timeline, start, finish) { return true }
   }
@@ -230,9 +226,6 @@ pub fn Traffic.earliest_start_beside(
   var start = try other.earliest_start(route, ready, length, due)
   loop {
     invariant identical(other.timelines, old other.timelines) and @has_only_learned(old self, other)
-    invariant ready <= start
-      and start + length <= due
-      and other.is_clear(route, start, start + length)
     invariant every time: Ticks {
       if ready <= time < start {
         not ((old self).is_clear(route, time, time + length)
@@ -241,14 +234,6 @@ pub fn Traffic.earliest_start_beside(
     }
 
     decreases due - start
-
-    prove every time: Ticks {
-      if time + length <= due
-          and (old self).is_clear(route, time, time + length)
-          and other.is_clear(route, time, time + length) {
-        @is_clear(route, time, time + length)
-      }
-    }
 
     here = try @earliest_start(route, start, length, due)
     if here == start { return start }

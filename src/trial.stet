@@ -227,14 +227,8 @@ fn attempt(
 
   var trial = Trial(worker, due)
   for at, task in tasks {
-    invariant identical(booked.timelines, old booked.timelines)
-      and trial.worker == worker
-      and trial.due == due
     invariant trial.fits(job, board, booked) and trial.is_of(tasks[..at])
     invariant at > 0 or trial.crossings.is_empty()
-    invariant if at == 1 and due == Int.max_value() {
-      is_within_turn(job, board, old booked, tasks[0], worker, trial.slots[0].finish)
-    }
 
     _ = try trial.add(job, board, edit booked, task, unsent)
   }
@@ -257,8 +251,6 @@ pub fn arrivals(
 
   var empty = Trial(worker, Int.max_value()), arrivals = List<Ticks?>()
   for at, input in job.tasks[task].inputs {
-    invariant identical(booked.timelines, old booked.timelines)
-
     made = empty.finish_here(board, input.task)
     need = Need { task, worker, input: at }
     crossing =
@@ -324,18 +316,12 @@ pub fn Trial.book(
   claim are_sound(job, board, booked, crossings) and board.slots == old board.slots + @slots
 
   proof a_trial_stays_connected(job, board, booked, crossings, self)
-  for at, slot in @slots {
-    invariant board.is_for(job) and draft.is_workable(job, board.slots)
-    invariant board.slots == old board.slots + @slots[..at]
-
-    board.book(job, slot)
-  }
+  for slot in @slots { board.book(job, slot) }
 
   for at, crossing in @crossings {
     invariant crossings == old crossings + @crossings[..at]
       and is_traffic_of(job, booked, crossings)
 
-    prove every other in old crossings { draft.are_apart(job, other, crossing) }
     prove every other in crossings { draft.are_apart(job, other, crossing) }
     booked.hold(crossing.route(job), crossing.start, crossing.finish)
     crossings.push(crossing)
@@ -352,27 +338,8 @@ proof fn a_trial_stays_connected(
   require are_sound(job, board, booked, crossings) and trial.fits(job, board, booked)
   claim draft.are_connected(job, board.slots + trial.slots, crossings + trial.crossings)
 
-  slots = board.slots + trial.slots
-  all = crossings + trial.crossings
   prove every crossing in trial.crossings {
     every other in crossings { draft.are_apart(job, other, crossing) }
-  }
-
-  prove draft.never_clash(job, all)
-  prove every crossing in all { draft.joins_slots(job, slots, crossing) }
-  prove every at, slot in slots { draft.is_routed(job, slots[..at], all, slot) } by {
-    if at < board.slots.size {
-      prove slots[..at] == board.slots[..at]
-        and draft.is_routed(job, board.slots[..at], crossings, slot)
-    } else {
-      prove slots[..at] == board.slots + trial.slots[..at - board.slots.size]
-      prove draft.is_routed(
-        job,
-        board.slots + trial.slots[..at - board.slots.size],
-        trial.crossings,
-        slot,
-      )
-    }
   }
 }
 
@@ -468,8 +435,6 @@ proof fn another_slot_fits(
   claim every crossing in crossings { draft.has_receiver(all, crossing) }
 
   prove every at, slot in slots { can_follow(job, booked + slots[..at], crossings, slot) }
-  prove can_follow(job, booked + slots, crossings, next)
-  prove every at in 0..=slots.size { all[..at] == slots[..at] }
 }
 
 // The first time that the worker is idle, both on the board and in the trial.
@@ -491,7 +456,6 @@ fn Trial.earliest_start(self, board: Board, ready: Ticks, length: Ticks) -> Tick
 
   var start = ready
   loop {
-    invariant start >= ready
     invariant every other: Ticks {
       if other >= ready
           and other + length <= Int.max_value()
@@ -542,25 +506,12 @@ fn Trial.fetch_all(
   var ready: Ticks = 0
   order = inputs_as_ready(job, board, task)
   for at, input in order {
-    invariant identical(booked.timelines, old booked.timelines)
-    invariant identical(self, Trial { ..old self, crossings: @crossings, traffic: @traffic })
-    invariant @crossings_fit(job, board, booked)
-      and adds_only(old @crossings, @crossings, task, @worker, ready)
     invariant every done in 0..at {
       is_fetched(job, board.slots + @slots, @crossings, task, @worker, order[done], ready)
     }
 
-    invariant every now: Ticks {
-      if (old self).is_quiet(board, old booked, now)
-          and now + crossing_times(job, task, order) <= @due {
-        ready <= now + crossing_times(job, task, order[..at])
-      }
-    }
-
-    prove crossing_times(job, task, order[..at]) >= 0
     prove crossing_times(job, task, order[..at + 1])
       == crossing_times(job, task, order[..at]) + crossing_time(job, task, input)
-    prove crossing_times(job, task, order[..at + 1]) <= crossing_times(job, task, order)
     prove every now: Ticks {
       if (old self).is_quiet(board, old booked, now)
           and now + crossing_times(job, task, order) <= @due {
@@ -597,7 +548,6 @@ fn inputs_as_ready(job: Job, board: Board, task: TaskId) -> List<Size> {
   var order: List<Size> = List.filled_by(ready.size, at => at)
   prove order.map(at => crossing_time(job, task, at))
     == all.map(input => rules.slowest_transfer(job, input.size))
-  prove every at in 0..all.size { order[at] == at }
   order.sort_by(at => ready[at])
   order
 }
