@@ -324,7 +324,7 @@ pub fn Dispatcher.supply(
       }
   }
 
-  if @sent.get(need) is some(supply) { return supply }
+  if not @sent.is_empty() and @sent.get(need) is some(supply) { return supply }
 
   input = job.tasks[need.task].inputs[need.input]
   best = try best_source(job, runs, by_task[Int(input.task)], need, @pending, edit @traffic)
@@ -404,8 +404,13 @@ fn best_source(
       is_no_worse(job, best, runs[candidates[done]], need, pending, old traffic)
     }
 
+    Run { worker: from, finish, .. } = runs[source]
+    if from == need.worker {
+      size = job.tasks[need.task].inputs[need.input].size
+      return Supply { source, crossing: Crossing { need, from, size, start: finish, finish } }
+    }
+
     supply = earliest_supply(job, runs, source, need, pending, edit traffic) else continue
-    if runs[source].worker == need.worker { return supply }
     prove supply.crossing.from != supply.crossing.need.worker
     if best is some(other) and other.crossing.finish <= supply.crossing.finish { continue }
     best = supply

@@ -236,7 +236,7 @@ pub spec fn Job.queues(self, size: DataSize, from: WorkerId, to: WorkerId) -> Bo
 }
 
 // The channels that it holds, in the order that they were added.
-pub fn Job.route(self, size: DataSize, from: WorkerId, to: WorkerId) -> List<ChannelId> {
+pub inline fn Job.route(self, size: DataSize, from: WorkerId, to: WorkerId) -> List<ChannelId> {
   claim never panics
   claim every channel: ChannelId { result.has(channel) == @holds(size, from, to, channel) }
   claim every later in 0..result.size {
