@@ -211,6 +211,26 @@ test "one task on 100,000 workers is planned in modest time" {
   }) == 7
 }
 
+test "channels cost as much as their lists, and not as much as the links that they cover" {
+  count = 20_000
+  expect running.isolated(limits: modest, () => {
+    var job = Job(Rate { size: 1 })
+    nodes = List.filled_by(count, _ => job.add_worker("node"))
+    hub = job.add_worker("hub")
+    _ = job.add_channel("rack", :only(nodes), :only(nodes))
+    load = job.add_task("load", [(hub, 1)])
+    for node in nodes {
+      _ = job.add_channel("out", :only([node]), :every_worker)
+      _ = job.add_channel("in", :every_worker, :only([node]))
+      _ = job.add_channel("cable", :only([hub]), :only([node]))
+      job.add_edge(load, job.add_task("map", [(node, 1)]), 5)
+    }
+
+    _ = job.add_channel("out", :only([hub]), :every_worker)
+    schedule(job).finish
+  }) == 5 * count + 2
+}
+
 // Many copies of a job, each on workers of its own. Their tasks and their workers are interleaved,
 // so an id's remainder says which copy it's in.
 fn side_by_side(sketch: Sketch, copies: Int) -> Job {

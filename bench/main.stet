@@ -1,4 +1,4 @@
-// Times the package on large jobs of several shapes: bench TASKS WORKERS [ports|network]
+// Times the package on large jobs of several shapes: bench TASKS WORKERS [ports|network [SHAPE]]
 import placement { Job, Rate, TaskId }
 import random
 
@@ -65,7 +65,7 @@ fn make_job(
 }
 
 fn usage() -> u8 {
-  Log.line("usage: bench TASKS WORKERS [ports|network]")
+  Log.line("usage: bench TASKS WORKERS [ports|network [SHAPE]]")
   2
 }
 
@@ -74,7 +74,10 @@ fn main() -> u8 {
   sharing = Sharing.from_name(args.get(2) else "nothing") else return usage()
   [task_count, worker_count] = args.filter_map(arg => arg.to_int()) else return usage()
 
-  for shape in Shape.all {
+  var shapes = copy Shape.all[..]
+  if args.get(3) is some(name) { shapes = [Shape.from_name(name) else return usage()] }
+
+  for shape in shapes {
     for max_size in [100, 10_000] {
       for is_repeatable in [false, true] {
         job = make_job(shape, task_count, worker_count, max_size, is_repeatable, sharing)

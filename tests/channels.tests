@@ -164,6 +164,18 @@ test "a repeat's own input queues, and may make it not worth running" {
   expect runs(job) == expected
 }
 
+// README.md lists the repeats that are missed. In this job, repeating q on B would finish at 17.
+test "a repeat is missed if it pays only because a task's inputs queue behind each other" {
+  var job = job_on(["A", "B"])
+  p = job.add_task("p", [(a, 2)])
+  q = job.add_task("q", [(a, 1), (b, 16)], is_repeatable: true)
+  z = job.add_task("z", [(b, 1)])
+  job.add_edge(p, z, 12)
+  job.add_edge(q, z, 10)
+  _ = job.add_channel("cable", :only([a]), :only([b]))
+  expect runs(job) == "q A 0-1, p A 1-3, z B 23-24"
+}
+
 test "a dropped run frees the channel" {
   var job = job_on(["A", "B", "C"])
   g = job.add_task("g", [(a, 1)])
