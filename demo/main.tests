@@ -1,6 +1,6 @@
 import system { FakeLog, FakeStdout }
 
-test "decoding twice beats sending the decoded photos" {
+test "decoding twice beats sending the decoded photos, and the uploads queue" {
   var stdout = FakeStdout.new()
   code = with Console = edit stdout, Log = FakeLog.new() { main() }
   expect code == 0
@@ -10,15 +10,16 @@ test "decoding twice beats sending the decoded photos" {
        4-10  decode on laptop
       10-25  thumbnails on laptop
       12-15  decode on server
-      15-35  faces on server
-      36-39  album on laptop
+      18-38  faces on server
+      39-42  album on laptop
     Transfers
        4-12  import on laptop to decode on server
-      35-36  faces on server to album on laptop
-    Why it takes 39 s
+      12-18  import on laptop to faces on server
+      38-39  faces on server to album on laptop
+    Why it takes 42 s
       import on laptop starts at once
-      decode on server waits 8 s for 40 MB
-      faces on server waits for that result
+      faces on server waits 6 s for 30 MB
+        after a wait for the uplink, held by import on laptop to decode on server
       album on laptop waits 1 s for 10 MB
 
     """
