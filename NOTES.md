@@ -19,9 +19,8 @@ None.
 11. Planning spends no time or memory on a task for a worker that can't run it, or on a link that
     has the default rate and carries nothing.
 12. No channel carries two transfers at once, and no transfer leaves before its data is ready.
-13. A channel's cost follows the lists that it was given, and not the number of links that it covers.
-14. A job with no channels pays nothing for them: its plan and its speed are as if there were no
-    such thing.
+13. A channel's cost follows the lists that it was given, and not how many links it covers.
+14. A job with no channels gets the plan that it would if there were no such thing, as quickly.
 
 ## Other rules that a user would notice
 - Of plans that finish together, one worker beats spreading out, and no repeats beats repeats.
@@ -32,20 +31,19 @@ None.
   Its transfers go with it, and whatever queued behind them moves up.
 - An input comes from an earlier run on the same worker if there is one, and otherwise from the run
   that gets it there first, queue included.
-- A channel covers each link from one of its senders to a different worker among its receivers.
-  "Every worker" includes those added later. A worker that's listed twice counts once.
-- A transfer holds every channel that covers its link, unbroken. One may start as another ends.
-  Transfers slow each other only through channels, and take none of a worker's time.
-- A task's inputs are booked in the order that they're ready, with ties in edge order. Each takes
-  the earliest gap that's free on all its channels, and moves none that's booked already.
-- A transfer waits for its data, or for a channel and the transfer that held it. A tie names the
-  data, and otherwise the channel that was added first.
-- Where a run on the chain waited for a queued transfer, the run before it is the one whose data
-  began that queue.
-- A transfer of size 0 is listed, takes no time, holds nothing and never queues.
-- Every pair of workers has a link, and placing a task doesn't look ahead to where its result goes.
-- The search for repeats has three limits, doesn't give up to save time, and may miss a repeat that
-  a queue makes worthwhile.
+- A worker that a channel lists twice counts once, and an empty list covers nothing.
+- One transfer may start on a channel on the tick that another ends.
+- Inputs that are ready together are booked in edge order, and none moves one that's booked already.
+  An input with several sources is ready when the first of them finishes.
+- An input is sent, though its task has a run on the same worker, only if it's needed before that
+  run ends. Otherwise the task's other inputs are booked without it.
+- A transfer that moves up may pass one that was ahead of it, or change to a quicker source. It
+  never delays another.
+- If a transfer's data and channels come free together, its wait names the data, and otherwise the
+  channel that was added first.
+- A transfer of size 0 is listed, takes no time and never queues.
+- `Wait.run()` gives the run that sent a transfer. If that queued, the chain may have another run
+  before it.
 - Two tasks may have several edges between them, and each is sent. An edge to itself is a cycle.
 - If a job has several cycles, only one is reported.
 - Names are only labels, and needn't be different. A job with no tasks finishes at 0.

@@ -34,8 +34,8 @@ Sending the decoded data would take 50 ticks, so both workers decode it:
 2-22 index on cpu
 3-28 train on gpu
 ```
-[demo/main.stet](demo/main.stet) also prints the transfers and the chain of waits. Build it with
-`stet build demo/main.stet -o tmp/demo`, and run `tmp/demo`.
+[demo/main.stet](demo/main.stet) also prints the transfers and the chain of waits, with a wait for a
+channel. Build it with `stet build demo/main.stet -o tmp/demo`, and run `tmp/demo`.
 
 ## Describing a job
 Times are whole *ticks* and sizes are whole units, and you choose what each stands for. Either may
@@ -46,6 +46,7 @@ be 0. A transfer is rounded up to a whole tick, so pick a tick that's small besi
 | `Job(rate)` | Starts a job, with a default rate between any two workers. `Rate { size: 2, ticks: 3 }` moves 2 units every 3 ticks. |
 | `add_worker(name)` | Returns the worker's id. |
 | `set_rate(from, to, rate)` | Sets the rate in one direction. |
+| `add_channel(name, senders, receivers)` | Returns the id of a channel that some links share. See below. |
 | `add_task(name, times, is_repeatable)` | Returns the task's id. It fails if `times` is empty, names a worker twice or has a negative time. |
 | `add_edge(from, to, size)` | Says that `to` needs this much data from `from`. |
 | `schedule(job)` | Returns a `Plan`. It fails with `:cycle(names)`, or with `:too_long` if it finds no plan whose times fit in an Int. |
@@ -53,15 +54,51 @@ be 0. A transfer is rounded up to a whole tick, so pick a tick that's small besi
 A negative size, a rate with a number below 1 or an id that the job doesn't have causes a panic. To
 test numbers from outside first, use `DataSize.of(n)` and compare a rate's numbers with 1.
 
+Every pair of workers has a link. Each edge is sent separately, even if two carry the same data.
+
+## Sharing links
+Transfers slow each other only through *channels*. Without one, any number can cross a link at once,
+each at its full rate. A channel carries one transfer at a time, and covers each link from one of
+its senders to a different worker among its receivers. Either side is `:only` a list of workers, or
+`:every_worker`, which includes those added later.
+
+```stet
+// A cable that both directions share. For one that sends both ways at once, add a channel for each.
+_ = job.add_channel("cable", :only([cpu, gpu]), :only([cpu, gpu]))
+
+// Ports: each worker sends one transfer at a time, and receives one at a time.
+for worker in [cpu, gpu] {
+  name = job.workers[worker].name
+  _ = job.add_channel("out of {name}", :only([worker]), :every_worker)
+  _ = job.add_channel("into {name}", :every_worker, :only([worker]))
+}
+
+// A shared network, which carries one transfer at a time in all.
+_ = job.add_channel("network", :every_worker, :every_worker)
+```
+Several channels may cover one link. A transfer takes as long as its link's rate says, and holds all
+of them from start to finish, while the workers go on computing. One of size 0 holds nothing.
+
 ## Reading a plan
 | Field | What it holds |
 |-|-|
 | `finish` | When the last run ends. |
 | `runs` | The timetable, in order of start. Each has its `task`, `worker`, `start` and `finish`, the `sources` of its inputs, and what it `waited_for`: `:nothing`, `:worker(run)`, `:input(run)` or `:transfer(transfer)`. |
-| `transfers` | Each input that moves between workers, with its `from_run`, `to_run`, `input`, `size`, `start` and `finish`. |
-| `chain` | The runs that determine the finish. The first starts at 0, and each of the others waited for the one before it. |
+| `transfers` | Each input that moves between workers, with its `from_run`, `to_run`, `input`, `size`, `start` and `finish`, and what it `waited_for`: `:data`, or `:channel(channel, held_by)`. |
+| `chain` | The runs that determine the finish. The first starts at 0, and each of the others waited for the one before it. If it waited for a transfer that queued, the one before it is the run whose data began that queue. |
 
-Runs are referred to by their positions in `runs`.
+Runs are referred to by their positions in `runs`, and `held_by` is a position in `transfers`. To
+see which channel to upgrade, follow each queue on the chain back to its start:
+```stet
+for step in plan.chain {
+  :transfer(last) = plan.runs[step].waited_for else continue
+  var transfer = last
+  while transfer.waited_for is :channel(channel, held_by) {
+    Console.print("until {transfer.start}, a transfer waited for {job.channels[channel].name}")
+    transfer = plan.transfers[held_by]
+  }
+}
+```
 
 ## How it decides
 It ranks tasks by the work remaining after them, and puts each where it would finish earliest,
@@ -70,13 +107,40 @@ lets a worker run earlier tasks again, even a whole pipeline of them, when that 
 one finish sooner. It returns the fastest of those two plans and the best single worker. That's a
 good plan, and not always the best possible.
 
+With channels, a task's inputs are booked in the order that they're ready. Each takes the earliest
+gap that's free on all its channels, from whichever run gets it there first. A repeat is weighed
+against that queued transfer, and its own inputs queue too.
+
+Placing doesn't look ahead to where a result has to go. If no worker can do it all, a task may save
+one tick and then send its result over a very slow link, or be refused as too long because of that.
+So a very slow rate isn't a safe way to say that there's no link.
+
+### Repeats that it misses
+The search for repeats has three limits. A task's repeats run on its own worker, and not on a third
+with a faster link. They're looked for in rank order, though one might fill idle time before another
+of higher rank. And none is counted on to finish before its task's first run.
+
+It also misses some that a queue makes worthwhile. To pick a worker's repeats, it asks when each of
+the task's own inputs would get through the transfers that are booked already, if it were sent
+alone. It then tries that one set of repeats with every queue counted, and keeps it if it's a gain.
+So it misses:
+- A repeat that pays only because a task's inputs queue behind each other, or behind its repeats'.
+- A repeat further back, of a task whose result is late for another repeat only because of a queue.
+- Another set of repeats on the same worker, when queues spoil the one that looked best.
+- A repeat that wouldn't help its own task, but would leave a channel free for a later one.
+
+### Speed
 On 16 workers, the jobs in [bench/](bench/main.stet) take up to 4 s for 100,000 tasks, and up to
 40 s and about 1 GB for a million. A task is only tried on its eligible workers, so 100,000 that are
 each pinned to one of 5,000 workers take 0.2 s and 40 MB.
 
-Looking for repeats can take time that's quadratic in the tasks, if most are repeatable and data is
-very costly to move. On 16 workers, a pipeline of 10,000 such tasks took 15 s, and a graph of 20,000
-took 70 s. Marking fewer tasks repeatable avoids that.
+With a sending and a receiving port on each of the 16, 100,000 tasks take up to 7 s, or up to 30 s
+if all are repeatable, and about 300 MB. A million take minutes. A channel costs as much as its
+lists, however many links it covers.
+
+The search for repeats doesn't give up to save time. It can be quadratic in the tasks, if most are
+repeatable and data is very costly to move. On 16 workers with no channels, a pipeline of 10,000
+such tasks took 15 s, and a graph of 20,000 took 70 s. Marking fewer tasks repeatable avoids that.
 
 ## What's proved and what's tested
 These are proved of `schedule`, for every job. [src/rules.stet](src/rules.stet) has the definitions.
@@ -91,15 +155,20 @@ These are proved of every plan that it returns:
 - No worker runs two tasks at once.
 - The transfers are exactly the inputs that cross between workers, each listed once and taking the
   fewest ticks that its rate allows.
-- The chain leads from time 0 to the finish, and each wait ends just as the run that waited starts.
+- No channel carries two transfers at once, and no transfer leaves before its data is ready.
+- A transfer leaves just as its data is ready, or else just as the transfer that it names lets go of
+  a channel that they both need. If several channels are let go then, it names the first.
+- The chain leads from time 0 to the finish, through any queues, and each wait ends just as the run
+  that waited starts.
 - The finish is within two limits. One is the time on any single worker that can run every task.
   The other is the time that the tasks would take one after another, each on its fastest worker,
-  and each first waiting for its inputs to cross the slowest link.
+  and each first waiting for its inputs to cross the slowest link. In a job with channels, those
+  cross one after another.
 
 It's also proved that a job holds what it was given. Each call adds or sets just what it's asked to,
-and leaves the other workers, rates, tasks, times and edges as they were. A link has the default
-rate until its own is set. `add_task` fails for just the three reasons above, and then changes
-nothing.
+and leaves the other workers, rates, channels, tasks, times and edges as they were. A link has the
+default rate until its own is set, and a channel covers just the links described above. `add_task`
+fails for just the three reasons above, and then changes nothing.
 
 The proofs rely on the claims of Stet's standard library. A few of those, such as one on sorting,
 are assumed and not proved.
@@ -109,9 +178,13 @@ So are the other things in this list:
 - The ranks and placements match the example in the HEFT paper, and the placements match a plain
   scheduler. The step that finds a task's earliest slot on any worker is proved, but the plan that
   comes of those steps is only tested.
-- The choice of repeats, and of their worker, is compared with trying every set of them.
+- With channels, the placements and the order of booking match a plain scheduler too, and no
+  transfer could arrive sooner by another gap or from another run.
+- The choice of repeats, and of their worker, is compared with trying every set of them. With
+  queues, it's only tested on examples.
+- A channel that covers no link in use doesn't change a plan.
 - Marking tasks repeatable never makes a plan slower, no run goes unused, and runs are in order.
 - Ties are broken as [NOTES.md](NOTES.md) says, and an input comes from the run that it says.
 - Building a job with an id that it doesn't have causes a panic.
 - A job with tens of thousands of workers, and few times and rates for each, is planned in modest
-  time and memory.
+  time and memory. So is one with channels on each of them.
