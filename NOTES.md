@@ -1,29 +1,39 @@
 # Notes
 
 ## Open questions about the spec
-None.
+- When do the turns in rule 8 begin, if tasks have earliest starts? We took it to be at the latest
+  of those. Counting turns in their best order would be a tighter limit, but keeping to it would
+  mean placing tasks out of rank order, and the ticket said that ranks are unchanged.
 
 ## Rules that must always hold
 1. No task starts before all its inputs have reached its worker.
 2. No worker runs two tasks at once.
 3. Every task runs, on a worker that is eligible for it, for the time that it takes there.
 4. Only tasks marked repeatable are ever duplicated.
-5. The result is never slower than running everything on one worker able to do it all.
+5. The result is never slower than running everything on one worker able to do it all, in
+   whichever order is quickest there, given the earliest starts.
 6. The transfers are exactly those that the timetable needs.
-7. The chain of waits leads from time 0 to the finish. Each wait of a run or a transfer is real.
+7. The chain of waits leads from time 0 to the finish. If its first run waited for its earliest
+   start, that accounts for the time since 0. Each wait of a run or a transfer is real.
 8. A job is refused for a cycle exactly when it has one. Any other gets a plan, unless it would be
    too long on every single worker, and also with its tasks taking turns (see README.md). In a job
-   with channels, a task's inputs take turns too.
+   with channels, a task's inputs take turns too. The turns begin at the latest earliest start.
 9. Scheduling never panics, and always ends.
-10. A job holds just the times, rates, edges and channels that it was given.
+10. A job holds just the times, rates, edges, channels and earliest starts that it was given.
 11. Planning spends no time or memory on a task for a worker that can't run it, or on a link that
-    has the default rate and carries nothing.
+    has the default rate and on which no transfer was tried. A link on which one was tried may cost
+    time and memory, even if it ends up carrying nothing.
 12. No channel carries two transfers at once, and no transfer leaves before its data is ready.
 13. A channel's cost follows the lists that it was given, and not how many links it covers.
 14. A job with no channels gets the plan that it would if there were no such thing, as quickly.
+15. No run starts before its task's earliest start, and that includes repeats.
+16. A job that sets no earliest start gets the plan that it would if there were no such thing, as
+    quickly.
 
 ## Other rules that a user would notice
 - Of plans that finish together, one worker beats spreading out, and no repeats beats repeats.
+- A single worker takes the tasks in order of their earliest starts, and then of rank. For that, a
+  task counts as starting no sooner than any that it depends on.
 - If a task would finish at the same time on several workers, it goes to one that needs no repeats
   if there is one, and then to the one added first.
 - A task that takes no time still needs its worker, so it can go between runs but not inside one.
