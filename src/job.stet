@@ -27,6 +27,7 @@ pub type Task {
   pub readonly name: Text,
   pub readonly is_repeatable: Bool,
   pub readonly inputs: List<Input>,
+  pub readonly earliest_start: Ticks,
   // Just the eligible workers, in the order that they were added to the job.
   internal readonly times: List<(WorkerId, Ticks)>,
 }
@@ -161,6 +162,7 @@ pub fn Job.add_task(
   claim if succeeds {
     @tasks[result].name == name
       and @tasks[result].inputs.is_empty()
+      and @tasks[result].earliest_start == 0
       and @tasks[result].is_repeatable == is_repeatable
       and every worker: WorkerId, time: Ticks {
         (@tasks[result].time_on(worker) == time) == times.has((worker, time))
@@ -176,7 +178,7 @@ pub fn Job.add_task(
     by_worker.push((worker, time))
   }
 
-  @tasks.push(Task { name, is_repeatable, inputs: [], times: by_worker })
+  @tasks.push(Task { name, is_repeatable, inputs: [], earliest_start: 0, times: by_worker })
   TaskId(@tasks.size - 1)
 }
 
@@ -191,6 +193,16 @@ pub fn Job.add_edge(edit self, from: TaskId, to: TaskId, size: DataSize) {
     == (old @tasks).with_item_at(Int(to), Task { ..old @tasks[to], inputs: @tasks[to].inputs })
 
   @tasks[to].inputs.push(Input { task: from, size })
+}
+
+// Says that no run of the task may start before this time, in place of any that was set before.
+pub fn Job.set_earliest_start(edit self, task: TaskId, time: Ticks) {
+  require Int(task) < @tasks.size
+  claim identical(self, Job { ..old self, tasks: @tasks })
+  claim @tasks
+    == (old @tasks).with_item_at(Int(task), Task { ..old @tasks[task], earliest_start: time })
+
+  @tasks[task].earliest_start = time
 }
 
 // Returns none if the worker isn't eligible.

@@ -42,6 +42,29 @@ test "an edge becomes an input of the task that it leads to" {
   expect job.tasks[load].inputs.is_empty()
 }
 
+test "an earliest start is 0 until it's set, and is replaced by an earlier or a later one" {
+  var job = Job(Rate { size: 1 })
+  cpu = job.add_worker("cpu")
+  load = job.add_task("load", [(cpu, 1)])
+  report = job.add_task("report", [(cpu, 1)])
+  expect job.tasks[load].earliest_start == 0
+  for time in [600, 5, Int.max_value(), 0] {
+    job.set_earliest_start(load, time)
+    expect (job.tasks[load].earliest_start, job.tasks[report].earliest_start) == (time, 0)
+  }
+}
+
+test "a negative earliest start causes a panic" {
+  var job = Job(Rate { size: 1 })
+  load = job.add_task("load", [(job.add_worker("cpu"), 1)])
+  time = each(-1, Int.min_value())
+  sim.allow_panics(1)
+  expect running.isolated(() => {
+    var changed = copy job
+    changed.set_earliest_start(load, time)
+  }) fails running.StopReport { .. }
+}
+
 test "a transfer is rounded up, and a rate is set for one direction" {
   var job = Job(Rate { size: 10 })
   a = job.add_worker("a")
@@ -94,6 +117,7 @@ type Step =
   | add_task(Pick, Ticks, Bool)
   | add_edge(Pick, Pick, DataSize)
   | add_channel(List<Pick>?, List<Pick>?)
+  | set_earliest_start(Pick, Ticks)
 
 fn side_of(picks: List<Pick>?, workers: [WorkerId]) -> Side {
   listed = picks else return :every_worker
@@ -108,7 +132,7 @@ test "a job holds what it was given, in any order" (default_rate: Rate, steps: L
   var job = Job(default_rate), rates = Map<(WorkerId, WorkerId), Rate>()
   var workers: List<WorkerId> = [job.add_worker("first")]
   var tasks = List<(WorkerId, Ticks, Bool)>(), edges = List<(TaskId, Input)>()
-  var channels = List<(ChannelId, Side, Side)>()
+  var channels = List<(ChannelId, Side, Side)>(), starts = Map<TaskId, Ticks>()
   for step in [Step.add_task(0, 1, false)] + steps {
     match step {
       :add_worker => workers.push(job.add_worker("another"))
@@ -131,6 +155,10 @@ test "a job holds what it was given, in any order" (default_rate: Rate, steps: L
         (senders, receivers) = (side_of(from, workers), side_of(to, workers))
         channels.push((job.add_channel("channel", senders, receivers), senders, receivers))
       }
+      :set_earliest_start(pick, time) => {
+        job.set_earliest_start(TaskId(pick % tasks.size), time)
+        starts[TaskId(pick % tasks.size)] = time
+      }
     }
   }
 
@@ -147,6 +175,7 @@ test "a job holds what it was given, in any order" (default_rate: Rate, steps: L
   for index, (eligible, time, is_repeatable) in tasks {
     task = job.tasks[index]
     expect task.is_repeatable == is_repeatable
+    expect task.earliest_start == (starts.get(TaskId(index)) else 0)
     expect task.inputs == edges.filter(((to, _)) => Int(to) == index).map(((_, input)) => input)
     for worker in workers {
       expect task.time_on(worker) == if worker == eligible { time } else { none }
@@ -162,6 +191,7 @@ type Mistake =
   | unknown_receiver
   | unknown_channel_sender
   | unknown_channel_receiver
+  | unknown_late_task
 
 test "an id that the job doesn't have causes a panic" {
   mistake = each(Mistake.all)
@@ -181,5 +211,6 @@ fn make(mistake: Mistake) {
     :unknown_receiver => job.set_rate(cpu, WorkerId(1), Rate { size: 2 })
     :unknown_channel_sender => _ = job.add_channel("port", :only([WorkerId(1)]), :every_worker)
     :unknown_channel_receiver => _ = job.add_channel("port", :only([]), :only([cpu, WorkerId(1)]))
+    :unknown_late_task => job.set_earliest_start(TaskId(1), 5)
   }
 }
