@@ -52,6 +52,7 @@ fn reason(wait: Wait) -> Text {
     :worker(_) => "waits for its worker"
     :input(_) => "waits for that result"
     :transfer(transfer) => "waits {transfer.finish - transfer.start} s for {transfer.size} MB"
+    :earliest_start => "waits for its earliest start"
   }
 }
 

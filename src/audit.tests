@@ -145,7 +145,7 @@ fn waited_for(plan: Plan, later: Int, earlier: Int) -> Bool {
   before = plan.runs[earlier]
   is_next_on_worker = before.worker == run.worker and before.finish == run.start
   match run.waited_for {
-    :nothing => false
+    :nothing | :earliest_start => false
     :worker(index) => index == earlier and is_next_on_worker
     :input(index) => index == earlier and is_next_on_worker and run.sources.has(earlier)
     :transfer(transfer) => plan.transfers.has(transfer)

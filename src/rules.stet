@@ -179,6 +179,7 @@ pub spec fn keeps_to_channels(job: Job, runs: [Run], transfers: [Transfer]) -> B
 pub spec fn has_real_wait(job: Job, runs: [Run], index: Int, run: Run) -> Bool {
   match run.waited_for {
     :nothing => run.start == 0
+    :earliest_start => run.start > 0 and job.tasks.get(Int(run.task))?.earliest_start == run.start
     :worker(earlier) => earlier < index <= runs.size and follows_on_worker(runs[earlier], run)
     :input(source) => source < index <= runs.size
       and follows_on_worker(runs[source], run)
@@ -216,17 +217,17 @@ pub spec fn began_queue(transfers: [Transfer], transfer: Transfer) -> Int {
 
 pub spec fn waited_for(run: Run, transfers: [Transfer], earlier: Int) -> Bool {
   match run.waited_for {
-    :nothing => false
+    :nothing | :earliest_start => false
     :worker(index) | :input(index) => index == earlier
     :transfer(transfer) => began_queue(transfers, transfer) == earlier
   }
 }
 
-// The chain goes from a run that waited for nothing to `last`, each run waiting for the one before.
+// The chain goes from a run that waited for no other to `last`, each waiting for the one before.
 pub spec fn leads_to(runs: [Run], transfers: [Transfer], chain: [RunIndex], last: Int) -> Bool {
   chain.size > 0
     and (every index in chain { index < runs.size })
-    and runs[chain[0]].waited_for is :nothing
+    and runs[chain[0]].waited_for is :nothing | :earliest_start
     and chain[chain.size - 1] == last
     and every at in 1..chain.size { waited_for(runs[chain[at]], transfers, chain[at - 1]) }
 }

@@ -27,11 +27,13 @@ pub data Run {
 }
 
 // Why a run couldn't start any sooner. If several things end at that moment, this is one of them.
+// It's only the earliest start if nothing else does.
 pub type Wait =
   | nothing             // It starts at time 0.
   | worker(RunIndex)    // Its worker was busy with that run.
   | input(RunIndex)     // It needed the result of that run, on the same worker.
   | transfer(Transfer)  // An input was on its way from another worker.
+  | earliest_start      // Its task wasn't allowed to start any sooner.
 
 // One edge's data, on its way between two workers. It leaves as soon as it's ready, and its
 // channels are free.
@@ -56,16 +58,16 @@ pub data Plan {
   runs: List<Run>,
   // In the order of the runs that receive them.
   transfers: List<Transfer>,
-  // The runs that determine the finish. The first starts at time 0, each of the others waited for
-  // the one before it, and the last ends at `finish`. If a run waited for a transfer that queued,
-  // the one before it is the run whose data began that queue.
+  // The runs that determine the finish. The first starts at time 0 or waited for its earliest
+  // start, each of the others waited for the one before it, and the last ends at `finish`. If a run
+  // waited for a transfer that queued, the one before it is the run whose data began that queue.
   chain: List<RunIndex>,
 }
 
 // The run that was waited for, or that sent the data that was.
 pub fn Wait.run(self) -> RunIndex? {
   match self {
-    :nothing => none
+    :nothing | :earliest_start => none
     :worker(run) | :input(run) => run
     :transfer(transfer) => transfer.from_run
   }
@@ -364,6 +366,11 @@ fn next_run(
     waited_for = :worker(busy)
   }
 
+  if job.tasks[task].earliest_start > start {
+    start = job.tasks[task].earliest_start
+    waited_for = :earliest_start
+  }
+
   time = job.tasks[task].time_on(worker) else panic("a task is assigned to an eligible worker")
   Run { task, worker, start, finish: start + time, sources, waited_for }
 }
@@ -484,7 +491,7 @@ fn cause_of(job: Job, runs: [Run], transfers: [Transfer], index: RunIndex) -> Ru
       and rules.waited_for(runs[index], transfers, earlier)
       and (runs[earlier].start, earlier) < (runs[index].start, index)
   } else {
-    runs[index].waited_for is :nothing
+    runs[index].waited_for is :nothing | :earliest_start
   }
 
   wait = runs[index].waited_for

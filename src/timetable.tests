@@ -43,6 +43,21 @@ test "a run waits for an input, a transfer or its worker, and the chain follows 
   expect plan.finish == 24 and plan.chain == [0, 1, 2, 3]
 }
 
+test "a run names its earliest start only if nothing else ends then, and the chain begins there" {
+  // But for that, t1 would wait for its input until 2, t2 for its worker until 5, and t3 until 12.
+  var job = two_workers([2, 3, 1, 50], [(0, 1, 1), (0, 3, 10)])
+  slots = assign(job, [(0, 0), (1, 0), (2, 0), (3, 1)])
+  (task, tie) = each((0, 0), (1, 2), (2, 5), (3, 12))
+  unset = of(job, slots)
+  job.set_earliest_start(TaskId(task), tie)
+  expect of(job, slots) == unset
+
+  job.set_earliest_start(TaskId(task), tie + 1)
+  run = of(job, slots).runs[task]
+  expect (run.start, run.waited_for, run.waited_for.run()) == (tie + 1, :earliest_start, none)
+  expect of(job, slots).chain == if task == 3 { [3] } else { unset.chain }
+}
+
 test "an input comes from a copy on the same worker, even if another would arrive first" {
   job = two_workers([2, 9, 1], [(0, 2, 1)], is_repeatable: true)
   plan = of(job, assign(job, [(0, 0), (1, 1), (0, 1), (2, 1)]))
