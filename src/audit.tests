@@ -19,6 +19,7 @@ pub fn expect_valid(sketch: Sketch, plan: Plan) {
   expect_transfers_wait_for_something(sketch, plan)
   expect_quickest_supplies(sketch, plan)
   expect_every_run_used(sketch, plan)
+  expect_runs_wait_for_something(sketch, plan)
   expect_chain_explains_finish(plan)
   expect plan.runs.map(run => run.start).is_sorted()
 }
@@ -26,6 +27,7 @@ pub fn expect_valid(sketch: Sketch, plan: Plan) {
 fn expect_tasks_run(sketch: Sketch, plan: Plan) {
   for run in plan.runs {
     expect sketch.times[Int(run.task)][Int(run.worker)] == run.finish - run.start
+    expect run.start >= sketch.earliest_start(Int(run.task))
   }
 
   for task in 0..sketch.times.size {
@@ -132,10 +134,22 @@ fn expect_every_run_used(sketch: Sketch, plan: Plan) {
   }
 }
 
+// A run starts as soon as it may, and names its earliest start only if nothing else ends then.
+fn expect_runs_wait_for_something(sketch: Sketch, plan: Plan) {
+  for index, run in plan.runs {
+    follows_something = plan.runs[..index].any(
+      other => other.worker == run.worker and other.finish == run.start
+    ) or plan.transfers.any(transfer => transfer.to_run == index and transfer.finish == run.start)
+    expect (run.waited_for == :nothing) == (run.start == 0)
+    expect (run.waited_for == :earliest_start) == (run.start > 0 and not follows_something)
+    expect follows_something or run.start == sketch.earliest_start(Int(run.task))
+  }
+}
+
 fn expect_chain_explains_finish(plan: Plan) {
   expect plan.finish == plan.runs.map(run => run.finish).max()
   first = plan.runs[plan.chain[0]]
-  expect first.start == 0 and first.waited_for == :nothing
+  expect first.waited_for == if first.start == 0 { :nothing } else { :earliest_start }
   expect plan.runs[plan.chain[plan.chain.size - 1]].finish == plan.finish
   for at in 1..plan.chain.size { expect waited_for(plan, plan.chain[at], plan.chain[at - 1]) }
 }
@@ -163,15 +177,28 @@ fn began_queue(plan: Plan, transfer: Transfer) -> Int {
 
 fn expect_no_single_worker_is_faster(sketch: Sketch, plan: Plan) {
   for worker in 0..sketch.workers {
-    times = sketch.times.filter_map(row => row[worker])
-    if times.size == sketch.times.size { expect plan.finish <= times.sum(time => i128(time)) }
+    if time_alone(sketch, worker) is some(time) { expect plan.finish <= time }
   }
 }
 
+// The worker always takes a task that it can start soonest. Returns none if it can't do them all.
+pub fn time_alone(sketch: Sketch, worker: Int) -> i128? {
+  var left = List.filled_by(sketch.times.size, task => task), now: i128 = 0
+  while not left.is_empty() {
+    blocked = sketch.edges.filter(((from, _, _)) => left.has(from)).map(((_, to, _)) => to)
+    next = left.filter(task => not blocked.has(task)).min_by(task => sketch.earliest_start(task))
+      else panic("there's no cycle")
+    now = max(now, sketch.earliest_start(next)) + try sketch.times[next][worker]
+    left.retain(task => task != next)
+  }
+
+  now
+}
+
 // The tasks go one at a time, each on its fastest worker, and get their inputs by the slowest link.
-// If there are channels, those go one at a time too.
+// If there are channels, those go one at a time too. They begin at the latest earliest start.
 pub fn time_in_turn(sketch: Sketch) -> i128 {
-  var total: i128 = 0
+  var total: i128 = sketch.starts.max() else 0
   for task, row in sketch.times {
     var wait: i128 = 0
     for (_, _, size) in sketch.edges.filter(((_, to, _)) => to == task) {

@@ -1,7 +1,7 @@
 // The plan to beat: everything on one worker, with nothing to transfer.
 
 import ./draft { Slot }
-import ./job { Job, TaskId, Ticks, WorkerId }
+import ./job { Job, Task, TaskId, Ticks, WorkerId }
 import ./rules
 import ./timetable { Plan }
 
@@ -21,8 +21,28 @@ pub fn on_fastest_worker(job: Job, order: [TaskId]) -> Plan? {
     }
   }
 
-  worker = try fastest_worker(job)
-  timetable.of(job, back_to_back(job, order, worker))
+  quickest = quickest_order(job, order)
+  worker = try fastest_worker(job, quickest)
+  timetable.of(job, back_to_back(job, quickest, worker))
+}
+
+// Takes the tasks as they're released, so a worker is never idle while it has one that it could
+// run. No other order finishes sooner, whichever worker it is. Ties keep their order.
+fn quickest_order(job: Job, order: [TaskId]) -> List<TaskId> {
+  releases = releases_of(job, order)
+  order.sorted_by(task => releases[Int(task)])
+}
+
+// A task is released at the latest earliest start of itself and all that it depends on.
+fn releases_of(job: Job, order: [TaskId]) -> List<Ticks> {
+  var releases = job.tasks.map(task => task.earliest_start)
+  for task in order {
+    for input in job.tasks[task].inputs {
+      releases[Int(task)] = max(releases[Int(task)], releases[Int(input.task)])
+    }
+  }
+
+  releases
 }
 
 fn back_to_back(job: Job, order: [TaskId], worker: WorkerId) -> List<Slot> {
@@ -43,6 +63,7 @@ fn back_to_back(job: Job, order: [TaskId], worker: WorkerId) -> List<Slot> {
     }
 
     time = job.tasks[task].time_on(worker) else panic("the worker can do it all")
+    start = max(start, job.tasks[task].earliest_start)
     slots.push(Slot { task, worker, start, finish: start + time })
     start += time
   }
@@ -51,7 +72,7 @@ fn back_to_back(job: Job, order: [TaskId], worker: WorkerId) -> List<Slot> {
   slots
 }
 
-fn fastest_worker(job: Job) -> WorkerId? {
+fn fastest_worker(job: Job, order: [TaskId]) -> WorkerId? {
   claim if result is some(chosen) {
     rules.can_do_it_all(job, chosen) and rules.time_alone(job, chosen) <= Int.max_value()
   }
@@ -66,28 +87,18 @@ fn fastest_worker(job: Job) -> WorkerId? {
     }
   }
 
-  var fastest: WorkerId? = none, least: Ticks = 0
-  for worker: WorkerId, _ in job.workers {
-    invariant if fastest is some(chosen) {
-      rules.can_do_it_all(job, chosen) and least == rules.time_alone(job, chosen)
-    }
-
-    total = total_time(job, worker) else continue
-    if fastest is none or total < least { (fastest, least) = (worker, total) }
+  // The workers that are still in the running, and when each is free. They all take a task before
+  // any takes the next, since the order jumps about in memory.
+  var finishes: List<(WorkerId, Ticks)> = List.filled_by(job.workers.size, at => (WorkerId(at), 0))
+  for task in order {
+    finishes =
+      finishes.filter_map(((worker, now)) => (worker, try finish_of(job.tasks[task], worker, now)))
   }
 
-  fastest
+  finishes.min_by(((_, finish)) => finish)?.0
 }
 
-fn total_time(job: Job, worker: WorkerId) -> Ticks? {
-  claim if result is some(sum) {
-    sum == rules.time_alone(job, worker)
-      and every task in job.tasks { task.time_on(worker) is not none }
-  } else {
-    not rules.can_do_it_all(job, worker) or rules.time_alone(job, worker) > Int.max_value()
-  }
-
-  var total: Ticks = 0
-  for task in job.tasks { total = try total.checked_add(try task.time_on(worker)) }
-  total
+// Returns none if the worker isn't eligible, or the time doesn't fit in an Int.
+fn finish_of(task: Task, worker: WorkerId, now: Ticks) -> Ticks? {
+  try max(now, task.earliest_start).checked_add(try task.time_on(worker))
 }

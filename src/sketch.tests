@@ -12,7 +12,10 @@ pub data Sketch {
   rates: List<(Int, Int, Rate)> = [],  // Other links move one unit a tick.
   // Senders and receivers, or none for every worker.
   channels: List<(List<Int>?, List<Int>?)> = [],
+  starts: List<Int> = [],  // The earliest starts, by task. Those after the last aren't set.
 }
+
+pub fn Sketch.earliest_start(self, task: Int) -> Int { @starts.get(task) else 0 }
 
 fn side_of(workers: List<Int>?) -> Side {
   listed = workers else return :every_worker
@@ -34,6 +37,7 @@ pub fn Sketch.job(self) -> Job {
   }
 
   for (from, to, size) in @edges { job.add_edge(TaskId(from), TaskId(to), size) }
+  for task, time in @starts { job.set_earliest_start(TaskId(task), time) }
   job
 }
 
@@ -135,6 +139,15 @@ pub fn random_sketch_with_channels(seed: Int, max_tasks: Int) -> Sketch {
 fn random_side(workers: Int, edit rng: random.Rng) -> List<Int>? {
   if rng.below(3) == 0 { return none }
   List.filled_by(rng.below(4), _ => rng.below(workers))
+}
+
+// The same job, with earliest starts for some or all of its tasks.
+pub fn Sketch.with_random_starts(self, seed: Int) -> Sketch {
+  var rng = random.new(u64.wrap(seed) ^ 0x5555_5555)
+  range = [3, 15, 120][rng.below(3)]
+  late_thirds = 1 + rng.below(3)
+  starts = @times.map(_ => if rng.below(3) < late_thirds { rng.below(range) } else { 0 })
+  Sketch { ..self, starts }
 }
 
 // The channels that a transfer holds.

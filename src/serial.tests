@@ -1,0 +1,59 @@
+import ./audit { expect_valid, time_alone }
+import ./ranking
+import ./sketch { Sketch, random_sketch }
+
+fn alone(sketch: Sketch) -> Plan? {
+  job = sketch.job()
+  on_fastest_worker(job, ranking.order(job))
+}
+
+// Each run's task, worker and start.
+fn placed(sketch: Sketch) -> List<(Int, Int, Int)> {
+  plan = alone(sketch) else panic("a worker can do it all")
+  plan.runs.map(run => (Int(run.task), Int(run.worker), Int(run.start)))
+}
+
+test "a worker doesn't stand idle for a task of higher rank" {
+  expect placed(Sketch { workers: 1, times: [[10], [4]], starts: [3] }) == [(1, 0, 0), (0, 0, 4)]
+}
+
+test "a task that depends on a late one doesn't hold up others" {
+  sketch = Sketch { workers: 1, times: [[1], [9], [2]], edges: [(0, 1, 0)], starts: [5, 0, 1] }
+  expect placed(sketch) == [(2, 0, 1), (0, 0, 5), (1, 0, 6)]
+}
+
+test "the fastest worker is the one that finishes first, and not the one with the least to do" {
+  sketch = Sketch { workers: 2, times: [[1, 9], [3, 2]], starts: [0, 10] }
+  expect placed(sketch) == [(0, 1, 0), (1, 1, 10)]
+}
+
+// The soonest that a worker can finish the tasks that are left, found by trying every order.
+fn soonest(sketch: Sketch, worker: Int, left: [Int], now: Int) -> Int? {
+  if left.is_empty() { return now }
+
+  var finishes = List<Int>()
+  for task in left {
+    if sketch.edges.any(((from, to, _)) => to == task and left.has(from)) { continue }
+    finish = max(now, sketch.earliest_start(task)) + try sketch.times[task][worker]
+    finishes.push(try soonest(sketch, worker, left.filter(other => other != task), finish))
+  }
+
+  finishes.min()
+}
+
+test "no order on any worker finishes sooner" {
+  for seed in 0..1000 {
+    sketch = random_sketch(seed, 6).with_random_starts(seed)
+    tasks = List.filled_by(sketch.times.size, task => task)
+    var finishes = List<Int>()
+    for worker in 0..sketch.workers {
+      finish = soonest(sketch, worker, tasks, 0)
+      expect time_alone(sketch, worker).map(time => Int(time)) == finish
+      finishes.push(finish else continue)
+    }
+
+    plan = alone(sketch)
+    expect (seed, plan.map(found => Int(found.finish))) == (seed, finishes.min())
+    expect_valid(sketch, plan else continue)
+  }
+}
