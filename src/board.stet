@@ -74,8 +74,8 @@ pub fn Board.arrives_by(self, job: Job, input: Input, worker: WorkerId, due: Tic
   )
 }
 
-// The first idle time on a worker that holds the task, once its inputs have arrived. Returns none
-// if the worker isn't eligible, or the times don't fit in an Int.
+// The first idle time on a worker that holds the task, once it may start and its inputs have
+// arrived. Returns none if the worker isn't eligible, or the times don't fit in an Int.
 pub fn Board.earliest_slot(self, job: Job, task: TaskId, worker: WorkerId) -> Slot? {
   proved require @is_for(job)
   claim if result is some(slot) {
@@ -89,7 +89,7 @@ pub fn Board.earliest_slot(self, job: Job, task: TaskId, worker: WorkerId) -> Sl
   }
 
   time = try job.tasks[task].time_on(worker)
-  var ready: Ticks = 0
+  var ready = job.tasks[task].earliest_start
   inputs = job.tasks[task].inputs
   for at, input in inputs {
     invariant every due: Ticks {

@@ -13,7 +13,7 @@ pub fn first_fit(
   not_before: Int = 0,
 ) -> Booking? {
   time = try sketch.times[task][worker]
-  var start = not_before
+  var start = max(not_before, sketch.earliest_start(task))
   while not has_inputs(sketch, booked, task, worker, start) { start += 1 }
   while booked.any(
     other => other.worker == worker and other.start < start + time and start < other.finish

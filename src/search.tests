@@ -34,8 +34,9 @@ test "a task that's placed later fills a gap, if it fits" {
 }
 
 test "it agrees with the plain scheduler" {
+  has_starts = each(false, true)
   for seed in 0..500 {
-    sketch = random_sketch(seed, 12)
+    sketch = random_sketch(seed, 12).with_random_starts(seed, has_starts)
     order = ranking.order(sketch.job()).map(task => Int(task))
     expected = model.place_once(sketch, order).sorted_by(booking => booking.task)
     expect (seed, bookings(search(sketch))) == (seed, expected)
@@ -43,8 +44,9 @@ test "it agrees with the plain scheduler" {
 }
 
 test "it agrees with the plain scheduler, when transfers queue" {
+  has_starts = each(false, true)
   for seed in 0..1000 {
-    sketch = random_sketch_with_channels(seed, 12)
+    sketch = random_sketch_with_channels(seed, 12).with_random_starts(seed, has_starts)
     order = ranking.order(sketch.job()).map(task => Int(task))
     (booked, held) = model.place_once_with_queues(sketch, order)
     plan = search(sketch)

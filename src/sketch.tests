@@ -141,8 +141,10 @@ fn random_side(workers: Int, edit rng: random.Rng) -> List<Int>? {
   List.filled_by(rng.below(4), _ => rng.below(workers))
 }
 
-// The same job, with earliest starts for some or all of its tasks.
-pub fn Sketch.with_random_starts(self, seed: Int) -> Sketch {
+// The same job, with earliest starts for some or all of its tasks if they're wanted.
+pub fn Sketch.with_random_starts(self, seed: Int, are_wanted: Bool = true) -> Sketch {
+  if not are_wanted { return self }
+
   var rng = random.new(u64.wrap(seed) ^ 0x5555_5555)
   range = [3, 15, 120][rng.below(3)]
   late_thirds = 1 + rng.below(3)

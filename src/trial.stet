@@ -402,7 +402,7 @@ fn Trial.add(
 
   time = try job.tasks[task].time_on(@worker)
   ready = try @fetch_all(job, board, edit booked, task, unsent)
-  start = try @earliest_start(board, ready, time)
+  start = try @earliest_start(board, max(ready, job.tasks[task].earliest_start), time)
   slot = Slot { task, worker: @worker, start, finish: start + time }
   proof another_slot_fits(job, board.slots, @slots, old @crossings, @crossings, slot, ready)
   @slots.push(slot)

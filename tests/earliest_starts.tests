@@ -1,0 +1,111 @@
+// Small jobs with earliest starts, as a caller would write them. Every link moves one unit a tick.
+
+import placement { Job, TaskId, Wait, schedule }
+import ./helpers { a, b, chain, job_on, runs, transfers }
+
+const most = Int.max_value()
+
+// In order of start.
+fn waits(job: Job) -> List<Wait> { schedule(job).runs.map(run => run.waited_for) }
+
+// The job, with p and x.
+fn one_transfer() -> (Job, TaskId, TaskId) {
+  var job = job_on(["A", "B"])
+  p = job.add_task("p", [(a, 3)])
+  x = job.add_task("x", [(b, 2)])
+  job.add_edge(p, x, 4)
+  (job, p, x)
+}
+
+test "a task waits for its earliest start, and names that unless its input arrives then" {
+  (unset, _, x) = one_transfer()
+  var job = copy unset
+  job.set_earliest_start(x, 10)
+  expect runs(job) == "p A 0-3, x B 10-12" and transfers(job) == ["p>x 3-7 for data"]
+  expect waits(job) == [:nothing, :earliest_start]
+  expect schedule(job).finish == 12 and chain(job) == "x"
+
+  job.set_earliest_start(x, 7)
+  expect runs(job) == "p A 0-3, x B 7-9" and chain(job) == "p, x"
+  expect waits(job) == [:nothing, :transfer(schedule(job).transfers[0])]
+
+  job.set_earliest_start(x, 10)
+  job.set_earliest_start(x, 0)
+  expect schedule(job) == schedule(unset) and schedule(job).finish == 9
+}
+
+test "the delay is passed on" {
+  (unset, p, _) = one_transfer()
+  var job = unset
+  job.set_earliest_start(p, 5)
+  expect runs(job) == "p A 5-8, x B 12-14" and transfers(job) == ["p>x 8-12 for data"]
+  expect waits(job)[0] == :earliest_start and chain(job) == "p, x"
+}
+
+test "other tasks fill the idle time, and a run names its worker if that comes free just then" {
+  (time, wait, expected_chain) = each((1, Wait.earliest_start, "p"), (2, Wait.worker(2), "q, r, p"))
+  var job = job_on(["A", "B"])
+  job.set_earliest_start(job.add_task("p", [(a, 10)]), 6)
+  _ = job.add_task("q", [(a, 4)])
+  _ = job.add_task("r", [(a, time)])
+  _ = job.add_task("z", [(b, 3)])
+
+  expect runs(job) == "z B 0-3, q A 0-4, r A 4-{4 + time}, p A 6-16"
+  expect schedule(job).finish == 16 and waits(job)[3] == wait and chain(job) == expected_chain
+}
+
+test "an earliest start moves a task to another worker" {
+  var job = job_on(["A", "B"])
+  _ = job.add_task("p", [(a, 8)])
+  t = job.add_task("t", [(a, 2), (b, 5)])
+  _ = job.add_task("z", [(b, 1)])
+  expect runs(job) == "t B 0-5, p A 0-8, z B 5-6" and schedule(job).finish == 8
+
+  job.set_earliest_start(t, 6)
+  expect runs(job) == "z B 0-1, p A 0-8, t A 8-10"
+  expect schedule(job).finish == 10 and chain(job) == "p, t"
+}
+
+test "a late task's inputs aren't held back" {
+  var job = job_on(["A", "B"])
+  s = job.add_task("s", [(a, 2)])
+  x = job.add_task("x", [(b, 3)])
+  job.add_edge(s, x, 10)
+  job.add_edge(s, job.add_task("y", [(b, 1)]), 10)
+  job.set_earliest_start(x, 30)
+  _ = job.add_channel("cable", :only([a]), :only([b]))
+
+  expect transfers(job) == ["s>x 2-12 for data", "s>y 12-22 for cable, held by s>x"]
+  expect runs(job) == "s A 0-2, y B 22-23, x B 30-33"
+  expect schedule(job).finish == 33 and chain(job) == "x"
+}
+
+test "a late task may end at the largest Int, and no later" {
+  // With z, no worker can do it all.
+  (has_z, has_channel) = (each(true, false), each(false, true))
+  var job = job_on(["A", "B"])
+  p = job.add_task("p", [(a, 2)])
+  if has_z { _ = job.add_task("z", [(b, 1)]) }
+  if has_channel { _ = job.add_channel("network", :every_worker, :every_worker) }
+
+  job.set_earliest_start(p, most - 2)
+  expect schedule(job).finish == most
+  job.set_earliest_start(p, most - 1)
+  expect schedule(job) fails :too_long
+}
+
+test "a task that takes no time still waits for its earliest start" {
+  start = each(20, most)
+  var job = job_on(["A", "B"])
+  job.set_earliest_start(job.add_task("p", [(a, 0)]), start)
+  _ = job.add_task("z", [(b, 1)])
+  expect runs(job) == "z B 0-1, p A {start}-{start}" and schedule(job).finish == start
+}
+
+test "one worker does it all if rank order would leave it idle" {
+  // By rank, p would go first, and leave q to finish at 17 on A or 15 on B.
+  var job = job_on(["A", "B"])
+  job.set_earliest_start(job.add_task("p", [(a, 10)]), 3)
+  _ = job.add_task("q", [(a, 4), (b, 15)])
+  expect runs(job) == "q A 0-4, p A 4-14" and chain(job) == "q, p"
+}
