@@ -1,6 +1,6 @@
 import random
 import tasks as running
-import ./src/audit { expect_sound, time_in_turn }
+import ./src/audit { expect_sound, time_alone, time_in_turn }
 import ./src/sketch { Sketch, heft_paper, random_sketch, random_sketch_with_channels }
 
 const most = Int.max_value()
@@ -14,6 +14,14 @@ fn sound_plan(sketch: Sketch) -> Plan {
   plan = schedule(sketch.job())
   expect_sound(sketch, plan)
   plan
+}
+
+fn some_sketch(seed: Int, max_tasks: Int, has_channels: Bool) -> Sketch {
+  if has_channels {
+    random_sketch_with_channels(seed, max_tasks)
+  } else {
+    random_sketch(seed, max_tasks)
+  }
 }
 
 test "a job with no tasks finishes at once, with or without workers" {
@@ -130,17 +138,27 @@ test "every plan keeps the rules, in many small jobs with channels" {
   expect queued > 1000
 }
 
+test "every plan keeps the rules, with earliest starts" (seed: Int, has_channels: Bool) {
+  _ = sound_plan(some_sketch(seed, 40, has_channels).with_random_starts(seed))
+}
+
+test "every plan keeps the rules, in many small jobs with earliest starts" {
+  has_channels = each(false, true)
+  var held_back = 0
+  for seed in 0..3000 {
+    plan = sound_plan(some_sketch(seed, 12, has_channels).with_random_starts(seed))
+    held_back += plan.runs.count(run => run.waited_for == :earliest_start)
+  }
+
+  expect held_back > 1000
+}
+
 test "huge times, sizes and rates give a sound plan or a refusal, and never overflow" {
   huge = [most / 7, most / 2, most - 1, most]
-  has_channels = each(false, true)
+  (has_channels, has_starts) = (each(false, true), each(false, true))
   var planned = 0, refused = 0
   for seed in 0..1500 {
-    var sketch = if has_channels {
-      random_sketch_with_channels(seed, 8)
-    } else {
-      random_sketch(seed, 8)
-    }
-
+    var sketch = some_sketch(seed, 8, has_channels).with_random_starts(seed, has_starts)
     var rng = random.new(u64(seed))
     for edit row in sketch.times {
       for edit time in row {
@@ -156,8 +174,16 @@ test "huge times, sizes and rates give a sound plan or a refusal, and never over
       link.2 = Rate { size: huge[rng.below(4)], ticks: huge[rng.below(4)] }
     }
 
+    for edit start in sketch.starts {
+      if rng.below(6) == 0 { start = huge[rng.below(4)] }
+    }
+
     plan = schedule(sketch.job()) catch :too_long {
       expect time_in_turn(sketch) > most
+      for worker in 0..sketch.workers {
+        if time_alone(sketch, worker) is some(time) { expect time > most }
+      }
+
       refused += 1
       continue
     }

@@ -166,6 +166,7 @@ fn meet_deadline(
 
     time = try job.tasks[current].time_on(worker)
     start = try board.latest_start(worker, due, time)
+    if start < job.tasks[current].earliest_start { return none }
     if current != task and not may_repeat(job, board, current, worker, start + time) { return none }
 
     spec slot = Slot { task: current, worker, start, finish: start + time }

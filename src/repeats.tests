@@ -30,6 +30,19 @@ test "a task isn't repeated unless it's marked, and the worker is eligible" {
     == ([], 53)
 }
 
+test "a repeat's earliest start counts when it's weighed against a transfer" {
+  // t0 runs from 5 to 6, and a repeat would end at 8.
+  sketch = Sketch { workers: 2, times: [[1, 3], [1, 1]], repeatable: [0], starts: [5] }
+  expect last_on_other_worker(Sketch { ..sketch, edges: [(0, 1, 2)] }) == ([], 9)
+  expect last_on_other_worker(Sketch { ..sketch, edges: [(0, 1, 3)] }) == ([0], 9)
+}
+
+test "an input isn't repeated if it can be sent by the time that its task may start" {
+  sketch = Sketch { workers: 2, times: [[2, 2], [1, 1]], edges: [(0, 1, 50)], repeatable: [0] }
+  expect last_on_other_worker(Sketch { ..sketch, starts: [0, 52] }) == ([], 53)
+  expect last_on_other_worker(Sketch { ..sketch, starts: [0, 51] }) == ([0], 52)
+}
+
 test "two inputs that are equally late are both repeated" {
   edges: List<(Int, Int, Int)> = [(0, 2, 52), (1, 2, 50)]
   sketch = Sketch { workers: 2, times: [[2, 2], [2, 2], [1, 1]], edges, repeatable: [0, 1] }
@@ -48,9 +61,10 @@ test "a pipeline is repeated back to its cheap edge" {
 }
 
 test "no set of repeats does better, and booking the best one keeps its promise" {
+  has_starts = each(false, true)
   var repeat_count = 0
   for seed in 0..600 {
-    sketch = random_sketch(seed, 8)
+    sketch = random_sketch(seed, 8).with_random_starts(seed, has_starts)
     job = sketch.job()
     order = ranking.order(job).map(task => Int(task))
     positions = List.filled_by(order.size, task => order.find(task) else panic("it's in the order"))

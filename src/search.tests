@@ -57,17 +57,20 @@ test "it agrees with the plain scheduler, when transfers queue" {
 }
 
 test "a plan with repeats is valid, even where a simpler one would be chosen" {
+  has_starts = each(false, true)
   for seed in 0..1000 {
-    sketch = random_sketch(seed, 25)
+    sketch = random_sketch(seed, 25).with_random_starts(seed, has_starts)
     job = sketch.job()
     expect_valid(sketch, try with_repeats(job, ranking.order(job)))
   }
 }
 
 test "a plan with repeats is valid when transfers queue, even where a simpler one would be chosen" {
+  // Fewer repeats pay if tasks have to wait anyway, so it takes more jobs to see as many.
+  (has_starts, jobs) = each((false, 2000), (true, 3000))
   var repeat_count = 0
-  for seed in 0..2000 {
-    sketch = random_sketch_with_channels(seed, 25)
+  for seed in 0..jobs {
+    sketch = random_sketch_with_channels(seed, 25).with_random_starts(seed, has_starts)
     job = sketch.job()
     plan = try with_repeats(job, ranking.order(job))
     expect_valid(sketch, plan)
@@ -84,8 +87,9 @@ test "a transfer takes a quicker source, when moving others up makes room for th
 }
 
 test "channels that cover no link in use change nothing in either search" {
+  has_starts = each(false, true)
   for seed in 0..1000 {
-    plain = random_sketch(seed, 25)
+    plain = random_sketch(seed, 25).with_random_starts(seed, has_starts)
     sketch = Sketch { ..plain, workers: plain.workers + 1 }
     job = sketch.job()
     order = ranking.order(job)
@@ -108,8 +112,9 @@ test "with nothing to repeat, the two searches agree" (seed: Int) {
 }
 
 test "the shortcut is the soonest on any worker, and a tie goes to the first" {
+  has_starts = each(false, true)
   for seed in 0..400 {
-    sketch = random_sketch(seed, 8)
+    sketch = random_sketch(seed, 8).with_random_starts(seed, has_starts)
     job = sketch.job()
     order = ranking.order(job)
     positions = ranking.positions_in(job, order)

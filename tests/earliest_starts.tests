@@ -66,6 +66,28 @@ test "an earliest start moves a task to another worker" {
   expect schedule(job).finish == 10 and chain(job) == "p, t"
 }
 
+fn late_source(to_y: Int, has_channel: Bool) -> Job {
+  var job = job_on(["A", "B"])
+  s = job.add_task("s", [(a, 1), (b, 3)], is_repeatable: true)
+  job.add_edge(s, job.add_task("x", [(a, 2)]), 10)
+  job.add_edge(s, job.add_task("y", [(b, 3)]), to_y)
+  job.set_earliest_start(s, 5)
+  if has_channel { _ = job.add_channel("cable", :only([a]), :only([b])) }
+  job
+}
+
+test "a repeat waits too, and that can make a transfer the quicker way" {
+  has_channel = each(false, true)
+  repeated = late_source(10, has_channel)
+  expect runs(repeated) == "s A 5-6, s B 5-8, x A 6-8, y B 8-11" and transfers(repeated).is_empty()
+  expect waits(repeated)[..2] == [:earliest_start, :earliest_start]
+  expect schedule(repeated).finish == 11
+
+  sent = late_source(1, has_channel)
+  expect runs(sent) == "s A 5-6, x A 6-8, y B 7-10" and transfers(sent) == ["s>y 6-7 for data"]
+  expect schedule(sent).finish == 10
+}
+
 test "a late task's inputs aren't held back" {
   var job = job_on(["A", "B"])
   s = job.add_task("s", [(a, 2)])
