@@ -59,13 +59,14 @@ pub fn schedule(job: Job) -> Plan fails ScheduleError {
   claim if succeeds { result.finish <= rules.time_in_turn(job) }
   claim if fails :too_long { rules.time_in_turn(job) > Int.max_value() }
 
-  // It's never slower than one worker would be, and it isn't too long unless that would be too.
-  claim every worker: WorkerId {
-    if rules.can_do_it_all(job, worker) {
+  // It's never slower than one worker would be, in any order, and it isn't too long unless that
+  // would be too.
+  claim every worker: WorkerId, tasks: List<TaskId> {
+    if rules.can_do_it_all(job, worker) and rules.is_order(job, tasks) {
       if succeeds {
-        result.finish <= rules.time_alone(job, worker)
+        result.finish <= rules.time_alone(job, worker, tasks)
       } else {
-        fails :cycle(_) or rules.time_alone(job, worker) > Int.max_value()
+        fails :cycle(_) or rules.time_alone(job, worker, tasks) > Int.max_value()
       }
     }
   }

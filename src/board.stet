@@ -94,7 +94,8 @@ pub fn Board.earliest_slot(self, job: Job, task: TaskId, worker: WorkerId) -> Sl
   for at, input in inputs {
     invariant every due: Ticks {
       (ready <= due)
-        == every done in 0..at { draft.has_input(job, @slots, inputs[done], worker, due) }
+        == (job.tasks[task].earliest_start <= due
+          and every done in 0..at { draft.has_input(job, @slots, inputs[done], worker, due) })
     }
 
     ready = max(ready, try @arrival(job, input, worker))

@@ -21,6 +21,10 @@ pub spec fn takes_its_time(job: Job, slot: Slot) -> Bool {
     and slot.finish - slot.start == time
 }
 
+pub spec fn may_start(job: Job, slot: Slot) -> Bool {
+  Int(slot.task) < job.tasks.size and slot.start >= job.tasks[slot.task].earliest_start
+}
+
 pub spec fn is_free(slots: [Slot], worker: WorkerId, start: Int, finish: Int) -> Bool {
   every slot in slots {
     slot.worker != worker or finish <= slot.start or slot.finish <= start
@@ -43,9 +47,10 @@ pub spec fn has_inputs(job: Job, slots: [Slot], slot: Slot) -> Bool {
   }
 }
 
-// Whether there's room for the slot, and its inputs arrive in time.
+// Whether the slot may start, there's room for it, and its inputs arrive in time.
 pub spec fn fits(job: Job, slots: [Slot], slot: Slot) -> Bool {
   takes_its_time(job, slot)
+    and may_start(job, slot)
     and is_free(slots, slot.worker, slot.start, slot.finish)
     and has_inputs(job, slots, slot)
 }

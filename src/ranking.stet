@@ -11,7 +11,6 @@ pub fn order(job: Job) -> List<TaskId> fails Cycle {
   claim never panics
   claim terminates
   claim if succeeds { rules.is_order(job, result) }
-  claim if succeeds { rules.has_all_the_work(job, result) }
   claim if fails Cycle { tasks } { rules.is_cycle(job, tasks) }
 
   inputs_first = dependency_order(job)

@@ -38,6 +38,7 @@ pub spec fn is_next(job: Job, board: Board, positions: [Int], task: TaskId) -> B
 pub spec fn has_room(job: Job, booked: [Slot], worker: WorkerId, slot: Slot) -> Bool {
   slot.worker == worker
     and draft.takes_its_time(job, slot)
+    and draft.may_start(job, slot)
     and draft.is_free(booked, worker, slot.start, slot.finish)
     and draft.may_run(job, booked, slot.task, worker)
 }

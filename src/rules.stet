@@ -17,6 +17,20 @@ pub spec fn runs_every_task(job: Job, runs: [Run]) -> Bool {
   }
 }
 
+pub spec fn earliest_start_of(job: Job, task: TaskId) -> Int {
+  if Int(task) < job.tasks.size { job.tasks[task].earliest_start } else { 0 }
+}
+
+pub spec fn never_starts_early(job: Job, runs: [Run]) -> Bool {
+  every run in runs { run.start >= earliest_start_of(job, run.task) }
+}
+
+// When a run's inputs have to be there. If one came just as it starts, it would name that as its
+// wait, and not its earliest start.
+pub spec fn inputs_due(run: Run) -> Int {
+  if run.waited_for is :earliest_start { run.start - 1 } else { run.start }
+}
+
 // Whether the result of `source` can be on a worker at time `now`.
 pub spec fn has_reached(job: Job, source: Run, size: DataSize, worker: WorkerId, now: Int) -> Bool {
   source.finish <= now and job.can_move(size, source.worker, worker, now - source.finish)
@@ -29,7 +43,7 @@ pub spec fn has_its_inputs(job: Job, runs: [Run], count: Int, run: Run) -> Bool 
     and every at, input in job.tasks[run.task].inputs {
       run.sources[at] < count <= runs.size
         and runs[run.sources[at]].task == input.task
-        and has_reached(job, runs[run.sources[at]], input.size, run.worker, run.start)
+        and has_reached(job, runs[run.sources[at]], input.size, run.worker, inputs_due(run))
     }
 }
 
@@ -59,6 +73,7 @@ pub spec fn repeats_only_repeatable(job: Job, runs: [Run]) -> Bool {
 
 pub spec fn is_feasible(job: Job, runs: [Run]) -> Bool {
   runs_every_task(job, runs)
+    and never_starts_early(job, runs)
     and waits_for_inputs(job, runs)
     and never_shares_a_worker(runs)
     and repeats_only_repeatable(job, runs)
@@ -73,7 +88,7 @@ pub spec fn is_real_transfer(job: Job, source: Run, run: Run, transfer: Transfer
     and Int(run.task) < job.tasks.size
     and job.tasks[run.task].inputs.get(transfer.input)?.size == transfer.size
     and transfer.start >= source.finish
-    and transfer.finish <= run.start
+    and transfer.finish <= inputs_due(run)
     and job.can_move(transfer.size, source.worker, run.worker, took)
     and not job.can_move(transfer.size, source.worker, run.worker, took - 1)
 }
@@ -179,7 +194,10 @@ pub spec fn keeps_to_channels(job: Job, runs: [Run], transfers: [Transfer]) -> B
 pub spec fn has_real_wait(job: Job, runs: [Run], index: Int, run: Run) -> Bool {
   match run.waited_for {
     :nothing => run.start == 0
-    :earliest_start => run.start > 0 and job.tasks.get(Int(run.task))?.earliest_start == run.start
+    :earliest_start => run.start > 0
+      and run.start == earliest_start_of(job, run.task)
+      and index <= runs.size
+      and every earlier in 0..index { not follows_on_worker(runs[earlier], run) }
     :worker(earlier) => earlier < index <= runs.size and follows_on_worker(runs[earlier], run)
     :input(source) => source < index <= runs.size
       and follows_on_worker(runs[source], run)
@@ -260,8 +278,13 @@ pub spec fn can_do_it_all(job: Job, worker: WorkerId) -> Bool {
   Int(worker) < job.workers.size and every task in job.tasks { task.time_on(worker) is not none }
 }
 
-pub spec fn time_alone(job: Job, worker: WorkerId) -> Int {
-  job.tasks.sum(task => task.time_on(worker) else 0)
+// When a worker would finish these tasks, if it took them in order, each as soon as it may start.
+pub spec fn time_alone(job: Job, worker: WorkerId, order: [TaskId]) -> Int {
+  claim result >= 0
+
+  last = order.last() else return 0
+  max(time_alone(job, worker, order[..order.size - 1]), earliest_start_of(job, last))
+    + time_of(job, last, worker)
 }
 
 // The least time that a task takes on any of the first `count` workers, if one is eligible.
@@ -309,8 +332,17 @@ pub spec fn turn_of(job: Job, task: Task) -> Int {
     + (least_time(task, job.workers.size) else 0)
 }
 
-// How long the job would take if each task waited for the one before it to finish its turn.
-pub spec fn time_in_turn(job: Job) -> Int { job.tasks.sum(task => turn_of(job, task)) }
+pub spec fn latest_earliest_start(job: Job) -> Int {
+  claim result >= 0 and every task in job.tasks { task.earliest_start <= result }
+
+  greatest(job.tasks.map(task => Int(task.earliest_start)))
+}
+
+// How long the job would take if each task waited for the one before it to finish its turn, and the
+// first waited until they all may start.
+pub spec fn time_in_turn(job: Job) -> Int {
+  latest_earliest_start(job) + job.tasks.sum(task => turn_of(job, task))
+}
 
 // Whether there's an edge from one task to the other.
 pub spec fn feeds(job: Job, from: TaskId, to: TaskId) -> Bool {
@@ -376,13 +408,6 @@ pub spec fn are_positions(job: Job, order: [TaskId], positions: [Int]) -> Bool {
   rise_along_edges(job, positions)
     and (every at, task in order { positions.get(Int(task)) == at })
     and every task, at in positions { 0 <= at < order.size and Int(order[at]) == task }
-}
-
-// Whether `order` accounts for all the work, as any list that has each task once does.
-pub spec fn has_all_the_work(job: Job, order: [TaskId]) -> Bool {
-  every worker: WorkerId {
-    order.sum(task => time_of(job, task, worker)) == time_alone(job, worker)
-  }
 }
 
 // Positions rise along each edge, so no path leads back to its start.

@@ -264,7 +264,7 @@ proof fn a_shortcut_can_be_tried(job: Job, board: Board, shortcut: Shortcut, tas
 }
 
 spec fn turns(job: Job, tasks: [TaskId]) -> Int {
-  tasks.sum(task => if Int(task) < job.tasks.size {
+  rules.latest_earliest_start(job) + tasks.sum(task => if Int(task) < job.tasks.size {
     rules.turn_of(job, job.tasks[task])
   } else {
     0
@@ -285,7 +285,7 @@ proof fn turns_add_up(job: Job, order: [TaskId]) {
 
 // Once everything else has finished, a task fits in its turn.
 proof fn a_turn_is_enough(job: Job, slots: [Slot], task: TaskId, now: Int) {
-  require Int(task) < job.tasks.size and now >= 0
+  require Int(task) < job.tasks.size and now >= job.tasks[task].earliest_start
   require every slot in slots { slot.finish <= now and Int(slot.worker) < job.workers.size }
   require every input in job.tasks[task].inputs { draft.has_task(slots, input.task) }
 
@@ -314,6 +314,7 @@ proof fn a_turn_is_enough_to_queue(
   now: Int,
 ) {
   require Int(task) < job.tasks.size and job.channels.size > 0
+  require now >= job.tasks[task].earliest_start
   require trials.are_sound(job, board, traffic, crossings)
     and every slot in board.slots { slot.finish <= now }
   claim trials.is_quiet(board, traffic, now)

@@ -112,7 +112,7 @@ pub spec fn keep_to(runs: [Run], slots: [Slot]) -> Bool {
 spec fn takes_what_was_sent(job: Job, runs: [Run], sent: Sent, run: Run) -> Bool {
   (every need: Need {
     if need.task == run.task and need.worker == run.worker and need.input < run.sources.size {
-      is_as_sent(job, runs, sent, need, run.sources[need.input], run.start)
+      is_as_sent(job, runs, sent, need, run.sources[need.input], rules.inputs_due(run))
     }
   })
     and if run.waited_for is :transfer(transfer) {
@@ -189,7 +189,7 @@ fn timed_runs(job: Job, slots: [Slot], edit dispatcher: Dispatcher) -> List<Run>
     invariant dispatch.are_listed(job, runs, by_task)
     invariant every run in runs { rules.takes_its_time(job, run) }
     invariant rules.waits_for_inputs(job, runs) and rules.has_real_waits(job, runs)
-    invariant rules.never_shares_a_worker(runs)
+    invariant rules.never_shares_a_worker(runs) and rules.never_starts_early(job, runs)
     invariant every run in runs { takes_what_was_sent(job, runs, dispatcher.sent, run) }
     invariant every worker, last in last_on {
       if last is some(at) { at < runs.size and Int(runs[at].worker) == worker }
@@ -300,12 +300,16 @@ fn next_run(
   }
 
   proved require draft.takes_its_time(job, slot) and are_settled(job, runs, dispatcher.sent, slot)
-  proved require every run in runs { run.worker != slot.worker or run.finish <= slot.start }
+  proved require draft.may_start(job, slot)
+  proved require every run in runs {
+    run.worker != slot.worker or (previous is some(busy) and run.finish <= runs[busy].finish)
+  }
 
   claim never panics
   claim terminates
   claim keeps_to(result, slot)
   claim rules.takes_its_time(job, result)
+    and result.start >= rules.earliest_start_of(job, slot.task)
   claim rules.has_real_wait(job, runs, runs.size, result)
   claim rules.has_its_inputs(job, runs, runs.size, result)
   claim if previous is some(busy) { busy < runs.size and runs[busy].finish <= result.start }
@@ -317,7 +321,7 @@ fn next_run(
   var start: Ticks = 0, waited_for = Wait.nothing, sources = List<RunIndex>()
   inputs = job.tasks[task].inputs
   for input in 0..inputs.size {
-    invariant start <= slot.start and sources.size == input
+    invariant start <= slot.start and sources.size == input and waited_for is not :earliest_start
     invariant adds_only_for(slot, old dispatcher.sent, dispatcher.sent)
     invariant every done, source in sources {
       source < runs.size
@@ -411,7 +415,7 @@ fn transfers_of(job: Job, runs: [Run], sent: Sent) -> List<Transfer> {
       size = job.tasks[run.task].inputs[input].size
       need = Need { task: run.task, worker: run.worker, input }
       start = sent.get(need)?.crossing.start else source.finish
-      prove is_as_sent(job, runs, sent, need, from_run, run.start)
+      prove is_as_sent(job, runs, sent, need, from_run, rules.inputs_due(run))
       finish =
         job.arrival(size, source.worker, run.worker, start) else panic("a run's inputs arrive")
       transfers.push(Transfer { from_run, to_run, input, size, start, finish })

@@ -143,7 +143,8 @@ pub spec fn end_of_turn(job: Job, task: TaskId, worker: WorkerId, now: Int) -> I
   if Int(task) >= job.tasks.size { return Int.max_value() + 1 }
 
   time = job.tasks[task].time_on(worker) else return Int.max_value() + 1
-  now + job.tasks[task].inputs.map(input => rules.slowest_transfer(job, input.size)).sum() + time
+  ready = now + job.tasks[task].inputs.map(input => rules.slowest_transfer(job, input.size)).sum()
+  max(ready, job.tasks[task].earliest_start) + time
 }
 
 // A trial of one task ends within its turn, whenever that comes after all that's booked.
@@ -424,6 +425,7 @@ proof fn another_slot_fits(
   require every crossing in before { draft.has_receiver(slots, crossing) }
   require adds_only(before, crossings, next.task, next.worker, ready) and ready <= next.start
   require draft.takes_its_time(job, next)
+    and draft.may_start(job, next)
     and draft.may_run(job, booked + slots, next.task, next.worker)
   require draft.is_free(booked + slots, next.worker, next.start, next.finish)
   require every at in 0..job.tasks[next.task].inputs.size {
