@@ -25,6 +25,8 @@ pub fn without_unused_runs(
   loop {
     // What's left of a plan is a draft for the next one.
     invariant draft.is_ready(job, slots) and draft.are_in_time_order(slots)
+
+    // Its transfers still fit, since dropping a run takes nothing from the others.
     invariant draft.are_connected(job, slots, crossings)
     decreases (lateness(slots), last_total)
 

@@ -73,7 +73,6 @@ fn releases_of(job: Job, order: [TaskId]) -> List<Ticks> {
 
   var releases = List.filled(job.tasks.size, Ticks(0))
   for at, task in order {
-    invariant releases.size == job.tasks.size
     invariant every done in 0..at { is_release(job, releases, order[done]) }
 
     var release = job.tasks[task].earliest_start
@@ -115,12 +114,6 @@ proof fn no_order_is_quicker(
   require are_as_released(releases, sorted)
     and every task in sorted { is_release(job, releases, task) }
   claim rules.time_alone(job, worker, sorted) <= rules.time_alone(job, worker, other)
-
-  prove every task in sorted + other {
-    sorted.count_of(task) == 1 and other.count_of(task) == 1
-  } by {
-    prove sorted.has(task) and other.has(task)
-  }
 
   prove is_permutation(sorted, other)
 

@@ -405,6 +405,8 @@ fn transfers_of(job: Job, runs: [Run], sent: Sent) -> List<Transfer> {
 
     for input, from_run in run.sources {
       invariant every transfer in transfers { rules.comes_before(transfer, to_run, input) }
+
+      // No input of an earlier run was left out.
       invariant every done in 0..to_run {
         every at in 0..runs[done].sources.size { rules.is_supplied(runs, transfers, done, at) }
       }
