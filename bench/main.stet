@@ -1,4 +1,5 @@
-// Times the package on large jobs of several shapes: bench TASKS WORKERS [ports|network [SHAPE]]
+// Times the package on large jobs of several shapes:
+// bench TASKS WORKERS [ports|network [SHAPE]] [--starts]
 import placement { Job, Rate, TaskId }
 import random
 
@@ -64,13 +65,24 @@ fn make_job(
   job
 }
 
+// Gives about one task in three an earliest start, within the time that the work would take if it
+// were spread evenly.
+fn set_starts(edit job: Job) {
+  var rng = random.new(2)
+  span = 1 + 100 * job.tasks.size / job.workers.size
+  for task in 0..job.tasks.size {
+    if rng.below(3) == 0 { job.set_earliest_start(TaskId(task), rng.below(span)) }
+  }
+}
+
 fn usage() -> u8 {
-  Log.line("usage: bench TASKS WORKERS [ports|network [SHAPE]]")
+  Log.line("usage: bench TASKS WORKERS [ports|network [SHAPE]] [--starts]")
   2
 }
 
 fn main() -> u8 {
-  args = Env.args()
+  has_starts = Env.args().any(arg => arg == "--starts")
+  args = Env.args().filter(arg => arg != "--starts")
   sharing = Sharing.from_name(args.get(2) else "nothing") else return usage()
   [task_count, worker_count] = args.filter_map(arg => arg.to_int()) else return usage()
 
@@ -80,7 +92,8 @@ fn main() -> u8 {
   for shape in shapes {
     for max_size in [100, 10_000] {
       for is_repeatable in [false, true] {
-        job = make_job(shape, task_count, worker_count, max_size, is_repeatable, sharing)
+        var job = make_job(shape, task_count, worker_count, max_size, is_repeatable, sharing)
+        if has_starts { set_starts(edit job) }
         start = Clock.monotonic()
         plan = placement.schedule(job)
         took = Clock.monotonic() - start
