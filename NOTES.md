@@ -32,8 +32,8 @@
 
 ## Other rules that a user would notice
 - Of plans that finish together, one worker beats spreading out, and no repeats beats repeats.
-- A single worker takes the tasks in order of their earliest starts, and then of rank. For that, a
-  task counts as starting no sooner than any that it depends on.
+- A single worker takes the tasks by rank, filling idle time, unless another order is quicker. Then
+  they go by earliest start, and a task counts as starting no sooner than any that it depends on.
 - If a task would finish at the same time on several workers, it goes to one that needs no repeats
   if there is one, and then to the one added first.
 - A task that takes no time still needs its worker, so it can go between runs but not inside one.

@@ -1,5 +1,6 @@
 // The plan to beat: everything on one worker, with nothing to transfer.
 
+import ./board { Board }
 import ./draft { Slot }
 import ./job { Job, Task, TaskId, Ticks, WorkerId }
 import ./rules
@@ -23,7 +24,36 @@ pub fn on_fastest_worker(job: Job, order: [TaskId]) -> Plan? {
 
   quickest = quickest_order(job, order)
   worker = try fastest_worker(job, quickest)
-  timetable.of(job, back_to_back(job, quickest, worker))
+  plan = timetable.of(job, back_to_back(job, quickest, worker))
+
+  // The ranks give way only where they'd make it slower.
+  if quickest != order
+      and by_rank(job, order, worker) is some(ranked)
+      and ranked.finish <= plan.finish {
+    return ranked
+  }
+
+  plan
+}
+
+// Puts each task in turn in the first idle time that holds it, as the search would if there were no
+// other worker. Returns none if the times don't fit in an Int.
+fn by_rank(job: Job, order: [TaskId], worker: WorkerId) -> Plan? {
+  proved require rules.is_order(job, order)
+  claim never panics
+  claim if result is some(plan) { rules.is_valid(job, plan) }
+
+  var board = Board(job)
+  for at, task in order {
+    invariant board.is_for(job) and draft.is_workable(job, board.slots) and board.slots.size == at
+    invariant every done, slot in board.slots { slot.task == order[done] and slot.worker == worker }
+
+    board.book(job, try board.earliest_slot(job, task, worker))
+  }
+
+  slots = draft.in_time_order(job, board.slots)
+  prove every at, slot in slots { draft.is_routed(job, slots[..at], [], slot) }
+  timetable.of(job, slots)
 }
 
 // Takes the tasks as they're released, so a worker is never idle while it has one that it could

@@ -1,4 +1,5 @@
 import ./audit { expect_valid, time_alone }
+import ./model
 import ./ranking
 import ./sketch { Sketch, random_sketch }
 
@@ -18,8 +19,14 @@ test "a worker doesn't stand idle for a task of higher rank" {
 }
 
 test "a task that depends on a late one doesn't hold up others" {
-  sketch = Sketch { workers: 1, times: [[1], [9], [2]], edges: [(0, 1, 0)], starts: [5, 0, 1] }
-  expect placed(sketch) == [(2, 0, 1), (0, 0, 5), (1, 0, 6)]
+  sketch = Sketch { workers: 1, times: [[1], [9], [5]], edges: [(0, 1, 0)], starts: [5, 0, 1] }
+  expect placed(sketch) == [(2, 0, 1), (0, 0, 6), (1, 0, 7)]
+}
+
+test "tasks go by rank and fill idle time, if that's no slower" {
+  sketch = Sketch { workers: 1, times: [[10], [3], [2]] }
+  expect placed(Sketch { ..sketch, starts: [0, 3] }) == placed(sketch)
+  expect placed(Sketch { ..sketch, starts: [2, 1] }) == [(2, 0, 0), (0, 0, 2), (1, 0, 12)]
 }
 
 test "the fastest worker is the one that finishes first, and not the one with the least to do" {
@@ -56,4 +63,28 @@ test "no order on any worker finishes sooner" {
     expect (seed, plan.map(found => Int(found.finish))) == (seed, finishes.min())
     expect_valid(sketch, plan else continue)
   }
+}
+
+test "it agrees with the plain scheduler, unless it finishes sooner" {
+  var sooner = 0
+  for seed in 0..1000 {
+    // Each task takes some time, since a single worker needn't move up one that takes none.
+    drawn = random_sketch(seed, 8).with_random_starts(seed)
+    sketch = Sketch {
+      ..drawn,
+      workers: 1,
+      rates: [],
+      times: drawn.times.map(row => [1 + (row[0] else 0)]),
+    }
+
+    booked = model.place_once(sketch, ranking.order(sketch.job()).map(task => Int(task)))
+    if (try alone(sketch)).finish < try booked.map(booking => booking.finish).max() {
+      sooner += 1
+    } else {
+      expected = booked.map(booking => (booking.task, booking.worker, booking.start))
+      expect (seed, placed(sketch).sorted()) == (seed, expected.sorted())
+    }
+  }
+
+  expect 50 < sooner < 500
 }
