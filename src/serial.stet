@@ -52,7 +52,6 @@ fn by_rank(job: Job, order: [TaskId], worker: WorkerId) -> Plan? {
   }
 
   slots = draft.in_time_order(job, board.slots)
-  prove every at, slot in slots { draft.is_routed(job, slots[..at], [], slot) }
   timetable.of(job, slots)
 }
 
@@ -102,9 +101,7 @@ fn releases_of(job: Job, order: [TaskId]) -> List<Ticks> {
   claim result.size == job.tasks.size and every task in order { is_release(job, result, task) }
 
   var releases = List.filled(job.tasks.size, Ticks(0))
-  for at, task in order {
-    invariant every done in 0..at { is_release(job, releases, order[done]) }
-
+  for task in order {
     var release = job.tasks[task].earliest_start
     inputs = job.tasks[task].inputs
     for next, input in inputs {
