@@ -49,12 +49,30 @@ be 0. A transfer is rounded up to a whole tick, so pick a tick that's small besi
 | `add_channel(name, senders, receivers)` | Returns the id of a channel that some links share. See below. |
 | `add_task(name, times, is_repeatable)` | Returns the task's id. It fails if `times` is empty, names a worker twice or has a negative time. |
 | `add_edge(from, to, size)` | Says that `to` needs this much data from `from`. |
+| `set_earliest_start(task, time)` | Says that the task can't start before this time. See below. |
 | `schedule(job)` | Returns a `Plan`. It fails with `:cycle(names)`, or with `:too_long` if it finds no plan whose times fit in an Int. |
 
-A negative size, a rate with a number below 1 or an id that the job doesn't have causes a panic. To
-test numbers from outside first, use `DataSize.of(n)` and compare a rate's numbers with 1.
+A negative size or earliest start, a rate with a number below 1 or an id that the job doesn't have
+causes a panic. To test numbers from outside first, use `DataSize.of(n)` and `Ticks.of(n)`, and
+compare a rate's numbers with 1.
 
 Every pair of workers has a link. Each edge is sent separately, even if two carry the same data.
+
+## Starting later
+Some tasks can't begin at once. If the licence for training isn't valid until tick 600, add this to
+the first example before it's scheduled:
+```stet
+job.set_earliest_start(train, 600)
+```
+There's now time to send the decoded data, so it's only decoded once:
+```text
+0-2 decode on cpu
+2-22 index on cpu
+600-625 train on gpu
+```
+An earliest start is 0 unless it's set, and setting it again replaces it. Read it back with
+`job.tasks[train].earliest_start`. It holds for the task's repeats too. Other tasks may fill the
+idle time before it, and its inputs are sent without waiting for it.
 
 ## Sharing links
 Transfers slow each other only through *channels*. Without one, any number can cross a link at once,
@@ -83,9 +101,9 @@ of them from start to finish, while the workers go on computing. One of size 0 h
 | Field | What it holds |
 |-|-|
 | `finish` | When the last run ends. |
-| `runs` | The timetable, in order of start. Each has its `task`, `worker`, `start` and `finish`, the `sources` of its inputs, and what it `waited_for`: `:nothing`, `:worker(run)`, `:input(run)` or `:transfer(transfer)`. |
+| `runs` | The timetable, in order of start. Each has its `task`, `worker`, `start` and `finish`, the `sources` of its inputs, and what it `waited_for`: `:nothing`, `:worker(run)`, `:input(run)`, `:transfer(transfer)` or `:earliest_start`. It's only the last if no input arrives, and no earlier run on its worker ends, on that tick. |
 | `transfers` | Each input that moves between workers, with its `from_run`, `to_run`, `input`, `size`, `start` and `finish`, and what it `waited_for`: `:data`, or `:channel(channel, held_by)`. |
-| `chain` | The runs that determine the finish. The first starts at 0, and each of the others waited for the one before it. If it waited for a transfer that queued, the one before it is the run whose data began that queue. |
+| `chain` | The runs that determine the finish. The first starts at 0 or waited for its earliest start, and each of the others waited for the one before it. If it waited for a transfer that queued, the one before it is the run whose data began that queue. |
 
 Runs are referred to by their positions in `runs`, and `held_by` is a position in `transfers`. To
 see which channel to upgrade, follow each queue on the chain back to its start:
@@ -107,6 +125,9 @@ lets a worker run earlier tasks again, even a whole pipeline of them, when that 
 one finish sooner. It returns the fastest of those two plans and the best single worker. That's a
 good plan, and not always the best possible.
 
+Earliest starts don't change the ranks, but they count wherever a task or a repeat is placed. The
+single worker leaves rank order only if another order would finish sooner.
+
 With channels, a task's inputs are booked in the order that they're ready. Each takes the earliest
 gap that's free on all its channels, from whichever run gets it there first. A repeat is weighed
 against that queued transfer, and its own inputs queue too.
@@ -118,7 +139,8 @@ So a very slow rate isn't a safe way to say that there's no link.
 ### Repeats that it misses
 The search for repeats has three limits. A task's repeats run on its own worker, and not on a third
 with a faster link. They're looked for in rank order, though one might fill idle time before another
-of higher rank. And none is counted on to finish before its task's first run.
+of higher rank, such as one that waits for its earliest start. And none is counted on to finish
+before its task's first run.
 
 It also misses some that a queue makes worthwhile. To pick a worker's repeats, it asks when each of
 the task's own inputs would get through the transfers that are booked already, if it were sent
@@ -138,6 +160,9 @@ With a sending and a receiving port on each of the 16, 100,000 tasks take up to 
 if all are repeatable, and about 300 MB. A million take minutes. A channel costs as much as its
 lists, however many links it covers.
 
+With earliest starts on a third of the tasks, those jobs of 100,000 take up to 6 s, or up to 40 s
+with ports.
+
 The search for repeats doesn't give up to save time. It can be quadratic in the tasks, if most are
 repeatable and data is very costly to move. On 16 workers with no channels, a pipeline of 10,000
 such tasks took 15 s, and a graph of 20,000 took 70 s. Marking fewer tasks repeatable avoids that.
@@ -152,23 +177,25 @@ These are proved of every plan that it returns:
 - Every task runs, on an eligible worker, for as long as it takes there.
 - Only repeatable tasks are duplicated, and never on the same worker.
 - No task starts before all its inputs have reached its worker.
+- No run starts before its task's earliest start. One that names that as its wait starts just then,
+  after time 0, and later than its inputs arrive and the run before it on its worker ends.
 - No worker runs two tasks at once.
 - The transfers are exactly the inputs that cross between workers, each listed once and taking the
   fewest ticks that its rate allows.
 - No channel carries two transfers at once, and no transfer leaves before its data is ready.
 - A transfer leaves just as its data is ready, or else just as the transfer that it names lets go of
   a channel that they both need. If several channels are let go then, it names the first.
-- The chain leads from time 0 to the finish, through any queues, and each wait ends just as the run
-  that waited starts.
-- The finish is within two limits. One is the time on any single worker that can run every task.
-  The other is the time that the tasks would take one after another, each on its fastest worker,
-  and each first waiting for its inputs to cross the slowest link. In a job with channels, those
-  cross one after another.
+- The chain leads from time 0, or from a wait for an earliest start, to the finish. It goes through
+  any queues, and each wait ends just as the run that waited starts.
+- The finish is within two limits. One is the time on any single worker that can run every task, in
+  any order, waiting for earliest starts. The other is when the tasks would finish if they went one
+  after another from the latest earliest start, each on its fastest worker, and each first waiting
+  for its inputs to cross the slowest link. In a job with channels, those cross one after another.
 
 It's also proved that a job holds what it was given. Each call adds or sets just what it's asked to,
-and leaves the other workers, rates, channels, tasks, times and edges as they were. A link has the
-default rate until its own is set, and a channel covers just the links described above. `add_task`
-fails for just the three reasons above, and then changes nothing.
+and leaves the other workers, rates, channels, tasks, times, edges and earliest starts as they were.
+A link has the default rate until its own is set, and a channel covers just the links described
+above. `add_task` fails for just the three reasons above, and then changes nothing.
 
 The proofs rely on the claims of Stet's standard library. A few of those, such as one on sorting,
 are assumed and not proved.
@@ -176,8 +203,8 @@ are assumed and not proved.
 How good a plan is within those limits is only tested, on examples and on thousands of random jobs.
 So are the other things in this list:
 - The ranks and placements match the example in the HEFT paper, and the placements match a plain
-  scheduler. The step that finds a task's earliest slot on any worker is proved, but the plan that
-  comes of those steps is only tested.
+  scheduler, with and without earliest starts. The step that finds a task's earliest slot on any
+  worker is proved, but the plan that comes of those steps is only tested.
 - With channels, the placements and the order of booking match a plain scheduler too, and no
   transfer could arrive sooner by another gap or from another run.
 - The choice of repeats, and of their worker, is compared with trying every set of them. With
@@ -185,6 +212,6 @@ So are the other things in this list:
 - A channel that covers no link in use doesn't change a plan.
 - Marking tasks repeatable never makes a plan slower, no run goes unused, and runs are in order.
 - Ties are broken as [NOTES.md](NOTES.md) says, and an input comes from the run that it says.
-- Building a job with an id that it doesn't have causes a panic.
+- Building a job with an id that it doesn't have, or a negative earliest start, causes a panic.
 - A job with tens of thousands of workers, and few times and rates for each, is planned in modest
   time and memory. So is one with channels on each of them.

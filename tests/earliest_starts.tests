@@ -1,6 +1,6 @@
 // Small jobs with earliest starts, as a caller would write them. Every link moves one unit a tick.
 
-import placement { Job, TaskId, Wait, schedule }
+import placement { Job, Rate, TaskId, Wait, schedule }
 import ./helpers { a, b, chain, job_on, runs, transfers }
 
 const most = Int.max_value()
@@ -130,4 +130,19 @@ test "one worker does it all if rank order would leave it idle" {
   job.set_earliest_start(job.add_task("p", [(a, 10)]), 3)
   _ = job.add_task("q", [(a, 4), (b, 15)])
   expect runs(job) == "q A 0-4, p A 4-14" and chain(job) == "q, p"
+}
+
+test "in the README's example, a late task has time to be sent what it would have repeated" {
+  var job = Job(Rate { size: 10 })
+  cpu = job.add_worker("cpu")
+  gpu = job.add_worker("gpu")
+  decode = job.add_task("decode", [(cpu, 2), (gpu, 3)], is_repeatable: true)
+  job.add_edge(decode, job.add_task("index", [(cpu, 20)]), size: 500)
+  train = job.add_task("train", [(cpu, 90), (gpu, 25)])
+  job.add_edge(decode, train, size: 500)
+  expect runs(job) == "decode cpu 0-2, decode gpu 0-3, index cpu 2-22, train gpu 3-28"
+
+  job.set_earliest_start(train, 600)
+  expect job.tasks[train].earliest_start == 600
+  expect runs(job) == "decode cpu 0-2, index cpu 2-22, train gpu 600-625"
 }
