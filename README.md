@@ -171,47 +171,54 @@ such tasks took 15 s, and a graph of 20,000 took 70 s. Marking fewer tasks repea
 These are proved of `schedule`, for every job. [src/rules.stet](src/rules.stet) has the definitions.
 - It never panics, and it always ends. That says nothing about how much time or memory it takes.
 - It fails with `:cycle` exactly when the job has one, and the names are those of a real cycle.
-- Any other job gets a plan, unless both of the limits below are too large for an Int.
+- Any other job gets a plan, unless both limits on the finish, below, are too large for an Int.
 
 These are proved of every plan that it returns:
 - Every task runs, on an eligible worker, for as long as it takes there.
 - Only repeatable tasks are duplicated, and never on the same worker.
 - No task starts before all its inputs have reached its worker.
-- No run starts before its task's earliest start. One that names that as its wait starts just then,
-  after time 0, and later than its inputs arrive and the run before it on its worker ends.
+- No run starts before its task's earliest start.
 - No worker runs two tasks at once.
 - The transfers are exactly the inputs that cross between workers, each listed once and taking the
   fewest ticks that its rate allows.
 - No channel carries two transfers at once, and no transfer leaves before its data is ready.
 - A transfer leaves just as its data is ready, or else just as the transfer that it names lets go of
   a channel that they both need. If several channels are let go then, it names the first.
+- Whatever a run says that it waited for ends just as it starts. It names its earliest start only if
+  its inputs had arrived, and its worker was free, before then.
 - The chain leads from time 0, or from a wait for an earliest start, to the finish. It goes through
-  any queues, and each wait ends just as the run that waited starts.
-- The finish is within two limits. One is the time on any single worker that can run every task, in
-  any order, waiting for earliest starts. The other is when the tasks would finish if they went one
-  after another from the latest earliest start, each on its fastest worker, and each first waiting
-  for its inputs to cross the slowest link. In a job with channels, those cross one after another.
+  any queues.
+- The finish is within two limits:
+  - *One worker.* No worker that can run every task would finish sooner alone, in any order that
+    keeps to the edges and the earliest starts.
+  - *Taking turns.* The tasks wouldn't finish sooner by going one at a time, from the latest of the
+    earliest starts. In its turn, a task waits for its inputs to cross the slowest link, and then
+    runs on its fastest worker. In a job with channels, those inputs cross one after another.
 
 It's also proved that a job holds what it was given. Each call adds or sets just what it's asked to,
 and leaves the other workers, rates, channels, tasks, times, edges and earliest starts as they were.
 A link has the default rate until its own is set, and a channel covers just the links described
-above. `add_task` fails for just the three reasons above, and then changes nothing.
+above. `add_task` fails for just the three reasons above, and then changes nothing. That these calls
+don't panic on good input is only tested.
 
 The proofs rely on the claims of Stet's standard library. A few of those, such as one on sorting,
 are assumed and not proved.
 
 How good a plan is within those limits is only tested, on examples and on thousands of random jobs.
 So are the other things in this list:
-- The ranks and placements match the example in the HEFT paper, and the placements match a plain
-  scheduler, with and without earliest starts. The step that finds a task's earliest slot on any
-  worker is proved, but the plan that comes of those steps is only tested.
-- With channels, the placements and the order of booking match a plain scheduler too, and no
-  transfer could arrive sooner by another gap or from another run.
-- The choice of repeats, and of their worker, is compared with trying every set of them. With
-  queues, it's only tested on examples.
-- A channel that covers no link in use doesn't change a plan.
-- Marking tasks repeatable never makes a plan slower, no run goes unused, and runs are in order.
+- Each task goes where it would finish earliest, filling idle gaps. The search without repeats
+  matches the example in the HEFT paper, and a plain scheduler, with and without channels and
+  earliest starts. Finding one task's earliest slot is proved, but only for jobs with no channels.
+- With channels, inputs are booked in the order that they're ready, and no transfer could arrive
+  sooner by another gap or from another run.
+- The choice of repeats, and of their worker, is compared with trying every set that the search's
+  three limits allow. With queues, it's only tested on examples.
+- A channel doesn't change a plan if it covers no link that the job's tasks could use.
+- A plan is never slower than it would be with no task marked repeatable. If some are marked
+  already, marking another can make it slower.
+- No run goes unused, and runs are in order of start.
 - Ties are broken as [NOTES.md](NOTES.md) says, and an input comes from the run that it says.
 - Building a job with an id that it doesn't have, or a negative earliest start, causes a panic.
 - A job with tens of thousands of workers, and few times and rates for each, is planned in modest
-  time and memory. So is one with channels on each of them.
+  time and memory. So is one with channels on each of them. No test repeats a task on that many
+  workers, and today that can take minutes (see [REVIEWS.md](REVIEWS.md)).
