@@ -143,6 +143,7 @@ fn meet_deadline(
     }
 
     invariant every at in 1..slots.size { slots[at].task == latest_first[at - 1] }
+    invariant every repeat in latest_first { draft.has_task(board.slots, repeat) }
     invariant every slot in slots { has_room(job, board.slots, worker, slot) }
     invariant every slot in slots {
       due <= slot.start and positions[Int(current)] < positions[Int(slot.task)]
@@ -197,12 +198,36 @@ fn meet_deadline(
     (current, due) = (next, start)
   }
 
+  // Without this step the proof is found here, but not in a program that imports the package.
+  proof they_follow_in_reverse(job, board.slots, worker, slots)
+
   Shortcut {
     worker,
     repeats: latest_first.reversed(),
     finish: deadline,
     slots: proof_only(slots.reversed()),
   }
+}
+
+// The slots are listed latest first.
+proof fn they_follow_in_reverse(job: Job, booked: [Slot], worker: WorkerId, slots: [Slot]) {
+  require every slot in slots { has_room(job, booked, worker, slot) }
+  require every at, slot in slots {
+    every later in 0..at {
+      slot.finish <= slots[later].start and slot.task != slots[later].task
+    }
+  }
+
+  require every at, slot in slots {
+    every input in job.tasks[slot.task].inputs {
+      draft.has_input(job, booked, input, worker, slot.start)
+        or any earlier in at + 1..slots.size { slots[earlier].task == input.task }
+    }
+  }
+
+  claim can_follow(job, booked, worker, slots.reversed())
+
+  prove every at, slot in slots { slots.reversed()[slots.size - 1 - at] == slot }
 }
 
 fn is_by(arrival: Ticks?, due: Ticks) -> Bool { arrival is some(time) and time <= due }
