@@ -88,6 +88,32 @@ test "a repeat waits too, and that can make a transfer the quicker way" {
   expect schedule(sent).finish == 10
 }
 
+// Ten results queue for the channel, unless they're made again on B.
+fn ten_inputs(start: Int) -> Job {
+  var job = job_on(["A", "B"])
+  parts = List.filled_by(10, _ => job.add_task("p", [(a, 1), (b, 11)], is_repeatable: true))
+  x = job.add_task("x", [(b, 1)])
+  for part in parts { job.add_edge(part, x, 100) }
+  _ = job.add_task("z", [(a, 1)])
+  _ = job.add_channel("cable", :only([a]), :only([b]))
+  job.set_earliest_start(x, start)
+  job
+}
+
+test "an earliest start doesn't cost a task the repeats that it needs" {
+  expect runs(ten_inputs(0)).ends_with("x B 101-102")
+
+  start = each(110, 500, 1000)
+  job = ten_inputs(start)
+  expect runs(job).ends_with("x B {start}-{start + 1}") and schedule(job).finish == start + 1
+  expect waits(job).last() == :earliest_start
+}
+
+test "nothing is repeated for a task that starts too late to gain by it" {
+  plan = schedule(ten_inputs(1001))
+  expect (plan.finish, plan.runs.size, plan.transfers.size) == (1002, 12, 10)
+}
+
 test "a late task's inputs aren't held back" {
   var job = job_on(["A", "B"])
   s = job.add_task("s", [(a, 2)])
