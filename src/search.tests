@@ -150,3 +150,31 @@ test "a task follows a repeat only if it then finishes sooner" {
   plan = try with_repeats(job, ranking.order(job))
   expect bookings(plan).map(booking => booking.worker) == [worker, worker]
 }
+
+fn tasks_of(trial: Trial) -> List<TaskId> { trial.slots.map(slot => slot.task) }
+
+test "a late task does as well as with the repeats that it would get if it weren't late" {
+  var gains = 0
+  for seed in 0..3000 {
+    sketch = random_sketch_with_channels(seed, 25).with_random_starts(seed)
+    job = sketch.job()
+    order = ranking.order(job)
+    positions = ranking.positions_in(job, order)
+    var board = Board(job), traffic = Traffic(), crossings = List<Crossing>()
+    for task in order {
+      var prompt = copy job
+      prompt.set_earliest_start(task, 0)
+      usual = try best_trial_with_repeats(prompt, board, edit traffic, positions, task)
+      held_back = try trials.of(job, board, edit traffic, tasks_of(usual), usual.slots[0].worker)
+      sent = try best_trial(job, board, edit traffic, task)
+
+      chosen = try best_trial_with_repeats(job, board, edit traffic, positions, task)
+      expect (seed, chosen.finish() <= held_back.finish()) == (seed, true)
+      expect (seed, chosen.slots.size > 1) == (seed, chosen.finish() < sent.finish())
+      if held_back.finish() > usual.finish() and held_back.finish() < sent.finish() { gains += 1 }
+      chosen.book(job, edit board, edit traffic, edit crossings)
+    }
+  }
+
+  expect gains > 50
+}
