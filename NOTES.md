@@ -36,6 +36,8 @@
   they go by earliest start, and a task counts as starting no sooner than any that it depends on.
 - If a task would finish at the same time on several workers, it goes to one that needs no repeats
   if there is one, and then to the one added first.
+- A task with an earliest start finishes at least as soon as it would with the repeats that it would
+  get without one. It may get more of those than it needs, but none if sending is as quick.
 - A task that takes no time still needs its worker, so it can go between runs but not inside one.
 - A task runs at most once on each worker. If only its repeats are used, its first run is dropped.
   Its transfers go with it, and whatever queued behind them moves up.

@@ -34,17 +34,16 @@ pub spec fn is_next(job: Job, board: Board, positions: [Int], task: TaskId) -> B
     }
 }
 
-// The slot could be added to `booked`, but for its inputs.
+// The slot could be added to `booked`, but for its inputs and its earliest start.
 pub spec fn has_room(job: Job, booked: [Slot], worker: WorkerId, slot: Slot) -> Bool {
   slot.worker == worker
     and draft.takes_its_time(job, slot)
-    and draft.may_start(job, slot)
     and draft.is_free(booked, worker, slot.start, slot.finish)
     and draft.may_run(job, booked, slot.task, worker)
 }
 
-// The slots could be added to `booked` one after another. Each input either arrives in time, or is
-// made by an earlier one of them.
+// If they may start, the slots could be added to `booked` one after another. Each input either
+// arrives in time, or is made by an earlier one of them.
 pub spec fn can_follow(job: Job, booked: [Slot], worker: WorkerId, slots: [Slot]) -> Bool {
   every at, slot in slots {
     has_room(job, booked, worker, slot)
@@ -68,9 +67,14 @@ pub spec fn Shortcut.works(self, job: Job, booked: [Slot], task: TaskId) -> Bool
     and @slots[@repeats.size].finish <= @finish
 }
 
+pub spec fn may_start(job: Job, slots: [Slot]) -> Bool {
+  every slot in slots { draft.may_start(job, slot) }
+}
+
 // The soonest finish on a worker, if that's by `latest`. `positions` gives each task's place
 // in the order of booking, and repeats run in that order too. If there are queues, `queued` has
-// when each of the task's inputs could get through them.
+// when each of the task's inputs could get through them. With `ignores_start`, it's found as if the
+// task had no earliest start, though its repeats keep theirs.
 pub fn best_shortcut(
   job: Job,
   board: Board,
@@ -79,6 +83,7 @@ pub fn best_shortcut(
   worker: WorkerId,
   latest: Ticks,
   queued: [Ticks?] = [],
+  ignores_start: Bool = false,
 ) -> Shortcut? {
   proved require is_next(job, board, positions, task) and Int(worker) < job.workers.size
   claim never panics
@@ -87,17 +92,21 @@ pub fn best_shortcut(
     shortcut.works(job, board.slots, task) and shortcut.finish <= latest
   }
 
-  claim if result is some(shortcut) { shortcut.worker == worker }
+  claim if result is some(shortcut) {
+    shortcut.worker == worker and (ignores_start or may_start(job, shortcut.slots))
+  }
+
+  not_before = if ignores_start { 0 } else { job.tasks[task].earliest_start }
 
   // Whatever meets one deadline meets all the later ones, and most searches end with this first
   // try.
-  var best = try meet_deadline(job, board, positions, task, worker, latest, queued)
+  var best = try meet_deadline(job, board, positions, task, worker, not_before, latest, queued)
   var earliest = 0
   while earliest < best.finish {
     decreases best.finish - earliest
 
     deadline = earliest + (best.finish - earliest) / 2
-    match meet_deadline(job, board, positions, task, worker, deadline, queued) {
+    match meet_deadline(job, board, positions, task, worker, not_before, deadline, queued) {
       some(shortcut) => best = shortcut
       none => earliest = deadline + 1
     }
@@ -114,6 +123,7 @@ fn meet_deadline(
   positions: [Int],
   task: TaskId,
   worker: WorkerId,
+  not_before: Ticks,
   deadline: Ticks,
   queued: [Ticks?],
 ) -> Shortcut? {
@@ -122,6 +132,11 @@ fn meet_deadline(
   claim terminates
   claim if result is some(shortcut) {
     shortcut.works(job, board.slots, task) and shortcut.finish == deadline
+  }
+
+  spec keeps_start = not_before >= job.tasks[task].earliest_start
+  claim if result is some(shortcut) {
+    shortcut.worker == worker and (not keeps_start or may_start(job, shortcut.slots))
   }
 
   var late = Late(), latest_first = List<TaskId>()
@@ -145,6 +160,7 @@ fn meet_deadline(
     invariant every at in 1..slots.size { slots[at].task == latest_first[at - 1] }
     invariant every repeat in latest_first { draft.has_task(board.slots, repeat) }
     invariant every slot in slots { has_room(job, board.slots, worker, slot) }
+    invariant not keeps_start or may_start(job, slots)
     invariant every slot in slots {
       due <= slot.start and positions[Int(current)] < positions[Int(slot.task)]
     }
@@ -168,7 +184,8 @@ fn meet_deadline(
 
     time = try job.tasks[current].time_on(worker)
     start = try board.latest_start(worker, due, time)
-    if start < job.tasks[current].earliest_start { return none }
+    earliest = if current == task { not_before } else { job.tasks[current].earliest_start }
+    if start < earliest { return none }
     if current != task and not may_repeat(job, board, current, worker, start + time) { return none }
 
     spec slot = Slot { task: current, worker, start, finish: start + time }

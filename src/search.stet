@@ -117,7 +117,7 @@ proof fn it_ends_connected(
 // Each run goes as early as it can, which leaves the later ones the slots that were found for them.
 fn book_shortcut(job: Job, edit board: Board, shortcut: Shortcut, task: TaskId) {
   proved require board.is_for(job) and draft.is_workable(job, board.slots)
-  proved require shortcut.works(job, board.slots, task)
+  proved require shortcut.works(job, board.slots, task) and repeats.may_start(job, shortcut.slots)
   claim never panics
   claim board.is_for(job) and draft.is_workable(job, board.slots)
   claim every other: TaskId {
@@ -196,7 +196,9 @@ fn best_trial(job: Job, board: Board, edit traffic: Traffic, task: TaskId) -> Tr
 // The best on any worker, if one lets the task finish by `latest`.
 fn best_shortcut(job: Job, board: Board, positions: [Int], task: TaskId, latest: Int) -> Shortcut? {
   proved require repeats.is_next(job, board, positions, task)
-  claim if result is some(shortcut) { shortcut.works(job, board.slots, task) }
+  claim if result is some(shortcut) {
+    shortcut.works(job, board.slots, task) and repeats.may_start(job, shortcut.slots)
+  }
 
   var best: Shortcut? = none, deadline = latest
   for (worker, _) in job.tasks[task].times {
@@ -236,19 +238,51 @@ fn best_trial_with_repeats(
     due = Ticks.of(deadline) else break
     queued = trials.arrivals(job, board, edit traffic, task, worker)
     shortcut = repeats.best_shortcut(job, board, positions, task, worker, due, queued) else continue
-    if shortcut.repeats.is_empty() { continue }
+    var found = try_shortcut(job, board, edit traffic, shortcut, task, due)
 
-    proof a_shortcut_can_be_tried(job, board, shortcut, task)
-    trial =
-      trials.of(job, board, edit traffic, shortcut.repeats + [task], worker, due) else continue
-    if trial.finish() > due { continue }
+    // A task that starts later seems to need fewer repeats, but what's sent in their place may
+    // queue. If that holds it up, it may do better with those that it would otherwise get.
+    still_due = if found is some(trial) { trial.finish() - 1 } else { due }
+    if job.tasks[task].earliest_start > 0 and still_due >= shortcut.finish {
+      usual =
+        repeats.best_shortcut(job, board, positions, task, worker, due, queued, ignores_start: true)
+      if usual is some(other) and other.repeats != shortcut.repeats {
+        found = try_shortcut(job, board, edit traffic, other, task, still_due) else found
+      }
+    }
 
     // As without channels, a repeat isn't counted on to beat its first run.
+    trial = found else continue
     deadline = max(shortcut.finish, trial.finish()) - 1
     best = trial
   }
 
   best
+}
+
+// Counts every queue. Returns none unless it has repeats, and they let the task finish by `due`.
+fn try_shortcut(
+  job: Job,
+  board: Board,
+  edit traffic: Traffic,
+  shortcut: Shortcut,
+  task: TaskId,
+  due: Ticks,
+) -> Trial? {
+  proved require draft.is_workable(job, board.slots) and shortcut.works(job, board.slots, task)
+  proved require trials.has_inputs_booked(job, board, task)
+  claim never panics
+  claim terminates
+  claim identical(traffic.timelines, old traffic.timelines)
+  claim if result is some(trial) {
+    trial.fits(job, board, old traffic) and adds_task(board.slots, trial.slots, task)
+  }
+
+  if shortcut.repeats.is_empty() { return none }
+
+  proof a_shortcut_can_be_tried(job, board, shortcut, task)
+  trial = try trials.of(job, board, edit traffic, shortcut.repeats + [task], shortcut.worker, due)
+  if trial.finish() <= due { trial } else { none }
 }
 
 // It's the only task that the slots add to those that are booked.
