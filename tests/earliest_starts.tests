@@ -1,7 +1,7 @@
 // Small jobs with earliest starts, as a caller would write them. Every link moves one unit a tick.
 
 import placement { Job, Rate, TaskId, Wait, schedule }
-import ./helpers { a, b, chain, job_on, runs, transfers }
+import ./helpers { a, b, c, chain, d, job_on, runs, transfers }
 
 const most = Int.max_value()
 
@@ -156,6 +156,31 @@ test "one worker does it all if rank order would leave it idle" {
   job.set_earliest_start(job.add_task("p", [(a, 10)]), 3)
   _ = job.add_task("q", [(a, 4), (b, 15)])
   expect runs(job) == "q A 0-4, p A 4-14" and chain(job) == "q, p"
+}
+
+test "a late task doesn't put the rest on one worker" {
+  var job = job_on(["A", "B", "C", "D"])
+  for _ in 0..8 { _ = job.add_task("t", [(a, 100), (b, 10), (c, 10), (d, 10)]) }
+  job.set_earliest_start(job.add_task("late", [(a, 1), (b, 1), (c, 1), (d, 1)]), 2000)
+
+  expect runs(job)
+    == "t B 0-10, t C 0-10, t D 0-10, t B 10-20, t C 10-20, t D 10-20, t B 20-30, t C 20-30, "
+      + "late A 2000-2001"
+  expect schedule(job).finish == 2001
+}
+
+test "one worker loses a tie only if an earliest start is above 0, and still wins if it's sooner" {
+  (start, size, expected) =
+    each((0, 1, "p A 0-3, x A 3-4"), (1, 1, "p B 1-3, x A 4-5"), (1, 5, "p A 1-4, x A 4-5"))
+
+  var job = job_on(["A", "B"])
+  p = job.add_task("p", [(a, 3), (b, 2)])
+  job.add_edge(p, job.add_task("x", [(a, 1)]), size)
+  if size == 1 { expect runs(job) == "p A 0-3, x A 3-4" }
+
+  job.set_earliest_start(p, start)
+  expect runs(job) == expected
+  expect transfers(job) == if (start, size) == (1, 1) { ["p>x 3-4 for data"] } else { [] }
 }
 
 test "in the README's example, a late task has time to be sent what it would have repeated" {
