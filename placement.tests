@@ -1,6 +1,7 @@
 import random
 import tasks as running
 import ./src/audit { expect_sound, time_alone, time_in_turn }
+import ./src/model
 import ./src/sketch { Sketch, heft_paper, random_sketch, random_sketch_with_channels }
 
 const most = Int.max_value()
@@ -151,6 +152,38 @@ test "every plan keeps the rules, in many small jobs with earliest starts" {
   }
 
   expect held_back > 1000
+}
+
+test "with an earliest start, a plan differs from the plain scheduler's only by finishing sooner" {
+  has_channels = each(false, true)
+  var ties = 0
+  for seed in 0..1000 {
+    var sketch = some_sketch(seed, 8, has_channels)
+    sketch.starts = List.filled(seed % sketch.times.size, 0) + [1 + seed % 200]
+    plan = schedule(sketch.job())
+    order = ranking.order(sketch.job()).map(task => Int(task))
+    (booked, _) = model.place_once_with_queues(sketch, order)
+    if booked.any(booking => booking.finish > plan.finish) { continue }
+
+    plain = booked.map(booking => (booking.task, booking.worker, booking.start))
+    expect (seed, placed(plan).sorted()) == (seed, plain.sorted())
+    is_spread = plan.runs.any(run => run.worker != plan.runs[0].worker)
+    if is_spread and time_alone(sketch, 0) == i128(plan.finish) { ties += 1 }
+  }
+
+  expect ties > 100
+}
+
+test "with no earliest start, work is spread out only if that finishes sooner" {
+  has_channels = each(false, true)
+  for seed in 0..1000 {
+    sketch = some_sketch(seed, 8, has_channels)
+    plan = schedule(sketch.job())
+    if plan.runs.all(run => run.worker == plan.runs[0].worker) { continue }
+    for worker in 0..sketch.workers {
+      if time_alone(sketch, worker) is some(time) { expect plan.finish < time }
+    }
+  }
 }
 
 test "huge times, sizes and rates give a sound plan or a refusal, and never overflow" {
