@@ -31,7 +31,9 @@
     quickly.
 
 ## Other rules that a user would notice
-- Of plans that finish together, one worker beats spreading out, and no repeats beats repeats.
+- Of plans that finish together, no repeats beats repeats, and one worker beats spreading out. But
+  if any earliest start is above 0, placing each task where it finishes earliest, with no repeats,
+  beats one worker.
 - A single worker takes the tasks by rank, filling idle time, unless another order is quicker. Then
   they go by earliest start, and a task counts as starting no sooner than any that it depends on.
 - If a task would finish at the same time on several workers, it goes to one that needs no repeats

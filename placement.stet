@@ -80,7 +80,12 @@ pub fn schedule(job: Job) -> Plan fails ScheduleError {
 
   // The search looks only one task ahead. It can spread out work that's costly to gather again, or
   // fill a worker with repeats that hold up later tasks. So each plan has to beat the simpler ones.
-  var best = faster(serial.on_fastest_worker(job, order), search.without_repeats(job, order))
+  alone = serial.on_fastest_worker(job, order)
+  placed = search.without_repeats(job, order)
+
+  // But a late task can set the finish by itself, and so hide how slow one worker is at the rest.
+  has_late_task = job.tasks.any(task => task.earliest_start > 0)
+  var best = if has_late_task { faster(placed, alone) } else { faster(alone, placed) }
   if job.tasks.any(task => task.is_repeatable) {
     best = faster(best, search.with_repeats(job, order))
   }
@@ -88,8 +93,8 @@ pub fn schedule(job: Job) -> Plan fails ScheduleError {
   best else fail :too_long
 }
 
-// A tie goes to the simpler plan.
-fn faster(take simpler: Plan?, take other: Plan?) -> Plan? {
-  if simpler is some(a) and other is some(b) and b.finish < a.finish { return other }
-  simpler else other
+// A tie goes to the first.
+fn faster(take first: Plan?, take second: Plan?) -> Plan? {
+  if first is some(a) and second is some(b) and b.finish < a.finish { return second }
+  first else second
 }
