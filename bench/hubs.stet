@@ -1,0 +1,76 @@
+// Times the package on large jobs in which a few repeatable tasks have very many edges: hubs JOB
+import placement { Job, Rate, TaskId, WorkerId }
+
+type Kind = merge_on_network | merges_with_ports | costly_merge
+
+fn add_workers(edit job: Job, count: Int) -> List<WorkerId> {
+  List.filled_by(count, _ => job.add_worker("node"))
+}
+
+fn add_ports(edit job: Job) {
+  for index in 0..job.workers.size {
+    worker = WorkerId(index)
+    _ = job.add_channel("out", :only([worker]), :every_worker)
+    _ = job.add_channel("in", :every_worker, :only([worker]))
+  }
+}
+
+// In each round, `width` tasks send 10 to a merge, which sends `size` to each of as many more.
+// Returns the merges.
+fn add_rounds(
+  edit job: Job,
+  workers: [WorkerId],
+  rounds: Int,
+  width: Int,
+  size: Int,
+) -> List<TaskId> {
+  times = workers.map(worker => (worker, 100))
+  var parts = List.filled_by(width, _ => job.add_task("part", times)), merges = List<TaskId>()
+  for _ in 0..rounds {
+    merge = job.add_task("merge", workers.map(worker => (worker, 10)), is_repeatable: true)
+    for part in parts { job.add_edge(part, merge, 10) }
+    parts = List.filled_by(width, _ => job.add_task("part", times))
+    for part in parts { job.add_edge(merge, part, size) }
+    merges.push(merge)
+  }
+
+  merges
+}
+
+fn make_job(kind: Kind) -> Job {
+  var job = Job(Rate { size: 1 })
+  match kind {
+    :merge_on_network => {
+      _ = add_rounds(edit job, add_workers(edit job, 16), rounds: 1, width: 8000, size: 100)
+      _ = job.add_channel("network", :every_worker, :every_worker)
+    }
+    :merges_with_ports => {
+      _ = add_rounds(edit job, add_workers(edit job, 16), rounds: 40, width: 500, size: 100)
+      add_ports(edit job)
+    }
+    :costly_merge => {
+      workers = add_workers(edit job, 16)
+      merges = add_rounds(edit job, workers, rounds: 1, width: 32_000, size: 100_000_000)
+      job.add_edge(job.add_task("load", [(workers[0], 10)]), merges[0], 100_000_000)
+    }
+  }
+
+  job
+}
+
+fn main() -> u8 {
+  kind = Kind.from_name(Env.args().first() else "") else {
+    Log.line("usage: hubs {Kind.all.map(kind => kind.name).join("|")}")
+    return 2
+  }
+
+  job = make_job(kind)
+  start = Clock.monotonic()
+  plan = placement.schedule(job)
+  took = Clock.monotonic() - start
+  Console.print("finish={plan.finish}")
+  Console.print("repeats={plan.runs.size - job.tasks.size}")
+  Console.print("transfers={plan.transfers.size}")
+  Console.print("ms={took.ms()}")
+  0
+}
