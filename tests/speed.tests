@@ -1,0 +1,81 @@
+// Large drawn jobs with few repeatable tasks. Planning one has to take time in step with its size,
+// which is well under a second. A search that's quadratic in it would take far more than the limit.
+
+import placement { Job, Rate, TaskId, WorkerId, schedule }
+import random
+import tasks as running
+
+type Sharing = nothing | network | ports
+
+fn job_with(worker_count: Int, sharing: Sharing) -> (Job, List<WorkerId>) {
+  var job = Job(Rate { size: 1 })
+  workers = List.filled_by(worker_count, _ => job.add_worker("node"))
+  match sharing {
+    :nothing => {}
+    :network => _ = job.add_channel("network", :every_worker, :every_worker)
+    :ports => for worker in workers {
+      _ = job.add_channel("out", :only([worker]), :every_worker)
+      _ = job.add_channel("in", :every_worker, :only([worker]))
+    }
+  }
+
+  (job, workers)
+}
+
+fn expect_quick(job: Job) {
+  plan = running.isolated(limits: running.Limits { cpu: :total(10s) }, () => schedule(job))
+  expect plan.runs.size >= job.tasks.size
+}
+
+// A task that any of the workers can run, in `time` or up to `spread` more.
+fn add_anywhere(
+  edit job: Job,
+  workers: [WorkerId],
+  time: Int,
+  spread: Int,
+  edit rng: random.Rng,
+  is_repeatable: Bool = false,
+) -> TaskId {
+  job.add_task("task", workers.map(worker => (worker, time + rng.below(spread + 1))), is_repeatable)
+}
+
+test "a repeatable task that gathers and then scatters is planned quickly" {
+  (sharing, seed) = (each(Sharing.all), each(0..6))
+  var rng = random.new(u64(seed))
+  (empty, workers) = job_with(3 + rng.below(3), sharing)
+  var job = empty
+  spread = [0, 100][rng.below(2)]
+  gathered = [1, 10, 300][rng.below(3)]
+  scattered = [100, 5000, 100_000_000][rng.below(3)]
+
+  merge = add_anywhere(edit job, workers, 10, spread, edit rng, is_repeatable: true)
+  width = if sharing is :nothing { 30_000 } else { 10_000 }  // Each task costs more with channels.
+  parts = List.filled_by(width, _ => add_anywhere(edit job, workers, 100, spread, edit rng))
+  for part in parts { job.add_edge(part, merge, gathered + rng.below(spread + 1)) }
+
+  // One input may be too costly to send to a repeat, and another may be repeatable itself.
+  if rng.below(2) == 0 {
+    job.add_edge(job.add_task("load", [(workers[0], 10)]), merge, scattered)
+  }
+
+  if rng.below(2) == 0 {
+    job.add_edge(add_anywhere(edit job, workers, 10, spread, edit rng, true), merge, scattered)
+  }
+
+  // The result may go through another repeatable task, to tasks that are late or have more inputs.
+  var source = merge
+  if rng.below(2) == 0 {
+    source = add_anywhere(edit job, workers, 10, spread, edit rng, is_repeatable: true)
+    job.add_edge(merge, source, scattered)
+  }
+
+  (has_starts, has_more_inputs) = (rng.below(3) == 0, rng.below(3) == 0)
+  for part in parts {
+    task = add_anywhere(edit job, workers, 100, spread, edit rng)
+    job.add_edge(source, task, scattered + rng.below(spread + 1))
+    if has_starts { job.set_earliest_start(task, rng.below(100 * width)) }
+    if has_more_inputs { job.add_edge(part, task, 50) }
+  }
+
+  expect_quick(job)
+}
