@@ -150,6 +150,10 @@ So it misses:
 - A repeat further back, of a task whose result is late for another repeat only because of a queue.
 - Another set of repeats on the same worker, when queues spoil the one that looked best.
 - A repeat that wouldn't help its own task, but would leave a channel free for a later one.
+- A repeat of a task with more than 32 inputs, and any set that includes it, once it has been tried
+  on that worker for 16 tasks that got no repeats in the end. Each try books all those inputs, so
+  from then on it's tried only for a task that would otherwise finish later than all of those, by
+  more than half their range. If they finished between 100 and 300, that's after 400.
 
 ### Speed
 On 16 workers, the jobs in [bench/](bench/main.stet) take up to 4 s for 100,000 tasks, and up to

@@ -64,6 +64,28 @@ fn Board.arrival(self, job: Job, input: Input, worker: WorkerId) -> Ticks? {
   soonest
 }
 
+// The soonest that they all can.
+pub fn Board.last_arrival(self, job: Job, inputs: [Input], worker: WorkerId) -> Ticks? {
+  proved require @is_for(job) and every input in inputs { Int(input.task) < job.tasks.size }
+  claim never panics
+  claim every due: Ticks {
+    (result is some(last) and last <= due)
+      == every input in inputs { draft.has_input(job, @slots, input, worker, due) }
+  }
+
+  var last: Ticks = 0
+  for at, input in inputs {
+    invariant every due: Ticks {
+      (last <= due)
+        == every done in 0..at { draft.has_input(job, @slots, inputs[done], worker, due) }
+    }
+
+    last = max(last, try @arrival(job, input, worker))
+  }
+
+  last
+}
+
 // Whether an input can be on a worker by `due`.
 pub fn Board.arrives_by(self, job: Job, input: Input, worker: WorkerId, due: Ticks) -> Bool {
   proved require @is_for(job)
@@ -89,18 +111,8 @@ pub fn Board.earliest_slot(self, job: Job, task: TaskId, worker: WorkerId) -> Sl
   }
 
   time = try job.tasks[task].time_on(worker)
-  var ready = job.tasks[task].earliest_start
-  inputs = job.tasks[task].inputs
-  for at, input in inputs {
-    invariant every due: Ticks {
-      (ready <= due)
-        == (job.tasks[task].earliest_start <= due
-          and every done in 0..at { draft.has_input(job, @slots, inputs[done], worker, due) })
-    }
-
-    ready = max(ready, try @arrival(job, input, worker))
-  }
-
+  arrival = try @last_arrival(job, job.tasks[task].inputs, worker)
+  ready = max(arrival, job.tasks[task].earliest_start)
   start = try @timelines[Int(worker)].earliest_start(ready, time)
   Slot { task, worker, start, finish: start + time }
 }

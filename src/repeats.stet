@@ -11,6 +11,7 @@
 
 import ./board { Board }
 import ./draft { Slot }
+import ./gathers { Gathers }
 import ./job { Input, Job, TaskId, Ticks, WorkerId }
 import ./rules
 
@@ -78,6 +79,7 @@ pub spec fn may_start(job: Job, slots: [Slot]) -> Bool {
 pub fn best_shortcut(
   job: Job,
   board: Board,
+  gathers: Gathers,
   positions: [Int],
   task: TaskId,
   worker: WorkerId,
@@ -86,6 +88,7 @@ pub fn best_shortcut(
   ignores_start: Bool = false,
 ) -> Shortcut? {
   proved require is_next(job, board, positions, task) and Int(worker) < job.workers.size
+  proved require gathers.are_of(job, board.slots)
   claim never panics
   claim terminates
   claim if result is some(shortcut) {
@@ -100,13 +103,16 @@ pub fn best_shortcut(
 
   // Whatever meets one deadline meets all the later ones, and most searches end with this first
   // try.
-  var best = try meet_deadline(job, board, positions, task, worker, not_before, latest, queued)
+  var best =
+    try meet_deadline(job, board, gathers, positions, task, worker, not_before, latest, queued)
   var earliest = 0
   while earliest < best.finish {
     decreases best.finish - earliest
 
     deadline = earliest + (best.finish - earliest) / 2
-    match meet_deadline(job, board, positions, task, worker, not_before, deadline, queued) {
+    match meet_deadline(
+      job, board, gathers, positions, task, worker, not_before, deadline, queued,
+    ) {
       some(shortcut) => best = shortcut
       none => earliest = deadline + 1
     }
@@ -120,6 +126,7 @@ pub fn best_shortcut(
 fn meet_deadline(
   job: Job,
   board: Board,
+  gathers: Gathers,
   positions: [Int],
   task: TaskId,
   worker: WorkerId,
@@ -128,6 +135,7 @@ fn meet_deadline(
   queued: [Ticks?],
 ) -> Shortcut? {
   proved require is_next(job, board, positions, task) and Int(worker) < job.workers.size
+  proved require gathers.are_of(job, board.slots)
   claim never panics
   claim terminates
   claim if result is some(shortcut) {
@@ -192,7 +200,9 @@ fn meet_deadline(
     prove has_room(job, board.slots, worker, slot)
     spec slots = slots + [slot]
     spec late_before = late
-    inputs = job.tasks[current].inputs
+
+    // The task itself isn't booked yet, so it gets all its inputs here, as `queued` has them.
+    inputs = try gathers.inputs_in_doubt(job, board, current, worker, start)
     for at, input in inputs {
       invariant late.is_before(positions, positions[Int(current)])
       invariant every other: TaskId {

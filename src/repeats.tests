@@ -12,8 +12,15 @@ fn last_on_other_worker(sketch: Sketch) -> (List<Int>, Int) {
   }
 
   positions = List.filled_by(job.tasks.size, task => task)
-  shortcut = best_shortcut(job, board, positions, TaskId(last), WorkerId(1), Int.max_value())
-    else panic("it's eligible")
+  shortcut = best_shortcut(
+    job,
+    board,
+    Gathers(),
+    positions,
+    TaskId(last),
+    WorkerId(1),
+    Int.max_value(),
+  ) else panic("it's eligible")
   (shortcut.repeats.map(task => Int(task)), shortcut.finish)
 }
 
@@ -61,18 +68,20 @@ test "a pipeline is repeated back to its cheap edge" {
 }
 
 test "no set of repeats does better, and booking the best one keeps its promise" {
-  has_starts = each(false, true)
+  // With no inputs counted as few, these small jobs have gathers.
+  (has_starts, few) = (each(false, true), each(0, 32))
   var repeat_count = 0
   for seed in 0..600 {
     sketch = random_sketch(seed, 8).with_random_starts(seed, has_starts)
     job = sketch.job()
     order = ranking.order(job).map(task => Int(task))
     positions = List.filled_by(order.size, task => order.find(task) else panic("it's in the order"))
-    var board = Board(job), booked = List<Booking>()
+    var board = Board(job), gathers = Gathers(few), booked = List<Booking>()
     for position, task in order {
       var shortcuts = List<Shortcut>()
       for worker in 0..sketch.workers {
-        found = best_shortcut(job, board, positions, TaskId(task), WorkerId(worker), 10_000)
+        found =
+          best_shortcut(job, board, gathers, positions, TaskId(task), WorkerId(worker), 10_000)
         expected = model.soonest_with_repeats(sketch, booked, order[..position], task, worker)
         expect (seed, found.map(shortcut => Int(shortcut.finish))) == (seed, expected)
         shortcuts.push(found else continue)
@@ -92,6 +101,8 @@ test "no set of repeats does better, and booking the best one keeps its promise"
           finish: slot.finish,
         })
       }
+
+      gathers.add(job, board, TaskId(task))
     }
   }
 

@@ -2,11 +2,13 @@
 
 import ./board { Board }
 import ./draft { Crossing, Slot }
+import ./gathers { Gathers }
 import ./job { Job, TaskId, Ticks, WorkerId }
 import ./pruning
 import ./ranking
 import ./repeats { Shortcut }
 import ./rules
+import ./setbacks { Setbacks }
 import ./timetable { Plan }
 import ./traffic { Traffic }
 import ./trial as trials { Trial }
@@ -55,22 +57,35 @@ pub fn with_repeats(job: Job, order: [TaskId]) -> Plan? {
 
   positions = ranking.positions_in(job, order)
   var board = Board(job), traffic = Traffic(), crossings = List<Crossing>()
+  var gathers = Gathers(), setbacks = Setbacks()
   for at, task in order {
     invariant has_booked(job, board, positions, at)
     invariant has_crossings_booked(job, board, traffic, crossings)
+    invariant gathers.are_of(job, board.slots)
 
-    if not job.channels.is_empty() {
-      trial = try best_trial_with_repeats(job, board, edit traffic, positions, task)
+    spec before = board.slots
+    if job.channels.is_empty() {
+      slot = best_slot(job, board, task)
+      latest = if slot is some(to_beat) { to_beat.finish - 1 } else { Int.max_value() }
+      match best_shortcut(job, board, gathers, positions, task, latest) {
+        some(shortcut) => book_shortcut(job, edit board, shortcut, task)
+        none => board.book(job, try slot)
+      }
+    } else {
+      trial = try best_trial_with_repeats(
+        job,
+        board,
+        edit traffic,
+        gathers,
+        edit setbacks,
+        positions,
+        task,
+      )
       trial.book(job, edit board, edit traffic, edit crossings)
-      continue
     }
 
-    slot = best_slot(job, board, task)
-    latest = if slot is some(to_beat) { to_beat.finish - 1 } else { Int.max_value() }
-    match best_shortcut(job, board, positions, task, latest) {
-      some(shortcut) => book_shortcut(job, edit board, shortcut, task)
-      none => board.book(job, try slot)
-    }
+    proof gathers.stay_true(job, before, board.slots)
+    gathers.add(job, board, task)
   }
 
   slots = draft.in_time_order(job, board.slots)
@@ -120,6 +135,7 @@ fn book_shortcut(job: Job, edit board: Board, shortcut: Shortcut, task: TaskId) 
   proved require shortcut.works(job, board.slots, task) and repeats.may_start(job, shortcut.slots)
   claim never panics
   claim board.is_for(job) and draft.is_workable(job, board.slots)
+  claim (old board.slots).is_prefix_of(board.slots)
   claim every other: TaskId {
     draft.has_task(board.slots, other) == (other == task or draft.has_task(old board.slots, other))
   }
@@ -194,8 +210,15 @@ fn best_trial(job: Job, board: Board, edit traffic: Traffic, task: TaskId) -> Tr
 }
 
 // The best on any worker, if one lets the task finish by `latest`.
-fn best_shortcut(job: Job, board: Board, positions: [Int], task: TaskId, latest: Int) -> Shortcut? {
-  proved require repeats.is_next(job, board, positions, task)
+fn best_shortcut(
+  job: Job,
+  board: Board,
+  gathers: Gathers,
+  positions: [Int],
+  task: TaskId,
+  latest: Int,
+) -> Shortcut? {
+  proved require repeats.is_next(job, board, positions, task) and gathers.are_of(job, board.slots)
   claim if result is some(shortcut) {
     shortcut.works(job, board.slots, task) and repeats.may_start(job, shortcut.slots)
   }
@@ -203,7 +226,8 @@ fn best_shortcut(job: Job, board: Board, positions: [Int], task: TaskId, latest:
   var best: Shortcut? = none, deadline = latest
   for (worker, _) in job.tasks[task].times {
     due = Ticks.of(deadline) else break
-    shortcut = repeats.best_shortcut(job, board, positions, task, worker, due) else continue
+    shortcut =
+      repeats.best_shortcut(job, board, gathers, positions, task, worker, due) else continue
     deadline = shortcut.finish - 1
     best = shortcut
   }
@@ -216,11 +240,14 @@ fn best_trial_with_repeats(
   job: Job,
   board: Board,
   edit traffic: Traffic,
+  gathers: Gathers,
+  edit setbacks: Setbacks,
   positions: [Int],
   task: TaskId,
 ) -> Trial? {
   proved require repeats.is_next(job, board, positions, task)
     and draft.is_workable(job, board.slots)
+    and gathers.are_of(job, board.slots)
   claim never panics
   claim terminates
   claim identical(traffic.timelines, old traffic.timelines)
@@ -230,6 +257,7 @@ fn best_trial_with_repeats(
 
   var best = best_trial(job, board, edit traffic, task)
   var deadline = if best is some(to_beat) { to_beat.finish() - 1 } else { Int.max_value() }
+  setbacks.begin(best?.finish() else Int.max_value())
   for (worker, _) in job.tasks[task].times {
     invariant if best is some(trial) {
       trial.fits(job, board, old traffic) and adds_task(board.slots, trial.slots, task)
@@ -237,17 +265,28 @@ fn best_trial_with_repeats(
 
     due = Ticks.of(deadline) else break
     queued = trials.arrivals(job, board, edit traffic, task, worker)
-    shortcut = repeats.best_shortcut(job, board, positions, task, worker, due, queued) else continue
-    var found = try_shortcut(job, board, edit traffic, shortcut, task, due)
+    shortcut =
+      repeats.best_shortcut(job, board, gathers, positions, task, worker, due, queued) else continue
+    var found = try_shortcut(job, board, edit traffic, edit setbacks, shortcut, task, due)
 
     // A task that starts later seems to need fewer repeats, but what's sent in their place may
     // queue. If that holds it up, it may do better with those that it would otherwise get.
     still_due = if found is some(trial) { trial.finish() - 1 } else { due }
     if job.tasks[task].earliest_start > 0 and still_due >= shortcut.finish {
-      usual =
-        repeats.best_shortcut(job, board, positions, task, worker, due, queued, ignores_start: true)
+      usual = repeats.best_shortcut(
+        job,
+        board,
+        gathers,
+        positions,
+        task,
+        worker,
+        due,
+        queued,
+        ignores_start: true,
+      )
       if usual is some(other) and other.repeats != shortcut.repeats {
-        found = try_shortcut(job, board, edit traffic, other, task, still_due) else found
+        found =
+          try_shortcut(job, board, edit traffic, edit setbacks, other, task, still_due) else found
       }
     }
 
@@ -257,6 +296,7 @@ fn best_trial_with_repeats(
     best = trial
   }
 
+  setbacks.end(has_repeats: best is some(chosen) and chosen.slots.size > 1)
   best
 }
 
@@ -265,6 +305,7 @@ fn try_shortcut(
   job: Job,
   board: Board,
   edit traffic: Traffic,
+  edit setbacks: Setbacks,
   shortcut: Shortcut,
   task: TaskId,
   due: Ticks,
@@ -278,7 +319,7 @@ fn try_shortcut(
     trial.fits(job, board, old traffic) and adds_task(board.slots, trial.slots, task)
   }
 
-  if shortcut.repeats.is_empty() { return none }
+  if shortcut.repeats.is_empty() or not setbacks.admit(job, shortcut) { return none }
 
   proof a_shortcut_can_be_tried(job, board, shortcut, task)
   trial = try trials.of(job, board, edit traffic, shortcut.repeats + [task], shortcut.worker, due)

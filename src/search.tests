@@ -99,6 +99,18 @@ test "channels that cover no link in use change nothing in either search" {
   }
 }
 
+test "they change nothing either where tasks have very many inputs" {
+  for seed in 0..100 {
+    var sketch = random_sketch(seed, 80)
+    sketch.edges =
+      sketch.edges.flat_map(edge => List.filled(if edge.1 % 4 == 0 { 33 } else { 1 }, edge))
+    job = sketch.job()
+    order = ranking.order(job)
+    idle = Sketch { ..sketch, channels: [([], none)] }.job()
+    expect with_repeats(idle, order) == with_repeats(job, order)
+  }
+}
+
 test "with nothing to repeat, the two searches agree when transfers queue" (seed: Int) {
   job = Sketch { ..random_sketch_with_channels(seed, 25), repeatable: [] }.job()
   order = ranking.order(job)
@@ -135,7 +147,7 @@ test "the shortcut is the soonest on any worker, and a tie goes to the first" {
         choices.push((finish, worker))
       }
 
-      shortcut = try best_shortcut(job, board, positions, task, Int.max_value())
+      shortcut = try best_shortcut(job, board, Gathers(), positions, task, Int.max_value())
       expect (seed, (Int(shortcut.finish), Int(shortcut.worker))) == (seed, try choices.min())
       book_shortcut(job, edit board, shortcut, task)
     }
@@ -161,14 +173,31 @@ test "a late task does as well as with the repeats that it would get if it weren
     order = ranking.order(job)
     positions = ranking.positions_in(job, order)
     var board = Board(job), traffic = Traffic(), crossings = List<Crossing>()
+    var setbacks = Setbacks()
     for task in order {
       var prompt = copy job
       prompt.set_earliest_start(task, 0)
-      usual = try best_trial_with_repeats(prompt, board, edit traffic, positions, task)
+      usual = try best_trial_with_repeats(
+        prompt,
+        board,
+        edit traffic,
+        Gathers(),
+        edit setbacks,
+        positions,
+        task,
+      )
       held_back = try trials.of(job, board, edit traffic, tasks_of(usual), usual.slots[0].worker)
       sent = try best_trial(job, board, edit traffic, task)
 
-      chosen = try best_trial_with_repeats(job, board, edit traffic, positions, task)
+      chosen = try best_trial_with_repeats(
+        job,
+        board,
+        edit traffic,
+        Gathers(),
+        edit setbacks,
+        positions,
+        task,
+      )
       expect (seed, chosen.finish() <= held_back.finish()) == (seed, true)
       expect (seed, chosen.slots.size > 1) == (seed, chosen.finish() < sent.finish())
       if held_back.finish() > usual.finish() and held_back.finish() < sent.finish() { gains += 1 }

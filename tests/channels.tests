@@ -131,6 +131,27 @@ test "a repeat is missed if it pays only because a task's inputs queue behind ea
   expect runs(job) == "q A 0-1, p A 1-3, z B 23-24"
 }
 
+// Each of merge's inputs is quicker to send than its result, but all of them together are slower.
+fn costly_to_repeat(inputs: Int, last_size: Int) -> Job {
+  var job = job_on(["A", "B"])
+  parts = List.filled_by(inputs, _ => job.add_task("p", [(a, 0)]))
+  merge = job.add_task("merge", [(a, 1), (b, 1)], is_repeatable: true)
+  for part in parts { job.add_edge(part, merge, 5) }
+  for _ in 0..40 { job.add_edge(merge, job.add_task("x", [(b, 2)]), 20) }
+  job.add_edge(merge, job.add_task("last", [(b, 1)]), last_size)
+  _ = job.add_task("z", [(a, 1)])
+  _ = job.add_channel("cable", :only([a]), :only([b]))
+  job
+}
+
+// README.md lists this miss. The 40 transfers to x end at 801, and each had a repeat tried in vain.
+test "a repeat with many inputs is tried again only for a task that would finish much later" {
+  (inputs, last_size, finish) =
+    each((32, 200, 801 + 32 * 5 + 2), (33, 200, 801 + 200 + 1), (33, 400, 801 + 33 * 5 + 2))
+
+  expect schedule(costly_to_repeat(inputs, last_size)).finish == finish
+}
+
 test "a dropped run frees the channel" {
   var job = job_on(["A", "B", "C"])
   g = job.add_task("g", [(a, 1)])
