@@ -1,7 +1,13 @@
 // Times the package on large jobs in which a few repeatable tasks have very many edges: hubs JOB
 import placement { Job, Rate, TaskId, WorkerId }
 
-type Kind = merge_on_network | merges_with_ports | costly_merge
+type Kind =
+  | merge_on_network
+  | merges_with_ports
+  | costly_merge
+  | setup
+  | setup_with_ports
+  | busy_setup_with_ports
 
 fn add_workers(edit job: Job, count: Int) -> List<WorkerId> {
   List.filled_by(count, _ => job.add_worker("node"))
@@ -37,6 +43,16 @@ fn add_rounds(
   merges
 }
 
+// Each worker has `count` tasks of its own, which all need the result of a setup.
+fn add_setup(edit job: Job, workers: [WorkerId], count: Int) {
+  setup = job.add_task("setup", workers.map(worker => (worker, 10)), is_repeatable: true)
+  for worker in workers {
+    for _ in 0..count {
+      job.add_edge(setup, job.add_task("part", [(worker, 100)]), 1000)
+    }
+  }
+}
+
 fn make_job(kind: Kind) -> Job {
   var job = Job(Rate { size: 1 })
   match kind {
@@ -53,6 +69,15 @@ fn make_job(kind: Kind) -> Job {
       merges = add_rounds(edit job, workers, rounds: 1, width: 32_000, size: 100_000_000)
       job.add_edge(job.add_task("load", [(workers[0], 10)]), merges[0], 100_000_000)
     }
+    :setup => add_setup(edit job, add_workers(edit job, 50_000), count: 1)
+    :setup_with_ports => {
+      add_setup(edit job, add_workers(edit job, 20_000), count: 1)
+      add_ports(edit job)
+    }
+    :busy_setup_with_ports => {
+      add_setup(edit job, add_workers(edit job, 5000), count: 20)
+      add_ports(edit job)
+    }
   }
 
   job
@@ -68,8 +93,10 @@ fn main() -> u8 {
   start = Clock.monotonic()
   plan = placement.schedule(job)
   took = Clock.monotonic() - start
+  repeatable = plan.runs.filter(run => job.tasks[run.task].is_repeatable)
   Console.print("finish={plan.finish}")
   Console.print("repeats={plan.runs.size - job.tasks.size}")
+  Console.print("repeatable_until={repeatable.map(run => run.finish).max() else 0}")
   Console.print("transfers={plan.transfers.size}")
   Console.print("ms={took.ms()}")
   0

@@ -15,3 +15,6 @@ check() {
 check merge_on_network 'finish <= 475210'
 check merges_with_ports 'finish <= 326740'
 check costly_merge 'finish == 3400020 && repeats == 0'
+check setup 'finish == 110 && repeats == 49999 && repeatable_until == 10 && transfers == 0'
+check setup_with_ports 'finish == 110 && repeats == 19999 && transfers == 0'
+check busy_setup_with_ports 'finish == 2010 && repeats == 4999 && transfers == 0'
