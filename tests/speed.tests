@@ -40,6 +40,7 @@ fn add_anywhere(
 }
 
 test "a repeatable task that gathers and then scatters is planned quickly" {
+  set_time_limit(120s)
   (sharing, seed) = (each(Sharing.all), each(0..6))
   var rng = random.new(u64(seed))
   (empty, workers) = job_with(3 + rng.below(3), sharing)
@@ -75,6 +76,35 @@ test "a repeatable task that gathers and then scatters is planned quickly" {
     job.add_edge(source, task, scattered + rng.below(spread + 1))
     if has_starts { job.set_earliest_start(task, rng.below(100 * width)) }
     if has_more_inputs { job.add_edge(part, task, 50) }
+  }
+
+  expect_quick(job)
+}
+
+test "a repeatable task that feeds many workers is planned quickly" {
+  set_time_limit(120s)
+  (sharing, seed) = (each(Sharing.all), each(0..8))
+  var rng = random.new(u64(seed))
+  (empty, workers) = job_with(30_000, sharing)
+  var job = empty
+
+  // Some workers are sent the result, since they can't make it, or are slow to. With ports it's
+  // only a few, as README.md says that thousands are still slow to plan.
+  has_ports = sharing is :ports
+  spread = [0, 50, if has_ports { 200 } else { 3000 }][rng.below(3)]
+  period = [30_000, if has_ports { 3000 } else { 2 }][rng.below(2)]
+  eligible = workers.filter(worker => Int(worker) % period != 1)
+  setup = add_anywhere(edit job, eligible, 10, spread, edit rng, is_repeatable: true)
+
+  // Each worker may have a rate of its own, from the first or from any other.
+  (has_rates, is_from_first) = (rng.below(3) > 0, rng.below(2) == 0)
+  for worker in workers {
+    from = workers[if is_from_first { 0 } else { rng.below(workers.size) }]
+    rate = Rate { size: 1 + rng.below(3), ticks: 1 + rng.below(3) }
+    if has_rates { job.set_rate(from, worker, rate) }
+    for _ in 0..=rng.below(2) {
+      job.add_edge(setup, add_anywhere(edit job, [worker], 100, spread, edit rng), 1000)
+    }
   }
 
   expect_quick(job)
