@@ -44,7 +44,8 @@
 - A task runs at most once on each worker. If only its repeats are used, its first run is dropped.
   Its transfers go with it, and whatever queued behind them moves up.
 - An input comes from an earlier run on the same worker if there is one, and otherwise from the run
-  that gets it there first, queue included.
+  that gets it there first, queue included. If its task has more than 128 runs, and a queue makes
+  several of them tie, it may come from any of those.
 - A worker that a channel lists twice counts once, and an empty list covers nothing.
 - One transfer may start on a channel on the tick that another ends.
 - Inputs that are ready together are booked in edge order, and none moves one that's booked already.

@@ -167,9 +167,28 @@ lists, however many links it covers.
 With earliest starts on a third of the tasks, those jobs of 100,000 take up to 6 s, or up to 40 s
 with ports.
 
-The search for repeats doesn't give up to save time. It can be quadratic in the tasks, if most are
-repeatable and data is very costly to move. On 16 workers with no channels, a pipeline of 10,000
-such tasks took 15 s, and a graph of 20,000 took 70 s. Marking fewer tasks repeatable avoids that.
+A repeatable task may gather from tens of thousands of tasks and feed as many, or be repeated on
+50,000 workers. Such jobs, in [bench/hubs.stet](bench/hubs.stet), take up to 3 s, and the time about
+doubles when the job does. With ports, 100,000 tasks in 200 rounds of gathering took 19 s.
+
+These jobs are still slow to plan. In the first four, doubling the job can take four times as long,
+or more:
+- *Most tasks are repeatable, and data is very costly to move.* On 16 workers with no channels, a
+  pipeline of 10,000 such tasks took 15 s, and a graph of 20,000 took 70 s.
+- *A repeatable task gathers from thousands that are repeatable too,* and feeds thousands. With
+  4,000 on each side, on 16 workers that share a network, it took 20 s.
+- *A task is repeated on thousands of workers with sending ports, and is also sent to thousands.*
+  That happens if those others can't run it or are busy, or if the tasks that need it start late.
+  Each transfer then looks through the runs for a free port, and 10,000 workers took 50 s. Ports or
+  not, an input also looks at each worker that has a rate of its own to the receiver.
+- *A task has thousands of inputs and thousands of eligible workers,* since each input is timed to
+  each worker. With 10,000 of both, it took 13 s.
+- *There's a cable for each pair of hundreds of workers.* On 300 workers, 5,000 tasks that could run
+  anywhere took 30 s, with none repeatable.
+- *With ports, a few tasks each gather from much of the job.* 100,000 tasks on 16 workers took up to
+  19 s, with none repeatable.
+
+Marking fewer tasks repeatable avoids the first three.
 
 ## What's proved and what's tested
 These are proved of `schedule`, for every job. [src/rules.stet](src/rules.stet) has the definitions.
@@ -224,5 +243,6 @@ So are the other things in this list:
 - Ties are broken as [NOTES.md](NOTES.md) says, and an input comes from the run that it says.
 - Building a job with an id that it doesn't have, or a negative earliest start, causes a panic.
 - A job with tens of thousands of workers, and few times and rates for each, is planned in modest
-  time and memory. So is one with channels on each of them. No test repeats a task on that many
-  workers, and today that can take minutes (see [REVIEWS.md](REVIEWS.md)).
+  time and memory. So is one with channels on each of them.
+- So is a job in which a repeatable task gathers and then scatters, or feeds that many workers,
+  unless it's one of those listed as slow.

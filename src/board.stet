@@ -1,23 +1,24 @@
 // A timetable while it's being filled in.
 
 import ./draft { Slot }
-import ./job { Input, Job, TaskId, Ticks, WorkerId }
+import ./job { DataSize, Input, Job, TaskId, Ticks, WorkerId }
+import ./sources { Source, Sources }
 import ./timeline { Timeline }
 
 pub type Board {
   pub readonly slots: List<Slot>,  // In the order that they were booked.
-  by_task: List<List<Slot>>,
+  by_task: List<Sources>,
   timelines: List<Timeline>,
 }
   // The other two lists only make it quicker to answer questions about `slots`.
-  claim every slot in @slots {
+  claim every index, slot in @slots {
     Int(slot.worker) < @timelines.size
       and Int(slot.task) < @by_task.size
-      and @by_task[Int(slot.task)].has(slot)
+      and @by_task[Int(slot.task)].all.has(source_of(index, slot))
   }
 
-  claim every task, slots in @by_task {
-    every slot in slots { Int(slot.task) == task and @slots.has(slot) }
+  claim every task, sources in @by_task {
+    every source in sources.all { is_source(@slots, task, source) }
   }
 
   claim every worker: WorkerId, start: Ticks, finish: Ticks {
@@ -25,6 +26,17 @@ pub type Board {
       @timelines[Int(worker)].is_idle(start, finish) == draft.is_free(@slots, worker, start, finish)
     }
   }
+
+fn source_of(index: Size, slot: Slot) -> Source {
+  Source { index, worker: slot.worker, finish: slot.finish }
+}
+
+pub spec fn is_source(slots: [Slot], task: Int, source: Source) -> Bool {
+  slots.get(source.index) is some(slot)
+    and Int(slot.task) == task
+    and slot.worker == source.worker
+    and slot.finish == source.finish
+}
 
 pub spec fn Board.is_for(self, job: Job) -> Bool {
   @by_task.size == job.tasks.size and @timelines.size == job.workers.size
@@ -35,37 +47,53 @@ pub fn Board.new(job: Job) -> Board {
 
   Board {
     slots: [],
-    by_task: List.filled(job.tasks.size, List<Slot>()),
+    by_task: List.filled(job.tasks.size, Sources()),
     timelines: List.filled(job.workers.size, Timeline()),
   }
 }
 
 // The soonest that an input can be on a worker. Returns none if that doesn't fit in an Int.
-fn Board.arrival(self, job: Job, input: Input, worker: WorkerId) -> Ticks? {
+inline fn Board.arrival(self, job: Job, input: Input, worker: WorkerId) -> Ticks? {
   proved require @is_for(job) and Int(input.task) < job.tasks.size
   claim never panics
   claim every due: Ticks {
     draft.has_input(job, @slots, input, worker, due) == (result is some(soonest) and soonest <= due)
   }
 
-  var soonest: Ticks? = none
   sources = @by_task[Int(input.task)]
-  for at, slot in sources {
-    invariant if soonest is some(time) { draft.has_input(job, sources, input, worker, time) }
-    invariant every done in 0..at {
-      time = sources[done].finish + job.transfer_time(input.size, sources[done].worker, worker)
-      time >= (soonest else Int.max_value() + 1)
-    }
+  if not sources.are_few() and sources.shortlist(job, worker) is some(shortlist) {
+    return first_arrival(job, shortlist.sources, input.size, worker)
+  }
 
-    arrival = job.arrival(input.size, slot.worker, worker, slot.finish) else continue
+  first_arrival(job, sources.all, input.size, worker)
+}
+
+fn first_arrival(job: Job, sources: [Source], size: DataSize, worker: WorkerId) -> Ticks? {
+  proved require every source in sources { Int(source.worker) < job.workers.size }
+  claim never panics
+  claim every source in sources {
+    arrival_from(job, source, size, worker) >= (result else Int.max_value() + 1)
+  }
+
+  claim result is none
+    or any source in sources { result == arrival_from(job, source, size, worker) }
+
+  var soonest: Ticks? = none
+  for source in sources {
+    arrival = job.arrival(size, source.worker, worker, source.finish) else continue
     soonest = min(arrival, soonest else arrival)
   }
 
   soonest
 }
 
-// The soonest that they all can.
-pub fn Board.last_arrival(self, job: Job, inputs: [Input], worker: WorkerId) -> Ticks? {
+spec fn arrival_from(job: Job, source: Source, size: DataSize, worker: WorkerId) -> Int {
+  source.finish + job.transfer_time(size, source.worker, worker)
+}
+
+// The soonest that they all can. This and `arrival` are the search's inner loop, and ordinary jobs
+// take a few percent longer unless they're inlined.
+pub inline fn Board.last_arrival(self, job: Job, inputs: [Input], worker: WorkerId) -> Ticks? {
   proved require @is_for(job) and every input in inputs { Int(input.task) < job.tasks.size }
   claim never panics
   claim every due: Ticks {
@@ -91,9 +119,12 @@ pub fn Board.arrives_by(self, job: Job, input: Input, worker: WorkerId, due: Tic
   proved require @is_for(job)
   claim result == draft.has_input(job, @slots, input, worker, due)
 
-  @by_task[Int(input.task)].any(
-    slot => job.arrives_by(input.size, slot.worker, worker, slot.finish, due)
-  )
+  sources = @by_task[Int(input.task)]
+  if not sources.are_few() {
+    return @arrival(job, input, worker) is some(time) and time <= due
+  }
+
+  sources.all.any(source => job.arrives_by(input.size, source.worker, worker, source.finish, due))
 }
 
 // The first idle time on a worker that holds the task, once it may start and its inputs have
@@ -143,9 +174,11 @@ pub fn Board.latest_start(self, worker: WorkerId, due: Ticks, length: Ticks) -> 
   @timelines[Int(worker)].latest_start(due, length)
 }
 
-// In the order that they were booked.
-pub fn Board.slots_of(self, task: TaskId) -> [Slot] {
-  claim every slot: Slot { result.has(slot) == (slot.task == task and @slots.has(slot)) }
+pub fn Board.sources_of(self, task: TaskId) -> read Sources {
+  claim every source in result.all { is_source(@slots, Int(task), source) }
+  claim every slot in @slots {
+    slot.task != task or any source in result.all { source.worker == slot.worker }
+  }
 
   @by_task[Int(task)]
 }
@@ -155,9 +188,7 @@ pub fn Board.first_finish(self, task: TaskId) -> Ticks {
   proved require draft.has_task(@slots, task)
   claim never panics
 
-  first =
-    @slots_of(task).min_by(slot => slot.finish) else panic("a task is booked after its inputs")
-  first.finish
+  @sources_of(task).first_finish() else panic("a task is booked after its inputs")
 }
 
 pub fn Board.book(edit self, job: Job, slot: Slot) {
@@ -169,6 +200,6 @@ pub fn Board.book(edit self, job: Job, slot: Slot) {
   claim @is_for(job)
 
   @timelines[Int(slot.worker)].reserve(slot.start, slot.finish)
-  @by_task[Int(slot.task)].push(slot)
+  @by_task[Int(slot.task)].add(source_of(@slots.size, slot))
   @slots.push(slot)
 }

@@ -136,6 +136,20 @@ fn Directory.under(self, heading: Heading) -> [ChannelId] {
   if @listed.get(heading) is some(ids) { ids } else { [] }
 }
 
+// The channels from every worker that cover the links into this one.
+pub fn Directory.covering_all_into(self, channels: [Channel], to: WorkerId) -> List<ChannelId> {
+  proved require @is_of(channels)
+  claim never panics
+  claim every id in result {
+    Int(id) < channels.size
+      and every from: WorkerId { from == to or channels[Int(id)].covers(from, to) }
+  }
+
+  ids = @under(:everywhere) + @under(:into(to))
+  prove every id in ids { Int(id) < channels.size }
+  ids.filter(id => channels[Int(id)].senders is none and includes(channels[Int(id)].receivers, to))
+}
+
 // The channels that cover a link, in the order that they were added.
 pub fn Directory.covering(
   self,

@@ -6,6 +6,7 @@
 import ./draft { Crossing, Need, Slot }
 import ./job { ChannelId, Job, Ticks }
 import ./pending { Pending }
+import ./sources { Shortlist, Source, Sources }
 import ./timetable { Run, RunIndex }
 import ./traffic { Traffic }
 
@@ -100,16 +101,23 @@ pub proof fn another_run_keeps_it_sound(job: Job, dispatcher: Dispatcher, runs: 
   claim dispatcher.is_sound(job, runs + [run])
 }
 
-// `by_task` has the positions of each task's runs.
-pub spec fn are_listed(job: Job, runs: [Run], by_task: [List<RunIndex>]) -> Bool {
+spec fn is_source(runs: [Run], task: Int, source: Source) -> Bool {
+  source.index < runs.size
+    and Int(runs[source.index].task) == task
+    and runs[source.index].worker == source.worker
+    and runs[source.index].finish == source.finish
+}
+
+// `by_task` has each task's runs.
+pub spec fn are_listed(job: Job, runs: [Run], by_task: [Sources]) -> Bool {
   by_task.size == job.tasks.size
-    and (every task, indexes in by_task {
-      every index in indexes { index < runs.size and Int(runs[index].task) == task }
+    and (every task, sources in by_task {
+      every source in sources.all { is_source(runs, task, source) }
     })
     and every index, run in runs {
       Int(run.worker) < job.workers.size
         and Int(run.task) < by_task.size
-        and by_task[Int(run.task)].has(index)
+        and any source in by_task[Int(run.task)].all { source.index == index }
     }
 }
 
@@ -160,13 +168,7 @@ pub spec fn Dispatcher.has_kept_up(self, job: Job, slots: [Slot], runs: [Run]) -
 }
 
 // Sends the crossings that the draft has finishing by the start of the next slot after `runs`.
-pub fn Dispatcher.catch_up(
-  edit self,
-  job: Job,
-  slots: [Slot],
-  runs: [Run],
-  by_task: [List<RunIndex>],
-) {
+pub fn Dispatcher.catch_up(edit self, job: Job, slots: [Slot], runs: [Run], by_task: [Sources]) {
   proved require @is_sound(job, runs)
     and are_listed(job, runs, by_task)
     and @has_kept_up(job, slots, runs)
@@ -222,13 +224,7 @@ proof fn its_run_is_still_to_come(job: Job, slots: [Slot], runs: [Run], crossing
 }
 
 // Sends the next of the draft's crossings, if it finishes by `now`, and returns whether it did.
-fn Dispatcher.send_next(
-  edit self,
-  job: Job,
-  runs: [Run],
-  by_task: [List<RunIndex>],
-  now: Ticks,
-) -> Bool {
+fn Dispatcher.send_next(edit self, job: Job, runs: [Run], by_task: [Sources], now: Ticks) -> Bool {
   proved require @is_sound(job, runs) and are_listed(job, runs, by_task)
   proved require every crossing in @pending.crossings {
     crossing.takes_its_time(job)
@@ -290,7 +286,7 @@ pub fn Dispatcher.supply(
   edit self,
   job: Job,
   runs: [Run],
-  by_task: [List<RunIndex>],
+  by_task: [Sources],
   need: Need,
 ) -> Supply? {
   proved require @is_sound(job, runs) and are_listed(job, runs, by_task) and need.is_in(job)
@@ -370,47 +366,83 @@ proof fn a_late_start_follows_another(
   claim supply.is_prompt(job, runs, sent)
 }
 
-// Picks the run to take an input from. One on the same worker is always best, since the worker has
-// to finish it first anyway.
+spec fn can_supply(job: Job, runs: [Run], sources: [Source], need: Need) -> Bool {
+  need.is_in(job) and every source in sources {
+    is_source(runs, Int(job.tasks[need.task].inputs[need.input].task), source)
+      and Int(source.worker) < job.workers.size
+  }
+}
+
+// Picks the run to take an input from.
 fn best_source(
   job: Job,
   runs: [Run],
-  candidates: [RunIndex],
+  sources: Sources,
   need: Need,
   pending: Pending,
   edit traffic: Traffic,
 ) -> Supply? {
-  proved require pending.is_for(job) and need.is_in(job)
-  proved require every index in candidates {
-    index < runs.size
-      and need.is_for(job, runs[index].task)
-      and Int(runs[index].worker) < job.workers.size
-  }
-
+  proved require pending.is_for(job) and can_supply(job, runs, sources.all, need)
   claim never panics
   claim terminates
   claim identical(traffic.timelines, old traffic.timelines)
   claim if result is some(supply) { is_sendable(job, runs, need, pending, old traffic, supply) }
-  claim every index in candidates {
-    is_no_worse(job, result, runs[index], need, pending, old traffic)
+  claim every source in sources.all {
+    is_no_worse(job, result, runs[source.index], need, pending, old traffic)
+  }
+
+  // One on the same worker is always best, since the worker has to finish it first anyway.
+  size = job.tasks[need.task].inputs[need.input].size
+  if sources.on(need.worker) is some(Source { index, worker: from, finish }) {
+    return Supply { source: index, crossing: Crossing { need, from, size, start: finish, finish } }
+  }
+
+  // Where there are many, it looks at more of them only while the rest might be quicker.
+  var count = 1
+  while sources.shortlist(job, need.worker, count) is some(Shortlist { sources: listed, last }) {
+    invariant identical(traffic.timelines, old traffic.timelines) and count >= 1
+    decreases sources.all.size - count
+
+    best = best_sender(job, runs, listed, need, pending, edit traffic)
+    length = job.arrival(size, last.worker, need.worker, 0) else return best
+    shared = job.shared_route(size, need.worker)
+    soonest = traffic.earliest_start(shared, last.finish, length) else return best
+    if best is some(supply) and supply.crossing.finish <= soonest + length { return best }
+    count *= 2
+  }
+
+  best_sender(job, runs, sources.all, need, pending, edit traffic)
+}
+
+// A tie goes to the first.
+fn best_sender(
+  job: Job,
+  runs: [Run],
+  sources: [Source],
+  need: Need,
+  pending: Pending,
+  edit traffic: Traffic,
+) -> Supply? {
+  proved require pending.is_for(job) and can_supply(job, runs, sources, need)
+  proved require every source in sources { source.worker != need.worker }
+  claim never panics
+  claim terminates
+  claim identical(traffic.timelines, old traffic.timelines)
+  claim if result is some(supply) { is_sendable(job, runs, need, pending, old traffic, supply) }
+  claim every source in sources {
+    is_no_worse(job, result, runs[source.index], need, pending, old traffic)
   }
 
   var best: Supply? = none
-  for at, source in candidates {
+  for at, source in sources {
     invariant identical(traffic.timelines, old traffic.timelines)
     invariant if best is some(supply) { is_sendable(job, runs, need, pending, old traffic, supply) }
     invariant if best is some(supply) { supply.crossing.from != supply.crossing.need.worker }
     invariant every done in 0..at {
-      is_no_worse(job, best, runs[candidates[done]], need, pending, old traffic)
+      is_no_worse(job, best, runs[sources[done].index], need, pending, old traffic)
     }
 
-    Run { worker: from, finish, .. } = runs[source]
-    if from == need.worker {
-      size = job.tasks[need.task].inputs[need.input].size
-      return Supply { source, crossing: Crossing { need, from, size, start: finish, finish } }
-    }
-
-    supply = earliest_supply(job, runs, source, need, pending, edit traffic) else continue
+    supply = earliest_supply(job, runs, source.index, need, pending, edit traffic) else continue
     prove supply.crossing.from != supply.crossing.need.worker
     if best is some(other) and other.crossing.finish <= supply.crossing.finish { continue }
     best = supply

@@ -18,6 +18,8 @@ pub type Worker {
   pub readonly name: Text,
   // By receiving worker. Where there's none, the job's default applies.
   internal readonly rates: Map<WorkerId, Rate>,
+  // The workers that have a rate of their own to this one.
+  internal readonly senders: List<WorkerId>,
 }
 
 // An edge, as the task that receives the data sees it.
@@ -59,7 +61,18 @@ pub type Job {
     every to, _ in worker.rates { Int(to) < @workers.size }
   }
 
+  claim lists_senders(@workers)
   claim @directory.is_of(@channels)
+
+internal spec fn lists_senders(workers: [Worker]) -> Bool {
+  opaque
+
+  every from, worker in workers {
+    every to, _ in worker.rates {
+      Int(to) < workers.size and any sender in workers[Int(to)].senders { Int(sender) == from }
+    }
+  }
+}
 
 pub type TaskError =
   | no_worker(task: Text)
@@ -98,7 +111,7 @@ pub fn Job.add_worker(edit self, name: Str) -> WorkerId {
     }
   }
 
-  @workers.push(Worker { name, rates: Map() })
+  @workers.push(Worker { name, rates: Map(), senders: [] })
   WorkerId(@workers.size - 1)
 }
 
@@ -115,7 +128,7 @@ pub fn Job.set_rate(edit self, from: WorkerId, to: WorkerId, rate: Rate) {
     }
   }
 
-  @workers[from].rates[to] = rate
+  if @workers[from].rates.put(to, rate) is none { @workers[to].senders.push(from) }
 }
 
 // Adds a channel, which covers each link from one of its senders to a different worker among its
@@ -259,6 +272,18 @@ pub inline fn Job.route(self, size: DataSize, from: WorkerId, to: WorkerId) -> L
 
   if size == 0 or from == to or @channels.is_empty() { return [] }
   @directory.covering(@channels, from, to)
+}
+
+// Channels that it holds whichever other worker sends it, such as a network or a receiving port.
+internal fn Job.shared_route(self, size: DataSize, to: WorkerId) -> List<ChannelId> {
+  claim never panics
+  claim size > 0 or result.is_empty()
+  claim every channel in result {
+    every from: WorkerId { from == to or @holds(size, from, to, channel) }
+  }
+
+  if size == 0 or @channels.is_empty() { return [] }
+  @directory.covering_all_into(@channels, to)
 }
 
 // Whether this much data can get from one worker to another in this many ticks.

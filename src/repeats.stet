@@ -268,10 +268,8 @@ fn may_repeat(job: Job, board: Board, task: TaskId, worker: WorkerId, due: Ticks
   claim never panics
   claim if result { draft.may_run(job, board.slots, task, worker) }
 
-  slots = board.slots_of(task)
-  job.tasks[task].is_repeatable
-    and slots[0].finish <= due
-    and slots.all(slot => slot.worker != worker)
+  sources = board.sources_of(task)
+  job.tasks[task].is_repeatable and sources.all[0].finish <= due and sources.on(worker) is none
 }
 
 // The tasks whose results would come too late. One is in the heap once for each edge that's late.

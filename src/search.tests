@@ -1,7 +1,7 @@
 import ./audit { expect_valid }
 import ./model { Booking }
 import ./ranking
-import ./sketch { Sketch, heft_paper, random_sketch, random_sketch_with_channels }
+import ./sketch { Sketch, heft_paper, random_broadcast, random_sketch, random_sketch_with_channels }
 
 fn bookings(plan: Plan) -> List<Booking> {
   all = plan.runs.map(run => Booking {
@@ -78,6 +78,14 @@ test "a plan with repeats is valid when transfers queue, even where a simpler on
   }
 
   expect repeat_count > 1000
+}
+
+test "a plan is valid, and each input comes by the quickest way, when a task has very many runs" {
+  sketch = random_broadcast(each(0..9))
+  job = sketch.job()
+  plan = try with_repeats(job, ranking.order(job))
+  expect_valid(sketch, plan)
+  expect plan.runs.size > job.tasks.size + 128 and plan.transfers.size >= 30
 }
 
 test "a transfer takes a quicker source, when moving others up makes room for that" {

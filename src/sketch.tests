@@ -152,6 +152,30 @@ pub fn Sketch.with_random_starts(self, seed: Int, are_wanted: Bool = true) -> Sk
   Sketch { ..self, starts }
 }
 
+// A repeatable t0 feeds a task on each of 240 workers. Most of them can run it too, and some have
+// rates of their own. By turns there's no channel, a network, or ports.
+pub fn random_broadcast(seed: Int) -> Sketch {
+  var rng = random.new(u64.wrap(seed))
+  workers = 240
+  range = [1, 5, 30][rng.below(3)]
+  setup: List<Int?> =
+    List.filled_by(workers, worker => if worker % 8 == 7 { none } else { 1 + rng.below(range) })
+  var sketch = Sketch { workers, times: [setup], repeatable: [0] }
+  for worker in 0..workers {
+    sketch.times.push(List.filled_by(workers, other => if other == worker { 5 } else { none }))
+    sketch.edges.push((0, worker + 1, if rng.below(8) == 0 { rng.below(4) } else { 100 }))
+    if rng.below(3) == 0 {
+      rate = Rate { size: 1 + rng.below(3), ticks: 1 + rng.below(3) }
+      sketch.rates.push((rng.below(workers), worker, rate))
+    }
+
+    if seed % 3 == 2 { sketch.channels.extend([([worker], none), (none, [worker])]) }
+  }
+
+  if seed % 3 == 1 { sketch.channels.push((none, none)) }
+  sketch
+}
+
 // The channels that a transfer holds.
 pub fn Sketch.held(self, size: Int, from: Int, to: Int) -> List<Int> {
   var held = List<Int>()

@@ -8,6 +8,7 @@ import ./draft { Crossing, Need, Slot }
 import ./job { ChannelId, DataSize, Job, TaskId, Ticks, WorkerId }
 import ./queues
 import ./rules
+import ./sources { Source, Sources }
 
 // A position in a plan's `runs`.
 pub type RunIndex = Size
@@ -182,7 +183,7 @@ fn timed_runs(job: Job, slots: [Slot], edit dispatcher: Dispatcher) -> List<Run>
   claim match_what_was_sent(job, result, dispatcher.sent)
 
   var runs = List<Run>()
-  var by_task = List.filled(job.tasks.size, List<RunIndex>())
+  var by_task = List.filled(job.tasks.size, Sources())
   var last_on: List<RunIndex?> = List.filled(job.workers.size, none)
   for index, slot in slots {
     invariant runs.size == index and keep_to(runs, slots)
@@ -201,7 +202,8 @@ fn timed_runs(job: Job, slots: [Slot], edit dispatcher: Dispatcher) -> List<Run>
 
     task = Int(slot.task)
     worker = Int(slot.worker)
-    if not by_task[task].is_empty() and not job.tasks[task].is_repeatable {
+    prove every source in by_task[task].all { slots[source.index].task == slot.task }
+    if not by_task[task].all.is_empty() and not job.tasks[task].is_repeatable {
       panic("only a repeatable task is assigned twice")
     }
 
@@ -213,12 +215,12 @@ fn timed_runs(job: Job, slots: [Slot], edit dispatcher: Dispatcher) -> List<Run>
     proof another_run_keeps_up(job, slots, runs, run, caught_up, dispatcher)
     proof earlier_runs_are_spared(job, runs, run, sent, dispatcher.sent)
     proof dispatch.another_run_keeps_it_sound(job, dispatcher, runs, run)
+    by_task[task].add(Source { index, worker: run.worker, finish: run.finish })
     runs.push(run)
-    by_task[task].push(index)
     last_on[worker] = index
   }
 
-  if by_task.any(indexes => indexes.is_empty()) { panic("every task is assigned") }
+  if by_task.any(sources => sources.all.is_empty()) { panic("every task is assigned") }
   runs
 }
 
@@ -289,7 +291,7 @@ proof fn earlier_runs_are_spared(job: Job, runs: [Run], next: Run, before: Sent,
 fn next_run(
   job: Job,
   runs: [Run],
-  by_task: [List<RunIndex>],
+  by_task: [Sources],
   previous: RunIndex?,
   slot: Slot,
   edit dispatcher: Dispatcher,

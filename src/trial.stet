@@ -1,10 +1,11 @@
 // Tries tasks on a worker, in a job with channels. Their inputs may queue behind each other, so
 // they have to be booked to find out when each could start. A trial keeps those bookings to itself.
 
-import ./board { Board }
+import ./board { Board, is_source }
 import ./draft { Crossing, Need, Slot }
 import ./job { ChannelId, Job, TaskId, Ticks, WorkerId }
 import ./rules
+import ./sources { Source }
 import ./timeline { Timeline }
 import ./traffic { Traffic }
 
@@ -286,7 +287,7 @@ fn Trial.finish_here(self, board: Board, task: TaskId) -> Ticks? {
   }
 
   if @by_task.get(task) is some(slot) { return slot.finish }
-  board.slots_of(task).first_where(slot => slot.worker == @worker)?.finish
+  board.sources_of(task).on(@worker)?.finish
 }
 
 // The last time at which it's any use to receive an input that may also be `made` here.
@@ -603,8 +604,7 @@ fn Trial.fetch(
   crossing.finish
 }
 
-// Of those from other workers that arrive by `latest`. A tie goes to the source that was booked
-// first.
+// Of those from other workers that arrive by `latest`.
 fn quickest_crossing(
   job: Job,
   board: Board,
@@ -639,8 +639,108 @@ fn quickest_crossing(
     }
   }
 
+  // Where there are many, it looks at more of them only while the rest might be quicker.
   input = job.tasks[need.task].inputs[need.input]
-  sources = board.slots_of(input.task)
+  sources = board.sources_of(input.task)
+  var count = 1
+  while sources.shortlist(job, need.worker, count) is some(shortlist) {
+    invariant identical(booked.timelines, old booked.timelines)
+      and tried.has_only_learned(old tried, booked)
+      and count >= 1
+    decreases sources.all.size - count
+
+    best = quickest_from(job, board, edit booked, edit tried, shortlist.sources, need, latest)
+    prove every source in sources.all {
+      source.worker == need.worker
+        or is_no_later(
+          job,
+          board,
+          old booked,
+          old tried,
+          need,
+          source.worker,
+          best?.finish else latest + 1,
+        )
+    } by {
+      prove shortlist.sources.has(source)
+        or job.transfer_time(input.size, source.worker, need.worker)
+          == job.transfer_time(input.size, shortlist.last.worker, need.worker)
+    }
+
+    to_beat = if best is some(crossing) { crossing.finish - 1 } else { latest }
+    if not may_arrive_by(job, edit booked, edit tried, shortlist.last, need, to_beat) {
+      return best
+    }
+
+    count *= 2
+  }
+
+  quickest_from(job, board, edit booked, edit tried, sources.all, need, latest)
+}
+
+// Whether the source could meet the need by then, if it queued only where any other would have to.
+fn may_arrive_by(
+  job: Job,
+  edit booked: Traffic,
+  edit tried: Traffic,
+  source: Source,
+  need: Need,
+  latest: Int,
+) -> Bool {
+  proved require need.is_in(job) and Int(source.worker) < job.workers.size
+  proved require source.worker != need.worker
+  claim never panics
+  claim terminates
+  claim identical(booked.timelines, old booked.timelines)
+    and tried.has_only_learned(old tried, booked)
+
+  due = Ticks.of(latest) else return false
+  size = job.tasks[need.task].inputs[need.input].size
+  length = job.arrival(size, source.worker, need.worker, 0) else return false
+  shared = job.shared_route(size, need.worker)
+  tried.earliest_start_beside(edit booked, shared, source.finish, length, due) is not none
+}
+
+// A tie goes to the source that was booked first.
+fn quickest_from(
+  job: Job,
+  board: Board,
+  edit booked: Traffic,
+  edit tried: Traffic,
+  sources: [Source],
+  need: Need,
+  latest: Int,
+) -> Crossing? {
+  proved require board.is_for(job) and need.is_in(job)
+  proved require every source in sources {
+    is_source(board.slots, Int(job.tasks[need.task].inputs[need.input].task), source)
+  }
+
+  claim never panics
+  claim terminates
+  claim identical(booked.timelines, old booked.timelines)
+    and tried.has_only_learned(old tried, booked)
+  claim if result is some(crossing) {
+    crossing.need == need
+      and crossing.finish <= latest
+      and can_be_sent(job, board, booked, crossing)
+      and has_room(job, old tried, crossing)
+  }
+
+  claim every source in sources {
+    source.worker == need.worker
+      or is_no_later(
+        job,
+        board,
+        old booked,
+        old tried,
+        need,
+        source.worker,
+        result?.finish else latest + 1,
+      )
+  }
+
+  input = job.tasks[need.task].inputs[need.input]
   var best: Crossing? = none, deadline = latest
   for at, source in sources {
     invariant identical(booked.timelines, old booked.timelines)
