@@ -1,9 +1,7 @@
 # Notes
 
 ## Open questions about the spec
-- When do the turns in rule 8 begin, if tasks have earliest starts? We took it to be at the latest
-  of those. Counting turns in their best order would be a tighter limit, but keeping to it would
-  mean placing tasks out of rank order, and the ticket said that ranks are unchanged.
+None.
 
 ## Rules that must always hold
 1. No task starts before all its inputs have reached its worker.
@@ -29,6 +27,8 @@
 15. No run starts before its task's earliest start, and that includes repeats.
 16. A job that sets no earliest start gets the plan that it would if there were no such thing, as
     quickly.
+17. A program that imports the package can be proved and released, with no claim dropped, weakened
+    or assumed.
 
 ## Other rules that a user would notice
 - Of plans that finish together, no repeats beats repeats, and one worker beats spreading out. But
@@ -37,12 +37,14 @@
 - A single worker takes the tasks by rank, filling idle time, unless another order is quicker. Then
   they go by earliest start, and a task counts as starting no sooner than any that it depends on.
 - If a task would finish at the same time on several workers, it goes to one that needs no repeats
-  if there is one, and then to the one added first.
+  if there is one, and then to the one added first, even if that takes it away from its data.
 - A task with an earliest start finishes at least as soon as it would with the repeats that it would
   get without one. It may get more of those than it needs, but none if sending is as quick.
 - A task that takes no time still needs its worker, so it can go between runs but not inside one.
+  It may not move up: on one worker, it can be left after a run that it could have gone before.
 - A task runs at most once on each worker. If only its repeats are used, its first run is dropped.
-  Its transfers go with it, and whatever queued behind them moves up.
+  Its transfers go with it, and whatever queued behind them moves up. The idle time that it leaves
+  may stay unfilled, since no task is placed again.
 - An input comes from an earlier run on the same worker if there is one, and otherwise from the run
   that gets it there first, queue included. If its task has more than 128 runs, and a queue makes
   several of them tie, it may come from any of those.
@@ -51,7 +53,8 @@
 - Inputs that are ready together are booked in edge order, and none moves one that's booked already.
   An input with several sources is ready when the first of them finishes.
 - An input is sent, though its task has a run on the same worker, only if it's needed before that
-  run ends. Otherwise the task's other inputs are booked without it.
+  run ends. Otherwise the task's other inputs are booked without it. But one of size 0 may be sent
+  though that run ends on the very tick that it's needed.
 - A transfer that moves up may pass one that was ahead of it, or change to a quicker source. It
   never delays another.
 - If a transfer's data and channels come free together, its wait names the data, and otherwise the

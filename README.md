@@ -123,10 +123,14 @@ It ranks tasks by the work remaining after them, and puts each where it would fi
 filling idle gaps (the HEFT heuristic). If any task is repeatable, it does that a second time, and
 lets a worker run earlier tasks again, even a whole pipeline of them, when that lets the next
 one finish sooner. It returns the fastest of those two plans and the best single worker. That's a
-good plan, and not always the best possible.
+good plan, and not always the best possible. A repeat can take time that a later task needed, so
+marking one more task repeatable can make a plan slower, though never slower than marking none.
 
-Earliest starts don't change the ranks, but they count wherever a task or a repeat is placed. The
-single worker leaves rank order only if another order would finish sooner.
+Earliest starts count wherever a task or a repeat is placed, but the ranks ignore them. So a worker
+may be left idle before a late task, if the tasks of lower rank don't fit in that gap. The single
+worker leaves rank order only if another order would finish sooner. It usually wins a tie, but in a
+job with any earliest start above 0, the plan that's placed with no repeats does. That keeps one
+late task from putting all the others on a slow worker.
 
 With channels, a task's inputs are booked in the order that they're ready. Each takes the earliest
 gap that's free on all its channels, from whichever run gets it there first. A repeat is weighed
@@ -134,7 +138,9 @@ against that queued transfer, and its own inputs queue too.
 
 Placing doesn't look ahead to where a result has to go. If no worker can do it all, a task may save
 one tick and then send its result over a very slow link, or be refused as too long because of that.
-So a very slow rate isn't a safe way to say that there's no link.
+So a very slow rate isn't a safe way to say that there's no link. Likewise, a tie between workers
+goes to the one added first, even if the task's data is on another. A late start makes such ties
+more common, since it hides the time that the inputs take to arrive.
 
 ### Repeats that it misses
 The search for repeats has three limits. A task's repeats run on its own worker, and not on a third
@@ -227,6 +233,9 @@ don't panic on good input is only tested.
 The proofs rely on the claims of Stet's standard library. A few of those, such as one on sorting,
 are assumed and not proved.
 
+When you release a program, Stet proves again the claims that it relies on, which takes a minute or
+two. [test/release.sh](test/release.sh) checks that with the first example, in a new project.
+
 How good a plan is within those limits is only tested, on examples and on thousands of random jobs.
 So are the other things in this list:
 - Each task goes where it would finish earliest, filling idle gaps. The search without repeats
@@ -236,9 +245,10 @@ So are the other things in this list:
   sooner by another gap or from another run.
 - The choice of repeats, and of their worker, is compared with trying every set that the search's
   three limits allow. With queues, it's only tested on examples.
+- A task with an earliest start does as well as with the repeats that it would get without one, and
+  has repeats only if they beat sending.
 - A channel doesn't change a plan if it covers no link that the job's tasks could use.
-- A plan is never slower than it would be with no task marked repeatable. If some are marked
-  already, marking another can make it slower.
+- A plan is never slower than it would be with no task marked repeatable.
 - No run goes unused, and runs are in order of start.
 - Ties are broken as [NOTES.md](NOTES.md) says, and an input comes from the run that it says.
 - Building a job with an id that it doesn't have, or a negative earliest start, causes a panic.
