@@ -103,6 +103,7 @@ pub inline fn Board.last_arrival(self, job: Job, inputs: [Input], worker: Worker
 
   var last: Ticks = 0
   for at, input in inputs {
+    // `last` is the soonest that the inputs so far can all be there.
     invariant every due: Ticks {
       (last <= due)
         == every done in 0..at { draft.has_input(job, @slots, inputs[done], worker, due) }

@@ -146,7 +146,6 @@ pub fn Directory.covering_all_into(self, channels: [Channel], to: WorkerId) -> L
   }
 
   ids = @under(:everywhere) + @under(:into(to))
-  prove every id in ids { Int(id) < channels.size }
   ids.filter(id => channels[Int(id)].senders is none and includes(channels[Int(id)].receivers, to))
 }
 

@@ -254,6 +254,7 @@ proof fn they_follow_in_reverse(job: Job, booked: [Slot], worker: WorkerId, slot
 
   claim can_follow(job, booked, worker, slots.reversed())
 
+  // Each slot's place is mirrored, so those that were further on now come before it.
   prove every at, slot in slots { slots.reversed()[slots.size - 1 - at] == slot }
 }
 

@@ -321,7 +321,6 @@ fn try_shortcut(
 
   if shortcut.repeats.is_empty() or not setbacks.admit(job, shortcut) { return none }
 
-  proof a_shortcut_can_be_tried(job, board, shortcut, task)
   trial = try trials.of(job, board, edit traffic, shortcut.repeats + [task], shortcut.worker, due)
   if trial.finish() <= due { trial } else { none }
 }
@@ -330,12 +329,6 @@ fn try_shortcut(
 spec fn adds_task(booked: [Slot], slots: [Slot], task: TaskId) -> Bool {
   draft.has_task(slots, task)
     and every slot in slots { slot.task == task or draft.has_task(booked, slot.task) }
-}
-
-proof fn a_shortcut_can_be_tried(job: Job, board: Board, shortcut: Shortcut, task: TaskId) {
-  require draft.is_workable(job, board.slots) and shortcut.works(job, board.slots, task)
-  require trials.has_inputs_booked(job, board, task)
-  claim trials.can_try(job, board, shortcut.repeats + [task], shortcut.worker)
 }
 
 spec fn turns(job: Job, tasks: [TaskId]) -> Int {

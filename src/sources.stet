@@ -75,11 +75,7 @@ pub inline fn Sources.add(edit self, source: Source) {
     lookup.add(@all)
   } else if @all.size > few {
     var lookup = Lookup()
-    for at in 0..@all.size {
-      invariant lookup.is_of(@all[..at])
-
-      lookup.add(@all[..at + 1])
-    }
+    for at in 0..@all.size { lookup.add(@all[..at + 1]) }
 
     @lookup = Box.of(lookup)
   }

@@ -752,6 +752,7 @@ fn quickest_from(
         and has_room(job, old tried, crossing)
     }
 
+    // None of the sources so far could beat the best.
     invariant every done in 0..at {
       sources[done].worker == need.worker
         or is_no_later(job, board, old booked, old tried, need, sources[done].worker, deadline + 1)
