@@ -234,7 +234,8 @@ The proofs rely on the claims of Stet's standard library. A few of those, such a
 are assumed and not proved.
 
 When you release a program, Stet proves again the claims that it relies on, which takes a minute or
-two. [test/release.sh](test/release.sh) checks that with the first example, in a new project.
+two. [slow/release.sh](slow/release.sh) checks that with the first example, in a new project. Run it
+after you change a proof, since the quicker [test/imported.sh](test/imported.sh) covers only some.
 
 How good a plan is within those limits is only tested, on examples and on thousands of random jobs.
 So are the other things in this list:
