@@ -43,6 +43,13 @@ pub spec fn Traffic.is_clear(self, route: [ChannelId], start: Int, finish: Int) 
   are_idle(@timelines, route, start, finish)
 }
 
+// No channel is held after `now`.
+pub spec fn Traffic.is_quiet(self, now: Int) -> Bool {
+  every channel: ChannelId, start: Ticks, finish: Ticks {
+    if now <= start < finish { @is_free(channel, start, finish) }
+  }
+}
+
 // `patience` is how many tries make a search slow. It affects only speed and memory.
 pub fn Traffic.new(patience: Size = 16) -> Traffic {
   claim result.timelines.is_empty()

@@ -1,11 +1,11 @@
 // Tries tasks on a worker, in a job with channels. Their inputs may queue behind each other, so
 // they have to be booked to find out when each could start. A trial keeps those bookings to itself.
 
-import ./board { Board, is_source }
+import ./board { Board }
 import ./draft { Crossing, Need, Slot }
 import ./job { ChannelId, Job, TaskId, Ticks, WorkerId }
 import ./rules
-import ./sources { Source }
+import ./sourcing
 import ./timeline { Timeline }
 import ./traffic { Traffic }
 
@@ -65,16 +65,10 @@ spec fn is_traffic_beside(
   }
 }
 
-spec fn has_room(job: Job, traffic: Traffic, crossing: Crossing) -> Bool {
-  every channel: ChannelId {
-    if crossing.holds(job, channel) { traffic.is_free(channel, crossing.start, crossing.finish) }
-  }
-}
-
 spec fn can_be_sent(job: Job, board: Board, booked: Traffic, crossing: Crossing) -> Bool {
   crossing.takes_its_time(job)
     and draft.has_sender(job, board.slots, crossing)
-    and has_room(job, booked, crossing)
+    and sourcing.has_free_channels(job, booked, crossing)
 }
 
 spec fn Trial.crossings_fit(self, job: Job, board: Board, booked: Traffic) -> Bool {
@@ -118,10 +112,7 @@ pub spec fn can_try(job: Job, board: Board, tasks: [TaskId], worker: WorkerId) -
 
 // Everything that's booked is over by `now`.
 pub spec fn is_quiet(board: Board, booked: Traffic, now: Int) -> Bool {
-  (every slot in board.slots { slot.finish <= now })
-    and every channel: ChannelId, start: Ticks, finish: Ticks {
-      if now <= start < finish { booked.is_free(channel, start, finish) }
-    }
+  (every slot in board.slots { slot.finish <= now }) and booked.is_quiet(now)
 }
 
 spec fn Trial.is_quiet(self, board: Board, booked: Traffic, now: Int) -> Bool {
@@ -255,8 +246,10 @@ pub fn arrivals(
   for at, input in job.tasks[task].inputs {
     made = empty.finish_here(board, input.task)
     need = Need { task, worker, input: at }
+    sources = board.sources_of(input.task)
+    latest = empty.latest_use(made)
     crossing =
-      quickest_crossing(job, board, edit booked, edit empty.traffic, need, empty.latest_use(made))
+      sourcing.quickest_crossing(job, sources, need, latest, edit booked, edit empty.traffic)
     arrivals.push(crossing?.finish else made)
   }
 
@@ -583,14 +576,17 @@ fn Trial.fetch(
     }
   }
 
-  made = @finish_here(board, job.tasks[need.task].inputs[need.input].task)
+  input = job.tasks[need.task].inputs[need.input]
+  made = @finish_here(board, input.task)
   if made is not none and unsent.has(need) { return made }
 
   prove every now: Ticks {
-    if @is_quiet(board, booked, now) { is_quiet(board, @traffic, now) }
+    if @is_quiet(board, booked, now) { @traffic.is_quiet(now) }
   }
 
-  crossing = quickest_crossing(job, board, edit booked, edit @traffic, need, @latest_use(made))
+  sources = board.sources_of(input.task)
+  latest = @latest_use(made)
+  crossing = sourcing.quickest_crossing(job, sources, need, latest, edit booked, edit @traffic)
     else return made
   route = crossing.route(job)
   if not route.is_empty() {
@@ -602,201 +598,4 @@ fn Trial.fetch(
   }
 
   crossing.finish
-}
-
-// Of those from other workers that arrive by `latest`.
-fn quickest_crossing(
-  job: Job,
-  board: Board,
-  edit booked: Traffic,
-  edit tried: Traffic,
-  need: Need,
-  latest: Int,
-) -> Crossing? {
-  proved require board.is_for(job) and need.is_in(job)
-  claim never panics
-  claim terminates
-  claim identical(booked.timelines, old booked.timelines)
-    and tried.has_only_learned(old tried, booked)
-  claim if result is some(crossing) {
-    crossing.need == need
-      and crossing.finish <= latest
-      and can_be_sent(job, board, booked, crossing)
-      and has_room(job, old tried, crossing)
-  }
-
-  claim every source in board.slots {
-    if need.is_for(job, source.task) and source.worker != need.worker {
-      is_no_later(
-        job,
-        board,
-        old booked,
-        old tried,
-        need,
-        source.worker,
-        result?.finish else latest + 1,
-      )
-    }
-  }
-
-  // Where there are many, it looks at more of them only while the rest might be quicker.
-  input = job.tasks[need.task].inputs[need.input]
-  sources = board.sources_of(input.task)
-  var count = 1
-  while sources.shortlist(job, need.worker, count) is some(shortlist) {
-    invariant identical(booked.timelines, old booked.timelines)
-      and tried.has_only_learned(old tried, booked)
-      and count >= 1
-    decreases sources.all.size - count
-
-    best = quickest_from(job, board, edit booked, edit tried, shortlist.sources, need, latest)
-    prove every source in sources.all {
-      source.worker == need.worker
-        or is_no_later(
-          job,
-          board,
-          old booked,
-          old tried,
-          need,
-          source.worker,
-          best?.finish else latest + 1,
-        )
-    } by {
-      prove shortlist.sources.has(source)
-        or job.transfer_time(input.size, source.worker, need.worker)
-          == job.transfer_time(input.size, shortlist.last.worker, need.worker)
-    }
-
-    to_beat = if best is some(crossing) { crossing.finish - 1 } else { latest }
-    if not may_arrive_by(job, edit booked, edit tried, shortlist.last, need, to_beat) {
-      return best
-    }
-
-    count *= 2
-  }
-
-  quickest_from(job, board, edit booked, edit tried, sources.all, need, latest)
-}
-
-// Whether the source could meet the need by then, if it queued only where any other would have to.
-fn may_arrive_by(
-  job: Job,
-  edit booked: Traffic,
-  edit tried: Traffic,
-  source: Source,
-  need: Need,
-  latest: Int,
-) -> Bool {
-  proved require need.is_in(job) and Int(source.worker) < job.workers.size
-  proved require source.worker != need.worker
-  claim never panics
-  claim terminates
-  claim identical(booked.timelines, old booked.timelines)
-    and tried.has_only_learned(old tried, booked)
-
-  due = Ticks.of(latest) else return false
-  size = job.tasks[need.task].inputs[need.input].size
-  length = job.arrival(size, source.worker, need.worker, 0) else return false
-  shared = job.shared_route(size, need.worker)
-  tried.earliest_start_beside(edit booked, shared, source.finish, length, due) is not none
-}
-
-// A tie goes to the source that was booked first.
-fn quickest_from(
-  job: Job,
-  board: Board,
-  edit booked: Traffic,
-  edit tried: Traffic,
-  sources: [Source],
-  need: Need,
-  latest: Int,
-) -> Crossing? {
-  proved require board.is_for(job) and need.is_in(job)
-  proved require every source in sources {
-    is_source(board.slots, Int(job.tasks[need.task].inputs[need.input].task), source)
-  }
-
-  claim never panics
-  claim terminates
-  claim identical(booked.timelines, old booked.timelines)
-    and tried.has_only_learned(old tried, booked)
-  claim if result is some(crossing) {
-    crossing.need == need
-      and crossing.finish <= latest
-      and can_be_sent(job, board, booked, crossing)
-      and has_room(job, old tried, crossing)
-  }
-
-  claim every source in sources {
-    source.worker == need.worker
-      or is_no_later(
-        job,
-        board,
-        old booked,
-        old tried,
-        need,
-        source.worker,
-        result?.finish else latest + 1,
-      )
-  }
-
-  input = job.tasks[need.task].inputs[need.input]
-  var best: Crossing? = none, deadline = latest
-  for at, source in sources {
-    invariant identical(booked.timelines, old booked.timelines)
-      and tried.has_only_learned(old tried, booked)
-    invariant deadline + 1 == (best?.finish else latest + 1) and deadline <= latest
-    invariant if best is some(crossing) {
-      crossing.need == need
-        and can_be_sent(job, board, booked, crossing)
-        and has_room(job, old tried, crossing)
-    }
-
-    // None of the sources so far could beat the best.
-    invariant every done in 0..at {
-      sources[done].worker == need.worker
-        or is_no_later(job, board, old booked, old tried, need, sources[done].worker, deadline + 1)
-    }
-
-    due = Ticks.of(deadline) else break
-    if source.worker == need.worker { continue }
-    if not job.arrives_by(input.size, source.worker, need.worker, source.finish, due) { continue }
-
-    route = job.route(input.size, source.worker, need.worker)
-    length = job.arrival(input.size, source.worker, need.worker, 0) else continue
-    prove every now: Ticks {
-      if is_quiet(board, old booked, now)
-          and is_quiet(board, old tried, now)
-          and now + length <= due {
-        source.finish <= now
-          and tried.is_clear(route, now, now + length)
-          and booked.is_clear(route, now, now + length)
-      }
-    }
-
-    start =
-      tried.earliest_start_beside(edit booked, route, source.finish, length, due) else continue
-    best = Crossing { need, from: source.worker, size: input.size, start, finish: start + length }
-    deadline = start + length - 1
-  }
-
-  best
-}
-
-// Sending from that worker once all is quiet wouldn't arrive before `arrival`.
-spec fn is_no_later(
-  job: Job,
-  board: Board,
-  booked: Traffic,
-  tried: Traffic,
-  need: Need,
-  from: WorkerId,
-  arrival: Int,
-) -> Bool {
-  need.is_in(job) and every now: Ticks {
-    if is_quiet(board, booked, now) and is_quiet(board, tried, now) {
-      arrival
-        <= now + job.transfer_time(job.tasks[need.task].inputs[need.input].size, from, need.worker)
-    }
-  }
 }

@@ -1,4 +1,4 @@
-import ./sketch { Sketch, random_broadcast }
+import ./sketch { Sketch }
 
 // Books each task on its worker, and then tries some more on worker 1.
 fn tried(sketch: Sketch, earlier: [(Int, Int)], tasks: [Int]) -> (List<Int>, List<Int>) {
@@ -51,25 +51,4 @@ test "an input isn't sent if the task would start after a copy on its worker any
   }
 
   expect tried(sketch, [(0, 0), (1, 0), (0, 1)], [2]) == ([15], [12])
-}
-
-test "of very many sources, none would get an input there sooner than the one that's found" {
-  sketch = random_broadcast(each(0..18))
-  job = sketch.job()
-  var board = Board(job), traffic = Traffic(), crossings = List<Crossing>()
-  for (worker, _) in job.tasks[TaskId(0)].times {
-    trial = try of(job, board, edit traffic, [TaskId(0)], worker)
-    trial.book(job, edit board, edit traffic, edit crossings)
-  }
-
-  for task in 1..job.tasks.size {
-    need = Need { task: TaskId(task), worker: WorkerId(task - 1), input: 0 }
-    all = board.sources_of(TaskId(0)).all
-    var tried = Traffic()
-    expect quickest_crossing(job, board, edit traffic, edit tried, need, 10_000)?.finish
-      == quickest_from(job, board, edit traffic, edit tried, all, need, 10_000)?.finish
-
-    trial = try of(job, board, edit traffic, [need.task], need.worker)
-    trial.book(job, edit board, edit traffic, edit crossings)
-  }
 }

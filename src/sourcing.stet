@@ -1,0 +1,190 @@
+// Picks the run that sends an input, during a trial. The crossing has to avoid both `traffic`,
+// which is booked for good, and `tried`, which is the trial's own.
+
+import ./draft { Crossing, Need }
+import ./job { ChannelId, Job, Ticks }
+import ./sources { Source, Sources }
+import ./traffic { Traffic }
+
+// Of the crossings from other workers that arrive by `latest`.
+pub fn quickest_crossing(
+  job: Job,
+  sources: Sources,
+  need: Need,
+  latest: Int,
+  edit traffic: Traffic,
+  edit tried: Traffic,
+) -> Crossing? {
+  proved require need.is_in(job) and are_in(job, sources.all)
+  claim never panics
+  claim terminates
+  claim identical(traffic.timelines, old traffic.timelines)
+    and tried.has_only_learned(old tried, traffic)
+  claim if result is some(crossing) {
+    meets(job, crossing, sources.all, need, latest)
+      and has_free_channels(job, traffic, crossing)
+      and has_free_channels(job, old tried, crossing)
+  }
+
+  claim every source in sources.all {
+    is_no_later(job, old traffic, old tried, need, source, result?.finish else latest + 1)
+  }
+
+  // Where there are many, it looks at more of them only while the rest might be quicker.
+  var count = 1
+  while sources.shortlist(job, need.worker, count) is some(shortlist) {
+    invariant identical(traffic.timelines, old traffic.timelines)
+      and tried.has_only_learned(old tried, traffic)
+      and count >= 1
+    decreases sources.all.size - count
+
+    best = quickest_from(job, shortlist.sources, need, latest, edit traffic, edit tried)
+    spec size = job.tasks[need.task].inputs[need.input].size
+    prove every source in sources.all {
+      is_no_later(job, old traffic, old tried, need, source, best?.finish else latest + 1)
+    } by {
+      prove shortlist.sources.has(source)
+        or job.transfer_time(size, source.worker, need.worker)
+          == job.transfer_time(size, shortlist.last.worker, need.worker)
+    }
+
+    to_beat = if best is some(crossing) { crossing.finish - 1 } else { latest }
+    if not may_arrive_by(job, shortlist.last, need, to_beat, edit traffic, edit tried) {
+      return best
+    }
+
+    count *= 2
+  }
+
+  quickest_from(job, sources.all, need, latest, edit traffic, edit tried)
+}
+
+// Whether the source could meet the need by then, if it queued only where any other would have to.
+fn may_arrive_by(
+  job: Job,
+  source: Source,
+  need: Need,
+  latest: Int,
+  edit traffic: Traffic,
+  edit tried: Traffic,
+) -> Bool {
+  proved require need.is_in(job) and Int(source.worker) < job.workers.size
+  proved require source.worker != need.worker
+  claim never panics
+  claim terminates
+  claim identical(traffic.timelines, old traffic.timelines)
+    and tried.has_only_learned(old tried, traffic)
+
+  due = Ticks.of(latest) else return false
+  size = job.tasks[need.task].inputs[need.input].size
+  length = job.arrival(size, source.worker, need.worker, 0) else return false
+  shared = job.shared_route(size, need.worker)
+  tried.earliest_start_beside(edit traffic, shared, source.finish, length, due) is not none
+}
+
+// A tie goes to the source that was booked first.
+fn quickest_from(
+  job: Job,
+  sources: [Source],
+  need: Need,
+  latest: Int,
+  edit traffic: Traffic,
+  edit tried: Traffic,
+) -> Crossing? {
+  proved require need.is_in(job) and are_in(job, sources)
+  claim never panics
+  claim terminates
+  claim identical(traffic.timelines, old traffic.timelines)
+    and tried.has_only_learned(old tried, traffic)
+  claim if result is some(crossing) {
+    meets(job, crossing, sources, need, latest)
+      and has_free_channels(job, traffic, crossing)
+      and has_free_channels(job, old tried, crossing)
+  }
+
+  claim every source in sources {
+    is_no_later(job, old traffic, old tried, need, source, result?.finish else latest + 1)
+  }
+
+  size = job.tasks[need.task].inputs[need.input].size
+  var best: Crossing? = none, deadline = latest
+  for at, source in sources {
+    invariant identical(traffic.timelines, old traffic.timelines)
+      and tried.has_only_learned(old tried, traffic)
+    invariant deadline + 1 == (best?.finish else latest + 1) and deadline <= latest
+    invariant if best is some(crossing) {
+      meets(job, crossing, sources, need, latest)
+        and has_free_channels(job, traffic, crossing)
+        and has_free_channels(job, old tried, crossing)
+    }
+
+    // None of the sources so far could beat the best.
+    invariant every done in 0..at {
+      is_no_later(job, old traffic, old tried, need, sources[done], deadline + 1)
+    }
+
+    due = Ticks.of(deadline) else break
+    if source.worker == need.worker { continue }
+    if not job.arrives_by(size, source.worker, need.worker, source.finish, due) { continue }
+
+    route = job.route(size, source.worker, need.worker)
+    length = job.arrival(size, source.worker, need.worker, 0) else continue
+    prove every now: Ticks {
+      if (old traffic).is_quiet(now) and (old tried).is_quiet(now) and now + length <= due {
+        tried.is_clear(route, now, now + length) and traffic.is_clear(route, now, now + length)
+      }
+    }
+
+    start =
+      tried.earliest_start_beside(edit traffic, route, source.finish, length, due) else continue
+    best = Crossing { need, from: source.worker, size, start, finish: start + length }
+    deadline = start + length - 1
+  }
+
+  best
+}
+
+pub spec fn are_in(job: Job, sources: [Source]) -> Bool {
+  every source in sources { Int(source.worker) < job.workers.size }
+}
+
+// It brings the input from one of the sources, once that has it, and arrives by `latest`.
+pub spec fn meets(
+  job: Job,
+  crossing: Crossing,
+  sources: [Source],
+  need: Need,
+  latest: Int,
+) -> Bool {
+  crossing.need == need
+    and crossing.finish <= latest
+    and crossing.takes_its_time(job)
+    and any source in sources {
+      source.worker == crossing.from and source.finish <= crossing.start
+    }
+}
+
+pub spec fn has_free_channels(job: Job, traffic: Traffic, crossing: Crossing) -> Bool {
+  every channel: ChannelId {
+    if crossing.holds(job, channel) { traffic.is_free(channel, crossing.start, crossing.finish) }
+  }
+}
+
+// If the source is on another worker, sending from it once all is quiet wouldn't beat `arrival`.
+pub spec fn is_no_later(
+  job: Job,
+  traffic: Traffic,
+  tried: Traffic,
+  need: Need,
+  source: Source,
+  arrival: Int,
+) -> Bool {
+  if not need.is_in(job) { return false }
+
+  size = job.tasks[need.task].inputs[need.input].size
+  source.worker == need.worker or every now: Ticks {
+    if source.finish <= now and traffic.is_quiet(now) and tried.is_quiet(now) {
+      arrival <= now + job.transfer_time(size, source.worker, need.worker)
+    }
+  }
+}
