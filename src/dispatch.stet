@@ -6,7 +6,7 @@
 import ./draft { Crossing, Need, Slot }
 import ./job { ChannelId, Job, Ticks }
 import ./pending { Pending }
-import ./sources { Shortlist, Source, Sources }
+import ./sources { Source, Sources }
 import ./timetable { Run, RunIndex }
 import ./traffic { Traffic }
 
@@ -397,18 +397,16 @@ fn best_source(
     return Supply { source: index, crossing: Crossing { need, from, size, start: finish, finish } }
   }
 
-  // Where there are many, it looks at more of them only while the rest might be quicker.
-  var count = 1
-  while sources.shortlist(job, need.worker, count) is some(Shortlist { sources: listed, last }) {
-    invariant identical(traffic.timelines, old traffic.timelines) and count >= 1
-    decreases sources.all.size - count
+  for shortlist in sources.shortlists(job, need.worker) {
+    invariant identical(traffic.timelines, old traffic.timelines)
 
-    best = best_sender(job, runs, listed, need, pending, edit traffic)
-    length = job.arrival(size, last.worker, need.worker, 0) else return best
-    shared = job.shared_route(size, need.worker)
-    soonest = traffic.earliest_start(shared, last.finish, length) else return best
-    if best is some(supply) and supply.crossing.finish <= soonest + length { return best }
-    count *= 2
+    best = best_sender(job, runs, shortlist.sources, need, pending, edit traffic)
+    to_beat = if best is some(supply) { supply.crossing.finish - 1 } else { Int.max_value() }
+    may_lose = shortlist.rest_may_arrive_by(job, need, to_beat, (route, ready, length, due) => {
+      traffic.earliest_start(route, ready, length, due)
+    })
+
+    if not may_lose { return best }
   }
 
   best_sender(job, runs, sources.all, need, pending, edit traffic)

@@ -1,12 +1,16 @@
 // The runs of one task, as the tasks that it feeds see them. One that's repeated on thousands of
 // workers may feed as many tasks, so none of those can afford to look at every run.
 
-import ./job { Job, Ticks, WorkerId }
+import ./draft { Need }
+import ./job { ChannelId, Job, Ticks, WorkerId }
 
-// Up to this many, it's quicker to look at them all.
-const few = 128
+// Up to this many, an input looks at them all. Beyond it, it looks at shortlists, and where a queue
+// makes several tie it may not see the first of those. So this isn't only for speed: changing it
+// can change a plan, and NOTES.md gives the number.
+const max_without_lookup = 128
 
-// Only this many are kept in order of finish, so that adding one takes a bounded time.
+// Only this many are kept in order of finish, so that adding one takes a bounded time. Like
+// anything else that limits a shortlist, it can change such a tie too.
 const max_leaders = 2048
 
 // `index` is its position in a list of slots or runs.
@@ -73,7 +77,7 @@ pub inline fn Sources.add(edit self, source: Source) {
   @all.push(source)
   if edit @lookup is some(lookup) {
     lookup.add(@all)
-  } else if @all.size > few {
+  } else if @all.size > max_without_lookup {
     var lookup = Lookup()
     for at in 0..@all.size { lookup.add(@all[..at + 1]) }
 
@@ -151,6 +155,46 @@ pub fn Sources.shortlist(self, job: Job, worker: WorkerId, count: Int = 1) -> Sh
   }
 
   none
+}
+
+// Longer and longer shortlists, for an input that may have to queue. Its caller picks the best on
+// each, and stops unless `rest_may_arrive_by` says that another could beat that. If the shortlists
+// run out, it has to look at all the sources.
+pub type Shortlists { sources: read Sources, job: read Job, worker: WorkerId, count: Int }
+  claim @count >= 1
+  claim every source in @sources.all { Int(source.worker) < @job.workers.size }
+
+pub fn Sources.shortlists(self, job: Job, worker: WorkerId) -> Shortlists {
+  proved require every source in @all { Int(source.worker) < job.workers.size }
+
+  Shortlists { sources: self, job, worker, count: 1 }
+}
+
+pub Shortlists is Iterator {
+  fn next(edit self) -> Shortlist? {
+    shortlist = try @sources.shortlist(@job, @worker, @count)
+    @count *= 2
+    shortlist
+  }
+}
+
+// Whether a source that's left out might meet the need by `latest`. None can do
+// better than `last` would, if that queued only for the channels that they all need. `first_gap`
+// searches those, as Traffic.earliest_start does.
+pub inline fn Shortlist.rest_may_arrive_by(
+  self,
+  job: Job,
+  need: Need,
+  latest: Int,
+  first_gap: fn(route: [ChannelId], ready: Ticks, length: Ticks, due: Ticks) -> Ticks?,
+) -> Bool {
+  proved require need.is_in(job) and Int(@last.worker) < job.workers.size
+  proved require @last.worker != need.worker
+
+  due = Ticks.of(latest) else return false
+  size = job.tasks[need.task].inputs[need.input].size
+  length = job.arrival(size, @last.worker, need.worker, 0) else return false
+  first_gap(job.shared_route(size, need.worker), @last.finish, length, due) is not none
 }
 
 fn has_default_rate(job: Job, source: Source, worker: WorkerId) -> Bool {

@@ -9,7 +9,8 @@ fn nearest(job: Job, sources: [Source], worker: WorkerId) -> Source? {
 }
 
 test "looking sources up gives the same answers as going through them all" {
-  (count, range) = (each(few, few + 1, 400, max_leaders + 200), each(1, 8, 5000))
+  (count, range) =
+    (each(max_without_lookup, max_without_lookup + 1, 400, max_leaders + 200), each(1, 8, 5000))
   var rng = random.new(u64(count + range)), job = Job(Rate { size: 1 })
   var workers = List.filled_by(count + 50, _ => job.add_worker("node"))
   rng.shuffle(edit workers)
@@ -29,7 +30,7 @@ test "looking sources up gives the same answers as going through them all" {
 
     expect sources.on(worker) == sources.all.first_where(source => source.worker == worker)
     shortlist = sources.shortlist(job, worker)
-    expect (shortlist is none) == (count <= few)
+    expect (shortlist is none) == (count <= max_without_lookup)
     listed = shortlist?.sources else continue
     expect listed.size <= 5 and nearest(job, listed, worker) == nearest(job, sources.all, worker)
   }

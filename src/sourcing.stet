@@ -30,13 +30,9 @@ pub fn quickest_crossing(
     is_no_later(job, old traffic, old tried, need, source, result?.finish else latest + 1)
   }
 
-  // Where there are many, it looks at more of them only while the rest might be quicker.
-  var count = 1
-  while sources.shortlist(job, need.worker, count) is some(shortlist) {
+  for shortlist in sources.shortlists(job, need.worker) {
     invariant identical(traffic.timelines, old traffic.timelines)
       and tried.has_only_learned(old tried, traffic)
-      and count >= 1
-    decreases sources.all.size - count
 
     best = quickest_from(job, shortlist.sources, need, latest, edit traffic, edit tried)
     spec size = job.tasks[need.task].inputs[need.input].size
@@ -49,37 +45,14 @@ pub fn quickest_crossing(
     }
 
     to_beat = if best is some(crossing) { crossing.finish - 1 } else { latest }
-    if not may_arrive_by(job, shortlist.last, need, to_beat, edit traffic, edit tried) {
-      return best
-    }
+    may_lose = shortlist.rest_may_arrive_by(job, need, to_beat, (route, ready, length, due) => {
+      tried.earliest_start_beside(edit traffic, route, ready, length, due)
+    })
 
-    count *= 2
+    if not may_lose { return best }
   }
 
   quickest_from(job, sources.all, need, latest, edit traffic, edit tried)
-}
-
-// Whether the source could meet the need by then, if it queued only where any other would have to.
-fn may_arrive_by(
-  job: Job,
-  source: Source,
-  need: Need,
-  latest: Int,
-  edit traffic: Traffic,
-  edit tried: Traffic,
-) -> Bool {
-  proved require need.is_in(job) and Int(source.worker) < job.workers.size
-  proved require source.worker != need.worker
-  claim never panics
-  claim terminates
-  claim identical(traffic.timelines, old traffic.timelines)
-    and tried.has_only_learned(old tried, traffic)
-
-  due = Ticks.of(latest) else return false
-  size = job.tasks[need.task].inputs[need.input].size
-  length = job.arrival(size, source.worker, need.worker, 0) else return false
-  shared = job.shared_route(size, need.worker)
-  tried.earliest_start_beside(edit traffic, shared, source.finish, length, due) is not none
 }
 
 // A tie goes to the source that was booked first.
