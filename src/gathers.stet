@@ -6,8 +6,8 @@ import ./board { Board }
 import ./draft { Slot }
 import ./job { Input, Job, TaskId, Ticks, WorkerId }
 
-// A task is a gather if it has more inputs than this.
-pub const few_inputs = 32
+// A task is a gather if it has more inputs than this. It affects only speed and memory.
+const few_inputs = 32
 
 pub type Gathers { by_task: Map<TaskId, Gather>, few: Size }
 
@@ -50,7 +50,6 @@ pub proof fn Gathers.stay_true(self, job: Job, before: [Slot], booked: [Slot]) {
   claim @are_of(job, booked)
 }
 
-// `few` affects only speed and memory.
 pub fn Gathers.new(few: Size = few_inputs) -> Gathers {
   claim every job: Job { result.are_of(job, []) }
 
