@@ -132,6 +132,16 @@ pub spec fn Crossing.is_in_the_way(
   @holds(job, channel) and @start < finish and start < @finish
 }
 
+pub spec fn is_channel_free(
+  job: Job,
+  crossings: [Crossing],
+  channel: ChannelId,
+  start: Int,
+  finish: Int,
+) -> Bool {
+  every crossing in crossings { not crossing.is_in_the_way(job, channel, start, finish) }
+}
+
 pub spec fn share_a_channel(job: Job, a: Crossing, b: Crossing) -> Bool {
   any channel: ChannelId { a.holds(job, channel) and b.holds(job, channel) }
 }

@@ -1,16 +1,16 @@
 // Puts each task in turn where it would finish earliest. This is the HEFT heuristic.
 
 import ./board { Board }
-import ./draft { Crossing, Slot }
+import ./draft { Slot }
 import ./gathers { Gathers }
 import ./job { Job, TaskId, Ticks, WorkerId }
+import ./ledger { Ledger }
 import ./pruning
 import ./ranking
 import ./repeats { Shortcut }
 import ./rules
 import ./setbacks { Setbacks }
 import ./timetable { Plan }
-import ./traffic { Traffic }
 import ./trial as trials { Trial }
 
 // Returns none if the times don't fit in an Int.
@@ -25,27 +25,24 @@ pub fn without_repeats(job: Job, order: [TaskId]) -> Plan? {
 
   proof turns_add_up(job, order)
   spec positions = ranking.positions_in(job, order)
-  var board = Board(job), traffic = Traffic(), crossings = List<Crossing>()
+  var ledger = Ledger(job)
   for at, task in order {
-    invariant has_booked(job, board, positions, at)
-    invariant has_crossings_booked(job, board, traffic, crossings)
+    invariant has_booked(job, ledger, positions, at)
 
     // The tasks so far finish no later than if they had taken turns.
-    invariant every slot in board.slots { slot.finish <= turns(job, order[..at]) }
+    invariant every slot in ledger.board.slots { slot.finish <= turns(job, order[..at]) }
 
-    proof a_turn_is_enough(job, board.slots, task, turns(job, order[..at]))
+    proof a_turn_is_enough(job, ledger.board.slots, task, turns(job, order[..at]))
     if job.channels.is_empty() {
-      board.book(job, try best_slot(job, board, task))
+      ledger.book_slot(job, try best_slot(job, ledger.board, task))
     } else {
-      proof a_turn_is_enough_to_queue(job, board, traffic, crossings, task, turns(job, order[..at]))
-      trial = try best_trial(job, board, edit traffic, task)
-      trial.book(job, edit board, edit traffic, edit crossings)
+      proof a_turn_is_enough_to_queue(job, ledger, task, turns(job, order[..at]))
+      trial = try best_trial(job, edit ledger, task)
+      ledger.book_trial(job, trial)
     }
   }
 
-  slots = draft.in_time_order(job, board.slots)
-  proof it_ends_connected(job, board, traffic, crossings, slots)
-  timetable.of(job, slots, crossings)
+  timetable.of(job, ledger.slots_in_time_order(job), ledger.crossings)
 }
 
 // The same, but a worker runs earlier tasks again wherever that lets the next one finish sooner.
@@ -56,102 +53,65 @@ pub fn with_repeats(job: Job, order: [TaskId]) -> Plan? {
   claim if result is some(plan) { rules.is_valid(job, plan) }
 
   positions = ranking.positions_in(job, order)
-  var board = Board(job), traffic = Traffic(), crossings = List<Crossing>()
+  var ledger = Ledger(job)
   var gathers = Gathers(), setbacks = Setbacks()
   for at, task in order {
-    invariant has_booked(job, board, positions, at)
-    invariant has_crossings_booked(job, board, traffic, crossings)
-    invariant gathers.are_of(job, board.slots)
+    invariant has_booked(job, ledger, positions, at)
+    invariant gathers.are_of(job, ledger.board.slots)
 
-    spec before = board.slots
+    spec before = ledger.board.slots
     if job.channels.is_empty() {
-      slot = best_slot(job, board, task)
+      slot = best_slot(job, ledger.board, task)
       latest = if slot is some(to_beat) { to_beat.finish - 1 } else { Int.max_value() }
-      match best_shortcut(job, board, gathers, positions, task, latest) {
-        some(shortcut) => book_shortcut(job, edit board, shortcut, task)
-        none => board.book(job, try slot)
+      match best_shortcut(job, ledger.board, gathers, positions, task, latest) {
+        some(shortcut) => book_shortcut(job, edit ledger, shortcut, task)
+        none => ledger.book_slot(job, try slot)
       }
     } else {
-      trial = try best_trial_with_repeats(
-        job,
-        board,
-        edit traffic,
-        gathers,
-        edit setbacks,
-        positions,
-        task,
-      )
-      trial.book(job, edit board, edit traffic, edit crossings)
+      trial = try best_trial_with_repeats(job, edit ledger, gathers, edit setbacks, positions, task)
+      ledger.book_trial(job, trial)
     }
 
-    proof gathers.stay_true(job, before, board.slots)
-    gathers.add(job, board, task)
+    proof gathers.stay_true(job, before, ledger.board.slots)
+    gathers.add(job, ledger.board, task)
   }
 
-  slots = draft.in_time_order(job, board.slots)
-  proof it_ends_connected(job, board, traffic, crossings, slots)
-  pruning.without_unused_runs(job, order, slots, crossings)
+  pruning.without_unused_runs(job, order, ledger.slots_in_time_order(job), ledger.crossings)
 }
 
-// The board is workable, and has just the first `count` tasks.
-spec fn has_booked(job: Job, board: Board, positions: [Int], count: Int) -> Bool {
-  board.is_for(job) and draft.is_workable(job, board.slots) and every task: TaskId {
-    draft.has_task(board.slots, task)
+// The ledger is sound, and has just the first `count` tasks.
+spec fn has_booked(job: Job, ledger: Ledger, positions: [Int], count: Int) -> Bool {
+  ledger.is_sound(job) and every task: TaskId {
+    draft.has_task(ledger.board.slots, task)
       == (Int(task) < positions.size and positions[Int(task)] < count)
   }
 }
 
-spec fn has_crossings_booked(
-  job: Job,
-  board: Board,
-  traffic: Traffic,
-  crossings: [Crossing],
-) -> Bool {
-  if job.channels.size == 0 {
-    crossings.size == 0
-  } else {
-    trials.are_sound(job, board, traffic, crossings)
-  }
-}
-
-proof fn it_ends_connected(
-  job: Job,
-  board: Board,
-  traffic: Traffic,
-  crossings: [Crossing],
-  sorted: [Slot],
-) {
-  require has_crossings_booked(job, board, traffic, crossings)
-    and draft.is_workable(job, board.slots)
-  require is_permutation(sorted, board.slots) and draft.keeps_sources_first(board.slots, sorted)
-  claim draft.are_connected(job, sorted, crossings)
-
-  draft.sorting_keeps_it_connected(job, board.slots, sorted, crossings)
-}
-
 // Each run goes as early as it can, which leaves the later ones the slots that were found for them.
-fn book_shortcut(job: Job, edit board: Board, shortcut: Shortcut, task: TaskId) {
-  proved require board.is_for(job) and draft.is_workable(job, board.slots)
-  proved require shortcut.works(job, board.slots, task) and repeats.may_start(job, shortcut.slots)
+fn book_shortcut(job: Job, edit ledger: Ledger, shortcut: Shortcut, task: TaskId) {
+  proved require ledger.is_sound(job) and job.channels.is_empty()
+  proved require shortcut.works(job, ledger.board.slots, task)
+    and repeats.may_start(job, shortcut.slots)
   claim never panics
-  claim board.is_for(job) and draft.is_workable(job, board.slots)
-  claim (old board.slots).is_prefix_of(board.slots)
+  claim ledger.is_sound(job)
+  claim (old ledger.board.slots).is_prefix_of(ledger.board.slots)
   claim every other: TaskId {
-    draft.has_task(board.slots, other) == (other == task or draft.has_task(old board.slots, other))
+    draft.has_task(ledger.board.slots, other)
+      == (other == task or draft.has_task(old ledger.board.slots, other))
   }
 
   for at, next in shortcut.repeats + [task] {
-    invariant repeats.can_follow(job, board.slots, shortcut.worker, shortcut.slots[at..])
+    invariant repeats.can_follow(job, ledger.board.slots, shortcut.worker, shortcut.slots[at..])
     invariant every other: TaskId {
-      draft.has_task(board.slots, other)
-        == (draft.has_task(old board.slots, other)
+      draft.has_task(ledger.board.slots, other)
+        == (draft.has_task(old ledger.board.slots, other)
           or (other == task and at > shortcut.repeats.size))
     }
 
-    prove draft.fits(job, board.slots, shortcut.slots[at])
-    slot = board.earliest_slot(job, next, shortcut.worker) else panic("a shortcut fits")
-    proof repeats.the_rest_can_follow(job, board.slots, shortcut.slots[at..], slot)
-    board.book(job, slot)
+    prove draft.fits(job, ledger.board.slots, shortcut.slots[at])
+    slot = ledger.board.earliest_slot(job, next, shortcut.worker) else panic("a shortcut fits")
+    proof repeats.the_rest_can_follow(job, ledger.board.slots, shortcut.slots[at..], slot)
+    ledger.book_slot(job, slot)
   }
 }
 
@@ -185,23 +145,23 @@ fn best_slot(job: Job, board: Board, task: TaskId) -> Slot? {
 }
 
 // The same, counting the queues.
-fn best_trial(job: Job, board: Board, edit traffic: Traffic, task: TaskId) -> Trial? {
-  proved require trials.has_inputs_booked(job, board, task)
-    and not draft.has_task(board.slots, task)
+fn best_trial(job: Job, edit ledger: Ledger, task: TaskId) -> Trial? {
+  proved require trials.has_inputs_booked(job, ledger.board, task)
+    and not draft.has_task(ledger.board.slots, task)
   claim never panics
   claim terminates
-  claim identical(traffic.timelines, old traffic.timelines)
-  claim if result is some(trial) { trial.fits(job, board, traffic) and trial.is_of([task]) }
+  claim ledger.is_still(old ledger)
+  claim if result is some(trial) { trial.fits(job, ledger) and trial.is_of([task]) }
   claim every (worker, _) in job.tasks[task].times {
-    trials.is_within_turn(job, board, old traffic, task, worker, trials.finish_of(result))
+    trials.is_within_turn(job, old ledger, task, worker, trials.finish_of(result))
   }
 
   var best: Trial? = none
   times = job.tasks[task].times
   for (worker, _) in times {
-    invariant if best is some(trial) { trial.fits(job, board, old traffic) and trial.is_of([task]) }
+    invariant if best is some(trial) { trial.fits(job, old ledger) and trial.is_of([task]) }
 
-    trial = trials.of(job, board, edit traffic, [task], worker) else continue
+    trial = trials.of(job, edit ledger, [task], worker) else continue
     if best is some(other) and other.finish() <= trial.finish() { continue }
     best = trial
   }
@@ -238,36 +198,36 @@ fn best_shortcut(
 // The choice between best_slot and best_shortcut, counting the queues.
 fn best_trial_with_repeats(
   job: Job,
-  board: Board,
-  edit traffic: Traffic,
+  edit ledger: Ledger,
   gathers: Gathers,
   edit setbacks: Setbacks,
   positions: [Int],
   task: TaskId,
 ) -> Trial? {
-  proved require repeats.is_next(job, board, positions, task)
-    and draft.is_workable(job, board.slots)
-    and gathers.are_of(job, board.slots)
+  proved require repeats.is_next(job, ledger.board, positions, task)
+    and draft.is_workable(job, ledger.board.slots)
+    and gathers.are_of(job, ledger.board.slots)
   claim never panics
   claim terminates
-  claim identical(traffic.timelines, old traffic.timelines)
+  claim ledger.is_still(old ledger)
   claim if result is some(trial) {
-    trial.fits(job, board, traffic) and adds_task(board.slots, trial.slots, task)
+    trial.fits(job, ledger) and adds_task(ledger.board.slots, trial.slots, task)
   }
 
-  var best = best_trial(job, board, edit traffic, task)
+  var best = best_trial(job, edit ledger, task)
   var deadline = if best is some(to_beat) { to_beat.finish() - 1 } else { Int.max_value() }
   setbacks.begin(best?.finish() else Int.max_value())
   for (worker, _) in job.tasks[task].times {
     invariant if best is some(trial) {
-      trial.fits(job, board, old traffic) and adds_task(board.slots, trial.slots, task)
+      trial.fits(job, old ledger) and adds_task(ledger.board.slots, trial.slots, task)
     }
 
     due = Ticks.of(deadline) else break
-    queued = trials.arrivals(job, board, edit traffic, task, worker)
-    shortcut =
-      repeats.best_shortcut(job, board, gathers, positions, task, worker, due, queued) else continue
-    var found = try_shortcut(job, board, edit traffic, edit setbacks, shortcut, task, due)
+    queued = trials.arrivals(job, edit ledger, task, worker)
+    shortcut = repeats.best_shortcut(
+      job, ledger.board, gathers, positions, task, worker, due, queued,
+    ) else continue
+    var found = try_shortcut(job, edit ledger, edit setbacks, shortcut, task, due)
 
     // A task that starts later seems to need fewer repeats, but what's sent in their place may
     // queue. If that holds it up, it may do better with those that it would otherwise get.
@@ -275,7 +235,7 @@ fn best_trial_with_repeats(
     if job.tasks[task].earliest_start > 0 and still_due >= shortcut.finish {
       usual = repeats.best_shortcut(
         job,
-        board,
+        ledger.board,
         gathers,
         positions,
         task,
@@ -285,8 +245,7 @@ fn best_trial_with_repeats(
         ignores_start: true,
       )
       if usual is some(other) and other.repeats != shortcut.repeats {
-        found =
-          try_shortcut(job, board, edit traffic, edit setbacks, other, task, still_due) else found
+        found = try_shortcut(job, edit ledger, edit setbacks, other, task, still_due) else found
       }
     }
 
@@ -303,25 +262,25 @@ fn best_trial_with_repeats(
 // Counts every queue. Returns none unless it has repeats, and they let the task finish by `due`.
 fn try_shortcut(
   job: Job,
-  board: Board,
-  edit traffic: Traffic,
+  edit ledger: Ledger,
   edit setbacks: Setbacks,
   shortcut: Shortcut,
   task: TaskId,
   due: Ticks,
 ) -> Trial? {
-  proved require draft.is_workable(job, board.slots) and shortcut.works(job, board.slots, task)
-  proved require trials.has_inputs_booked(job, board, task)
+  proved require draft.is_workable(job, ledger.board.slots)
+    and shortcut.works(job, ledger.board.slots, task)
+  proved require trials.has_inputs_booked(job, ledger.board, task)
   claim never panics
   claim terminates
-  claim identical(traffic.timelines, old traffic.timelines)
+  claim ledger.is_still(old ledger)
   claim if result is some(trial) {
-    trial.fits(job, board, old traffic) and adds_task(board.slots, trial.slots, task)
+    trial.fits(job, old ledger) and adds_task(ledger.board.slots, trial.slots, task)
   }
 
   if shortcut.repeats.is_empty() or not setbacks.admit(job, shortcut) { return none }
 
-  trial = try trials.of(job, board, edit traffic, shortcut.repeats + [task], shortcut.worker, due)
+  trial = try trials.of(job, edit ledger, shortcut.repeats + [task], shortcut.worker, due)
   if trial.finish() <= due { trial } else { none }
 }
 
@@ -373,22 +332,14 @@ proof fn a_turn_is_enough(job: Job, slots: [Slot], task: TaskId, now: Int) {
 }
 
 // By then, all the channels are free too.
-proof fn a_turn_is_enough_to_queue(
-  job: Job,
-  board: Board,
-  traffic: Traffic,
-  crossings: [Crossing],
-  task: TaskId,
-  now: Int,
-) {
+proof fn a_turn_is_enough_to_queue(job: Job, ledger: Ledger, task: TaskId, now: Int) {
   require Int(task) < job.tasks.size and job.channels.size > 0
   require now >= job.tasks[task].earliest_start
-  require trials.are_sound(job, board, traffic, crossings)
-    and every slot in board.slots { slot.finish <= now }
-  claim trials.is_quiet(board, traffic, now)
+  require ledger.is_sound(job) and every slot in ledger.board.slots { slot.finish <= now }
+  claim trials.is_quiet(ledger, now)
   claim any (worker, _) in job.tasks[task].times {
     trials.end_of_turn(job, task, worker, now) == now + rules.turn_of(job, job.tasks[task])
   }
 
-  prove every crossing in crossings { crossing.finish <= now }
+  prove every crossing in ledger.crossings { crossing.finish <= now }
 }

@@ -138,10 +138,10 @@ test "the shortcut is the soonest on any worker, and a tie goes to the first" {
     job = sketch.job()
     order = ranking.order(job)
     positions = ranking.positions_in(job, order)
-    var board = Board(job)
+    var ledger = Ledger(job)
     for position, task in order {
       earlier = order[..position].map(other => Int(other))
-      booked = board.slots.map(slot => Booking {
+      booked = ledger.board.slots.map(slot => Booking {
         task: Int(slot.task),
         worker: Int(slot.worker),
         start: slot.start,
@@ -155,9 +155,9 @@ test "the shortcut is the soonest on any worker, and a tie goes to the first" {
         choices.push((finish, worker))
       }
 
-      shortcut = try best_shortcut(job, board, Gathers(), positions, task, Int.max_value())
+      shortcut = try best_shortcut(job, ledger.board, Gathers(), positions, task, Int.max_value())
       expect (seed, (Int(shortcut.finish), Int(shortcut.worker))) == (seed, try choices.min())
-      book_shortcut(job, edit board, shortcut, task)
+      book_shortcut(job, edit ledger, shortcut, task)
     }
   }
 }
@@ -180,36 +180,22 @@ test "a late task does as well as with the repeats that it would get if it weren
     job = sketch.job()
     order = ranking.order(job)
     positions = ranking.positions_in(job, order)
-    var board = Board(job), traffic = Traffic(), crossings = List<Crossing>()
+    var ledger = Ledger(job)
     var setbacks = Setbacks()
     for task in order {
       var prompt = copy job
       prompt.set_earliest_start(task, 0)
-      usual = try best_trial_with_repeats(
-        prompt,
-        board,
-        edit traffic,
-        Gathers(),
-        edit setbacks,
-        positions,
-        task,
-      )
-      held_back = try trials.of(job, board, edit traffic, tasks_of(usual), usual.slots[0].worker)
-      sent = try best_trial(job, board, edit traffic, task)
+      usual =
+        try best_trial_with_repeats(prompt, edit ledger, Gathers(), edit setbacks, positions, task)
+      held_back = try trials.of(job, edit ledger, tasks_of(usual), usual.slots[0].worker)
+      sent = try best_trial(job, edit ledger, task)
 
-      chosen = try best_trial_with_repeats(
-        job,
-        board,
-        edit traffic,
-        Gathers(),
-        edit setbacks,
-        positions,
-        task,
-      )
+      chosen =
+        try best_trial_with_repeats(job, edit ledger, Gathers(), edit setbacks, positions, task)
       expect (seed, chosen.finish() <= held_back.finish()) == (seed, true)
       expect (seed, chosen.slots.size > 1) == (seed, chosen.finish() < sent.finish())
       if held_back.finish() > usual.finish() and held_back.finish() < sent.finish() { gains += 1 }
-      chosen.book(job, edit board, edit traffic, edit crossings)
+      ledger.book_trial(job, chosen)
     }
   }
 

@@ -4,6 +4,7 @@
 import ./board { Board }
 import ./draft { Crossing, Need, Slot }
 import ./job { ChannelId, Job, TaskId, Ticks, WorkerId }
+import ./ledger { Ledger }
 import ./rules
 import ./sourcing
 import ./timeline { Timeline }
@@ -27,56 +28,35 @@ pub type Trial {
     }
   }
 
-spec fn is_free_of(
-  job: Job,
-  crossings: [Crossing],
-  channel: ChannelId,
-  start: Int,
-  finish: Int,
-) -> Bool {
-  every crossing in crossings { not crossing.is_in_the_way(job, channel, start, finish) }
-}
-
-// The traffic is just that of the crossings.
-pub spec fn is_traffic_of(job: Job, traffic: Traffic, crossings: [Crossing]) -> Bool {
-  every channel: ChannelId, start: Ticks, finish: Ticks {
-    if start < finish {
-      traffic.is_free(channel, start, finish) == is_free_of(job, crossings, channel, start, finish)
-    }
-  }
-}
-
-// The same, but it may also have some of what's booked.
+// A trial's traffic is that of its own crossings, and may also have some of the ledger's.
 spec fn is_traffic_beside(
   job: Job,
   traffic: Traffic,
-  booked: Traffic,
+  ledger: Ledger,
   crossings: [Crossing],
 ) -> Bool {
   every channel: ChannelId, start: Ticks, finish: Ticks {
     if start < finish {
       if traffic.is_free(channel, start, finish) {
-        is_free_of(job, crossings, channel, start, finish)
+        draft.is_channel_free(job, crossings, channel, start, finish)
       } else {
-        not is_free_of(job, crossings, channel, start, finish)
-          or not booked.is_free(channel, start, finish)
+        not draft.is_channel_free(job, crossings, channel, start, finish)
+          or not ledger.traffic.is_free(channel, start, finish)
       }
     }
   }
 }
 
-spec fn can_be_sent(job: Job, board: Board, booked: Traffic, crossing: Crossing) -> Bool {
+spec fn can_be_sent(job: Job, ledger: Ledger, crossing: Crossing) -> Bool {
   crossing.takes_its_time(job)
-    and draft.has_sender(job, board.slots, crossing)
-    and sourcing.has_free_channels(job, booked, crossing)
+    and draft.has_sender(job, ledger.board.slots, crossing)
+    and sourcing.has_free_channels(job, ledger.traffic, crossing)
 }
 
-spec fn Trial.crossings_fit(self, job: Job, board: Board, booked: Traffic) -> Bool {
-  is_traffic_beside(job, @traffic, booked, @crossings)
+spec fn Trial.crossings_fit(self, job: Job, ledger: Ledger) -> Bool {
+  is_traffic_beside(job, @traffic, ledger, @crossings)
     and draft.never_clash(job, @crossings)
-    and every crossing in @crossings {
-      crossing.queues(job) and can_be_sent(job, board, booked, crossing)
-    }
+    and every crossing in @crossings { crossing.queues(job) and can_be_sent(job, ledger, crossing) }
 }
 
 spec fn can_follow(job: Job, earlier: [Slot], crossings: [Crossing], slot: Slot) -> Bool {
@@ -86,11 +66,11 @@ spec fn can_follow(job: Job, earlier: [Slot], crossings: [Crossing], slot: Slot)
 }
 
 // Its slots and crossings could be added to those that are booked.
-pub spec fn Trial.fits(self, job: Job, board: Board, booked: Traffic) -> Bool {
-  @crossings_fit(job, board, booked)
+pub spec fn Trial.fits(self, job: Job, ledger: Ledger) -> Bool {
+  @crossings_fit(job, ledger)
     and (every crossing in @crossings { draft.has_receiver(@slots, crossing) })
     and every at, slot in @slots {
-      can_follow(job, board.slots + @slots[..at], @crossings, slot)
+      can_follow(job, ledger.board.slots + @slots[..at], @crossings, slot)
     }
 }
 
@@ -111,12 +91,12 @@ pub spec fn can_try(job: Job, board: Board, tasks: [TaskId], worker: WorkerId) -
 }
 
 // Everything that's booked is over by `now`.
-pub spec fn is_quiet(board: Board, booked: Traffic, now: Int) -> Bool {
-  (every slot in board.slots { slot.finish <= now }) and booked.is_quiet(now)
+pub spec fn is_quiet(ledger: Ledger, now: Int) -> Bool {
+  (every slot in ledger.board.slots { slot.finish <= now }) and ledger.traffic.is_quiet(now)
 }
 
-spec fn Trial.is_quiet(self, board: Board, booked: Traffic, now: Int) -> Bool {
-  is_quiet(board, booked, now)
+spec fn Trial.is_quiet(self, ledger: Ledger, now: Int) -> Bool {
+  is_quiet(ledger, now)
     and (every slot in @slots { slot.finish <= now })
     and every crossing in @crossings { crossing.finish <= now }
 }
@@ -142,17 +122,14 @@ pub spec fn end_of_turn(job: Job, task: TaskId, worker: WorkerId, now: Int) -> I
 // A trial of one task ends within its turn, whenever that comes after all that's booked.
 pub spec fn is_within_turn(
   job: Job,
-  board: Board,
-  booked: Traffic,
+  ledger: Ledger,
   task: TaskId,
   worker: WorkerId,
   finish: Ticks?,
 ) -> Bool {
   every now: Ticks {
     end = end_of_turn(job, task, worker, now)
-    if is_quiet(board, booked, now) and end <= Int.max_value() {
-      finish is some(time) and time <= end
-    }
+    if is_quiet(ledger, now) and end <= Int.max_value() { finish is some(time) and time <= end }
   }
 }
 
@@ -174,82 +151,76 @@ fn Trial.new(worker: WorkerId, due: Ticks) -> Trial {
 // can't be there by `due`, or the times don't fit in an Int.
 pub fn of(
   job: Job,
-  board: Board,
-  edit booked: Traffic,
+  edit ledger: Ledger,
   tasks: [TaskId],
   worker: WorkerId,
   due: Ticks = Int.max_value(),
 ) -> Trial? {
-  proved require can_try(job, board, tasks, worker) and board.is_for(job)
+  proved require can_try(job, ledger.board, tasks, worker) and ledger.board.is_for(job)
   claim never panics
   claim terminates
-  claim identical(booked.timelines, old booked.timelines)
-  claim if result is some(trial) { trial.fits(job, board, old booked) and trial.is_of(tasks) }
+  claim ledger.is_still(old ledger)
+  claim if result is some(trial) { trial.fits(job, old ledger) and trial.is_of(tasks) }
   claim if tasks.size == 1 and due == Int.max_value() {
-    is_within_turn(job, board, old booked, tasks[0], worker, finish_of(result))
+    is_within_turn(job, old ledger, tasks[0], worker, finish_of(result))
   }
 
   // It can be quicker to send an input than to wait for a copy on this worker. But if the task
   // turns out to start after that copy anyway, the transfer would only hold up others.
-  first = try attempt(job, board, edit booked, tasks, worker, due, unsent: Set())
-  unsent = first.needless(job, board)
-  if unsent.is_empty() {
-    first
-  } else {
-    attempt(job, board, edit booked, tasks, worker, due, unsent)
-  }
+  first = try attempt(job, edit ledger, tasks, worker, due, unsent: Set())
+  unsent = first.needless(job, ledger.board)
+  if unsent.is_empty() { first } else { attempt(job, edit ledger, tasks, worker, due, unsent) }
 }
 
 fn attempt(
   job: Job,
-  board: Board,
-  edit booked: Traffic,
+  edit ledger: Ledger,
   tasks: [TaskId],
   worker: WorkerId,
   due: Ticks,
   unsent: Set<Need>,
 ) -> Trial? {
-  proved require can_try(job, board, tasks, worker)
+  proved require can_try(job, ledger.board, tasks, worker)
   claim never panics
   claim terminates
-  claim identical(booked.timelines, old booked.timelines)
-  claim if result is some(trial) { trial.fits(job, board, old booked) and trial.is_of(tasks) }
+  claim ledger.is_still(old ledger)
+  claim if result is some(trial) { trial.fits(job, old ledger) and trial.is_of(tasks) }
   claim if tasks.size == 1 and due == Int.max_value() {
-    is_within_turn(job, board, old booked, tasks[0], worker, finish_of(result))
+    is_within_turn(job, old ledger, tasks[0], worker, finish_of(result))
   }
 
   var trial = Trial(worker, due)
   for at, task in tasks {
-    invariant trial.fits(job, board, booked) and trial.is_of(tasks[..at])
+    invariant trial.fits(job, ledger) and trial.is_of(tasks[..at])
     invariant at > 0 or trial.crossings.is_empty()
 
-    _ = try trial.add(job, board, edit booked, task, unsent)
+    _ = try trial.add(job, edit ledger, task, unsent)
   }
 
   trial
 }
 
 // When each of a task's inputs could be on a worker, if it were the only one to be sent.
-pub fn arrivals(
-  job: Job,
-  board: Board,
-  edit booked: Traffic,
-  task: TaskId,
-  worker: WorkerId,
-) -> List<Ticks?> {
-  proved require has_inputs_booked(job, board, task)
+pub fn arrivals(job: Job, edit ledger: Ledger, task: TaskId, worker: WorkerId) -> List<Ticks?> {
+  proved require has_inputs_booked(job, ledger.board, task)
   claim never panics
   claim terminates
-  claim identical(booked.timelines, old booked.timelines)
+  claim ledger.is_still(old ledger)
 
   var empty = Trial(worker, Int.max_value()), arrivals = List<Ticks?>()
   for at, input in job.tasks[task].inputs {
-    made = empty.finish_here(board, input.task)
+    made = empty.finish_here(ledger.board, input.task)
     need = Need { task, worker, input: at }
-    sources = board.sources_of(input.task)
+    sources = ledger.board.sources_of(input.task)
     latest = empty.latest_use(made)
-    crossing =
-      sourcing.quickest_crossing(job, sources, need, latest, edit booked, edit empty.traffic)
+    crossing = sourcing.quickest_crossing(
+      job,
+      sources,
+      need,
+      latest,
+      edit ledger.traffic,
+      edit empty.traffic,
+    )
     arrivals.push(crossing?.finish else made)
   }
 
@@ -291,53 +262,6 @@ fn Trial.latest_use(self, made: Ticks?) -> Int {
 // When its last slot ends.
 pub fn Trial.finish(self) -> Ticks { @slots[@slots.size - 1].finish }
 
-// The board, the traffic and the crossings make a draft that keeps the rules.
-pub spec fn are_sound(job: Job, board: Board, booked: Traffic, crossings: [Crossing]) -> Bool {
-  board.is_for(job)
-    and draft.is_workable(job, board.slots)
-    and draft.are_connected(job, board.slots, crossings)
-    and is_traffic_of(job, booked, crossings)
-}
-
-pub fn Trial.book(
-  self,
-  job: Job,
-  edit board: Board,
-  edit booked: Traffic,
-  edit crossings: List<Crossing>,
-) {
-  proved require are_sound(job, board, booked, crossings) and @fits(job, board, booked)
-  claim never panics
-  claim are_sound(job, board, booked, crossings) and board.slots == old board.slots + @slots
-
-  proof a_trial_stays_connected(job, board, booked, crossings, self)
-  for slot in @slots { board.book(job, slot) }
-
-  for at, crossing in @crossings {
-    invariant crossings == old crossings + @crossings[..at]
-      and is_traffic_of(job, booked, crossings)
-
-    prove every other in crossings { draft.are_apart(job, other, crossing) }
-    booked.hold(crossing.route(job), crossing.start, crossing.finish)
-    crossings.push(crossing)
-  }
-}
-
-proof fn a_trial_stays_connected(
-  job: Job,
-  board: Board,
-  booked: Traffic,
-  crossings: [Crossing],
-  trial: Trial,
-) {
-  require are_sound(job, board, booked, crossings) and trial.fits(job, board, booked)
-  claim draft.are_connected(job, board.slots + trial.slots, crossings + trial.crossings)
-
-  prove every crossing in trial.crossings {
-    every other in crossings { draft.are_apart(job, other, crossing) }
-  }
-}
-
 // The input is on the worker by `due`, and has a crossing if it needs one.
 spec fn is_fetched(
   job: Job,
@@ -371,35 +295,26 @@ spec fn adds_only(
   }
 }
 
-fn Trial.add(
-  edit self,
-  job: Job,
-  board: Board,
-  edit booked: Traffic,
-  task: TaskId,
-  unsent: Set<Need>,
-) -> Slot? {
-  proved require @fits(job, board, booked) and has_inputs_booked(job, board, task)
+fn Trial.add(edit self, job: Job, edit ledger: Ledger, task: TaskId, unsent: Set<Need>) -> Slot? {
+  proved require @fits(job, ledger) and has_inputs_booked(job, ledger.board, task)
   proved require Int(@worker) < job.workers.size
-    and draft.may_run(job, board.slots + @slots, task, @worker)
+    and draft.may_run(job, ledger.board.slots + @slots, task, @worker)
   claim never panics
   claim terminates
-  claim identical(booked.timelines, old booked.timelines)
-    and @worker == old @worker
-    and @due == old @due
+  claim ledger.is_still(old ledger) and @worker == old @worker and @due == old @due
   claim if result is some(slot) {
-    @fits(job, board, booked) and @slots == old @slots + [slot] and slot.task == task
+    @fits(job, ledger) and @slots == old @slots + [slot] and slot.task == task
   }
 
   claim if old @slots.is_empty() and old @crossings.is_empty() and @due == Int.max_value() {
-    is_within_turn(job, board, old booked, task, @worker, result?.finish)
+    is_within_turn(job, old ledger, task, @worker, result?.finish)
   }
 
   time = try job.tasks[task].time_on(@worker)
-  ready = try @fetch_all(job, board, edit booked, task, unsent)
-  start = try @earliest_start(board, max(ready, job.tasks[task].earliest_start), time)
+  ready = try @fetch_all(job, edit ledger, task, unsent)
+  start = try @earliest_start(ledger.board, max(ready, job.tasks[task].earliest_start), time)
   slot = Slot { task, worker: @worker, start, finish: start + time }
-  proof another_slot_fits(job, board.slots, @slots, old @crossings, @crossings, slot, ready)
+  proof another_slot_fits(job, ledger.board.slots, @slots, old @crossings, @crossings, slot, ready)
   @slots.push(slot)
   @by_task[task] = slot
   @timeline.reserve(slot.start, slot.finish)
@@ -472,51 +387,49 @@ fn Trial.earliest_start(self, board: Board, ready: Ticks, length: Ticks) -> Tick
 fn Trial.fetch_all(
   edit self,
   job: Job,
-  board: Board,
-  edit booked: Traffic,
+  edit ledger: Ledger,
   task: TaskId,
   unsent: Set<Need>,
 ) -> Ticks? {
-  proved require @crossings_fit(job, board, booked)
-    and has_inputs_booked(job, board, task)
+  proved require @crossings_fit(job, ledger)
+    and has_inputs_booked(job, ledger.board, task)
     and Int(@worker) < job.workers.size
   claim never panics
   claim terminates
-  claim identical(booked.timelines, old booked.timelines)
+  claim ledger.is_still(old ledger)
   claim identical(self, Trial { ..old self, crossings: @crossings, traffic: @traffic })
   claim if result is some(ready) {
-    @crossings_fit(job, board, booked)
+    @crossings_fit(job, ledger)
       and adds_only(old @crossings, @crossings, task, @worker, ready)
       and every at in 0..job.tasks[task].inputs.size {
-        is_fetched(job, board.slots + @slots, @crossings, task, @worker, at, ready)
+        is_fetched(job, ledger.board.slots + @slots, @crossings, task, @worker, at, ready)
       }
   }
 
   claim every now: Ticks {
     end = now + job.tasks[task].inputs.map(input => rules.slowest_transfer(job, input.size)).sum()
-    if (old self).is_quiet(board, old booked, now) and end <= @due {
+    if (old self).is_quiet(old ledger, now) and end <= @due {
       result is some(ready) and ready <= end
     }
   }
 
   var ready: Ticks = 0
-  order = inputs_as_ready(job, board, task)
+  order = inputs_as_ready(job, ledger.board, task)
   for at, input in order {
     invariant every done in 0..at {
-      is_fetched(job, board.slots + @slots, @crossings, task, @worker, order[done], ready)
+      is_fetched(job, ledger.board.slots + @slots, @crossings, task, @worker, order[done], ready)
     }
 
     prove crossing_times(job, task, order[..at + 1])
       == crossing_times(job, task, order[..at]) + crossing_time(job, task, input)
     prove every now: Ticks {
-      if (old self).is_quiet(board, old booked, now)
-          and now + crossing_times(job, task, order) <= @due {
-        @is_quiet(board, booked, now + crossing_times(job, task, order[..at]))
+      if (old self).is_quiet(old ledger, now) and now + crossing_times(job, task, order) <= @due {
+        @is_quiet(ledger, now + crossing_times(job, task, order[..at]))
       }
     }
 
     need = Need { task, worker: @worker, input }
-    ready = max(ready, try @fetch(job, board, edit booked, need, unsent))
+    ready = max(ready, try @fetch(job, edit ledger, need, unsent))
   }
 
   ready
@@ -549,52 +462,59 @@ fn inputs_as_ready(job: Job, board: Board, task: TaskId) -> List<Size> {
 }
 
 // Gets an input from whichever source has it here first, and returns when that is.
-fn Trial.fetch(
-  edit self,
-  job: Job,
-  board: Board,
-  edit booked: Traffic,
-  need: Need,
-  unsent: Set<Need>,
-) -> Ticks? {
-  proved require @crossings_fit(job, board, booked) and has_inputs_booked(job, board, need.task)
+fn Trial.fetch(edit self, job: Job, edit ledger: Ledger, need: Need, unsent: Set<Need>) -> Ticks? {
+  proved require @crossings_fit(job, ledger) and has_inputs_booked(job, ledger.board, need.task)
   proved require need.is_in(job) and need.worker == @worker and Int(@worker) < job.workers.size
   claim never panics
   claim terminates
-  claim identical(booked.timelines, old booked.timelines)
+  claim ledger.is_still(old ledger)
   claim identical(self, Trial { ..old self, crossings: @crossings, traffic: @traffic })
   claim if result is some(arrival) {
-    @crossings_fit(job, board, booked)
+    @crossings_fit(job, ledger)
       and adds_only(old @crossings, @crossings, need.task, @worker, arrival)
-      and is_fetched(job, board.slots + @slots, @crossings, need.task, @worker, need.input, arrival)
+      and is_fetched(
+        job,
+        ledger.board.slots + @slots,
+        @crossings,
+        need.task,
+        @worker,
+        need.input,
+        arrival,
+      )
   }
 
   claim every now: Ticks {
     end = now + crossing_time(job, need.task, need.input)
-    if (old self).is_quiet(board, old booked, now) and end <= @due {
+    if (old self).is_quiet(old ledger, now) and end <= @due {
       result is some(arrival) and arrival <= end
     }
   }
 
   input = job.tasks[need.task].inputs[need.input]
-  made = @finish_here(board, input.task)
+  made = @finish_here(ledger.board, input.task)
   if made is not none and unsent.has(need) { return made }
 
   prove every now: Ticks {
-    if @is_quiet(board, booked, now) { @traffic.is_quiet(now) }
+    if @is_quiet(ledger, now) { @traffic.is_quiet(now) }
   }
 
-  sources = board.sources_of(input.task)
+  sources = ledger.board.sources_of(input.task)
   latest = @latest_use(made)
-  crossing = sourcing.quickest_crossing(job, sources, need, latest, edit booked, edit @traffic)
-    else return made
+  crossing = sourcing.quickest_crossing(
+    job,
+    sources,
+    need,
+    latest,
+    edit ledger.traffic,
+    edit @traffic,
+  ) else return made
   route = crossing.route(job)
   if not route.is_empty() {
-    prove is_traffic_beside(job, @traffic, booked, @crossings)
+    prove is_traffic_beside(job, @traffic, ledger, @crossings)
     prove every other in @crossings { draft.are_apart(job, other, crossing) }
     @traffic.hold(route, crossing.start, crossing.finish)
     @crossings.push(crossing)
-    prove is_traffic_beside(job, @traffic, booked, @crossings)
+    prove is_traffic_beside(job, @traffic, ledger, @crossings)
   }
 
   crossing.finish

@@ -3,14 +3,13 @@ import ./sketch { Sketch }
 // Books each task on its worker, and then tries some more on worker 1.
 fn tried(sketch: Sketch, earlier: [(Int, Int)], tasks: [Int]) -> (List<Int>, List<Int>) {
   job = sketch.job()
-  var board = Board(job), traffic = Traffic(), crossings = List<Crossing>()
+  var ledger = Ledger(job)
   for (task, worker) in earlier {
-    trial = of(job, board, edit traffic, [TaskId(task)], WorkerId(worker)) else panic("it fits")
-    trial.book(job, edit board, edit traffic, edit crossings)
+    trial = of(job, edit ledger, [TaskId(task)], WorkerId(worker)) else panic("it fits")
+    ledger.book_trial(job, trial)
   }
 
-  trial =
-    of(job, board, edit traffic, tasks.map(task => TaskId(task)), WorkerId(1)) else panic("it fits")
+  trial = of(job, edit ledger, tasks.map(task => TaskId(task)), WorkerId(1)) else panic("it fits")
   (trial.slots.map(slot => Int(slot.start)), trial.crossings.map(crossing => Int(crossing.finish)))
 }
 
