@@ -12,6 +12,7 @@ import ./rules
 import ./setbacks { Setbacks }
 import ./timetable { Plan }
 import ./trial as trials { Trial }
+import ./turns
 
 // Returns none if the times don't fit in an Int.
 pub fn without_repeats(job: Job, order: [TaskId]) -> Plan? {
@@ -23,20 +24,21 @@ pub fn without_repeats(job: Job, order: [TaskId]) -> Plan? {
     rules.time_in_turn(job) > Int.max_value()
   }
 
-  proof turns_add_up(job, order)
+  proof turns.they_add_up(job, order)
   spec positions = ranking.positions_in(job, order)
   var ledger = Ledger(job)
   for at, task in order {
     invariant has_booked(job, ledger, positions, at)
 
     // The tasks so far finish no later than if they had taken turns.
-    invariant every slot in ledger.board.slots { slot.finish <= turns(job, order[..at]) }
+    invariant every slot in ledger.board.slots { slot.finish <= turns.end_of_all(job, order[..at]) }
 
-    proof a_turn_is_enough(job, ledger.board.slots, task, turns(job, order[..at]))
+    spec now = turns.end_of_all(job, order[..at])
+    proof turns.one_is_enough(job, ledger.board.slots, task, now)
     if job.channels.is_empty() {
       ledger.book_slot(job, try best_slot(job, ledger.board, task))
     } else {
-      proof a_turn_is_enough_to_queue(job, ledger, task, turns(job, order[..at]))
+      proof turns.one_is_enough_to_queue(job, ledger, task, now)
       trial = try best_trial(job, edit ledger, task)
       ledger.book_trial(job, trial)
     }
@@ -153,7 +155,7 @@ fn best_trial(job: Job, edit ledger: Ledger, task: TaskId) -> Trial? {
   claim ledger.is_still(old ledger)
   claim if result is some(trial) { trial.fits(job, ledger) and trial.is_of([task]) }
   claim every (worker, _) in job.tasks[task].times {
-    trials.is_within_turn(job, old ledger, task, worker, trials.finish_of(result))
+    turns.is_within_turn(job, old ledger, task, worker, result?.slots.last()?.finish)
   }
 
   var best: Trial? = none
@@ -288,58 +290,4 @@ fn try_shortcut(
 spec fn adds_task(booked: [Slot], slots: [Slot], task: TaskId) -> Bool {
   draft.has_task(slots, task)
     and every slot in slots { slot.task == task or draft.has_task(booked, slot.task) }
-}
-
-spec fn turns(job: Job, tasks: [TaskId]) -> Int {
-  rules.latest_earliest_start(job) + tasks.sum(task => if Int(task) < job.tasks.size {
-    rules.turn_of(job, job.tasks[task])
-  } else {
-    0
-  })
-}
-
-proof fn turns_add_up(job: Job, order: [TaskId]) {
-  require rules.is_order(job, order)
-  claim turns(job, order) == rules.time_in_turn(job)
-
-  all = range_list(0, job.tasks.size).map(task => TaskId(task))
-  prove every task in order + all { order.count_of(task) == 1 and all.count_of(task) == 1 } by {
-    prove order.has(task) and all[Int(task)] == task
-  }
-
-  prove is_permutation(order, all)
-}
-
-// Once everything else has finished, a task fits in its turn.
-proof fn a_turn_is_enough(job: Job, slots: [Slot], task: TaskId, now: Int) {
-  require Int(task) < job.tasks.size and now >= job.tasks[task].earliest_start
-  require every slot in slots { slot.finish <= now and Int(slot.worker) < job.workers.size }
-  require every input in job.tasks[task].inputs { draft.has_task(slots, input.task) }
-
-  spec end = now + rules.turn_of(job, job.tasks[task])
-  claim end > Int.max_value() or any slot: Slot {
-    slot.task == task and slot.finish == end and draft.fits(job, slots, slot)
-  }
-
-  prove job.tasks[task].time_on(job.tasks[task].times[0].0) is not none
-  if end <= Int.max_value() and rules.least_time(job.tasks[task], job.workers.size) is some(time) {
-    prove every worker: WorkerId {
-      if job.tasks[task].time_on(worker) == time {
-        draft.fits(job, slots, Slot { task, worker, start: end - time, finish: end })
-      }
-    }
-  }
-}
-
-// By then, all the channels are free too.
-proof fn a_turn_is_enough_to_queue(job: Job, ledger: Ledger, task: TaskId, now: Int) {
-  require Int(task) < job.tasks.size and job.channels.size > 0
-  require now >= job.tasks[task].earliest_start
-  require ledger.is_sound(job) and every slot in ledger.board.slots { slot.finish <= now }
-  claim trials.is_quiet(ledger, now)
-  claim any (worker, _) in job.tasks[task].times {
-    trials.end_of_turn(job, task, worker, now) == now + rules.turn_of(job, job.tasks[task])
-  }
-
-  prove every crossing in ledger.crossings { crossing.finish <= now }
 }

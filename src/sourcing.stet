@@ -5,6 +5,7 @@ import ./draft { Crossing, Need }
 import ./job { ChannelId, Job, Ticks }
 import ./sources { Source, Sources }
 import ./traffic { Traffic }
+import ./turns
 
 // Of the crossings from other workers that arrive by `latest`.
 pub fn quickest_crossing(
@@ -27,7 +28,7 @@ pub fn quickest_crossing(
   }
 
   claim every source in sources.all {
-    is_no_later(job, old traffic, old tried, need, source, result?.finish else latest + 1)
+    turns.is_no_later(job, old traffic, old tried, need, source, result?.finish else latest + 1)
   }
 
   for shortlist in sources.shortlists(job, need.worker) {
@@ -37,7 +38,7 @@ pub fn quickest_crossing(
     best = quickest_from(job, shortlist.sources, need, latest, edit traffic, edit tried)
     spec size = job.tasks[need.task].inputs[need.input].size
     prove every source in sources.all {
-      is_no_later(job, old traffic, old tried, need, source, best?.finish else latest + 1)
+      turns.is_no_later(job, old traffic, old tried, need, source, best?.finish else latest + 1)
     } by {
       prove shortlist.sources.has(source)
         or job.transfer_time(size, source.worker, need.worker)
@@ -76,7 +77,7 @@ fn quickest_from(
   }
 
   claim every source in sources {
-    is_no_later(job, old traffic, old tried, need, source, result?.finish else latest + 1)
+    turns.is_no_later(job, old traffic, old tried, need, source, result?.finish else latest + 1)
   }
 
   size = job.tasks[need.task].inputs[need.input].size
@@ -93,7 +94,7 @@ fn quickest_from(
 
     // None of the sources so far could beat the best.
     invariant every done in 0..at {
-      is_no_later(job, old traffic, old tried, need, sources[done], deadline + 1)
+      turns.is_no_later(job, old traffic, old tried, need, sources[done], deadline + 1)
     }
 
     due = Ticks.of(deadline) else break
@@ -140,24 +141,5 @@ pub spec fn meets(
 pub spec fn has_free_channels(job: Job, traffic: Traffic, crossing: Crossing) -> Bool {
   every channel: ChannelId {
     if crossing.holds(job, channel) { traffic.is_free(channel, crossing.start, crossing.finish) }
-  }
-}
-
-// If the source is on another worker, sending from it once all is quiet wouldn't beat `arrival`.
-pub spec fn is_no_later(
-  job: Job,
-  traffic: Traffic,
-  tried: Traffic,
-  need: Need,
-  source: Source,
-  arrival: Int,
-) -> Bool {
-  if not need.is_in(job) { return false }
-
-  size = job.tasks[need.task].inputs[need.input].size
-  source.worker == need.worker or every now: Ticks {
-    if source.finish <= now and traffic.is_quiet(now) and tried.is_quiet(now) {
-      arrival <= now + job.transfer_time(size, source.worker, need.worker)
-    }
   }
 }

@@ -9,10 +9,11 @@ import ./rules
 import ./sourcing
 import ./timeline { Timeline }
 import ./traffic { Traffic }
+import ./turns
 
 pub type Trial {
   worker: WorkerId,
-  due: Ticks,  // It gives up on an input that wouldn't arrive by then.
+  pub readonly due: Ticks,  // It gives up on an input that wouldn't arrive by then.
   pub readonly slots: List<Slot>,
   pub readonly crossings: List<Crossing>,
   // These make it quicker to answer questions about its own slots and crossings.
@@ -90,51 +91,6 @@ pub spec fn can_try(job: Job, board: Board, tasks: [TaskId], worker: WorkerId) -
   }
 }
 
-// Everything that's booked is over by `now`.
-pub spec fn is_quiet(ledger: Ledger, now: Int) -> Bool {
-  (every slot in ledger.board.slots { slot.finish <= now }) and ledger.traffic.is_quiet(now)
-}
-
-spec fn Trial.is_quiet(self, ledger: Ledger, now: Int) -> Bool {
-  is_quiet(ledger, now)
-    and (every slot in @slots { slot.finish <= now })
-    and every crossing in @crossings { crossing.finish <= now }
-}
-
-// The most time that an input can take to cross.
-spec fn crossing_time(job: Job, task: TaskId, input: Int) -> Int {
-  claim result >= 0
-
-  if Int(task) >= job.tasks.size { return 0 }
-  found = job.tasks[task].inputs.get(input) else return 0
-  rules.slowest_transfer(job, found.size)
-}
-
-// When a task would finish on a worker if its inputs crossed one after another, starting at `now`.
-pub spec fn end_of_turn(job: Job, task: TaskId, worker: WorkerId, now: Int) -> Int {
-  if Int(task) >= job.tasks.size { return Int.max_value() + 1 }
-
-  time = job.tasks[task].time_on(worker) else return Int.max_value() + 1
-  ready = now + job.tasks[task].inputs.map(input => rules.slowest_transfer(job, input.size)).sum()
-  max(ready, job.tasks[task].earliest_start) + time
-}
-
-// A trial of one task ends within its turn, whenever that comes after all that's booked.
-pub spec fn is_within_turn(
-  job: Job,
-  ledger: Ledger,
-  task: TaskId,
-  worker: WorkerId,
-  finish: Ticks?,
-) -> Bool {
-  every now: Ticks {
-    end = end_of_turn(job, task, worker, now)
-    if is_quiet(ledger, now) and end <= Int.max_value() { finish is some(time) and time <= end }
-  }
-}
-
-pub spec fn finish_of(trial: Trial?) -> Ticks? { trial?.slots.last()?.finish }
-
 fn Trial.new(worker: WorkerId, due: Ticks) -> Trial {
   Trial {
     worker,
@@ -162,7 +118,7 @@ pub fn of(
   claim ledger.is_still(old ledger)
   claim if result is some(trial) { trial.fits(job, old ledger) and trial.is_of(tasks) }
   claim if tasks.size == 1 and due == Int.max_value() {
-    is_within_turn(job, old ledger, tasks[0], worker, finish_of(result))
+    turns.is_within_turn(job, old ledger, tasks[0], worker, result?.slots.last()?.finish)
   }
 
   // It can be quicker to send an input than to wait for a copy on this worker. But if the task
@@ -186,7 +142,7 @@ fn attempt(
   claim ledger.is_still(old ledger)
   claim if result is some(trial) { trial.fits(job, old ledger) and trial.is_of(tasks) }
   claim if tasks.size == 1 and due == Int.max_value() {
-    is_within_turn(job, old ledger, tasks[0], worker, finish_of(result))
+    turns.is_within_turn(job, old ledger, tasks[0], worker, result?.slots.last()?.finish)
   }
 
   var trial = Trial(worker, due)
@@ -307,7 +263,7 @@ fn Trial.add(edit self, job: Job, edit ledger: Ledger, task: TaskId, unsent: Set
   }
 
   claim if old @slots.is_empty() and old @crossings.is_empty() and @due == Int.max_value() {
-    is_within_turn(job, old ledger, task, @worker, result?.finish)
+    turns.is_within_turn(job, old ledger, task, @worker, result?.finish)
   }
 
   time = try job.tasks[task].time_on(@worker)
@@ -406,12 +362,7 @@ fn Trial.fetch_all(
       }
   }
 
-  claim every now: Ticks {
-    end = now + job.tasks[task].inputs.map(input => rules.slowest_transfer(job, input.size)).sum()
-    if (old self).is_quiet(old ledger, now) and end <= @due {
-      result is some(ready) and ready <= end
-    }
-  }
+  claim turns.fetches_all_in_time(job, old ledger, old self, task, result)
 
   var ready: Ticks = 0
   order = inputs_as_ready(job, ledger.board, task)
@@ -420,11 +371,12 @@ fn Trial.fetch_all(
       is_fetched(job, ledger.board.slots + @slots, @crossings, task, @worker, order[done], ready)
     }
 
-    prove crossing_times(job, task, order[..at + 1])
-      == crossing_times(job, task, order[..at]) + crossing_time(job, task, input)
+    prove turns.crossing_times(job, task, order[..at + 1])
+      == turns.crossing_times(job, task, order[..at]) + turns.crossing_time(job, task, input)
     prove every now: Ticks {
-      if (old self).is_quiet(old ledger, now) and now + crossing_times(job, task, order) <= @due {
-        @is_quiet(ledger, now + crossing_times(job, task, order[..at]))
+      if turns.are_quiet(old ledger, old self, now)
+          and now + turns.crossing_times(job, task, order) <= @due {
+        turns.are_quiet(ledger, self, now + turns.crossing_times(job, task, order[..at]))
       }
     }
 
@@ -433,10 +385,6 @@ fn Trial.fetch_all(
   }
 
   ready
-}
-
-spec fn crossing_times(job: Job, task: TaskId, inputs: [Size]) -> Int {
-  inputs.sum(input => crossing_time(job, task, input))
 }
 
 // The positions of a task's inputs, in the order that they're ready. Ties keep their order.
@@ -450,12 +398,11 @@ fn inputs_as_ready(job: Job, board: Board, task: TaskId) -> List<Size> {
     any listed in result { listed == at }
   }
 
-  claim crossing_times(job, task, result)
-    == all.map(input => rules.slowest_transfer(job, input.size)).sum()
+  claim turns.crossing_times(job, task, result) == turns.time_to_fetch(job, task)
 
   ready = job.tasks[task].inputs.map(input => board.first_finish(input.task))
   var order: List<Size> = List.filled_by(ready.size, at => at)
-  prove order.map(at => crossing_time(job, task, at))
+  prove order.map(at => turns.crossing_time(job, task, at))
     == all.map(input => rules.slowest_transfer(job, input.size))
   order.sort_by(at => ready[at])
   order
@@ -483,19 +430,14 @@ fn Trial.fetch(edit self, job: Job, edit ledger: Ledger, need: Need, unsent: Set
       )
   }
 
-  claim every now: Ticks {
-    end = now + crossing_time(job, need.task, need.input)
-    if (old self).is_quiet(old ledger, now) and end <= @due {
-      result is some(arrival) and arrival <= end
-    }
-  }
+  claim turns.fetches_one_in_time(job, old ledger, old self, need, result)
 
   input = job.tasks[need.task].inputs[need.input]
   made = @finish_here(ledger.board, input.task)
   if made is not none and unsent.has(need) { return made }
 
   prove every now: Ticks {
-    if @is_quiet(ledger, now) { @traffic.is_quiet(now) }
+    if turns.are_quiet(ledger, self, now) { @traffic.is_quiet(now) }
   }
 
   sources = ledger.board.sources_of(input.task)
