@@ -29,68 +29,6 @@ pub type Trial {
     }
   }
 
-// A trial's traffic is that of its own crossings, and may also have some of the ledger's.
-spec fn is_traffic_beside(
-  job: Job,
-  traffic: Traffic,
-  ledger: Ledger,
-  crossings: [Crossing],
-) -> Bool {
-  every channel: ChannelId, start: Ticks, finish: Ticks {
-    if start < finish {
-      if traffic.is_free(channel, start, finish) {
-        draft.is_channel_free(job, crossings, channel, start, finish)
-      } else {
-        not draft.is_channel_free(job, crossings, channel, start, finish)
-          or not ledger.traffic.is_free(channel, start, finish)
-      }
-    }
-  }
-}
-
-spec fn can_be_sent(job: Job, ledger: Ledger, crossing: Crossing) -> Bool {
-  crossing.takes_its_time(job)
-    and draft.has_sender(job, ledger.board.slots, crossing)
-    and sourcing.has_free_channels(job, ledger.traffic, crossing)
-}
-
-spec fn Trial.crossings_fit(self, job: Job, ledger: Ledger) -> Bool {
-  is_traffic_beside(job, @traffic, ledger, @crossings)
-    and draft.never_clash(job, @crossings)
-    and every crossing in @crossings { crossing.queues(job) and can_be_sent(job, ledger, crossing) }
-}
-
-spec fn can_follow(job: Job, earlier: [Slot], crossings: [Crossing], slot: Slot) -> Bool {
-  draft.fits(job, earlier, slot)
-    and draft.may_run(job, earlier, slot.task, slot.worker)
-    and draft.is_routed(job, earlier, crossings, slot)
-}
-
-// Its slots and crossings could be added to those that are booked.
-pub spec fn Trial.fits(self, job: Job, ledger: Ledger) -> Bool {
-  @crossings_fit(job, ledger)
-    and (every crossing in @crossings { draft.has_receiver(@slots, crossing) })
-    and every at, slot in @slots {
-      can_follow(job, ledger.board.slots + @slots[..at], @crossings, slot)
-    }
-}
-
-pub spec fn Trial.is_of(self, tasks: [TaskId]) -> Bool {
-  @slots.size == tasks.size and every at, slot in @slots { slot.task == tasks[at] }
-}
-
-pub spec fn has_inputs_booked(job: Job, board: Board, task: TaskId) -> Bool {
-  board.is_for(job)
-    and Int(task) < job.tasks.size
-    and every input in job.tasks[task].inputs { draft.has_task(board.slots, input.task) }
-}
-
-pub spec fn can_try(job: Job, board: Board, tasks: [TaskId], worker: WorkerId) -> Bool {
-  Int(worker) < job.workers.size and tasks.all_distinct(task => task) and every task in tasks {
-    has_inputs_booked(job, board, task) and draft.may_run(job, board.slots, task, worker)
-  }
-}
-
 fn Trial.new(worker: WorkerId, due: Ticks) -> Trial {
   Trial {
     worker,
@@ -102,6 +40,9 @@ fn Trial.new(worker: WorkerId, due: Ticks) -> Trial {
     traffic: Traffic(),
   }
 }
+
+// When its last slot ends.
+pub fn Trial.finish(self) -> Ticks { @slots[@slots.size - 1].finish }
 
 // Puts each task in turn as early as it can go. Returns none if the worker isn't eligible, an input
 // can't be there by `due`, or the times don't fit in an Int.
@@ -156,33 +97,6 @@ fn attempt(
   trial
 }
 
-// When each of a task's inputs could be on a worker, if it were the only one to be sent.
-pub fn arrivals(job: Job, edit ledger: Ledger, task: TaskId, worker: WorkerId) -> List<Ticks?> {
-  proved require has_inputs_booked(job, ledger.board, task)
-  claim never panics
-  claim terminates
-  claim ledger.is_still(old ledger)
-
-  var empty = Trial(worker, Int.max_value()), arrivals = List<Ticks?>()
-  for at, input in job.tasks[task].inputs {
-    made = empty.finish_here(ledger.board, input.task)
-    need = Need { task, worker, input: at }
-    sources = ledger.board.sources_of(input.task)
-    latest = empty.latest_use(made)
-    crossing = sourcing.quickest_crossing(
-      job,
-      sources,
-      need,
-      latest,
-      edit ledger.traffic,
-      edit empty.traffic,
-    )
-    arrivals.push(crossing?.finish else made)
-  }
-
-  arrivals
-}
-
 // The inputs that are sent, though they're made on this worker before they're needed.
 fn Trial.needless(self, job: Job, board: Board) -> Set<Need> {
   proved require board.is_for(job) and every crossing in @crossings { crossing.need.is_in(job) }
@@ -195,60 +109,6 @@ fn Trial.needless(self, job: Job, board: Board) -> Set<Need> {
   }
 
   needless
-}
-
-fn Trial.finish_here(self, board: Board, task: TaskId) -> Ticks? {
-  claim if result is some(finish) {
-    any slot in board.slots + @slots {
-      slot.task == task and slot.worker == @worker and slot.finish == finish
-    }
-  } else {
-    every slot in board.slots { slot.task != task or slot.worker != @worker }
-  }
-
-  if @by_task.get(task) is some(slot) { return slot.finish }
-  board.sources_of(task).on(@worker)?.finish
-}
-
-// The last time at which it's any use to receive an input that may also be `made` here.
-fn Trial.latest_use(self, made: Ticks?) -> Int {
-  if made is some(finish) { min(@due, finish - 1) } else { @due }
-}
-
-// When its last slot ends.
-pub fn Trial.finish(self) -> Ticks { @slots[@slots.size - 1].finish }
-
-// The input is on the worker by `due`, and has a crossing if it needs one.
-spec fn is_fetched(
-  job: Job,
-  slots: [Slot],
-  crossings: [Crossing],
-  task: TaskId,
-  worker: WorkerId,
-  at: Int,
-  due: Int,
-) -> Bool {
-  if Int(task) >= job.tasks.size { return false }
-
-  input = job.tasks[task].inputs.get(at) else return false
-  draft.has_input(job, slots, input, worker, due)
-    and (draft.has_crossing(crossings, task, worker, at)
-      or draft.has_direct_input(job, slots, input, worker, due))
-}
-
-// Any crossings that were added are for the task, and arrive by `due`.
-spec fn adds_only(
-  before: [Crossing],
-  crossings: [Crossing],
-  task: TaskId,
-  worker: WorkerId,
-  due: Int,
-) -> Bool {
-  before.is_prefix_of(crossings) and every at in before.size..crossings.size {
-    crossings[at].need.task == task
-      and crossings[at].need.worker == worker
-      and crossings[at].finish <= due
-  }
 }
 
 fn Trial.add(edit self, job: Job, edit ledger: Ledger, task: TaskId, unsent: Set<Need>) -> Slot? {
@@ -275,33 +135,6 @@ fn Trial.add(edit self, job: Job, edit ledger: Ledger, task: TaskId, unsent: Set
   @by_task[task] = slot
   @timeline.reserve(slot.start, slot.finish)
   slot
-}
-
-proof fn another_slot_fits(
-  job: Job,
-  booked: [Slot],
-  slots: [Slot],
-  before: [Crossing],
-  crossings: [Crossing],
-  next: Slot,
-  ready: Int,
-) {
-  require every at, slot in slots { can_follow(job, booked + slots[..at], before, slot) }
-  require every crossing in before { draft.has_receiver(slots, crossing) }
-  require adds_only(before, crossings, next.task, next.worker, ready) and ready <= next.start
-  require draft.takes_its_time(job, next)
-    and draft.may_start(job, next)
-    and draft.may_run(job, booked + slots, next.task, next.worker)
-  require draft.is_free(booked + slots, next.worker, next.start, next.finish)
-  require every at in 0..job.tasks[next.task].inputs.size {
-    is_fetched(job, booked + slots, crossings, next.task, next.worker, at, ready)
-  }
-
-  spec all = slots + [next]
-  claim every at, slot in all { can_follow(job, booked + all[..at], crossings, slot) }
-  claim every crossing in crossings { draft.has_receiver(all, crossing) }
-
-  prove every at, slot in slots { can_follow(job, booked + slots[..at], crossings, slot) }
 }
 
 // The first time that the worker is idle, both on the board and in the trial.
@@ -432,24 +265,14 @@ fn Trial.fetch(edit self, job: Job, edit ledger: Ledger, need: Need, unsent: Set
 
   claim turns.fetches_one_in_time(job, old ledger, old self, need, result)
 
-  input = job.tasks[need.task].inputs[need.input]
-  made = @finish_here(ledger.board, input.task)
+  made = @finish_here(ledger.board, job.tasks[need.task].inputs[need.input].task)
   if made is not none and unsent.has(need) { return made }
 
   prove every now: Ticks {
     if turns.are_quiet(ledger, self, now) { @traffic.is_quiet(now) }
   }
 
-  sources = ledger.board.sources_of(input.task)
-  latest = @latest_use(made)
-  crossing = sourcing.quickest_crossing(
-    job,
-    sources,
-    need,
-    latest,
-    edit ledger.traffic,
-    edit @traffic,
-  ) else return made
+  crossing = @crossing_for(job, edit ledger, need, made) else return made
   route = crossing.route(job)
   if not route.is_empty() {
     prove is_traffic_beside(job, @traffic, ledger, @crossings)
@@ -460,4 +283,173 @@ fn Trial.fetch(edit self, job: Job, edit ledger: Ledger, need: Need, unsent: Set
   }
 
   crossing.finish
+}
+
+// The quickest that's of any use, for an input that may also be `made` on this worker.
+inline fn Trial.crossing_for(
+  edit self,
+  job: Job,
+  edit ledger: Ledger,
+  need: Need,
+  made: Ticks?,
+) -> Crossing? {
+  sources = ledger.board.sources_of(job.tasks[need.task].inputs[need.input].task)
+  latest = if made is some(finish) { min(@due, finish - 1) } else { @due }
+  sourcing.quickest_crossing(job, sources, need, latest, edit ledger.traffic, edit @traffic)
+}
+
+// When a task ends on this worker, if it has a slot there.
+fn Trial.finish_here(self, board: Board, task: TaskId) -> Ticks? {
+  claim if result is some(finish) {
+    any slot in board.slots + @slots {
+      slot.task == task and slot.worker == @worker and slot.finish == finish
+    }
+  } else {
+    every slot in board.slots { slot.task != task or slot.worker != @worker }
+  }
+
+  if @by_task.get(task) is some(slot) { return slot.finish }
+  board.sources_of(task).on(@worker)?.finish
+}
+
+// When each of a task's inputs could be on a worker, if it were the only one to be sent.
+pub fn arrivals(job: Job, edit ledger: Ledger, task: TaskId, worker: WorkerId) -> List<Ticks?> {
+  proved require has_inputs_booked(job, ledger.board, task)
+  claim never panics
+  claim terminates
+  claim ledger.is_still(old ledger)
+
+  var empty = Trial(worker, Int.max_value()), arrivals = List<Ticks?>()
+  for at, input in job.tasks[task].inputs {
+    made = empty.finish_here(ledger.board, input.task)
+    need = Need { task, worker, input: at }
+    crossing = empty.crossing_for(job, edit ledger, need, made)
+    arrivals.push(crossing?.finish else made)
+  }
+
+  arrivals
+}
+
+// Nothing below runs. It's what the claims above are stated in.
+
+pub spec fn has_inputs_booked(job: Job, board: Board, task: TaskId) -> Bool {
+  board.is_for(job)
+    and Int(task) < job.tasks.size
+    and every input in job.tasks[task].inputs { draft.has_task(board.slots, input.task) }
+}
+
+pub spec fn can_try(job: Job, board: Board, tasks: [TaskId], worker: WorkerId) -> Bool {
+  Int(worker) < job.workers.size and tasks.all_distinct(task => task) and every task in tasks {
+    has_inputs_booked(job, board, task) and draft.may_run(job, board.slots, task, worker)
+  }
+}
+
+pub spec fn Trial.is_of(self, tasks: [TaskId]) -> Bool {
+  @slots.size == tasks.size and every at, slot in @slots { slot.task == tasks[at] }
+}
+
+// Its slots and crossings could be added to those that are booked.
+pub spec fn Trial.fits(self, job: Job, ledger: Ledger) -> Bool {
+  @crossings_fit(job, ledger)
+    and (every crossing in @crossings { draft.has_receiver(@slots, crossing) })
+    and every at, slot in @slots {
+      can_follow(job, ledger.board.slots + @slots[..at], @crossings, slot)
+    }
+}
+
+spec fn can_follow(job: Job, earlier: [Slot], crossings: [Crossing], slot: Slot) -> Bool {
+  draft.fits(job, earlier, slot)
+    and draft.may_run(job, earlier, slot.task, slot.worker)
+    and draft.is_routed(job, earlier, crossings, slot)
+}
+
+spec fn Trial.crossings_fit(self, job: Job, ledger: Ledger) -> Bool {
+  is_traffic_beside(job, @traffic, ledger, @crossings)
+    and draft.never_clash(job, @crossings)
+    and every crossing in @crossings { crossing.queues(job) and can_be_sent(job, ledger, crossing) }
+}
+
+spec fn can_be_sent(job: Job, ledger: Ledger, crossing: Crossing) -> Bool {
+  crossing.takes_its_time(job)
+    and draft.has_sender(job, ledger.board.slots, crossing)
+    and sourcing.has_free_channels(job, ledger.traffic, crossing)
+}
+
+// A trial's traffic is that of its own crossings, and may also have some of the ledger's.
+spec fn is_traffic_beside(
+  job: Job,
+  traffic: Traffic,
+  ledger: Ledger,
+  crossings: [Crossing],
+) -> Bool {
+  every channel: ChannelId, start: Ticks, finish: Ticks {
+    if start < finish {
+      if traffic.is_free(channel, start, finish) {
+        draft.is_channel_free(job, crossings, channel, start, finish)
+      } else {
+        not draft.is_channel_free(job, crossings, channel, start, finish)
+          or not ledger.traffic.is_free(channel, start, finish)
+      }
+    }
+  }
+}
+
+// The input is on the worker by `due`, and has a crossing if it needs one.
+spec fn is_fetched(
+  job: Job,
+  slots: [Slot],
+  crossings: [Crossing],
+  task: TaskId,
+  worker: WorkerId,
+  at: Int,
+  due: Int,
+) -> Bool {
+  if Int(task) >= job.tasks.size { return false }
+
+  input = job.tasks[task].inputs.get(at) else return false
+  draft.has_input(job, slots, input, worker, due)
+    and (draft.has_crossing(crossings, task, worker, at)
+      or draft.has_direct_input(job, slots, input, worker, due))
+}
+
+// Any crossings that were added are for the task, and arrive by `due`.
+spec fn adds_only(
+  before: [Crossing],
+  crossings: [Crossing],
+  task: TaskId,
+  worker: WorkerId,
+  due: Int,
+) -> Bool {
+  before.is_prefix_of(crossings) and every at in before.size..crossings.size {
+    crossings[at].need.task == task
+      and crossings[at].need.worker == worker
+      and crossings[at].finish <= due
+  }
+}
+
+proof fn another_slot_fits(
+  job: Job,
+  booked: [Slot],
+  slots: [Slot],
+  before: [Crossing],
+  crossings: [Crossing],
+  next: Slot,
+  ready: Int,
+) {
+  require every at, slot in slots { can_follow(job, booked + slots[..at], before, slot) }
+  require every crossing in before { draft.has_receiver(slots, crossing) }
+  require adds_only(before, crossings, next.task, next.worker, ready) and ready <= next.start
+  require draft.takes_its_time(job, next)
+    and draft.may_start(job, next)
+    and draft.may_run(job, booked + slots, next.task, next.worker)
+  require draft.is_free(booked + slots, next.worker, next.start, next.finish)
+  require every at in 0..job.tasks[next.task].inputs.size {
+    is_fetched(job, booked + slots, crossings, next.task, next.worker, at, ready)
+  }
+
+  spec all = slots + [next]
+  claim every at, slot in all { can_follow(job, booked + all[..at], crossings, slot) }
+  claim every crossing in crossings { draft.has_receiver(all, crossing) }
+
+  prove every at, slot in slots { can_follow(job, booked + slots[..at], crossings, slot) }
 }
