@@ -15,6 +15,20 @@ import ./gathers { Gathers }
 import ./job { Input, Job, TaskId, Ticks, WorkerId }
 import ./rules
 
+// What it knows about a job, besides the board. `positions` gives each task's place in the order of
+// booking, and repeats run in that order too.
+pub data Finder { positions: List<Int>, gathers: Gathers = Gathers() }
+
+// A task to find repeats for, and the worker to run them on.
+pub data Target {
+  task: TaskId,
+  worker: WorkerId,
+  // It stands in for the task's earliest start. The repeats keep their own.
+  not_before: Ticks,
+  // If there are queues, when each of the task's inputs could get through them.
+  queued: [Ticks?] = [],
+}
+
 // If `repeats` are booked on the worker in order, the task can then finish there by `finish`.
 // `slots` shows how: it has the latest slot for each of them, and then for the task.
 pub data Shortcut {
@@ -24,14 +38,15 @@ pub data Shortcut {
   slots: ProofOnly<List<Slot>>,
 }
 
-// The tasks on the board are just those that come before this one.
-pub spec fn is_next(job: Job, board: Board, positions: [Int], task: TaskId) -> Bool {
+// The tasks on the board are just those that come before this one, and the gathers are true of it.
+pub spec fn Finder.is_ready_for(self, job: Job, board: Board, task: TaskId) -> Bool {
   board.is_for(job)
-    and rules.rise_along_edges(job, positions)
-    and Int(task) < positions.size
+    and @gathers.are_of(job, board.slots)
+    and rules.rise_along_edges(job, @positions)
+    and Int(task) < @positions.size
     and every other: TaskId {
       draft.has_task(board.slots, other)
-        == (Int(other) < positions.size and positions[Int(other)] < positions[Int(task)])
+        == (Int(other) < @positions.size and @positions[Int(other)] < @positions[Int(task)])
     }
 }
 
@@ -72,47 +87,35 @@ pub spec fn may_start(job: Job, slots: [Slot]) -> Bool {
   every slot in slots { draft.may_start(job, slot) }
 }
 
-// The soonest finish on a worker, if that's by `latest`. `positions` gives each task's place
-// in the order of booking, and repeats run in that order too. If there are queues, `queued` has
-// when each of the task's inputs could get through them. With `ignores_start`, it's found as if the
-// task had no earliest start, though its repeats keep theirs.
-pub fn best_shortcut(
-  job: Job,
-  board: Board,
-  gathers: Gathers,
-  positions: [Int],
-  task: TaskId,
-  worker: WorkerId,
-  latest: Ticks,
-  queued: [Ticks?] = [],
-  ignores_start: Bool = false,
-) -> Shortcut? {
-  proved require is_next(job, board, positions, task) and Int(worker) < job.workers.size
-  proved require gathers.are_of(job, board.slots)
+// No slot starts sooner than the target lets it.
+pub spec fn Target.allows(self, job: Job, slots: [Slot]) -> Bool {
+  every slot in slots {
+    if slot.task == @task { slot.start >= @not_before } else { draft.may_start(job, slot) }
+  }
+}
+
+pub spec fn Shortcut.is_for(self, job: Job, booked: [Slot], target: Target) -> Bool {
+  @worker == target.worker and @works(job, booked, target.task) and target.allows(job, @slots)
+}
+
+// The one with the soonest finish, if that's by `latest`.
+pub fn Finder.soonest(self, job: Job, board: Board, target: Target, latest: Ticks) -> Shortcut? {
+  proved require @is_ready_for(job, board, target.task) and Int(target.worker) < job.workers.size
   claim never panics
   claim terminates
   claim if result is some(shortcut) {
-    shortcut.works(job, board.slots, task) and shortcut.finish <= latest
+    shortcut.is_for(job, board.slots, target) and shortcut.finish <= latest
   }
-
-  claim if result is some(shortcut) {
-    shortcut.worker == worker and (ignores_start or may_start(job, shortcut.slots))
-  }
-
-  not_before = if ignores_start { 0 } else { job.tasks[task].earliest_start }
 
   // Whatever meets one deadline meets all the later ones, and most searches end with this first
   // try.
-  var best =
-    try meet_deadline(job, board, gathers, positions, task, worker, not_before, latest, queued)
+  var best = try @meet_deadline(job, board, target, latest)
   var earliest = 0
   while earliest < best.finish {
     decreases best.finish - earliest
 
     deadline = earliest + (best.finish - earliest) / 2
-    match meet_deadline(
-      job, board, gathers, positions, task, worker, not_before, deadline, queued,
-    ) {
+    match @meet_deadline(job, board, target, deadline) {
       some(shortcut) => best = shortcut
       none => earliest = deadline + 1
     }
@@ -123,30 +126,22 @@ pub fn best_shortcut(
 
 // Fits the task as late as the deadline allows. Each input that would then come too late has to be
 // repeated, as late as it can be before that, and so on back through the graph.
-fn meet_deadline(
+fn Finder.meet_deadline(
+  self,
   job: Job,
   board: Board,
-  gathers: Gathers,
-  positions: [Int],
-  task: TaskId,
-  worker: WorkerId,
-  not_before: Ticks,
+  target: Target,
   deadline: Ticks,
-  queued: [Ticks?],
 ) -> Shortcut? {
-  proved require is_next(job, board, positions, task) and Int(worker) < job.workers.size
-  proved require gathers.are_of(job, board.slots)
+  proved require @is_ready_for(job, board, target.task) and Int(target.worker) < job.workers.size
   claim never panics
   claim terminates
   claim if result is some(shortcut) {
-    shortcut.works(job, board.slots, task) and shortcut.finish == deadline
+    shortcut.is_for(job, board.slots, target) and shortcut.finish == deadline
   }
 
-  spec keeps_start = not_before >= job.tasks[task].earliest_start
-  claim if result is some(shortcut) {
-    shortcut.worker == worker and (not keeps_start or may_start(job, shortcut.slots))
-  }
-
+  Target { task, worker, not_before, queued } = target
+  Finder { positions, gathers } = self
   var late = Late(), latest_first = List<TaskId>()
   var current = task, due = deadline
 
@@ -168,7 +163,7 @@ fn meet_deadline(
     invariant every at in 1..slots.size { slots[at].task == latest_first[at - 1] }
     invariant every repeat in latest_first { draft.has_task(board.slots, repeat) }
     invariant every slot in slots { has_room(job, board.slots, worker, slot) }
-    invariant not keeps_start or may_start(job, slots)
+    invariant target.allows(job, slots)
     invariant every slot in slots {
       due <= slot.start and positions[Int(current)] < positions[Int(slot.task)]
     }

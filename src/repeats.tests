@@ -2,6 +2,10 @@ import ./model { Booking }
 import ./ranking
 import ./sketch { Sketch, random_sketch }
 
+fn target_of(sketch: Sketch, task: Int, worker: Int) -> Target {
+  Target { task: TaskId(task), worker: WorkerId(worker), not_before: sketch.earliest_start(task) }
+}
+
 // Books all but the last task on worker 0, and looks for the last one's best finish on worker 1.
 fn last_on_other_worker(sketch: Sketch) -> (List<Int>, Int) {
   job = sketch.job()
@@ -11,16 +15,9 @@ fn last_on_other_worker(sketch: Sketch) -> (List<Int>, Int) {
     board.book(job, board.earliest_slot(job, TaskId(task), WorkerId(0)) else panic("it's eligible"))
   }
 
-  positions = List.filled_by(job.tasks.size, task => task)
-  shortcut = best_shortcut(
-    job,
-    board,
-    Gathers(),
-    positions,
-    TaskId(last),
-    WorkerId(1),
-    Int.max_value(),
-  ) else panic("it's eligible")
+  finder = Finder { positions: List.filled_by(job.tasks.size, task => task) }
+  shortcut = finder.soonest(job, board, target_of(sketch, last, 1), Int.max_value())
+    else panic("it's eligible")
   (shortcut.repeats.map(task => Int(task)), shortcut.finish)
 }
 
@@ -76,12 +73,12 @@ test "no set of repeats does better, and booking the best one keeps its promise"
     job = sketch.job()
     order = ranking.order(job).map(task => Int(task))
     positions = List.filled_by(order.size, task => order.find(task) else panic("it's in the order"))
-    var board = Board(job), gathers = Gathers(few), booked = List<Booking>()
+    var finder = Finder { positions, gathers: Gathers(few) }
+    var board = Board(job), booked = List<Booking>()
     for position, task in order {
       var shortcuts = List<Shortcut>()
       for worker in 0..sketch.workers {
-        found =
-          best_shortcut(job, board, gathers, positions, TaskId(task), WorkerId(worker), 10_000)
+        found = finder.soonest(job, board, target_of(sketch, task, worker), 10_000)
         expected = model.soonest_with_repeats(sketch, booked, order[..position], task, worker)
         expect (seed, found.map(shortcut => Int(shortcut.finish))) == (seed, expected)
         shortcuts.push(found else continue)
@@ -102,7 +99,7 @@ test "no set of repeats does better, and booking the best one keeps its promise"
         })
       }
 
-      gathers.add(job, board, TaskId(task))
+      finder.gathers.add(job, board, TaskId(task))
     }
   }
 

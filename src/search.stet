@@ -2,12 +2,11 @@
 
 import ./board { Board }
 import ./draft { Slot }
-import ./gathers { Gathers }
 import ./job { Job, TaskId, Ticks, WorkerId }
 import ./ledger { Ledger }
 import ./pruning
 import ./ranking
-import ./repeats { Shortcut }
+import ./repeats { Finder, Shortcut, Target }
 import ./rules
 import ./setbacks { Setbacks }
 import ./timetable { Plan }
@@ -54,28 +53,27 @@ pub fn with_repeats(job: Job, order: [TaskId]) -> Plan? {
   claim terminates
   claim if result is some(plan) { rules.is_valid(job, plan) }
 
-  positions = ranking.positions_in(job, order)
-  var ledger = Ledger(job)
-  var gathers = Gathers(), setbacks = Setbacks()
+  var finder = Finder { positions: ranking.positions_in(job, order) }
+  var ledger = Ledger(job), setbacks = Setbacks()
   for at, task in order {
-    invariant has_booked(job, ledger, positions, at)
-    invariant gathers.are_of(job, ledger.board.slots)
+    invariant has_booked(job, ledger, finder.positions, at)
+    invariant finder.gathers.are_of(job, ledger.board.slots)
 
     spec before = ledger.board.slots
     if job.channels.is_empty() {
       slot = best_slot(job, ledger.board, task)
       latest = if slot is some(to_beat) { to_beat.finish - 1 } else { Int.max_value() }
-      match best_shortcut(job, ledger.board, gathers, positions, task, latest) {
+      match best_shortcut(job, ledger.board, finder, task, latest) {
         some(shortcut) => book_shortcut(job, edit ledger, shortcut, task)
         none => ledger.book_slot(job, try slot)
       }
     } else {
-      trial = try best_trial_with_repeats(job, edit ledger, gathers, edit setbacks, positions, task)
+      trial = try best_trial_with_repeats(job, edit ledger, finder, edit setbacks, task)
       ledger.book_trial(job, trial)
     }
 
-    proof gathers.stay_true(job, before, ledger.board.slots)
-    gathers.add(job, ledger.board, task)
+    proof finder.gathers.stay_true(job, before, ledger.board.slots)
+    finder.gathers.add(job, ledger.board, task)
   }
 
   pruning.without_unused_runs(job, order, ledger.slots_in_time_order(job), ledger.crossings)
@@ -172,15 +170,8 @@ fn best_trial(job: Job, edit ledger: Ledger, task: TaskId) -> Trial? {
 }
 
 // The best on any worker, if one lets the task finish by `latest`.
-fn best_shortcut(
-  job: Job,
-  board: Board,
-  gathers: Gathers,
-  positions: [Int],
-  task: TaskId,
-  latest: Int,
-) -> Shortcut? {
-  proved require repeats.is_next(job, board, positions, task) and gathers.are_of(job, board.slots)
+fn best_shortcut(job: Job, board: Board, finder: Finder, task: TaskId, latest: Int) -> Shortcut? {
+  proved require finder.is_ready_for(job, board, task)
   claim if result is some(shortcut) {
     shortcut.works(job, board.slots, task) and repeats.may_start(job, shortcut.slots)
   }
@@ -188,8 +179,8 @@ fn best_shortcut(
   var best: Shortcut? = none, deadline = latest
   for (worker, _) in job.tasks[task].times {
     due = Ticks.of(deadline) else break
-    shortcut =
-      repeats.best_shortcut(job, board, gathers, positions, task, worker, due) else continue
+    target = Target { task, worker, not_before: job.tasks[task].earliest_start }
+    shortcut = finder.soonest(job, board, target, due) else continue
     deadline = shortcut.finish - 1
     best = shortcut
   }
@@ -201,14 +192,12 @@ fn best_shortcut(
 fn best_trial_with_repeats(
   job: Job,
   edit ledger: Ledger,
-  gathers: Gathers,
+  finder: Finder,
   edit setbacks: Setbacks,
-  positions: [Int],
   task: TaskId,
 ) -> Trial? {
-  proved require repeats.is_next(job, ledger.board, positions, task)
+  proved require finder.is_ready_for(job, ledger.board, task)
     and draft.is_workable(job, ledger.board.slots)
-    and gathers.are_of(job, ledger.board.slots)
   claim never panics
   claim terminates
   claim ledger.is_still(old ledger)
@@ -226,26 +215,15 @@ fn best_trial_with_repeats(
 
     due = Ticks.of(deadline) else break
     queued = trials.arrivals(job, edit ledger, task, worker)
-    shortcut = repeats.best_shortcut(
-      job, ledger.board, gathers, positions, task, worker, due, queued,
-    ) else continue
+    target = Target { task, worker, not_before: job.tasks[task].earliest_start, queued }
+    shortcut = finder.soonest(job, ledger.board, target, due) else continue
     var found = try_shortcut(job, edit ledger, edit setbacks, shortcut, task, due)
 
     // A task that starts later seems to need fewer repeats, but what's sent in their place may
     // queue. If that holds it up, it may do better with those that it would otherwise get.
     still_due = if found is some(trial) { trial.finish() - 1 } else { due }
     if job.tasks[task].earliest_start > 0 and still_due >= shortcut.finish {
-      usual = repeats.best_shortcut(
-        job,
-        ledger.board,
-        gathers,
-        positions,
-        task,
-        worker,
-        due,
-        queued,
-        ignores_start: true,
-      )
+      usual = finder.soonest(job, ledger.board, Target { ..target, not_before: 0 }, due)
       if usual is some(other) and other.repeats != shortcut.repeats {
         found = try_shortcut(job, edit ledger, edit setbacks, other, task, still_due) else found
       }

@@ -137,7 +137,7 @@ test "the shortcut is the soonest on any worker, and a tie goes to the first" {
     sketch = random_sketch(seed, 8).with_random_starts(seed, has_starts)
     job = sketch.job()
     order = ranking.order(job)
-    positions = ranking.positions_in(job, order)
+    finder = Finder { positions: ranking.positions_in(job, order) }
     var ledger = Ledger(job)
     for position, task in order {
       earlier = order[..position].map(other => Int(other))
@@ -155,7 +155,7 @@ test "the shortcut is the soonest on any worker, and a tie goes to the first" {
         choices.push((finish, worker))
       }
 
-      shortcut = try best_shortcut(job, ledger.board, Gathers(), positions, task, Int.max_value())
+      shortcut = try best_shortcut(job, ledger.board, finder, task, Int.max_value())
       expect (seed, (Int(shortcut.finish), Int(shortcut.worker))) == (seed, try choices.min())
       book_shortcut(job, edit ledger, shortcut, task)
     }
@@ -179,19 +179,17 @@ test "a late task does as well as with the repeats that it would get if it weren
     sketch = random_sketch_with_channels(seed, 25).with_random_starts(seed)
     job = sketch.job()
     order = ranking.order(job)
-    positions = ranking.positions_in(job, order)
+    finder = Finder { positions: ranking.positions_in(job, order) }
     var ledger = Ledger(job)
     var setbacks = Setbacks()
     for task in order {
       var prompt = copy job
       prompt.set_earliest_start(task, 0)
-      usual =
-        try best_trial_with_repeats(prompt, edit ledger, Gathers(), edit setbacks, positions, task)
+      usual = try best_trial_with_repeats(prompt, edit ledger, finder, edit setbacks, task)
       held_back = try trials.of(job, edit ledger, tasks_of(usual), usual.slots[0].worker)
       sent = try best_trial(job, edit ledger, task)
 
-      chosen =
-        try best_trial_with_repeats(job, edit ledger, Gathers(), edit setbacks, positions, task)
+      chosen = try best_trial_with_repeats(job, edit ledger, finder, edit setbacks, task)
       expect (seed, chosen.finish() <= held_back.finish()) == (seed, true)
       expect (seed, chosen.slots.size > 1) == (seed, chosen.finish() < sent.finish())
       if held_back.finish() > usual.finish() and held_back.finish() < sent.finish() { gains += 1 }
