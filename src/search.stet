@@ -8,7 +8,7 @@ import ./pruning
 import ./ranking
 import ./repeats { Finder, Shortcut, Target }
 import ./rules
-import ./setbacks { Setbacks }
+import ./setbacks { Repeat, Setbacks }
 import ./timetable { Plan }
 import ./trial as trials { Trial }
 import ./turns
@@ -53,30 +53,31 @@ pub fn with_repeats(job: Job, order: [TaskId]) -> Plan? {
   claim terminates
   claim if result is some(plan) { rules.is_valid(job, plan) }
 
-  var finder = Finder { positions: ranking.positions_in(job, order) }
-  var ledger = Ledger(job), setbacks = Setbacks()
+  var search = Search(job, order)
   for at, task in order {
-    invariant has_booked(job, ledger, finder.positions, at)
-    invariant finder.gathers.are_of(job, ledger.board.slots)
+    invariant has_booked(job, search.ledger, search.finder.positions, at)
+    invariant search.finder.gathers.are_of(job, search.ledger.board.slots)
+    invariant rules.are_positions(job, order, search.finder.positions)
 
-    spec before = ledger.board.slots
+    spec before = search.ledger.board.slots
     if job.channels.is_empty() {
-      slot = best_slot(job, ledger.board, task)
+      slot = best_slot(job, search.ledger.board, task)
       latest = if slot is some(to_beat) { to_beat.finish - 1 } else { Int.max_value() }
-      match best_shortcut(job, ledger.board, finder, task, latest) {
-        some(shortcut) => book_shortcut(job, edit ledger, shortcut, task)
-        none => ledger.book_slot(job, try slot)
+      match search.best_shortcut(job, task, latest) {
+        some(shortcut) => book_shortcut(job, edit search.ledger, shortcut, task)
+        none => search.ledger.book_slot(job, try slot)
       }
     } else {
-      trial = try best_trial_with_repeats(job, edit ledger, finder, edit setbacks, task)
-      ledger.book_trial(job, trial)
+      trial = try search.best_trial_with_repeats(job, task)
+      search.ledger.book_trial(job, trial)
     }
 
-    proof finder.gathers.stay_true(job, before, ledger.board.slots)
-    finder.gathers.add(job, ledger.board, task)
+    proof search.finder.gathers.stay_true(job, before, search.ledger.board.slots)
+    search.finder.gathers.add(job, search.ledger.board, task)
   }
 
-  pruning.without_unused_runs(job, order, ledger.slots_in_time_order(job), ledger.crossings)
+  slots = search.ledger.slots_in_time_order(job)
+  pruning.without_unused_runs(job, order, slots, search.ledger.crossings)
 }
 
 // The ledger is sound, and has just the first `count` tasks.
@@ -84,34 +85,6 @@ spec fn has_booked(job: Job, ledger: Ledger, positions: [Int], count: Int) -> Bo
   ledger.is_sound(job) and every task: TaskId {
     draft.has_task(ledger.board.slots, task)
       == (Int(task) < positions.size and positions[Int(task)] < count)
-  }
-}
-
-// Each run goes as early as it can, which leaves the later ones the slots that were found for them.
-fn book_shortcut(job: Job, edit ledger: Ledger, shortcut: Shortcut, task: TaskId) {
-  proved require ledger.is_sound(job) and job.channels.is_empty()
-  proved require shortcut.works(job, ledger.board.slots, task)
-    and repeats.may_start(job, shortcut.slots)
-  claim never panics
-  claim ledger.is_sound(job)
-  claim (old ledger.board.slots).is_prefix_of(ledger.board.slots)
-  claim every other: TaskId {
-    draft.has_task(ledger.board.slots, other)
-      == (other == task or draft.has_task(old ledger.board.slots, other))
-  }
-
-  for at, next in shortcut.repeats + [task] {
-    invariant repeats.can_follow(job, ledger.board.slots, shortcut.worker, shortcut.slots[at..])
-    invariant every other: TaskId {
-      draft.has_task(ledger.board.slots, other)
-        == (draft.has_task(old ledger.board.slots, other)
-          or (other == task and at > shortcut.repeats.size))
-    }
-
-    prove draft.fits(job, ledger.board.slots, shortcut.slots[at])
-    slot = ledger.board.earliest_slot(job, next, shortcut.worker) else panic("a shortcut fits")
-    proof repeats.the_rest_can_follow(job, ledger.board.slots, shortcut.slots[at..], slot)
-    ledger.book_slot(job, slot)
   }
 }
 
@@ -169,18 +142,37 @@ fn best_trial(job: Job, edit ledger: Ledger, task: TaskId) -> Trial? {
   best
 }
 
+// All that the search with repeats carries from one task to the next.
+type Search { ledger: Ledger, finder: Finder, setbacks: Setbacks }
+
+fn Search.new(job: Job, order: [TaskId]) -> Search {
+  proved require rules.is_order(job, order)
+
+  finder = Finder { positions: ranking.positions_in(job, order) }
+  Search { ledger: Ledger(job), finder, setbacks: Setbacks() }
+}
+
+spec fn Search.is_ready_for(self, job: Job, task: TaskId) -> Bool {
+  @finder.is_ready_for(job, @ledger.board, task) and draft.is_workable(job, @ledger.board.slots)
+}
+
+// It has booked nothing since.
+spec fn Search.is_still(self, before: Search) -> Bool {
+  @ledger.is_still(before.ledger) and identical(@finder, before.finder)
+}
+
 // The best on any worker, if one lets the task finish by `latest`.
-fn best_shortcut(job: Job, board: Board, finder: Finder, task: TaskId, latest: Int) -> Shortcut? {
-  proved require finder.is_ready_for(job, board, task)
+fn Search.best_shortcut(self, job: Job, task: TaskId, latest: Int) -> Shortcut? {
+  proved require @is_ready_for(job, task)
   claim if result is some(shortcut) {
-    shortcut.works(job, board.slots, task) and repeats.may_start(job, shortcut.slots)
+    shortcut.works(job, @ledger.board.slots, task) and repeats.may_start(job, shortcut.slots)
   }
 
   var best: Shortcut? = none, deadline = latest
   for (worker, _) in job.tasks[task].times {
     due = Ticks.of(deadline) else break
     target = Target { task, worker, not_before: job.tasks[task].earliest_start }
-    shortcut = finder.soonest(job, board, target, due) else continue
+    shortcut = @finder.soonest(job, @ledger.board, target, due) else continue
     deadline = shortcut.finish - 1
     best = shortcut
   }
@@ -188,80 +180,124 @@ fn best_shortcut(job: Job, board: Board, finder: Finder, task: TaskId, latest: I
   best
 }
 
-// The choice between best_slot and best_shortcut, counting the queues.
-fn best_trial_with_repeats(
-  job: Job,
-  edit ledger: Ledger,
-  finder: Finder,
-  edit setbacks: Setbacks,
-  task: TaskId,
-) -> Trial? {
-  proved require finder.is_ready_for(job, ledger.board, task)
-    and draft.is_workable(job, ledger.board.slots)
+// Each run goes as early as it can, which leaves the later ones the slots that were found for them.
+fn book_shortcut(job: Job, edit ledger: Ledger, shortcut: Shortcut, task: TaskId) {
+  proved require ledger.is_sound(job) and job.channels.is_empty()
+  proved require shortcut.works(job, ledger.board.slots, task)
+    and repeats.may_start(job, shortcut.slots)
   claim never panics
-  claim terminates
-  claim ledger.is_still(old ledger)
-  claim if result is some(trial) {
-    trial.fits(job, ledger) and adds_task(ledger.board.slots, trial.slots, task)
+  claim ledger.is_sound(job)
+  claim (old ledger.board.slots).is_prefix_of(ledger.board.slots)
+  claim every other: TaskId {
+    draft.has_task(ledger.board.slots, other)
+      == (other == task or draft.has_task(old ledger.board.slots, other))
   }
 
-  var best = best_trial(job, edit ledger, task)
-  var deadline = if best is some(to_beat) { to_beat.finish() - 1 } else { Int.max_value() }
-  setbacks.begin(best?.finish() else Int.max_value())
-  for (worker, _) in job.tasks[task].times {
-    invariant if best is some(trial) {
-      trial.fits(job, old ledger) and adds_task(ledger.board.slots, trial.slots, task)
+  for at, next in shortcut.repeats + [task] {
+    invariant repeats.can_follow(job, ledger.board.slots, shortcut.worker, shortcut.slots[at..])
+    invariant every other: TaskId {
+      draft.has_task(ledger.board.slots, other)
+        == (draft.has_task(old ledger.board.slots, other)
+          or (other == task and at > shortcut.repeats.size))
     }
 
-    due = Ticks.of(deadline) else break
-    queued = trials.arrivals(job, edit ledger, task, worker)
-    target = Target { task, worker, not_before: job.tasks[task].earliest_start, queued }
-    shortcut = finder.soonest(job, ledger.board, target, due) else continue
-    var found = try_shortcut(job, edit ledger, edit setbacks, shortcut, task, due)
-
-    // A task that starts later seems to need fewer repeats, but what's sent in their place may
-    // queue. If that holds it up, it may do better with those that it would otherwise get.
-    still_due = if found is some(trial) { trial.finish() - 1 } else { due }
-    if job.tasks[task].earliest_start > 0 and still_due >= shortcut.finish {
-      usual = finder.soonest(job, ledger.board, Target { ..target, not_before: 0 }, due)
-      if usual is some(other) and other.repeats != shortcut.repeats {
-        found = try_shortcut(job, edit ledger, edit setbacks, other, task, still_due) else found
-      }
-    }
-
-    // As without channels, a repeat isn't counted on to beat its first run.
-    trial = found else continue
-    deadline = max(shortcut.finish, trial.finish()) - 1
-    best = trial
+    prove draft.fits(job, ledger.board.slots, shortcut.slots[at])
+    slot = ledger.board.earliest_slot(job, next, shortcut.worker) else panic("a shortcut fits")
+    proof repeats.the_rest_can_follow(job, ledger.board.slots, shortcut.slots[at..], slot)
+    ledger.book_slot(job, slot)
   }
-
-  setbacks.end(has_repeats: best is some(chosen) and chosen.slots.size > 1)
-  best
 }
 
-// Counts every queue. Returns none unless it has repeats, and they let the task finish by `due`.
-fn try_shortcut(
-  job: Job,
-  edit ledger: Ledger,
-  edit setbacks: Setbacks,
-  shortcut: Shortcut,
+// How far the choice of one task's trial has got.
+type Choice {
   task: TaskId,
-  due: Ticks,
-) -> Trial? {
-  proved require draft.is_workable(job, ledger.board.slots)
-    and shortcut.works(job, ledger.board.slots, task)
-  proved require trials.has_inputs_booked(job, ledger.board, task)
+  best: Trial?,
+  deadline: Int,  // Another trial has to finish by then to replace the best.
+  // What the setbacks go by: the task's finish with no repeats, and the costly ones that it tried.
+  to_beat: Ticks,
+  tried: Set<Repeat> = Set(),
+}
+
+spec fn Choice.fits(self, job: Job, ledger: Ledger) -> Bool {
+  if @best is some(trial) {
+    trial.fits(job, ledger) and adds_task(ledger.board.slots, trial.slots, @task)
+  }
+}
+
+// The choice between best_slot and best_shortcut, counting the queues.
+fn Search.best_trial_with_repeats(edit self, job: Job, task: TaskId) -> Trial? {
+  proved require @is_ready_for(job, task)
   claim never panics
   claim terminates
-  claim ledger.is_still(old ledger)
+  claim @is_still(old self)
   claim if result is some(trial) {
-    trial.fits(job, old ledger) and adds_task(ledger.board.slots, trial.slots, task)
+    trial.fits(job, @ledger) and adds_task(@ledger.board.slots, trial.slots, task)
   }
 
-  if shortcut.repeats.is_empty() or not setbacks.admit(job, shortcut) { return none }
+  plain = best_trial(job, edit @ledger, task)
+  to_beat = plain?.finish() else Int.max_value()
+  deadline = if plain is none { Int.max_value() } else { to_beat - 1 }
+  var choice = Choice { task, best: plain, deadline, to_beat }
+  for (worker, _) in job.tasks[task].times {
+    invariant @is_still(old self) and choice.task == task and choice.fits(job, @ledger)
 
-  trial = try trials.of(job, edit ledger, shortcut.repeats + [task], shortcut.worker, due)
-  if trial.finish() <= due { trial } else { none }
+    @try_worker(job, edit choice, worker)
+  }
+
+  // The trials weren't in vain if the task got any repeat, even on another worker. So only a queue
+  // can cause a setback.
+  has_repeats = choice.best is some(trial) and trial.slots.size > 1
+  if not has_repeats { @setbacks.add(choice.tried, to_beat) }
+  choice.best
+}
+
+// Tries the repeats that look best on one worker.
+fn Search.try_worker(edit self, job: Job, edit choice: Choice, worker: WorkerId) {
+  proved require @is_ready_for(job, choice.task) and choice.fits(job, @ledger)
+  proved require Int(worker) < job.workers.size
+  claim never panics
+  claim terminates
+  claim @is_still(old self) and choice.task == old choice.task and choice.fits(job, @ledger)
+
+  due = Ticks.of(choice.deadline) else return
+  task = choice.task
+  queued = trials.arrivals(job, edit @ledger, task, worker)
+  target = Target { task, worker, not_before: job.tasks[task].earliest_start, queued }
+  shortcut = @finder.soonest(job, @ledger.board, target, due) else return
+  @try_shortcut(job, edit choice, shortcut)
+
+  // A task that starts later seems to need fewer repeats, but what's sent in their place may queue.
+  // If that holds it up, it may do better with those that it would otherwise get.
+  if target.not_before > 0 and choice.deadline >= shortcut.finish {
+    usual = @finder.soonest(job, @ledger.board, Target { ..target, not_before: 0 }, due)
+    if usual is some(other) and other.repeats != shortcut.repeats {
+      @try_shortcut(job, edit choice, other)
+    }
+  }
+
+  // As without channels, a repeat isn't counted on to beat its first run.
+  choice.deadline = max(choice.deadline, shortcut.finish - 1)
+}
+
+// Counts every queue, and makes the shortcut the best so far if its repeats meet the deadline.
+fn Search.try_shortcut(edit self, job: Job, edit choice: Choice, shortcut: Shortcut) {
+  proved require @is_ready_for(job, choice.task) and choice.fits(job, @ledger)
+  proved require shortcut.works(job, @ledger.board.slots, choice.task) and choice.deadline >= 0
+  claim never panics
+  claim terminates
+  claim @is_still(old self) and choice.task == old choice.task and choice.fits(job, @ledger)
+
+  if shortcut.repeats.is_empty() { return }
+
+  costly = setbacks.costly_repeats(job, shortcut)
+  if not @setbacks.allow(costly, choice.to_beat) { return }
+  choice.tried.extend(costly)
+
+  tasks = shortcut.repeats + [choice.task]
+  trial = trials.of(job, edit @ledger, tasks, shortcut.worker, choice.deadline) else return
+  if trial.finish() > choice.deadline { return }
+  choice.deadline = trial.finish() - 1
+  choice.best = trial
 }
 
 // It's the only task that the slots add to those that are booked.

@@ -14,13 +14,13 @@ fn bookings(plan: Plan) -> List<Booking> {
   all.sorted_by(booking => booking.task)
 }
 
-fn search(sketch: Sketch) -> Plan {
+fn searched(sketch: Sketch) -> Plan {
   job = sketch.job()
   without_repeats(job, ranking.order(job)) else panic("the times are small")
 }
 
 test "the timetable is the one in the HEFT paper" {
-  plan = search(heft_paper())
+  plan = searched(heft_paper())
   expect plan.finish == 80
   expect bookings(plan).map(booking => (booking.worker, booking.start))
     == [(2, 0), (0, 27), (2, 9), (1, 18), (2, 28), (1, 26), (2, 38), (0, 57), (1, 56), (1, 73)]
@@ -30,7 +30,7 @@ test "a task that's placed later fills a gap, if it fits" {
   // Worker 1 waits until time 6 for t0's data.
   (time, start) = each((6, 0), (7, 26))
   sketch = Sketch { workers: 2, times: [[2, none], [none, 20], [none, time]], edges: [(0, 1, 4)] }
-  expect bookings(search(sketch))[2].start == start
+  expect bookings(searched(sketch))[2].start == start
 }
 
 test "it agrees with the plain scheduler" {
@@ -39,7 +39,7 @@ test "it agrees with the plain scheduler" {
     sketch = random_sketch(seed, 12).with_random_starts(seed, has_starts)
     order = ranking.order(sketch.job()).map(task => Int(task))
     expected = model.place_once(sketch, order).sorted_by(booking => booking.task)
-    expect (seed, bookings(search(sketch))) == (seed, expected)
+    expect (seed, bookings(searched(sketch))) == (seed, expected)
   }
 }
 
@@ -49,7 +49,7 @@ test "it agrees with the plain scheduler, when transfers queue" {
     sketch = random_sketch_with_channels(seed, 12).with_random_starts(seed, has_starts)
     order = ranking.order(sketch.job()).map(task => Int(task))
     (booked, held) = model.place_once_with_queues(sketch, order)
-    plan = search(sketch)
+    plan = searched(sketch)
     expect (seed, bookings(plan)) == (seed, booked.sorted_by(booking => booking.task))
     expect plan.transfers.map(transfer => (Int(transfer.start), Int(transfer.finish))).sorted()
       == held.map(hold => (hold.start, hold.finish)).sorted()
@@ -137,11 +137,10 @@ test "the shortcut is the soonest on any worker, and a tie goes to the first" {
     sketch = random_sketch(seed, 8).with_random_starts(seed, has_starts)
     job = sketch.job()
     order = ranking.order(job)
-    finder = Finder { positions: ranking.positions_in(job, order) }
-    var ledger = Ledger(job)
+    var search = Search(job, order)
     for position, task in order {
       earlier = order[..position].map(other => Int(other))
-      booked = ledger.board.slots.map(slot => Booking {
+      booked = search.ledger.board.slots.map(slot => Booking {
         task: Int(slot.task),
         worker: Int(slot.worker),
         start: slot.start,
@@ -155,9 +154,9 @@ test "the shortcut is the soonest on any worker, and a tie goes to the first" {
         choices.push((finish, worker))
       }
 
-      shortcut = try best_shortcut(job, ledger.board, finder, task, Int.max_value())
+      shortcut = try search.best_shortcut(job, task, Int.max_value())
       expect (seed, (Int(shortcut.finish), Int(shortcut.worker))) == (seed, try choices.min())
-      book_shortcut(job, edit ledger, shortcut, task)
+      book_shortcut(job, edit search.ledger, shortcut, task)
     }
   }
 }
@@ -179,21 +178,19 @@ test "a late task does as well as with the repeats that it would get if it weren
     sketch = random_sketch_with_channels(seed, 25).with_random_starts(seed)
     job = sketch.job()
     order = ranking.order(job)
-    finder = Finder { positions: ranking.positions_in(job, order) }
-    var ledger = Ledger(job)
-    var setbacks = Setbacks()
+    var search = Search(job, order)
     for task in order {
       var prompt = copy job
       prompt.set_earliest_start(task, 0)
-      usual = try best_trial_with_repeats(prompt, edit ledger, finder, edit setbacks, task)
-      held_back = try trials.of(job, edit ledger, tasks_of(usual), usual.slots[0].worker)
-      sent = try best_trial(job, edit ledger, task)
+      usual = try search.best_trial_with_repeats(prompt, task)
+      held_back = try trials.of(job, edit search.ledger, tasks_of(usual), usual.slots[0].worker)
+      sent = try best_trial(job, edit search.ledger, task)
 
-      chosen = try best_trial_with_repeats(job, edit ledger, finder, edit setbacks, task)
+      chosen = try search.best_trial_with_repeats(job, task)
       expect (seed, chosen.finish() <= held_back.finish()) == (seed, true)
       expect (seed, chosen.slots.size > 1) == (seed, chosen.finish() < sent.finish())
       if held_back.finish() > usual.finish() and held_back.finish() < sent.finish() { gains += 1 }
-      ledger.book_trial(job, chosen)
+      search.ledger.book_trial(job, chosen)
     }
   }
 
