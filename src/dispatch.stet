@@ -86,14 +86,14 @@ pub spec fn Dispatcher.is_sound(self, job: Job, runs: [Run]) -> Bool {
     and every _, supply in @sent { leaves_room(job, @pending, supply.crossing) }
 }
 
-pub fn Dispatcher.new(job: Job, booked: [Crossing]) -> Dispatcher {
-  proved require draft.never_clash(job, booked)
-  proved require every crossing in booked { crossing.start < crossing.finish }
+pub fn Dispatcher.new(job: Job, crossings: [Crossing]) -> Dispatcher {
+  proved require draft.never_clash(job, crossings)
+  proved require every crossing in crossings { crossing.start < crossing.finish }
   claim never panics
   claim result.is_sound(job, []) and result.sent.is_empty()
-  claim result.pending.next == 0 and is_permutation(result.pending.crossings, booked)
+  claim result.pending.next == 0 and is_permutation(result.pending.crossings, crossings)
 
-  Dispatcher { sent: Map(), pending: Pending(job, booked), traffic: Traffic() }
+  Dispatcher { sent: Map(), pending: Pending(job, crossings), traffic: Traffic() }
 }
 
 pub proof fn another_run_keeps_it_sound(job: Job, dispatcher: Dispatcher, runs: [Run], run: Run) {
@@ -137,7 +137,7 @@ pub spec fn is_settled(job: Job, runs: [Run], sent: Sent, need: Need, due: Int) 
 }
 
 // Nothing was sent, but for this need, and no transfer was changed.
-pub spec fn adds_only(before: Sent, sent: Sent, need: Need) -> Bool {
+pub spec fn sends_only(before: Sent, sent: Sent, need: Need) -> Bool {
   every other: Need {
     sent.get(other) == before.get(other) or (other == need and not before.has(other))
   }
@@ -242,7 +242,7 @@ fn Dispatcher.send_next(edit self, job: Job, runs: [Run], by_task: [Sources], no
     crossing = @pending.crossings[old @pending.next]
     @pending.next == old @pending.next + 1
       and crossing.finish <= now
-      and adds_only(old @sent, @sent, crossing.need)
+      and sends_only(old @sent, @sent, crossing.need)
       and is_settled(job, runs, @sent, crossing.need, crossing.finish)
       and ((old @sent).has(crossing.need)
         or (@sent.get(crossing.need)?.crossing.finish else 0) <= crossing.finish)
@@ -294,7 +294,7 @@ pub fn Dispatcher.supply(
   claim terminates
   claim @is_sound(job, runs)
     and identical(@pending, old @pending)
-    and adds_only(old @sent, @sent, need)
+    and sends_only(old @sent, @sent, need)
   claim if result is some(supply) {
     supply.meets(job, runs, need) and supply.agrees_with(job, runs, @sent)
   }
@@ -328,7 +328,6 @@ pub fn Dispatcher.supply(
   if not route.is_empty() {
     prove is_traffic_of(job, @traffic, @sent)
     proof a_late_start_follows_another(job, runs, @traffic, @sent, best)
-    spec before = self
     @traffic.hold(route, best.crossing.start, best.crossing.finish)
     @sent[need] = best
     prove are_real(job, runs, @sent)

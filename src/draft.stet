@@ -80,7 +80,7 @@ pub spec fn is_complete(job: Job, slots: [Slot]) -> Bool {
 }
 
 // Each slot ends before the next on its worker starts.
-pub spec fn takes_turns(slots: [Slot]) -> Bool {
+pub spec fn are_in_worker_order(slots: [Slot]) -> Bool {
   every later in 0..slots.size {
     every earlier in 0..later {
       if slots[earlier].worker == slots[later].worker {
@@ -92,7 +92,7 @@ pub spec fn takes_turns(slots: [Slot]) -> Bool {
 
 // All that it takes to make a plan.
 pub spec fn is_ready(job: Job, slots: [Slot]) -> Bool {
-  is_workable(job, slots) and is_complete(job, slots) and takes_turns(slots)
+  is_workable(job, slots) and is_complete(job, slots) and are_in_worker_order(slots)
 }
 
 pub spec fn Need.is_of(self, task: TaskId, worker: WorkerId, input: Int) -> Bool {
@@ -254,9 +254,9 @@ pub spec fn keeps_sources_first(slots: [Slot], sorted: [Slot]) -> Bool {
   opaque
 
   every at, slot in sorted {
-    every booked in 0..slots.size {
-      every source in 0..booked {
-        if slots[booked] == slot and slots[source].finish <= slot.start {
+    every listed in 0..slots.size {
+      every source in 0..listed {
+        if slots[listed] == slot and slots[source].finish <= slot.start {
           sorted[..at].has(slots[source])
         }
       }
@@ -267,14 +267,16 @@ pub spec fn keeps_sources_first(slots: [Slot], sorted: [Slot]) -> Bool {
 proof fn sorting_keeps_it_workable(job: Job, slots: [Slot], sorted: [Slot]) {
   require is_workable(job, slots)
   require keeps_ties(sorted, slots, is_sooner) and are_in_time_order(sorted)
-  claim is_workable(job, sorted) and takes_turns(sorted) and keeps_sources_first(slots, sorted)
+  claim is_workable(job, sorted)
+    and are_in_worker_order(sorted)
+    and keeps_sources_first(slots, sorted)
 
   prove every slot in sorted { takes_its_time(job, slot) }
   prove slots.all_distinct(slot => slot)
   prove every at, slot in sorted {
-    every booked in 0..slots.size {
-      every source in 0..booked {
-        if slots[booked] == slot and slots[source].finish <= slot.start {
+    every listed in 0..slots.size {
+      every source in 0..listed {
+        if slots[listed] == slot and slots[source].finish <= slot.start {
           sorted[..at].has(slots[source])
         }
       }
@@ -287,7 +289,7 @@ proof fn sorting_keeps_it_workable(job: Job, slots: [Slot], sorted: [Slot]) {
   }
 
   prove every at, slot in sorted { has_inputs(job, sorted[..at], slot) } by {
-    if slots.find(slot) is some(booked) { prove has_inputs(job, slots[..booked], slot) }
+    if slots.find(slot) is some(listed) { prove has_inputs(job, slots[..listed], slot) }
   }
 }
 
@@ -302,6 +304,6 @@ pub proof fn sorting_keeps_it_connected(
   claim are_connected(job, sorted, crossings)
 
   prove every at, slot in sorted { is_routed(job, sorted[..at], crossings, slot) } by {
-    if slots.find(slot) is some(booked) { prove is_routed(job, slots[..booked], crossings, slot) }
+    if slots.find(slot) is some(listed) { prove is_routed(job, slots[..listed], crossings, slot) }
   }
 }

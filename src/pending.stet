@@ -31,7 +31,7 @@ spec fn is_index(job: Job, by_channel: Map<ChannelId, List<Size>>, crossings: [C
 }
 
 // On each channel, one ends before the next starts.
-pub spec fn take_turns(job: Job, crossings: [Crossing]) -> Bool {
+pub spec fn are_in_channel_order(job: Job, crossings: [Crossing]) -> Bool {
   every later in 0..crossings.size {
     every earlier in 0..later {
       crossings[earlier].finish <= crossings[later].start
@@ -42,17 +42,17 @@ pub spec fn take_turns(job: Job, crossings: [Crossing]) -> Bool {
 
 pub spec fn Pending.is_for(self, job: Job) -> Bool {
   is_index(job, @by_channel, @crossings)
-    and take_turns(job, @crossings)
+    and are_in_channel_order(job, @crossings)
     and every crossing in @crossings { crossing.start < crossing.finish }
 }
 
-pub fn Pending.new(job: Job, booked: [Crossing]) -> Pending {
-  proved require draft.never_clash(job, booked)
-  proved require every crossing in booked { crossing.start < crossing.finish }
+pub fn Pending.new(job: Job, unsorted: [Crossing]) -> Pending {
+  proved require draft.never_clash(job, unsorted)
+  proved require every crossing in unsorted { crossing.start < crossing.finish }
   claim never panics
-  claim result.is_for(job) and result.next == 0 and is_permutation(result.crossings, booked)
+  claim result.is_for(job) and result.next == 0 and is_permutation(result.crossings, unsorted)
 
-  crossings = booked.sorted_by(crossing => crossing.finish)
+  crossings = unsorted.sorted_by(crossing => crossing.finish)
   prove draft.never_clash(job, crossings)
   var by_channel = Map<ChannelId, List<Size>>()
   for at, crossing in crossings {

@@ -10,17 +10,17 @@ import ./timetable { Plan, Run, Transfer }
 pub fn without_unused_runs(
   job: Job,
   order: [TaskId],
-  take first: List<Slot>,
-  booked: [Crossing],
+  take first_slots: List<Slot>,
+  first_crossings: [Crossing],
 ) -> Plan {
   proved require rules.is_order(job, order)
-  proved require draft.is_ready(job, first) and draft.are_in_time_order(first)
-  proved require draft.are_connected(job, first, booked)
+  proved require draft.is_ready(job, first_slots) and draft.are_in_time_order(first_slots)
+  proved require draft.are_connected(job, first_slots, first_crossings)
   claim never panics
   claim terminates
   claim rules.is_valid(job, result)
 
-  var crossings = still_needed(job, first, booked), slots = first
+  var crossings = still_needed(job, first_slots, first_crossings), slots = first_slots
   var last_total = i128.max_value()
   loop {
     // What's left of a plan is a draft for the next one.

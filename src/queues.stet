@@ -60,60 +60,60 @@ fn with_waits(job: Job, runs: [Run], transfers: [Transfer]) -> List<Transfer> {
   claim are_same_transfers(transfers, result)
   claim every transfer in result { rules.names_its_wait(job, runs, transfers, transfer) }
 
-  releases = releases_of(job, runs, transfers)
+  handovers = handovers_of(job, runs, transfers)
   var named = List<Transfer>()
   for index, transfer in transfers {
-    named.push(Transfer { ..transfer, waited_for: wait_of(job, runs, transfers, releases, index) })
+    named.push(Transfer { ..transfer, waited_for: wait_of(job, runs, transfers, handovers, index) })
   }
 
   named
 }
 
 // The transfer that let go of a channel at a time.
-type Releases = Map<(ChannelId, Ticks), TransferIndex>
+type Handovers = Map<(ChannelId, Ticks), TransferIndex>
 
-spec fn are_releases(job: Job, runs: [Run], transfers: [Transfer], releases: Releases) -> Bool {
-  (every (channel, time), index in releases {
+spec fn are_handovers(job: Job, runs: [Run], transfers: [Transfer], handovers: Handovers) -> Bool {
+  (every (channel, time), index in handovers {
     index < transfers.size
       and transfers[index].finish == time
       and rules.holds(job, runs, transfers[index], channel)
   })
     and every transfer in transfers {
       every channel: ChannelId {
-        if rules.holds(job, runs, transfer, channel) { releases.has((channel, transfer.finish)) }
+        if rules.holds(job, runs, transfer, channel) { handovers.has((channel, transfer.finish)) }
       }
     }
 }
 
-fn releases_of(job: Job, runs: [Run], transfers: [Transfer]) -> Releases {
+fn handovers_of(job: Job, runs: [Run], transfers: [Transfer]) -> Handovers {
   proved require every transfer in transfers {
     transfer.from_run < runs.size and transfer.to_run < runs.size
   }
 
   claim never panics
-  claim are_releases(job, runs, transfers, result)
+  claim are_handovers(job, runs, transfers, result)
 
-  var releases = Releases()
+  var handovers = Handovers()
   for index, transfer in transfers {
-    invariant are_releases(job, runs, transfers[..index], releases)
+    invariant are_handovers(job, runs, transfers[..index], handovers)
 
     route = timetable.crossing_of(runs, transfer).route(job)
-    spec before = releases
+    spec before = handovers
     for done, channel in route {
-      invariant every (other, time), at in releases {
+      invariant every (other, time), at in handovers {
         at <= index
           and transfers[at].finish == time
           and rules.holds(job, runs, transfers[at], other)
       }
 
-      invariant every key, _ in before { releases.has(key) }
-      invariant every at in 0..done { releases.has((route[at], transfer.finish)) }
+      invariant every key, _ in before { handovers.has(key) }
+      invariant every at in 0..done { handovers.has((route[at], transfer.finish)) }
 
-      releases[(channel, transfer.finish)] = index
+      handovers[(channel, transfer.finish)] = index
     }
   }
 
-  releases
+  handovers
 }
 
 // A tie goes to the data, and then to the channel that was added first.
@@ -121,11 +121,11 @@ fn wait_of(
   job: Job,
   runs: [Run],
   transfers: [Transfer],
-  releases: Releases,
+  handovers: Handovers,
   index: TransferIndex,
 ) -> TransferWait {
   proved require index < transfers.size and rules.lists_only_real_transfers(job, runs, transfers)
-  proved require are_releases(job, runs, transfers, releases) and are_prompt(job, runs, transfers)
+  proved require are_handovers(job, runs, transfers, handovers) and are_prompt(job, runs, transfers)
   claim never panics
   claim rules.names_its_wait(job, runs, transfers, Transfer {
     ..transfers[index],
@@ -137,9 +137,9 @@ fn wait_of(
 
   route = timetable.crossing_of(runs, transfer).route(job)
   for at, channel in route {
-    invariant every done in 0..at { not releases.has((route[done], transfer.start)) }
+    invariant every done in 0..at { not handovers.has((route[done], transfer.start)) }
 
-    if releases.get((channel, transfer.start)) is some(holder) { return :channel(channel, holder) }
+    if handovers.get((channel, transfer.start)) is some(holder) { return :channel(channel, holder) }
   }
 
   panic("a transfer that's late leaves as soon as its channels are free")

@@ -51,7 +51,7 @@ pub spec fn Finder.is_ready_for(self, job: Job, board: Board, task: TaskId) -> B
 }
 
 // The slot could be added to `booked`, but for its inputs and its earliest start.
-pub spec fn has_room(job: Job, booked: [Slot], worker: WorkerId, slot: Slot) -> Bool {
+pub spec fn has_idle_worker(job: Job, booked: [Slot], worker: WorkerId, slot: Slot) -> Bool {
   slot.worker == worker
     and draft.takes_its_time(job, slot)
     and draft.is_free(booked, worker, slot.start, slot.finish)
@@ -62,7 +62,7 @@ pub spec fn has_room(job: Job, booked: [Slot], worker: WorkerId, slot: Slot) -> 
 // arrives in time, or is made by an earlier one of them.
 pub spec fn can_follow(job: Job, booked: [Slot], worker: WorkerId, slots: [Slot]) -> Bool {
   every at, slot in slots {
-    has_room(job, booked, worker, slot)
+    has_idle_worker(job, booked, worker, slot)
       and (every earlier in 0..at {
         slots[earlier].finish <= slot.start and slots[earlier].task != slot.task
       })
@@ -162,7 +162,7 @@ fn Finder.meet_deadline(
 
     invariant every at in 1..slots.size { slots[at].task == latest_first[at - 1] }
     invariant every repeat in latest_first { draft.has_task(board.slots, repeat) }
-    invariant every slot in slots { has_room(job, board.slots, worker, slot) }
+    invariant every slot in slots { has_idle_worker(job, board.slots, worker, slot) }
     invariant target.allows(job, slots)
     invariant every slot in slots {
       due <= slot.start and positions[Int(current)] < positions[Int(slot.task)]
@@ -192,7 +192,7 @@ fn Finder.meet_deadline(
     if current != task and not may_repeat(job, board, current, worker, start + time) { return none }
 
     spec slot = Slot { task: current, worker, start, finish: start + time }
-    prove has_room(job, board.slots, worker, slot)
+    prove has_idle_worker(job, board.slots, worker, slot)
     spec slots = slots + [slot]
     spec late_before = late
 
@@ -233,7 +233,7 @@ fn Finder.meet_deadline(
 
 // The slots are listed latest first.
 proof fn they_follow_in_reverse(job: Job, booked: [Slot], worker: WorkerId, slots: [Slot]) {
-  require every slot in slots { has_room(job, booked, worker, slot) }
+  require every slot in slots { has_idle_worker(job, booked, worker, slot) }
   require every at, slot in slots {
     every later in 0..at {
       slot.finish <= slots[later].start and slot.task != slots[later].task

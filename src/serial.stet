@@ -210,7 +210,9 @@ fn back_to_back(job: Job, order: [TaskId], worker: WorkerId) -> List<Slot> {
   var slots = List<Slot>(), start: Ticks = 0
   for at, task in order {
     invariant start == rules.time_alone(job, worker, order[..at])
-    invariant slots.size == at and draft.is_workable(job, slots) and draft.takes_turns(slots)
+    invariant slots.size == at
+      and draft.is_workable(job, slots)
+      and draft.are_in_worker_order(slots)
     invariant every done, slot in slots {
       slot.task == order[done] and slot.worker == worker and slot.finish <= start
     }

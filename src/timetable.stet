@@ -204,7 +204,7 @@ fn timed_runs(job: Job, slots: [Slot], edit dispatcher: Dispatcher) -> List<Run>
     worker = Int(slot.worker)
     prove every source in by_task[task].all { slots[source.index].task == slot.task }
     if not by_task[task].all.is_empty() and not job.tasks[task].is_repeatable {
-      panic("only a repeatable task is assigned twice")
+      panic("only a repeatable task has two slots")
     }
 
     spec sent = dispatcher.sent
@@ -220,7 +220,7 @@ fn timed_runs(job: Job, slots: [Slot], edit dispatcher: Dispatcher) -> List<Run>
     last_on[worker] = index
   }
 
-  if by_task.any(sources => sources.all.is_empty()) { panic("every task is assigned") }
+  if by_task.any(sources => sources.all.is_empty()) { panic("every task has a slot") }
   runs
 }
 
@@ -251,7 +251,7 @@ proof fn every_input_is_settled(job: Job, slots: [Slot], runs: [Run], dispatcher
 }
 
 // What was added is for the slot, and arrives in time for it.
-spec fn adds_only_for(slot: Slot, before: Sent, sent: Sent) -> Bool {
+spec fn sends_only_for(slot: Slot, before: Sent, sent: Sent) -> Bool {
   every need: Need {
     sent.get(need) == before.get(need)
       or (not before.has(need)
@@ -273,7 +273,7 @@ proof fn another_run_keeps_up(
 ) {
   require runs.size < slots.size and before.has_kept_up(job, slots, runs)
   require identical(after.pending, before.pending)
-    and adds_only_for(slots[runs.size], before.sent, after.sent)
+    and sends_only_for(slots[runs.size], before.sent, after.sent)
   require every at in before.pending.next..before.pending.crossings.size {
     before.pending.crossings[at].finish > slots[runs.size].start
   }
@@ -316,7 +316,7 @@ fn next_run(
   claim rules.has_its_inputs(job, runs, runs.size, result)
   claim if previous is some(busy) { busy < runs.size and runs[busy].finish <= result.start }
   claim dispatcher.is_sound(job, runs) and identical(dispatcher.pending, old dispatcher.pending)
-  claim adds_only_for(slot, old dispatcher.sent, dispatcher.sent)
+  claim sends_only_for(slot, old dispatcher.sent, dispatcher.sent)
   claim takes_what_was_sent(job, runs, dispatcher.sent, result)
 
   Slot { task, worker, .. } = slot
@@ -324,7 +324,7 @@ fn next_run(
   inputs = job.tasks[task].inputs
   for input in 0..inputs.size {
     invariant start <= slot.start and sources.size == input and waited_for is not :earliest_start
-    invariant adds_only_for(slot, old dispatcher.sent, dispatcher.sent)
+    invariant sends_only_for(slot, old dispatcher.sent, dispatcher.sent)
     invariant every done, source in sources {
       source < runs.size
         and runs[source].task == inputs[done].task
@@ -347,7 +347,7 @@ fn next_run(
     need = Need { task, worker, input }
     prove dispatch.is_settled(job, runs, dispatcher.sent, need, slot.start)
     Supply { source, crossing } = dispatcher.supply(job, runs, by_task, need)
-      else panic("a task is assigned after its inputs, to a worker that they can reach")
+      else panic("a slot is booked after its inputs, on a worker that they can reach")
     prove crossing.finish <= slot.start
     sources.push(source)
     if crossing.finish <= start { continue }
@@ -377,7 +377,7 @@ fn next_run(
     waited_for = :earliest_start
   }
 
-  time = job.tasks[task].time_on(worker) else panic("a task is assigned to an eligible worker")
+  time = job.tasks[task].time_on(worker) else panic("a slot is booked on an eligible worker")
   Run { task, worker, start, finish: start + time, sources, waited_for }
 }
 

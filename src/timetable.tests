@@ -16,7 +16,7 @@ fn two_workers(times: [Ticks], edges: [(Int, Int, DataSize)], is_repeatable: Boo
 }
 
 // A slot for each task and worker, with plenty of time between them.
-fn assign(job: Job, pairs: [(Int, Int)]) -> List<Slot> {
+fn slots_for(job: Job, pairs: [(Int, Int)]) -> List<Slot> {
   List.filled_by(pairs.size, at => {
     task = TaskId(pairs[at].0)
     worker = WorkerId(pairs[at].1)
@@ -31,7 +31,7 @@ test "an empty job finishes at once" {
 
 test "a run waits for an input, a transfer or its worker, and the chain follows those waits" {
   job = two_workers([2, 3, 4, 5, 1], [(0, 1, 50), (1, 2, 10), (0, 2, 1)])
-  plan = of(job, assign(job, [(0, 0), (1, 0), (2, 1), (3, 1), (4, 0)]))
+  plan = of(job, slots_for(job, [(0, 0), (1, 0), (2, 1), (3, 1), (4, 0)]))
   slow = Transfer { from_run: 1, to_run: 2, input: 0, size: 10, start: 5, finish: 15 }
   quick = Transfer { from_run: 0, to_run: 2, input: 1, size: 1, start: 2, finish: 3 }
 
@@ -46,7 +46,7 @@ test "a run waits for an input, a transfer or its worker, and the chain follows 
 test "a run names its earliest start only if nothing else ends then, and the chain begins there" {
   // But for that, t1 would wait for its input until 2, t2 for its worker until 5, and t3 until 12.
   var job = two_workers([2, 3, 1, 50], [(0, 1, 1), (0, 3, 10)])
-  slots = assign(job, [(0, 0), (1, 0), (2, 0), (3, 1)])
+  slots = slots_for(job, [(0, 0), (1, 0), (2, 0), (3, 1)])
   (task, tie) = each((0, 0), (1, 2), (2, 5), (3, 12))
   unset = of(job, slots)
   job.set_earliest_start(TaskId(task), tie)
@@ -60,7 +60,7 @@ test "a run names its earliest start only if nothing else ends then, and the cha
 
 test "an input comes from a copy on the same worker, even if another would arrive first" {
   job = two_workers([2, 9, 1], [(0, 2, 1)], is_repeatable: true)
-  plan = of(job, assign(job, [(0, 0), (1, 1), (0, 1), (2, 1)]))
+  plan = of(job, slots_for(job, [(0, 0), (1, 1), (0, 1), (2, 1)]))
   expect plan.runs[3].sources == [2] and plan.transfers.is_empty()
 }
 
@@ -69,20 +69,20 @@ test "otherwise an input comes from the copy that gets it there first" {
   c = job.add_worker("c")
   job.add_edge(TaskId(0), job.add_task("report", [(c, 1)]), 10)
   job.set_rate(WorkerId(each(0, 1)), c, Rate { size: 5 })
-  expect of(job, assign(job, [(0, 0), (0, 1), (1, 2)])).finish == 5
+  expect of(job, slots_for(job, [(0, 0), (0, 1), (1, 2)])).finish == 5
 }
 
-test "assignments that break a rule never become a plan" {
+test "a draft that breaks a rule never becomes a plan" {
   var job = two_workers([1, 1], [(0, 1, 1)])
   _ = job.add_worker("not eligible")
-  twice = assign(job, [(0, 0), (0, 1), (1, 1)])
-  missing = assign(job, [(0, 0)])
-  before_its_input = assign(job, [(1, 0), (0, 0)])
-  not_eligible = assign(job, [(0, 0), (1, 2)])
-  assignments = each(twice, missing, before_its_input, not_eligible)
+  twice = slots_for(job, [(0, 0), (0, 1), (1, 1)])
+  missing = slots_for(job, [(0, 0)])
+  before_its_input = slots_for(job, [(1, 0), (0, 0)])
+  not_eligible = slots_for(job, [(0, 0), (1, 2)])
+  slots = each(twice, missing, before_its_input, not_eligible)
 
   sim.allow_panics(1)
-  expect tasks.isolated(() => of(job, assignments)) fails tasks.StopReport { .. }
+  expect tasks.isolated(() => of(job, slots)) fails tasks.StopReport { .. }
 }
 
 // A crossing for the first input of a task.
@@ -101,7 +101,7 @@ test "transfers move up in the order that they were booked, whichever run needs 
   var job = two_workers([2, 1, 1], [(0, 1, 10), (0, 2, 5)])
   _ = job.add_channel("network", :every_worker, :every_worker)
   crossings = [crossing(job, 1, 0, 1, 50), crossing(job, 2, 0, 1, 20)]
-  plan = of(job, assign(job, [(0, 0), (1, 1), (2, 1)]), crossings)
+  plan = of(job, slots_for(job, [(0, 0), (1, 1), (2, 1)]), crossings)
   expect spans(plan) == [(7, 17), (2, 7)] and plan.finish == 19
 }
 
@@ -111,7 +111,8 @@ test "a transfer passes one that was ahead of it, if there's a gap that it fits 
   var job = two_workers([2, 7, 1, 1], [(1, 2, 10), (0, 3, size)])
   _ = job.add_channel("network", :every_worker, :every_worker)
   crossings = [crossing(job, 2, 0, 1, 150), crossing(job, 3, 0, 1, 160)]
-  expect spans(of(job, assign(job, [(0, 0), (1, 0), (2, 1), (3, 1)]), crossings)) == [(9, 19), span]
+  expect spans(of(job, slots_for(job, [(0, 0), (1, 0), (2, 1), (3, 1)]), crossings))
+    == [(9, 19), span]
 }
 
 test "an input switches to a quicker copy, unless that would hold up a booked transfer" {
@@ -141,7 +142,7 @@ test "the chain goes back through a queue to the run whose data began it" {
   var job = two_workers([2, 1, 3, 1], [(0, 2, 10), (1, 3, 10)])
   network = job.add_channel("network", :every_worker, :every_worker)
   crossings = [crossing(job, 2, 0, 1, 150), crossing(job, 3, 1, 0, 160)]
-  plan = of(job, assign(job, [(0, 0), (1, 1), (2, 1), (3, 0)]), crossings)
+  plan = of(job, slots_for(job, [(0, 0), (1, 1), (2, 1), (3, 0)]), crossings)
   expect plan.transfers.map(transfer => transfer.waited_for) == [:data, :channel(network, 0)]
   expect plan.runs[3].waited_for == :transfer(plan.transfers[1])
   expect plan.chain == [0, 3]
@@ -155,6 +156,6 @@ test "a tie names a transfer's data, and otherwise the channel that was added fi
   _ = job.add_channel("cable", :only([WorkerId(0)]), :only([WorkerId(1)]))
   _ = job.add_channel("network", :every_worker, :every_worker)
   crossings = [crossing(job, 2, 0, 1, 150), crossing(job, 3, 0, 1, 160)]
-  plan = of(job, assign(job, [(0, 0), (1, 0), (2, 1), (3, 1)]), crossings)
+  plan = of(job, slots_for(job, [(0, 0), (1, 0), (2, 1), (3, 1)]), crossings)
   expect (plan.transfers[1].start, plan.transfers[1].waited_for) == (12, wait)
 }

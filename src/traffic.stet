@@ -14,7 +14,7 @@ pub type Traffic {
   // Busy channels have many gaps that don't line up, and each search would pass them all again. So
   // a route that was slow to search gets a timeline too, with the clashes found on it so far.
   clashes: Map<List<ChannelId>, Timeline>,
-  patience: Size,
+  plain_tries: Size,
 }
   // What's remembered never hides a time that's free.
   claim every route, known in @clashes { allows_all(known, @timelines, route) }
@@ -50,11 +50,11 @@ pub spec fn Traffic.is_quiet(self, now: Int) -> Bool {
   }
 }
 
-// `patience` is how many tries make a search slow. It affects only speed and memory.
-pub fn Traffic.new(patience: Size = 16) -> Traffic {
+// `plain_tries` is how many tries make a search slow. It affects only speed and memory.
+pub fn Traffic.new(plain_tries: Size = 16) -> Traffic {
   claim result.timelines.is_empty()
 
-  Traffic { timelines: Map(), clashes: Map(), patience }
+  Traffic { timelines: Map(), clashes: Map(), plain_tries }
 }
 
 // The first time, from `ready` on, at which a whole route is free for this long. Returns none if
@@ -85,7 +85,7 @@ pub fn Traffic.earliest_start(
 
   var start = ready
   if not @clashes.has(route) {
-    for _ in 0..@patience {
+    for _ in 0..@plain_tries {
       invariant ready <= start <= due - length
         and is_none_before(@timelines, route, ready, length, start)
 

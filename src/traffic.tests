@@ -40,7 +40,7 @@ fn first_free(held: [(Int, Int, Int)], mask: Mask, ready: Time, length: Length) 
 }
 
 test "it agrees with trying each time in turn" (requests: List<(Mask, Time, Length)>) {
-  var traffic = Traffic(patience: each(0, 1, 16)), held = List<(Int, Int, Int)>()
+  var traffic = Traffic(plain_tries: each(0, 1, 16)), held = List<(Int, Int, Int)>()
   for (mask, ready, length) in requests {
     start = first_free(held, mask, ready, length)
     route = route_of(mask)
@@ -53,16 +53,16 @@ test "it agrees with trying each time in turn" (requests: List<(Mask, Time, Leng
 }
 
 test "a search beside other traffic finds the first gap in both" (
-  booked: List<(Mask, Time, Length)>,
+  beside: List<(Mask, Time, Length)>,
   tried: List<(Mask, Time, Length)>,
 ) {
-  patience = each(0, 16)
-  var other = Traffic(patience), traffic = Traffic(patience), held = List<(Int, Int, Int)>()
-  for at, (mask, ready, length) in booked + tried {
+  plain_tries = each(0, 16)
+  var other = Traffic(plain_tries), traffic = Traffic(plain_tries), held = List<(Int, Int, Int)>()
+  for at, (mask, ready, length) in beside + tried {
     start = first_free(held, mask, ready, length)
     route = route_of(mask)
     expect traffic.earliest_start_beside(edit other, route, ready, length, Int.max_value()) == start
-    if at < booked.size {
+    if at < beside.size {
       other.hold(route, start, start + length)
     } else {
       traffic.hold(route, start, start + length)

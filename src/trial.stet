@@ -189,7 +189,7 @@ fn Trial.fetch_all(
   claim identical(self, Trial { ..old self, crossings: @crossings, traffic: @traffic })
   claim if result is some(ready) {
     @crossings_fit(job, ledger)
-      and adds_only(old @crossings, @crossings, task, @worker, ready)
+      and adds_crossings_for(old @crossings, @crossings, task, @worker, ready)
       and every at in 0..job.tasks[task].inputs.size {
         is_fetched(job, ledger.board.slots + @slots, @crossings, task, @worker, at, ready)
       }
@@ -251,7 +251,7 @@ fn Trial.fetch(edit self, job: Job, edit ledger: Ledger, need: Need, unsent: Set
   claim identical(self, Trial { ..old self, crossings: @crossings, traffic: @traffic })
   claim if result is some(arrival) {
     @crossings_fit(job, ledger)
-      and adds_only(old @crossings, @crossings, need.task, @worker, arrival)
+      and adds_crossings_for(old @crossings, @crossings, need.task, @worker, arrival)
       and is_fetched(
         job,
         ledger.board.slots + @slots,
@@ -353,11 +353,11 @@ pub spec fn Trial.fits(self, job: Job, ledger: Ledger) -> Bool {
   @crossings_fit(job, ledger)
     and (every crossing in @crossings { draft.has_receiver(@slots, crossing) })
     and every at, slot in @slots {
-      can_follow(job, ledger.board.slots + @slots[..at], @crossings, slot)
+      can_be_booked(job, ledger.board.slots + @slots[..at], @crossings, slot)
     }
 }
 
-spec fn can_follow(job: Job, earlier: [Slot], crossings: [Crossing], slot: Slot) -> Bool {
+spec fn can_be_booked(job: Job, earlier: [Slot], crossings: [Crossing], slot: Slot) -> Bool {
   draft.fits(job, earlier, slot)
     and draft.may_run(job, earlier, slot.task, slot.worker)
     and draft.is_routed(job, earlier, crossings, slot)
@@ -413,7 +413,7 @@ spec fn is_fetched(
 }
 
 // Any crossings that were added are for the task, and arrive by `due`.
-spec fn adds_only(
+spec fn adds_crossings_for(
   before: [Crossing],
   crossings: [Crossing],
   task: TaskId,
@@ -436,9 +436,10 @@ proof fn another_slot_fits(
   next: Slot,
   ready: Int,
 ) {
-  require every at, slot in slots { can_follow(job, booked + slots[..at], before, slot) }
+  require every at, slot in slots { can_be_booked(job, booked + slots[..at], before, slot) }
   require every crossing in before { draft.has_receiver(slots, crossing) }
-  require adds_only(before, crossings, next.task, next.worker, ready) and ready <= next.start
+  require adds_crossings_for(before, crossings, next.task, next.worker, ready)
+    and ready <= next.start
   require draft.takes_its_time(job, next)
     and draft.may_start(job, next)
     and draft.may_run(job, booked + slots, next.task, next.worker)
@@ -448,8 +449,8 @@ proof fn another_slot_fits(
   }
 
   spec all = slots + [next]
-  claim every at, slot in all { can_follow(job, booked + all[..at], crossings, slot) }
+  claim every at, slot in all { can_be_booked(job, booked + all[..at], crossings, slot) }
   claim every crossing in crossings { draft.has_receiver(all, crossing) }
 
-  prove every at, slot in slots { can_follow(job, booked + slots[..at], crossings, slot) }
+  prove every at, slot in slots { can_be_booked(job, booked + slots[..at], crossings, slot) }
 }
