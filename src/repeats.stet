@@ -125,8 +125,9 @@ pub fn Finder.soonest(self, job: Job, board: Board, target: Target, latest: Tick
 }
 
 // Fits the task as late as the deadline allows. Each input that would then come too late has to be
-// repeated, as late as it can be before that, and so on back through the graph.
-fn Finder.meet_deadline(
+// repeated, as late as it can be before that, and so on back through the graph. Jobs with many
+// repeats take about 1% longer unless this is inlined.
+inline fn Finder.meet_deadline(
   self,
   job: Job,
   board: Board,

@@ -7,8 +7,9 @@ import ./sources { Source, Sources }
 import ./traffic { Traffic }
 import ./turns
 
-// Of the crossings from other workers that arrive by `latest`.
-pub fn quickest_crossing(
+// Of the crossings from other workers that arrive by `latest`. A trial calls this for every input,
+// so it's inlined.
+pub inline fn quickest_crossing(
   job: Job,
   sources: Sources,
   need: Need,
