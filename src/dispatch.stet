@@ -6,7 +6,7 @@
 import ./draft { Crossing, Need, Slot }
 import ./job { ChannelId, Job, Ticks }
 import ./pending { Pending }
-import ./sources { Source, Sources }
+import ./sources { BestCase, Source, Sources }
 import ./timetable { Run, RunIndex }
 import ./traffic { Traffic }
 
@@ -398,14 +398,27 @@ fn best_source(
 
   for shortlist in sources.shortlists(job, need.worker) {
     invariant identical(traffic.timelines, old traffic.timelines)
+    decreases _rest.unlisted()
 
     best = best_sender(job, runs, shortlist.sources, need, pending, edit traffic)
+    proof shortlist.times_the_rest(job, sources.all, size, need.worker)
     to_beat = if best is some(supply) { supply.crossing.finish - 1 } else { Int.max_value() }
-    may_lose = shortlist.rest_may_arrive_by(job, need, to_beat, (route, ready, length, due) => {
-      traffic.earliest_start(route, ready, length, due)
-    })
+    BestCase { route, ready, length, due } =
+      shortlist.best_case_of_rest(job, need, to_beat) else return best
 
-    if not may_lose { return best }
+    // Any crossing that's open to one of the rest would be a gap for the best case too.
+    prove every source in sources.all {
+      shortlist.sources.has(source) or every crossing: Crossing {
+        if can_send(job, runs[source.index], need, crossing)
+            and is_open(job, pending, old traffic, crossing) {
+          crossing.start >= ready
+            and crossing.finish == crossing.start + length
+            and traffic.is_clear(route, crossing.start, crossing.finish)
+        }
+      }
+    }
+
+    if traffic.earliest_start(route, ready, length, due) is none { return best }
   }
 
   best_sender(job, runs, sources.all, need, pending, edit traffic)

@@ -2,7 +2,7 @@
 // workers may feed as many tasks, so none of those can afford to look at every run.
 
 import ./draft { Need }
-import ./job { ChannelId, Job, Ticks, WorkerId }
+import ./job { ChannelId, DataSize, Job, Ticks, WorkerId }
 
 // Up to this many, an input looks at them all. Beyond it, it looks at shortlists, and where a queue
 // makes several tie it may not see the first of those. So this isn't only for speed: changing it
@@ -125,6 +125,22 @@ pub spec fn Shortlist.stands_for(self, job: Job, all: [Source], worker: WorkerId
     }
 }
 
+// So each that's left out takes as long to send as `last` does.
+pub proof fn Shortlist.times_the_rest(
+  self,
+  job: Job,
+  all: [Source],
+  size: DataSize,
+  worker: WorkerId,
+) {
+  require @stands_for(job, all, worker)
+  claim every source in all {
+    @sources.has(source)
+      or job.transfer_time(size, source.worker, worker)
+        == job.transfer_time(size, @last.worker, worker)
+  }
+}
+
 // Lists the source on the worker, those with a rate of their own to it, and the `count` that finish
 // first of the rest. Returns none if it would be as quick to look at them all.
 pub fn Sources.shortlist(self, job: Job, worker: WorkerId, count: Int = 1) -> Shortlist? {
@@ -158,8 +174,8 @@ pub fn Sources.shortlist(self, job: Job, worker: WorkerId, count: Int = 1) -> Sh
 }
 
 // Longer and longer shortlists, for an input that may have to queue. Its caller picks the best on
-// each, and stops unless `rest_may_arrive_by` says that another could beat that. If the shortlists
-// run out, it has to look at all the sources.
+// each, and stops once the traffic has no gap for the best case of the rest. If the shortlists run
+// out, it has to look at all the sources.
 pub type Shortlists { sources: read Sources, job: read Job, worker: WorkerId, count: Int }
   claim @count >= 1
   claim every source in @sources.all { Int(source.worker) < @job.workers.size }
@@ -170,6 +186,9 @@ pub fn Sources.shortlists(self, job: Job, worker: WorkerId) -> Shortlists {
   Shortlists { sources: self, job, worker, count: 1 }
 }
 
+// Each shortlist makes this smaller, so a loop over them ends.
+pub spec fn Shortlists.unlisted(self) -> Int { @sources.all.size - @count }
+
 pub Shortlists is Iterator {
   fn next(edit self) -> Shortlist? {
     shortlist = try @sources.shortlist(@job, @worker, @count)
@@ -178,23 +197,20 @@ pub Shortlists is Iterator {
   }
 }
 
-// Whether a source that's left out might meet the need by `latest`. None can do
-// better than `last` would, if that queued only for the channels that they all need. `first_gap`
-// searches those, as Traffic.earliest_start does.
-pub inline fn Shortlist.rest_may_arrive_by(
-  self,
-  job: Job,
-  need: Need,
-  latest: Int,
-  first_gap: fn(route: [ChannelId], ready: Ticks, length: Ticks, due: Ticks) -> Ticks?,
-) -> Bool {
-  proved require need.is_in(job) and Int(@last.worker) < job.workers.size
-  proved require @last.worker != need.worker
+// A gap to look for on some channels, in the terms of Traffic.earliest_start.
+pub data BestCase { route: List<ChannelId>, ready: Ticks, length: Ticks, due: Ticks }
 
-  due = Ticks.of(latest) else return false
+// The least that a source which is left out would need, to meet the need by `latest`. None can do
+// better than `last` would, if that queued only for the channels that they all need. Returns none
+// if `latest` is negative, or their transfers are too long for an Int.
+pub fn Shortlist.best_case_of_rest(self, job: Job, need: Need, latest: Int) -> BestCase? {
+  proved require need.is_in(job) and Int(@last.worker) < job.workers.size
+  claim never panics
+
   size = job.tasks[need.task].inputs[need.input].size
-  length = job.arrival(size, @last.worker, need.worker, 0) else return false
-  first_gap(job.shared_route(size, need.worker), @last.finish, length, due) is not none
+  length = try job.arrival(size, @last.worker, need.worker, 0)
+  due = try Ticks.of(latest)
+  BestCase { route: job.shared_route(size, need.worker), ready: @last.finish, length, due }
 }
 
 fn has_default_rate(job: Job, source: Source, worker: WorkerId) -> Bool {

@@ -3,7 +3,7 @@
 
 import ./draft { Crossing, Need }
 import ./job { ChannelId, Job, Ticks }
-import ./sources { Source, Sources }
+import ./sources { BestCase, Source, Sources }
 import ./traffic { Traffic }
 import ./turns
 
@@ -35,23 +35,15 @@ pub inline fn quickest_crossing(
   for shortlist in sources.shortlists(job, need.worker) {
     invariant identical(traffic.timelines, old traffic.timelines)
       and tried.has_only_learned(old tried, traffic)
+    decreases _rest.unlisted()
 
     best = quickest_from(job, shortlist.sources, need, latest, edit traffic, edit tried)
     spec size = job.tasks[need.task].inputs[need.input].size
-    prove every source in sources.all {
-      turns.is_no_later(job, old traffic, old tried, need, source, best?.finish else latest + 1)
-    } by {
-      prove shortlist.sources.has(source)
-        or job.transfer_time(size, source.worker, need.worker)
-          == job.transfer_time(size, shortlist.last.worker, need.worker)
-    }
-
+    proof shortlist.times_the_rest(job, sources.all, size, need.worker)
     to_beat = if best is some(crossing) { crossing.finish - 1 } else { latest }
-    may_lose = shortlist.rest_may_arrive_by(job, need, to_beat, (route, ready, length, due) => {
-      tried.earliest_start_beside(edit traffic, route, ready, length, due)
-    })
-
-    if not may_lose { return best }
+    BestCase { route, ready, length, due } =
+      shortlist.best_case_of_rest(job, need, to_beat) else return best
+    if tried.earliest_start_beside(edit traffic, route, ready, length, due) is none { return best }
   }
 
   quickest_from(job, sources.all, need, latest, edit traffic, edit tried)

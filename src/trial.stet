@@ -293,6 +293,8 @@ inline fn Trial.crossing_for(
   need: Need,
   made: Ticks?,
 ) -> Crossing? {
+  proved require ledger.board.is_for(job) and need.is_in(job)
+
   sources = ledger.board.sources_of(job.tasks[need.task].inputs[need.input].task)
   latest = if made is some(finish) { min(@due, finish - 1) } else { @due }
   sourcing.quickest_crossing(job, sources, need, latest, edit ledger.traffic, edit @traffic)
