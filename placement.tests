@@ -2,14 +2,10 @@ import random
 import tasks as running
 import ./src/audit { expect_sound, time_alone, time_in_turn }
 import ./src/model
+import ./src/plans { placed }
 import ./src/sketch { Sketch, heft_paper, random_sketch, random_sketch_with_channels }
 
 const most = Int.max_value()
-
-// Each run's task, worker and start.
-fn placed(plan: Plan) -> List<(Int, Int, Int)> {
-  plan.runs.map(run => (Int(run.task), Int(run.worker), Int(run.start)))
-}
 
 fn sound_plan(sketch: Sketch) -> Plan {
   plan = schedule(sketch.job())

@@ -169,12 +169,12 @@ fn used_crossings(job: Job, runs: [Run], transfers: [Transfer], is_used: [Bool])
 spec fn are_used_slots(runs: [Run], is_used: [Bool], slots: [Slot]) -> Bool {
   is_used.size >= runs.size
     and (every index, run in runs {
-      if is_used[index] { slots.has(slot_of(run)) }
+      if is_used[index] { slots.has(timetable.slot_of(run)) }
     })
     and every at, slot in slots {
       any index, run in runs {
-        is_used[index] and slot == slot_of(run) and every source in run.sources {
-          source < runs.size and slots[..at].has(slot_of(runs[source]))
+        is_used[index] and slot == timetable.slot_of(run) and every source in run.sources {
+          source < runs.size and slots[..at].has(timetable.slot_of(runs[source]))
         }
       }
     }
@@ -212,10 +212,6 @@ proof fn what_is_used_is_connected(
 // Each pass drops a run or starts one sooner, and delays none, so this falls.
 spec fn lateness(slots: [Slot]) -> Int { slots.sum(slot => slot.start + 1) }
 
-fn slot_of(run: Run) -> Slot {
-  Slot { task: run.task, worker: run.worker, start: run.start, finish: run.finish }
-}
-
 fn used_slots(job: Job, runs: [Run], is_used: [Bool]) -> List<Slot> {
   proved require rules.is_feasible(job, runs) and includes_sources(runs, is_used)
   proved require every index, run in runs {
@@ -236,12 +232,12 @@ fn used_slots(job: Job, runs: [Run], is_used: [Bool]) -> List<Slot> {
     invariant are_used_slots(runs[..index], is_used, slots)
 
     invariant every done in 0..index {
-      if is_used[done] { slots.has(slot_of(runs[done])) }
+      if is_used[done] { slots.has(timetable.slot_of(runs[done])) }
     }
 
     if not is_used[index] { continue }
-    prove draft.has_inputs(job, slots, slot_of(run))
-    slots.push(slot_of(run))
+    prove draft.has_inputs(job, slots, timetable.slot_of(run))
+    slots.push(timetable.slot_of(run))
   }
 
   slots
@@ -251,7 +247,8 @@ fn used_slots(job: Job, runs: [Run], is_used: [Bool]) -> List<Slot> {
 spec fn is_part_of(slots: [Slot], runs: [Run]) -> Bool {
   slots.size <= runs.size
     and lateness(slots) + (runs.size - slots.size) <= runs.sum(run => run.start + 1)
-    and (slots.size < runs.size or every index, run in runs { slots[index] == slot_of(run) })
+    and (slots.size < runs.size
+      or every index, run in runs { slots[index] == timetable.slot_of(run) })
 }
 
 // A run is used if it supplies one that is, or if its task feeds no other and so is a goal.

@@ -1,4 +1,5 @@
 import ./model { Booking }
+import ./plans { booking_of }
 import ./ranking
 import ./sketch { Sketch, random_sketch }
 
@@ -91,12 +92,7 @@ test "no set of repeats does better, and booking the best one keeps its promise"
         slot = try board.earliest_slot(job, next, chosen.worker)
         expect slot.finish <= chosen.finish
         board.book(job, slot)
-        booked.push(Booking {
-          task: Int(next),
-          worker: Int(slot.worker),
-          start: slot.start,
-          finish: slot.finish,
-        })
+        booked.push(booking_of(slot))
       }
 
       finder.gathers.add(job, board, TaskId(task))

@@ -1,18 +1,8 @@
 import ./audit { expect_valid }
-import ./model { Booking }
+import ./model
+import ./plans { booking_of, bookings }
 import ./ranking
 import ./sketch { Sketch, heft_paper, random_broadcast, random_sketch, random_sketch_with_channels }
-
-fn bookings(plan: Plan) -> List<Booking> {
-  all = plan.runs.map(run => Booking {
-    task: Int(run.task),
-    worker: Int(run.worker),
-    start: run.start,
-    finish: run.finish,
-  })
-
-  all.sorted_by(booking => booking.task)
-}
 
 fn searched(sketch: Sketch) -> Plan {
   job = sketch.job()
@@ -140,12 +130,7 @@ test "the shortcut is the soonest on any worker, and a tie goes to the first" {
     var search = Search(job, order)
     for position, task in order {
       earlier = order[..position].map(other => Int(other))
-      booked = search.ledger.board.slots.map(slot => Booking {
-        task: Int(slot.task),
-        worker: Int(slot.worker),
-        start: slot.start,
-        finish: slot.finish,
-      })
+      booked = search.ledger.board.slots.map(booking_of)
 
       var choices = List<(Int, Int)>()
       for worker in 0..sketch.workers {

@@ -1,5 +1,6 @@
 import ./audit { expect_valid, time_alone }
 import ./model
+import ./plans { placed }
 import ./ranking
 import ./sketch { Sketch, random_sketch }
 
@@ -8,30 +9,29 @@ fn alone(sketch: Sketch) -> Plan? {
   on_fastest_worker(job, ranking.order(job))
 }
 
-// Each run's task, worker and start.
-fn placed(sketch: Sketch) -> List<(Int, Int, Int)> {
-  plan = alone(sketch) else panic("a worker can do it all")
-  plan.runs.map(run => (Int(run.task), Int(run.worker), Int(run.start)))
+fn placed_alone(sketch: Sketch) -> List<(Int, Int, Int)> {
+  placed(alone(sketch) else panic("a worker can do it all"))
 }
 
 test "a worker doesn't stand idle for a task of higher rank" {
-  expect placed(Sketch { workers: 1, times: [[10], [4]], starts: [3] }) == [(1, 0, 0), (0, 0, 4)]
+  expect placed_alone(Sketch { workers: 1, times: [[10], [4]], starts: [3] })
+    == [(1, 0, 0), (0, 0, 4)]
 }
 
 test "a task that depends on a late one doesn't hold up others" {
   sketch = Sketch { workers: 1, times: [[1], [9], [5]], edges: [(0, 1, 0)], starts: [5, 0, 1] }
-  expect placed(sketch) == [(2, 0, 1), (0, 0, 6), (1, 0, 7)]
+  expect placed_alone(sketch) == [(2, 0, 1), (0, 0, 6), (1, 0, 7)]
 }
 
 test "tasks go by rank and fill idle time, if that's no slower" {
   sketch = Sketch { workers: 1, times: [[10], [3], [2]] }
-  expect placed(Sketch { ..sketch, starts: [0, 3] }) == placed(sketch)
-  expect placed(Sketch { ..sketch, starts: [2, 1] }) == [(2, 0, 0), (0, 0, 2), (1, 0, 12)]
+  expect placed_alone(Sketch { ..sketch, starts: [0, 3] }) == placed_alone(sketch)
+  expect placed_alone(Sketch { ..sketch, starts: [2, 1] }) == [(2, 0, 0), (0, 0, 2), (1, 0, 12)]
 }
 
 test "the fastest worker is the one that finishes first, and not the one with the least to do" {
   sketch = Sketch { workers: 2, times: [[1, 9], [3, 2]], starts: [0, 10] }
-  expect placed(sketch) == [(0, 1, 0), (1, 1, 10)]
+  expect placed_alone(sketch) == [(0, 1, 0), (1, 1, 10)]
 }
 
 // The soonest that a worker can finish the tasks that are left, found by trying every order.
@@ -82,7 +82,7 @@ test "it agrees with the plain scheduler, unless it finishes sooner" {
       sooner += 1
     } else {
       expected = booked.map(booking => (booking.task, booking.worker, booking.start))
-      expect (seed, placed(sketch).sorted()) == (seed, expected.sorted())
+      expect (seed, placed_alone(sketch).sorted()) == (seed, expected.sorted())
     }
   }
 

@@ -429,6 +429,11 @@ fn transfers_of(job: Job, runs: [Run], sent: Sent) -> List<Transfer> {
   transfers
 }
 
+// A run, as a draft would have it.
+pub fn slot_of(run: Run) -> Slot {
+  Slot { task: run.task, worker: run.worker, start: run.start, finish: run.finish }
+}
+
 // A transfer, as a draft would have it.
 pub fn crossing_of(runs: [Run], transfer: Transfer) -> Crossing {
   proved require transfer.from_run < runs.size and transfer.to_run < runs.size
