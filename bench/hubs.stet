@@ -1,5 +1,6 @@
 // Times the package on large jobs in which a few repeatable tasks have very many edges: hubs JOB
 import placement { Job, Rate, TaskId, WorkerId }
+import ./sharing { Sharing }
 
 type Kind =
   | merge_on_network
@@ -11,14 +12,6 @@ type Kind =
 
 fn add_workers(edit job: Job, count: Int) -> List<WorkerId> {
   List.filled_by(count, _ => job.add_worker("node"))
-}
-
-fn add_ports(edit job: Job) {
-  for index in 0..job.workers.size {
-    worker = WorkerId(index)
-    _ = job.add_channel("out", :only([worker]), :every_worker)
-    _ = job.add_channel("in", :every_worker, :only([worker]))
-  }
 }
 
 // In each round, `width` tasks send 10 to a merge, which sends `size` to each of as many more.
@@ -58,11 +51,11 @@ fn make_job(kind: Kind) -> Job {
   match kind {
     :merge_on_network => {
       _ = add_rounds(edit job, add_workers(edit job, 16), rounds: 1, width: 8000, size: 100)
-      _ = job.add_channel("network", :every_worker, :every_worker)
+      Sharing.network.add_channels(edit job)
     }
     :merges_with_ports => {
       _ = add_rounds(edit job, add_workers(edit job, 16), rounds: 40, width: 500, size: 100)
-      add_ports(edit job)
+      Sharing.ports.add_channels(edit job)
     }
     :costly_merge => {
       workers = add_workers(edit job, 16)
@@ -72,11 +65,11 @@ fn make_job(kind: Kind) -> Job {
     :setup => add_setup(edit job, add_workers(edit job, 50_000), count: 1)
     :setup_with_ports => {
       add_setup(edit job, add_workers(edit job, 20_000), count: 1)
-      add_ports(edit job)
+      Sharing.ports.add_channels(edit job)
     }
     :busy_setup_with_ports => {
       add_setup(edit job, add_workers(edit job, 5000), count: 20)
-      add_ports(edit job)
+      Sharing.ports.add_channels(edit job)
     }
   }
 

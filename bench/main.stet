@@ -2,11 +2,9 @@
 // bench TASKS WORKERS [ports|network [SHAPE]] [--starts]
 import placement { Job, Rate, TaskId }
 import random
+import ./sharing { Sharing }
 
 type Shape = independent | pipeline | fork_join | layers | grid | shuffle
-
-// What the links share: nothing, a sending and a receiving port on each worker, or one network.
-type Sharing = nothing | ports | network
 
 // The earlier tasks that a task takes input from.
 fn inputs_of(shape: Shape, task: Int, task_count: Int, edit rng: random.Rng) -> List<Int> {
@@ -42,14 +40,7 @@ fn make_job(
 ) -> Job {
   var rng = random.new(1), job = Job(Rate { size: 1 })
   workers = List.filled_by(worker_count, worker => job.add_worker("w{worker}"))
-  match sharing {
-    :nothing => {}
-    :network => _ = job.add_channel("network", :every_worker, :every_worker)
-    :ports => for worker in workers {
-      _ = job.add_channel("out", :only([worker]), :every_worker)
-      _ = job.add_channel("in", :every_worker, :only([worker]))
-    }
-  }
+  sharing.add_channels(edit job)
 
   for task in 0..task_count {
     id = job.add_task(

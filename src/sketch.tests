@@ -41,6 +41,13 @@ pub fn Sketch.job(self) -> Job {
   job
 }
 
+// The same job, with a sending and a receiving port on each worker.
+fn Sketch.with_ports(self) -> Sketch {
+  var sketch = copy self
+  for worker in 0..@workers { sketch.channels.extend([([worker], none), (none, [worker])]) }
+  sketch
+}
+
 // The example in Topcuoglu, Hariri and Wu's paper on HEFT (2002). It numbers its tasks from 1.
 pub fn heft_paper() -> Sketch {
   Sketch {
@@ -119,14 +126,7 @@ pub fn random_sketch(seed: Int, max_tasks: Int) -> Sketch {
 // The same job with channels, which may overlap or cover nothing.
 pub fn random_sketch_with_channels(seed: Int, max_tasks: Int) -> Sketch {
   var sketch = random_sketch(seed, max_tasks), rng = random.new(~u64.wrap(seed))
-  if rng.below(3) == 0 {
-    for worker in 0..sketch.workers {
-      sketch.channels.push(([worker], none))
-      sketch.channels.push((none, [worker]))
-    }
-
-    return sketch
-  }
+  if rng.below(3) == 0 { return sketch.with_ports() }
 
   for _ in 0..=rng.below(5) {
     senders = random_side(sketch.workers, edit rng)
@@ -168,12 +168,10 @@ pub fn random_broadcast(seed: Int) -> Sketch {
       rate = Rate { size: 1 + rng.below(3), ticks: 1 + rng.below(3) }
       sketch.rates.push((rng.below(workers), worker, rate))
     }
-
-    if seed % 3 == 2 { sketch.channels.extend([([worker], none), (none, [worker])]) }
   }
 
   if seed % 3 == 1 { sketch.channels.push((none, none)) }
-  sketch
+  if seed % 3 == 2 { sketch.with_ports() } else { sketch }
 }
 
 // The channels that a transfer holds.

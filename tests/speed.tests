@@ -4,21 +4,12 @@
 import placement { Job, Rate, TaskId, WorkerId, schedule }
 import random
 import tasks as running
-
-type Sharing = nothing | network | ports
+import /bench/sharing { Sharing }
 
 fn job_with(worker_count: Int, sharing: Sharing) -> (Job, List<WorkerId>) {
   var job = Job(Rate { size: 1 })
   workers = List.filled_by(worker_count, _ => job.add_worker("node"))
-  match sharing {
-    :nothing => {}
-    :network => _ = job.add_channel("network", :every_worker, :every_worker)
-    :ports => for worker in workers {
-      _ = job.add_channel("out", :only([worker]), :every_worker)
-      _ = job.add_channel("in", :every_worker, :only([worker]))
-    }
-  }
-
+  sharing.add_channels(edit job)
   (job, workers)
 }
 
