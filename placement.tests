@@ -115,39 +115,29 @@ test "a transfer that's too long to count doesn't spoil a plan that avoids it" {
   expect schedule(Sketch { workers: 2, times: [[5, 5], [5, 5], [5, 5]], edges }.job()).finish == 15
 }
 
-test "every plan keeps the rules" (seed: Int) { _ = sound_plan(random_sketch(seed, 40)) }
-
-test "every plan keeps the rules, in many small jobs" {
-  for seed in 0..2000 { _ = sound_plan(random_sketch(seed, 8)) }
-}
-
-test "every plan keeps the rules, with channels" (seed: Int) {
-  _ = sound_plan(random_sketch_with_channels(seed, 40))
-}
-
-test "every plan keeps the rules, in many small jobs with channels" {
-  var queued = 0
-  for seed in 0..4000 {
-    plan = sound_plan(random_sketch_with_channels(seed, 12))
-    queued += plan.transfers.count(transfer => transfer.waited_for is not :data)
+test "every plan keeps the rules" (seed: Int) {
+  for (has_channels, has_starts) in [(false, false), (true, false), (false, true), (true, true)] {
+    _ = sound_plan(some_sketch(seed, 40, has_channels).with_random_starts(seed, has_starts))
   }
-
-  expect queued > 1000
 }
 
-test "every plan keeps the rules, with earliest starts" (seed: Int, has_channels: Bool) {
-  _ = sound_plan(some_sketch(seed, 40, has_channels).with_random_starts(seed))
-}
+test "many small jobs get sound plans, with plenty of each kind of wait" {
+  (has_channels, has_starts, jobs, max_tasks) = each(
+    (false, false, 2000, 8),
+    (true, false, 4000, 12),
+    (false, true, 3000, 12),
+    (true, true, 3000, 12),
+  )
 
-test "every plan keeps the rules, in many small jobs with earliest starts" {
-  has_channels = each(false, true)
-  var held_back = 0
-  for seed in 0..3000 {
-    plan = sound_plan(some_sketch(seed, 12, has_channels).with_random_starts(seed))
+  var queued = 0, held_back = 0
+  for seed in 0..jobs {
+    sketch = some_sketch(seed, max_tasks, has_channels).with_random_starts(seed, has_starts)
+    plan = sound_plan(sketch)
+    queued += plan.transfers.count(transfer => transfer.waited_for is not :data)
     held_back += plan.runs.count(run => run.waited_for == :earliest_start)
   }
 
-  expect held_back > 1000
+  expect (queued > 1000, held_back > 1000) == (has_channels, has_starts)
 }
 
 test "with an earliest start, a plan differs from the plain scheduler's only by finishing sooner" {
