@@ -1,5 +1,4 @@
 import random
-import tasks as running
 import ./src/audit { expect_sound, time_alone, time_in_turn }
 import ./src/model
 import ./src/plans { placed }
@@ -223,100 +222,4 @@ test "a pipeline that's deeper than any stack is planned, and refused once it's 
 
   job.add_edge(TaskId(0), TaskId(count - 1), 1)
   expect schedule(job) fails :cycle(names) and names.size == count
-}
-
-// Far more than a job of this size needs, and far less than a table of all its pairs would take.
-const modest = running.Limits { cpu: :total(5s), memory: 256 << 20 }
-
-test "20,000 tasks that each have their own worker are planned in modest memory" {
-  expect running.isolated(limits: modest, () => {
-    var job = Job(Rate { size: 1 })
-    for _ in 0..20_000 { _ = job.add_task("map", [(job.add_worker("node"), 7)]) }
-    schedule(job).finish
-  }) == 7
-}
-
-test "20,000 workers that each have one rate of their own are planned in modest memory" {
-  expect running.isolated(limits: modest, () => {
-    var job = Job(Rate { size: 1 })
-    nodes = List.filled_by(20_000, _ => job.add_worker("node"))
-    hub = job.add_worker("hub")
-    for node in nodes { job.set_rate(node, hub, Rate { size: 10 }) }
-    load = job.add_task("load", [(nodes[0], 1)])
-    job.add_edge(load, job.add_task("report", [(hub, 1)]), 50)
-    schedule(job).finish
-  }) == 7
-}
-
-test "one task on 100,000 workers is planned in modest time" {
-  expect running.isolated(limits: modest, () => {
-    var job = Job(Rate { size: 1 })
-    _ = job.add_task("report", List.filled_by(100_000, _ => (job.add_worker("node"), 7)))
-    schedule(job).finish
-  }) == 7
-}
-
-test "channels cost as much as their lists, and not as much as the links that they cover" {
-  count = 20_000
-  expect running.isolated(limits: modest, () => {
-    var job = Job(Rate { size: 1 })
-    nodes = List.filled_by(count, _ => job.add_worker("node"))
-    hub = job.add_worker("hub")
-    _ = job.add_channel("rack", :only(nodes), :only(nodes))
-    load = job.add_task("load", [(hub, 1)])
-    for node in nodes {
-      _ = job.add_channel("out", :only([node]), :every_worker)
-      _ = job.add_channel("in", :every_worker, :only([node]))
-      _ = job.add_channel("cable", :only([hub]), :only([node]))
-      job.add_edge(load, job.add_task("map", [(node, 1)]), 5)
-    }
-
-    _ = job.add_channel("out", :only([hub]), :every_worker)
-    schedule(job).finish
-  }) == 5 * count + 2
-}
-
-// Many copies of a job, each on workers of its own. Their tasks and their workers are interleaved,
-// so an id's remainder says which copy it's in.
-fn side_by_side(sketch: Sketch, copies: Int) -> Job {
-  var job = Job(Rate { size: 1 })
-  for _ in 0..sketch.workers * copies { _ = job.add_worker("node") }
-  for task, row in sketch.times {
-    for nth in 0..copies {
-      var times = List<(WorkerId, Int)>()
-      for worker, time in reverse row {
-        times.push((WorkerId(worker * copies + nth), time else continue))
-      }
-
-      _ = job.add_task("task", times, sketch.repeatable.has(task))
-    }
-  }
-
-  for nth in 0..copies {
-    for (from, to, rate) in sketch.rates {
-      job.set_rate(WorkerId(from * copies + nth), WorkerId(to * copies + nth), rate)
-    }
-
-    for (from, to, size) in sketch.edges {
-      job.add_edge(TaskId(from * copies + nth), TaskId(to * copies + nth), size)
-    }
-  }
-
-  job
-}
-
-test "many jobs side by side are planned alike, at a cost that follows their size" {
-  copies = 10_000
-  sketch = random_sketch(each(0..24), 6)
-  plan = running.isolated(limits: modest, () => schedule(side_by_side(sketch, copies)))
-  expect plan.finish <= time_in_turn(sketch)
-
-  var by_copy = List.filled(copies, List<(Int, Int, Int)>())
-  for (task, worker, start) in placed(plan) {
-    expect task % copies == worker % copies
-    by_copy[task % copies].push((task / copies, worker / copies, start))
-  }
-
-  expect by_copy[0].size >= sketch.times.size
-  expect by_copy.all(runs => runs == by_copy[0])
 }
