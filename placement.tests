@@ -115,15 +115,16 @@ test "a transfer that's too long to count doesn't spoil a plan that avoids it" {
 }
 
 test "every plan keeps the rules" (seed: Int) {
-  for (has_channels, has_starts) in [(false, false), (true, false), (false, true), (true, true)] {
-    _ = sound_plan(some_sketch(seed, 40, has_channels).with_random_starts(seed, has_starts))
-  }
+  (has_channels, has_starts) = (each(false, true), each(false, true))
+  _ = sound_plan(some_sketch(seed, 40, has_channels).with_random_starts(seed, has_starts))
 }
 
-test "many small jobs get sound plans, with plenty of each kind of wait" {
+test "thousands of jobs get sound plans, with plenty of each kind of wait" {
   (has_channels, has_starts, jobs, max_tasks) = each(
     (false, false, 2000, 8),
+    (false, false, 2000, 40),
     (true, false, 4000, 12),
+    (true, false, 2000, 40),
     (false, true, 3000, 12),
     (true, true, 3000, 12),
   )
