@@ -78,10 +78,44 @@ test "a plan is valid, and each input comes by the quickest way, when a task has
   expect plan.runs.size > job.tasks.size + 128 and plan.transfers.size >= 30
 }
 
+// This needs one more pass of the pruning after the runs have stopped moving, which few drawn jobs
+// do.
 test "a transfer takes a quicker source, when moving others up makes room for that" {
-  sketch = random_sketch_with_channels(97_186, 25)
+  sketch = Sketch {
+    workers: 3,
+    times: [
+      [19, 21, 16],
+      [none, 8, 2],
+      [20, 29, 15],
+      [21, 12, none],
+      [9, 19, 9],
+      [11, 4, 5],
+      [7, none, 24],
+    ],
+    edges: [
+      (6, 0, 1),
+      (6, 0, 1),
+      (6, 1, 5),
+      (1, 3, 1),
+      (0, 3, 11),
+      (1, 3, 2),
+      (1, 4, 3),
+      (5, 4, 4),
+      (1, 4, 6),
+      (3, 2, 10),
+    ],
+    repeatable: [0, 1, 2, 3, 4, 5, 6],
+    channels: [([1, 0, 2], none), (none, [2, 0, 0]), ([], none), ([1], none), (none, [1, 1, 2])],
+  }
+
   job = sketch.job()
-  expect_valid(sketch, try with_repeats(job, ranking.order(job)))
+  plan = try with_repeats(job, ranking.order(job))
+  expect_valid(sketch, plan)
+
+  // t3's first input comes from t1's repeat on worker 2. From worker 1 it would arrive at 21.
+  transfer =
+    try plan.transfers.first_where(transfer => plan.runs[transfer.to_run].task == TaskId(3))
+  expect (plan.runs[transfer.from_run].worker, transfer.finish) == (WorkerId(2), 20)
 }
 
 test "channels that cover no link in use change nothing in either search" {
