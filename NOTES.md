@@ -34,9 +34,9 @@ None.
 - A task with an earliest start may get more repeats than it needs.
 - A task that takes no time still needs its worker, so it can go between runs but not inside one.
   It may not move up: on one worker, it can be left after a run that it could have gone before.
-- If only a task's repeats are used, its first run is dropped. Its transfers go with it, and whatever
-  queued behind them moves up. The idle time that it leaves may stay unfilled, since no task is
-  placed again.
+- If only a task's repeats are used, its first run is dropped. Its transfers go with it, and
+  whatever queued behind them moves up. The idle time that it leaves may stay unfilled, since no
+  task is placed again.
 - An input comes from an earlier run on the same worker if there is one. If it's sent, its task has
   more than 128 runs, and a queue makes several of them tie, it may come from any of those.
 - An input is sent, though its task has a run on the same worker, only if it's needed before that
@@ -49,8 +49,6 @@ None.
 - If a transfer's data and channels come free together, its wait names the data.
 - A transfer of size 0 is listed, and takes no time.
 - A worker that a channel lists twice counts once, and an empty list covers nothing.
-- `Wait.run()` gives the run that sent a transfer. If that queued, the chain may have another run
-  before it.
 - An edge from a task to itself is a cycle. If a job has several cycles, only one is reported.
 - Names are only labels, and needn't be different. A job with no tasks finishes at 0.
 - If several chains of waits reach the finish, only one is returned.

@@ -15,10 +15,11 @@ returns the fastest. Each of those plans begins as a *draft*, which a search pro
    *traffic* says when the crossings hold each channel.
 2. With no channels, the board can say at once where a task fits. With them, a task's inputs may
    queue behind each other, so the search makes a *trial* on each worker, and books the best.
-3. The search with repeats also looks for a *shortcut* on each worker. That's a list of earlier tasks
-   to run again there, so that the next one can finish sooner.
-4. The timetable goes through the slots in order of time, and makes a run of each, as early as it can
-   go. For each need, the dispatcher picks a *source*, which is a run that has the data, and sends it.
+3. The search with repeats also looks for a *shortcut* on each worker. That's a list of earlier
+   tasks to run again there, so that the next one can finish sooner.
+4. The timetable goes through the slots in order of time, and makes a run of each, as early as it
+   can go. For each need, the dispatcher picks a *source*, which is a run that has the data, and
+   sends it.
 5. If there were repeats, pruning drops the runs that nobody uses. What's left is a new draft, and
    goes through the timetable again until nothing moves.
 
@@ -57,10 +58,10 @@ returns the fastest. Each of those plans begins as a *draft*, which a search pro
 To read a file without its claims and proofs, run `stet doc FILE --code`.
 
 ## The tests
-A module's own tests are beside it, and ../tests/ uses the package as a caller would. They share four
-files of helpers. sketch.tests draws jobs as plain numbers, and plans.tests turns plans into those.
-audit.tests checks a plan against the rules, and model.tests is a slow, plain scheduler. Those two
-and rules.stet have to stay apart from the code that they check, however alike they look.
+A module's own tests are beside it, and ../tests/ uses the package as a caller would. They share
+four files of helpers. sketch.tests draws jobs as plain numbers, and plans.tests turns plans into
+those. audit.tests checks a plan against the rules, and model.tests is a slow, plain scheduler.
+Those two and rules.stet have to stay apart from the code that they check, however alike they look.
 
 The scripts in ../test/ run with `stet test --scripts`, and those in ../slow/ are run by hand. A
 program that imports the package has to find its proofs again, so run
