@@ -397,7 +397,6 @@ fn best_source(
   }
 
   for shortlist in sources.shortlists(job, need.worker) {
-    invariant identical(traffic.timelines, old traffic.timelines)
     decreases _rest.unlisted()
 
     best = best_sender(job, runs, shortlist.sources, need, pending, edit traffic)

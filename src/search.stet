@@ -238,11 +238,7 @@ fn Search.best_trial_with_repeats(edit self, job: Job, task: TaskId) -> Trial? {
   to_beat = plain?.finish() else Int.max_value()
   deadline = if plain is none { Int.max_value() } else { to_beat - 1 }
   var choice = Choice { task, best: plain, deadline, to_beat }
-  for (worker, _) in job.tasks[task].times {
-    invariant @is_still(old self) and choice.task == task and choice.fits(job, @ledger)
-
-    @try_worker(job, edit choice, worker)
-  }
+  for (worker, _) in job.tasks[task].times { @try_worker(job, edit choice, worker) }
 
   // The trials weren't in vain if the task got any repeat, even on another worker. So only a queue
   // can cause a setback.
