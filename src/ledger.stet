@@ -89,15 +89,17 @@ proof fn a_trial_stays_connected(job: Job, ledger: Ledger, trial: Trial) {
   }
 }
 
-// The slots as a timetable takes them, once every task has one.
-pub fn Ledger.slots_in_time_order(self, job: Job) -> List<Slot> {
+// The slots and crossings as a timetable takes them, once every task has a slot. This uses the
+// ledger up, so that its memory is free for the timetable.
+pub fn Ledger.into_draft(take self, job: Job) -> (List<Slot>, List<Crossing>) {
   proved require @is_sound(job) and draft.is_complete(job, @board.slots)
-  claim is_permutation(result, @board.slots) and draft.are_in_time_order(result)
-  claim draft.is_ready(job, result) and draft.are_connected(job, result, @crossings)
+  claim is_permutation(result.0, old @board.slots) and draft.are_in_time_order(result.0)
+  claim draft.is_ready(job, result.0) and draft.are_connected(job, result.0, result.1)
 
-  sorted = draft.in_time_order(job, @board.slots)
-  proof it_ends_connected(job, self, sorted)
-  sorted
+  Ledger { board, crossings, .. } = take self
+  sorted = draft.in_time_order(job, board.slots)
+  proof it_ends_connected(job, old self, sorted)
+  (sorted, crossings)
 }
 
 proof fn it_ends_connected(job: Job, ledger: Ledger, sorted: [Slot]) {

@@ -43,7 +43,8 @@ pub fn without_repeats(job: Job, order: [TaskId]) -> Plan? {
     }
   }
 
-  timetable.of(job, ledger.slots_in_time_order(job), ledger.crossings)
+  (slots, crossings) = ledger.into_draft(job)
+  timetable.of(job, slots, crossings)
 }
 
 // The same, but a worker runs earlier tasks again wherever that lets the next one finish sooner.
@@ -76,8 +77,8 @@ pub fn with_repeats(job: Job, order: [TaskId]) -> Plan? {
     search.finder.gathers.add(job, search.ledger.board, task)
   }
 
-  slots = search.ledger.slots_in_time_order(job)
-  pruning.without_unused_runs(job, order, slots, search.ledger.crossings)
+  (slots, crossings) = search.ledger.into_draft(job)
+  pruning.without_unused_runs(job, order, slots, crossings)
 }
 
 // The ledger is sound, and has just the first `count` tasks.
